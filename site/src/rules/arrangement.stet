@@ -1,0 +1,44 @@
+// An arrangement is a list of gestures that are placed in time. It's all that a transcription sees.
+import ./gestures { Gesture, Pose }
+
+pub const timeline_ms = 700
+
+// Time is counted in hundredths of a millisecond, so that a blend by any whole percentage is exact.
+// If it were rounded, a stretch near the threshold would flicker in and out of the transcription.
+pub const ticks_per_ms = 100
+pub const last_tick = timeline_ms * ticks_per_ms
+
+pub type Tick = Int where 0 <= it <= last_tick
+
+// The gesture is held from `start` until just before `end`.
+pub data Placed { gesture: Gesture, start: Tick, end: Tick }
+
+pub fn Placed.covers(self, time: Int) -> Bool { @start <= time < @end }
+
+pub fn is_made(arrangement: [Placed], gesture: Gesture, time: Int) -> Bool {
+  arrangement.any(placed => placed.gesture == gesture and placed.covers(time))
+}
+
+pub fn pose_at(arrangement: [Placed], time: Int) -> Pose {
+  Pose.of(Gesture.all.filter(gesture => is_made(arrangement, gesture, time)))
+}
+
+// The first time after `time` at which a gesture starts or ends, or else the end of the timeline.
+pub fn next_edge(arrangement: [Placed], time: Tick) -> Tick {
+  require time < last_tick
+  claim result > time
+  claim every later in time..result { pose_at(arrangement, later) == pose_at(arrangement, time) }
+
+  var next: Tick = last_tick
+  for at, placed in arrangement {
+    invariant next > time
+    invariant every seen in arrangement[..at] {
+      not (time < seen.start < next) and not (time < seen.end < next)
+    }
+
+    if time < placed.start < next { next = placed.start }
+    if time < placed.end < next { next = placed.end }
+  }
+
+  next
+}
