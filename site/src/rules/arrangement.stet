@@ -43,12 +43,20 @@ pub fn next_edge(arrangement: [Placed], time: Tick) -> Tick {
   prove every later in time..next { pose_at(arrangement, later) == pose_at(arrangement, time) } by {
     same_gestures_same_pose(arrangement, later, arrangement, time)
   }
+
   next
 }
 
 pub proof fn same_gestures_same_pose(one: [Placed], time: Int, other: [Placed], other_time: Int) {
-  require every gesture: Gesture { is_made(one, gesture, time) == is_made(other, gesture, other_time) }
+  require every gesture: Gesture {
+    is_made(one, gesture, time) == is_made(other, gesture, other_time)
+  }
+
   claim pose_at(one, time) == pose_at(other, other_time)
 
-  filter_same(Gesture.all, gesture => is_made(one, gesture, time), gesture => is_made(other, gesture, other_time))
+  filter_same(
+    Gesture.all,
+    gesture => is_made(one, gesture, time),
+    gesture => is_made(other, gesture, other_time),
+  )
 }

@@ -1,0 +1,94 @@
+// The table that turns a pose into a symbol.
+import json { Json }
+import ./gestures { Gesture, Pose, Track }
+
+// The table has a row for each shape of the mouth, and one of these columns for the nose and voice.
+pub table Airflow | label: Str {
+  voiceless       | "Voiceless"
+  voiced          | "Voiced"
+  nasal           | "Nasal"
+  voiceless_nasal | "Voiceless nasal"
+}
+
+pub fn Airflow.of(pose: Pose) -> Airflow {
+  match (pose.is_nasal, pose.is_voiced) {
+    (false, false) => :voiceless
+    (false, true) => :voiced
+    (true, true) => :nasal
+    (true, false) => :voiceless_nasal
+  }
+}
+
+// The tracks that shape the mouth, which are the ones that a row has patterns for.
+pub table Part | track: Track {
+  lips         | :lips
+  tip          | :tip
+  back         | :back
+  body         | :body
+}
+
+pub type Pattern = anything | at_rest | only(Gesture)
+
+fn Pattern.allows(self, held: Gesture?) -> Bool {
+  match self {
+    :anything => true
+    :at_rest => held is none
+    :only(gesture) => held == gesture
+  }
+}
+
+// There's a pattern for each Part and a symbol for each Airflow. A blank symbol is a missing one.
+pub data Row { patterns: [Pattern; 4], symbols: [Text; 4] }
+pub Row is Json
+
+pub fn Row.pattern(self, part: Part) -> Pattern { @patterns[Int(part)] }
+
+pub fn Row.symbol(self, airflow: Airflow) -> Str { @symbols[Int(airflow)].trim() }
+
+pub fn Row.fits(self, pose: Pose) -> Bool {
+  Part.all.all(part => @pattern(part).allows(pose.on(part.track)))
+}
+
+// An unknown reading keeps its pose, so that two different gaps in the table aren't taken for one
+// sound.
+pub type Reading = silence | symbol(Text) | unknown(Pose)
+
+pub fn Reading.text(self) -> Str {
+  match self {
+    :silence => " "
+    :symbol(symbol) => symbol
+    :unknown(_) => "?"
+  }
+}
+
+// The highest row that fits decides. That's how a closure at the lips masks one behind it.
+pub fn find_row(rows: [Row], pose: Pose) -> Size? { rows.find_where(row => row.fits(pose)) }
+
+pub fn look_up(rows: [Row], pose: Pose) -> Reading {
+  claim (result is :silence) == (pose == Pose {})
+
+  // No symbol is ever guessed, and a combination that the table lacks is unknown.
+  claim if result is :symbol(shown) {
+    not shown.is_empty()
+      and any row in rows { row.fits(pose) and row.symbol(Airflow.of(pose)) == shown }
+  }
+
+  claim if result is :unknown(missing) { missing == pose }
+
+  // The highest row that fits is always the one that's used.
+  claim every at in 0..rows.size {
+    if pose != Pose {} and rows[at].fits(pose) and not rows[..at].any(row => row.fits(pose)) {
+      cell = rows[at].symbol(Airflow.of(pose))
+      if cell.is_empty() {
+        result is :unknown(_)
+      } else {
+        result is :symbol(shown) and shown == cell
+      }
+    }
+  }
+
+  if pose == Pose {} { return :silence }
+  position = find_row(rows, pose) else return :unknown(pose)
+  symbol = rows[position].symbol(Airflow.of(pose))
+  if symbol.is_empty() { :unknown(pose) } else { :symbol(symbol) }
+}

@@ -1,0 +1,36 @@
+import ./standard_table { standard_rows }
+
+fn shown(made: [Gesture]) -> Text { look_up(standard_rows, Pose.of(made)).text() }
+
+test "the nose and the voice choose the column" {
+  expect shown([:lips_closed]) == "p"
+  expect shown([:lips_closed, :voiced]) == "b"
+  expect shown([:lips_closed, :voiced, :nose_open]) == "m"
+  expect shown([:lips_closed, :nose_open]) == "m̥"
+}
+
+test "a higher row masks a lower one" {
+  both = Pose.of([:lips_closed, :tip_closed])
+  expect look_up(standard_rows, both) == :symbol("p")
+  expect look_up(standard_rows.reversed(), both) == :symbol("t")
+}
+
+test "a blank cell is unknown, and doesn't fall through to the vowel underneath" {
+  expect shown([:tip_grooved, :low_central, :voiced, :nose_open]) == "?"
+}
+
+test "an empty table knows nothing but silence" (pose: Pose) {
+  expect look_up([], pose) == if pose == Pose {} { Reading.silence } else { :unknown(pose) }
+}
+
+test "no standard row is wholly masked by those above it" {
+  for at, row in standard_rows {
+    needed = row.patterns.filter_map(pattern => if pattern is :only(gesture) {
+      some(gesture)
+    } else {
+      none
+    })
+
+    expect find_row(standard_rows, Pose.of(needed)) == at
+  }
+}
