@@ -1,0 +1,78 @@
+// Reads off the sounds that an arrangement makes.
+import ./arrangement { Placed, last_tick, ticks_per_ms }
+import ./stretches { Stretch, append, find_stretches, is_cut_of, reading_at }
+import ./symbols { Row }
+
+pub type Threshold = Int where 5 <= it <= 100
+
+// A sound that lasts this long is written with a length mark.
+pub const long_ms = 200
+
+// A sound is a stretch that lasts long enough to count. The list includes the silences.
+pub fn transcribe(arrangement: [Placed], rows: [Row], threshold_ms: Threshold) -> List<Stretch> {
+  spec least = threshold_ms * ticks_per_ms
+
+  // The gestures hold each sound, without a break, for at least the threshold.
+  claim every sound in result {
+    sound.length() >= least and every time in sound.start..sound.start + least {
+      reading_at(arrangement, rows, time) == sound.reading
+    }
+  }
+
+  // A brief stretch can't make a separate sound by cutting another in two, either.
+  claim every at in 1..result.size { result[at - 1].reading != result[at].reading }
+
+  // No stretch that's long enough is left out.
+  claim every stretch in find_stretches(arrangement, rows) {
+    if stretch.length() >= least {
+      any sound in result { includes(sound, stretch) }
+    }
+  }
+
+  keep_lasting(find_stretches(arrangement, rows), threshold_ms * ticks_per_ms)
+}
+
+spec fn includes(sound: Stretch, stretch: Stretch) -> Bool {
+  sound.reading == stretch.reading and sound.start <= stretch.start and stretch.end <= sound.end
+}
+
+fn keep_lasting(stretches: [Stretch], least: Int) -> List<Stretch> {
+  proved require every at in 1..stretches.size { stretches[at - 1].end == stretches[at].start }
+  proved require every stretch in stretches { stretch.start < stretch.end }
+  claim are_lasting(result, stretches, least)
+
+  var sounds = List<Stretch>()
+  for at, stretch in stretches {
+    invariant are_lasting(sounds, stretches[..at], least)
+    invariant every sound in sounds { at > 0 and sound.start < sound.end <= stretches[at - 1].end }
+
+    if stretch.length() >= least { append(edit sounds, stretch) }
+  }
+
+  sounds
+}
+
+spec fn are_lasting(sounds: [Stretch], stretches: [Stretch], least: Int) -> Bool {
+  every at in 1..sounds.size { sounds[at - 1].reading != sounds[at].reading }
+    and every sound in sounds {
+      any stretch in stretches {
+        stretch.length() >= least and stretch.start == sound.start and includes(sound, stretch)
+      }
+    }
+    and every stretch in stretches {
+      if stretch.length() >= least {
+        any sound in sounds { includes(sound, stretch) }
+      }
+    }
+}
+
+pub fn is_long(sound: Stretch) -> Bool {
+  sound.reading is :symbol(_) and sound.length() >= long_ms * ticks_per_ms
+}
+
+pub fn spell_sound(sound: Stretch) -> Text {
+  if is_long(sound) { "{sound.reading.text()}ː" } else { sound.reading.text() }
+}
+
+// A silence inside the word is written as a space.
+pub fn spell(sounds: [Stretch]) -> Text { sounds.map(spell_sound).join("").trim() }

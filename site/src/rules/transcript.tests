@@ -1,0 +1,58 @@
+import ./gestures { Gesture }
+import ./standard_table { standard_rows }
+
+fn held(gesture: Gesture, start_ms: Int, end_ms: Int) -> Placed {
+  Placed { gesture, start: start_ms * 100, end: end_ms * 100 }
+}
+
+fn heard(arrangement: [Placed], threshold: Threshold = 30) -> Text {
+  spell(transcribe(arrangement, standard_rows, threshold))
+}
+
+const vowel: List<Placed> = [held(:low_central, 100, 290), held(:voiced, 100, 290)]
+
+test "no gestures make no sound" { expect heard([]) == "" }
+
+test "a stretch counts from exactly the threshold" {
+  expect heard(vowel + [held(:lips_closed, 180, 209)]) == "a"
+  expect heard(vowel + [held(:lips_closed, 180, 210)]) == "aba"
+  expect heard(vowel + [held(:lips_closed, 180, 210)], threshold: 31) == "a"
+}
+
+test "brief stretches don't add up to a sound across a break" {
+  expect heard(vowel + [held(:lips_closed, 160, 185), held(:lips_closed, 186, 211)]) == "a"
+}
+
+test "poses that share a symbol are one stretch" {
+  expect heard(vowel + [held(:lips_closed, 160, 200), held(:tip_closed, 180, 200)]) == "aba"
+}
+
+test "an unknown stretch shows only if it lasts" {
+  expect heard(vowel + [held(:tip_grooved, 160, 200), held(:nose_open, 160, 200)]) == "a?a"
+  expect heard(vowel + [held(:tip_grooved, 160, 180), held(:nose_open, 160, 180)]) == "a"
+}
+
+test "long sounds and pauses are marked, right up to the ends of the timeline" {
+  expect heard([held(:tip_grooved, 0, 199), held(:tip_grooved, 500, 700)]) == "s sː"
+}
+
+// These are packed into a short time, so that most of them overlap.
+type Early = Int where 0 <= it <= 120
+
+test "the sounds match those found by listening to every millisecond" (
+  clips: List<(Gesture, Early, Early)>,
+  threshold: Threshold,
+) {
+  arrangement = clips.map(((gesture, start, length)) => held(gesture, start, start + length))
+  readings = List.filled_by(400, ms => reading_at(arrangement, standard_rows, ms * 100))
+  var expected = List<Stretch>(), run = 0
+  for ms, reading in readings {
+    run = if ms > 0 and readings[ms - 1] == reading { run + 1 } else { 1 }
+    if run == threshold and expected.last()?.reading != reading {
+      expected.push(Stretch { reading, start: (ms + 1 - run) * 100, end: 0 })
+    }
+  }
+
+  expect transcribe(arrangement, standard_rows, threshold).map(sound => Stretch { ..sound, end: 0 })
+    == expected
+}
