@@ -1,0 +1,61 @@
+// Proves that the transcription comes only from the gestures.
+import ./arrangement { Placed, Tick, is_made, last_tick, same_gestures_same_pose }
+import ./gestures { Gesture }
+import ./stretches { Stretch, find_stretches, is_cut_of, reading_at }
+import ./symbols { Row }
+import ./transcript { Threshold, transcribe }
+
+// Two arrangements that make the same gestures at the same times give the same sounds. It doesn't
+// matter what order their clips are in, or whether a clip is repeated or cut in two.
+pub proof fn same_gestures_same_sounds(
+  one: [Placed],
+  other: [Placed],
+  rows: [Row],
+  threshold: Threshold,
+) {
+  require every time: Tick {
+    every gesture: Gesture { is_made(one, gesture, time) == is_made(other, gesture, time) }
+  }
+
+  claim transcribe(one, rows, threshold) == transcribe(other, rows, threshold)
+
+  prove every time: Tick { reading_at(one, rows, time) == reading_at(other, rows, time) } by {
+    same_gestures_same_pose(one, time, other, time)
+  }
+
+  first = find_stretches(one, rows)
+  second = find_stretches(other, rows)
+  cuts_agree(first, second, one, rows, min(first.size, second.size))
+}
+
+// There's only one way to cut a timeline, so two cuts agree on their first `count` stretches.
+proof fn cuts_agree(
+  first: [Stretch],
+  second: [Stretch],
+  arrangement: [Placed],
+  rows: [Row],
+  count: Size,
+) {
+  require is_cut_of(first, arrangement, rows, last_tick)
+    and is_cut_of(second, arrangement, rows, last_tick)
+  require count <= first.size and count <= second.size
+  claim every at in 0..count { first[at] == second[at] }
+
+  if count > 0 {
+    cuts_agree(first, second, arrangement, rows, count - 1)
+    (a, b) = (first[count - 1], second[count - 1])
+    prove a.start == b.start
+    prove a.reading == reading_at(arrangement, rows, a.start) == b.reading
+
+    // If either ended sooner, the reading would change in the middle of the other.
+    prove if a.end < last_tick {
+      reading_at(arrangement, rows, first[count].start) != a.reading
+    }
+
+    prove if b.end < last_tick {
+      reading_at(arrangement, rows, second[count].start) != b.reading
+    }
+
+    prove a.end == b.end
+  }
+}
