@@ -1,0 +1,130 @@
+// Well-known sound changes. Their timings are chosen to illustrate, and aren't measurements.
+import ./gestures { Gesture }
+import ./word { Clip, Ms, Span, Word }
+
+pub const examples: List<Word> = [thunder, impar, bon, empty, otto, oro, vida, film]
+
+fn clip(gesture: Gesture, start: Ms, end: Ms, to: (Ms, Ms)? = none) -> Clip {
+  (newer_start, newer_end) = to else (start, end)
+  Clip { gesture, older: Span { start, end }, newer: Span { start: newer_start, end: newer_end } }
+}
+
+const thunder = Word {
+  title: "thunder",
+  note: "Old English þunre had no d. Slide the nose earlier, so that it shuts while the tongue "
+    + "tip is still up, and the end of the n turns into one.",
+  clips: [
+    clip(:lips_rounded, 130, 330),
+    clip(:tip_on_teeth, 60, 170),
+    clip(:tip_closed, 290, 410),
+    clip(:tip_trilled, 410, 500),
+    clip(:high_back, 130, 330),
+    clip(:mid_front, 460, 630),
+    clip(:nose_open, 310, 410, to: (265, 365)),
+    clip(:voiced, 170, 630),
+  ],
+}
+
+const impar = Word {
+  title: "impar",
+  note: "Latin in + pār, “unequal”. The lips close early for the p and cover the n. The tongue "
+    + "tip still makes its closure, but nobody can hear it.",
+  clips: [
+    clip(:lips_closed, 280, 380, to: (170, 380)),
+    clip(:tip_closed, 170, 280),
+    clip(:tip_trilled, 540, 630),
+    clip(:high_front, 60, 210),
+    clip(:low_central, 340, 560),
+    clip(:nose_open, 160, 280),
+    clip(:voiced, 60, 280),
+    clip(:voiced, 380, 630),
+  ],
+}
+
+const bon = Word {
+  title: "bon",
+  note: "In French bon, the nose opens ever earlier while the tongue tip gives up its closure. "
+    + "All that’s left of the n is a nasal vowel.",
+  clips: [
+    clip(:lips_closed, 200, 300),
+    clip(:lips_rounded, 300, 410, to: (300, 490)),
+    clip(:tip_closed, 410, 490, to: (490, 490)),
+    clip(:mid_back, 260, 410, to: (260, 490)),
+    clip(:nose_open, 400, 490, to: (300, 490)),
+    clip(:voiced, 200, 490),
+  ],
+}
+
+const empty = Word {
+  title: "empty",
+  note: "Middle English emti. The nose and the voice switch off for the t before the lips have "
+    + "parted, which leaves a p behind.",
+  clips: [
+    clip(:lips_closed, 220, 350),
+    clip(:tip_closed, 350, 450),
+    clip(:mid_front, 80, 260),
+    clip(:high_front, 410, 600),
+    clip(:nose_open, 205, 350, to: (205, 300)),
+    clip(:voiced, 80, 350, to: (80, 300)),
+    clip(:voiced, 450, 600),
+  ],
+}
+
+const otto = Word {
+  title: "otto",
+  note: "Latin octō, “eight”, became Italian otto. The tongue tip closes earlier and earlier, "
+    + "until the k is made entirely behind it.",
+  clips: [
+    clip(:lips_rounded, 80, 220),
+    clip(:lips_rounded, 410, 600),
+    clip(:tip_closed, 330, 450, to: (220, 450)),
+    clip(:back_closed, 220, 330),
+    clip(:mid_back, 80, 220),
+    clip(:mid_back, 410, 600),
+    clip(:voiced, 80, 220),
+    clip(:voiced, 450, 600),
+  ],
+}
+
+const oro = Word {
+  title: "oro",
+  note: "Latin aurum, “gold”, became Spanish oro. When a and u are made at the same time, the "
+    + "tongue settles between them.",
+  clips: [
+    clip(:lips_rounded, 230, 320, to: (130, 320)),
+    clip(:lips_rounded, 390, 570),
+    clip(:tip_trilled, 320, 420),
+    clip(:low_central, 130, 230, to: (130, 320)),
+    clip(:high_back, 230, 320, to: (130, 320)),
+    clip(:mid_back, 390, 570),
+    clip(:voiced, 130, 570),
+  ],
+}
+
+const vida = Word {
+  title: "vida",
+  note: "Late Latin vita, “life”, became Old Spanish vida. The voice carries on from one vowel "
+    + "to the next, straight through the t.",
+  clips: [
+    clip(:lip_on_teeth, 100, 200),
+    clip(:tip_closed, 340, 440),
+    clip(:high_front, 160, 380),
+    clip(:low_central, 400, 600),
+    clip(:voiced, 100, 340, to: (100, 440)),
+    clip(:voiced, 440, 600),
+  ],
+}
+
+const film = Word {
+  title: "film",
+  note: "In Irish English, film has two syllables. The m comes late, and for a moment the voice"
+    + " sounds through an open mouth.",
+  clips: [
+    clip(:lip_on_teeth, 90, 190),
+    clip(:lips_closed, 400, 530, to: (460, 590)),
+    clip(:tip_lateral, 300, 400),
+    clip(:high_front, 160, 330),
+    clip(:nose_open, 400, 530, to: (460, 590)),
+    clip(:voiced, 190, 530, to: (190, 590)),
+  ],
+}

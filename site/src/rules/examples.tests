@@ -1,0 +1,12 @@
+import ./standard_table { standard_rows }
+import ./transcript { spell, transcribe }
+import ./word { Percent, blend }
+
+fn said_at(percent: Percent) -> List<Text> {
+  examples.map(word => spell(transcribe(blend(word.clips, percent), standard_rows, 30)))
+}
+
+test "each example goes from its older pronunciation to its newer" {
+  expect said_at(0) == ["θunre", "inpar", "bon", "emti", "okto", "auro", "vita", "film"]
+  expect said_at(100) == ["θundre", "impar", "bõ", "empti", "otːo", "oro", "vida", "filəm"]
+}

@@ -1,0 +1,98 @@
+// A word is a set of clips, each of which has an older and a newer place on the timeline.
+import json { Json }
+import ./arrangement { Placed, Tick, ticks_per_ms, timeline_ms }
+import ./gestures { Gesture }
+
+pub type Ms = Int where 0 <= it <= timeline_ms, "Use a whole number from 0 to 700."
+
+// How far a blend has gone from the older arrangement toward the newer.
+pub type Percent = Int where 0 <= it <= 100
+
+pub table Era | label: Str | percent: Percent {
+  older       | "Older"    | 0
+  newer       | "Newer"    | 100
+}
+
+// A span with no length is how a clip is left out of one arrangement. It's the point that the clip
+// grows from, or shrinks to, in a blend.
+pub data Span { start: Ms, end: Ms } where start <= end
+
+pub fn Span.length(self) -> Ms { @end - @start }
+
+// The part of a clip that's being moved.
+pub type Grip = whole | start | end
+
+// Moves a span, or one of its ends, as near to `distance` as there's room for.
+pub fn Span.moved(self, grip: Grip, distance: Int) -> Span {
+  claim if grip == :whole { result.length() == @length() }
+  claim if grip == :start { result.end == @end }
+  claim if grip == :end { result.start == @start }
+
+  match grip {
+    :whole => {
+      shift = distance.clamp(-@start, timeline_ms - @end)
+      Span { start: @start + shift, end: @end + shift }
+    }
+    :start => Span { start: @start + distance.clamp(-@start, @length()), end: @end }
+    :end => Span { start: @start, end: @end + distance.clamp(-@length(), timeline_ms - @end) }
+  }
+}
+
+pub data Clip { gesture: Gesture, older: Span, newer: Span }
+
+// A clip that takes no part in the change.
+pub fn Clip.steady(gesture: Gesture, span: Span) -> Clip {
+  Clip { gesture, older: span, newer: span }
+}
+
+pub fn Clip.is_steady(self) -> Bool { @older == @newer }
+
+pub fn Clip.span(self, era: Era) -> Span {
+  if era == :older { @older } else { @newer }
+}
+
+pub fn Clip.with_span(self, era: Era, span: Span) -> Clip {
+  if era == :older { Clip { ..self, older: span } } else { Clip { ..self, newer: span } }
+}
+
+// The newer arrangement inherits from the older. So a steady clip that's moved in the older one
+// stays steady, and laying out a word doesn't make a sound change by accident.
+pub fn Clip.moved(self, era: Era, grip: Grip, distance: Int) -> Clip {
+  claim if era == :newer { result.older == @older }
+  claim if era == :older {
+    if @is_steady() { result.is_steady() } else { result.newer == @newer }
+  }
+
+  span = @span(era).moved(grip, distance)
+  if era == :older and @is_steady() { Clip.steady(@gesture, span) } else { @with_span(era, span) }
+}
+
+pub fn Clip.placed(self, percent: Percent) -> Placed {
+  claim result.gesture == @gesture and result.start <= result.end
+  claim every era: Era {
+    if percent == era.percent {
+      result.start == @span(era).start * ticks_per_ms
+        and result.end == @span(era).end * ticks_per_ms
+    }
+  }
+
+  Placed {
+    gesture: @gesture,
+    start: between(@older.start, @newer.start, percent),
+    end: between(@older.end, @newer.end, percent),
+  }
+}
+
+// A tick is a hundredth of a millisecond, so weighting by percentages gives ticks.
+fn between(older: Ms, newer: Ms, percent: Percent) -> Tick {
+  claim min(older, newer) * ticks_per_ms <= result <= max(older, newer) * ticks_per_ms
+
+  older * (100 - percent) + newer * percent
+}
+
+pub fn blend(clips: [Clip], percent: Percent) -> List<Placed> {
+  clips.map(clip => clip.placed(percent))
+}
+
+pub data Word { title: Text, note: Text, clips: List<Clip> }
+pub Word is Json
