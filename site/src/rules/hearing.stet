@@ -1,0 +1,37 @@
+// Works out which gestures can be heard, and which are made without leaving a trace.
+import ./arrangement { Placed, Tick, next_edge, pose_at, ticks_per_ms }
+import ./gestures { Gesture, Pose }
+import ./stretches { Stretch, find_stretches }
+import ./symbols { Part, Row, find_row }
+import ./transcript { Threshold }
+
+// Whether the table takes any notice of a gesture that's part of this pose.
+pub fn counts_in(gesture: Gesture, pose: Pose, rows: [Row]) -> Bool {
+  // The nose and the voice always choose the column.
+  part = Part.all.first_where(part => part.track == gesture.track) else return true
+
+  // Every vowel has a share in a blend, but on the other tracks only the tightest gesture counts.
+  if part != :body and pose.on(part.track) != gesture { return false }
+  position = find_row(rows, pose) else return true
+  rows[position].pattern(part) != :anything
+}
+
+pub fn is_heard_in(placed: Placed, stretch: Stretch, arrangement: [Placed], rows: [Row]) -> Bool {
+  var time: Tick = max(placed.start, stretch.start)
+  while time < min(placed.end, stretch.end) {
+    if counts_in(placed.gesture, pose_at(arrangement, time), rows) { return true }
+    time = next_edge(arrangement, time)
+  }
+
+  false
+}
+
+// Says of each gesture whether it's hidden: held long enough to be a sound, but heard in none.
+pub fn find_hidden(arrangement: [Placed], rows: [Row], threshold_ms: Threshold) -> List<Bool> {
+  least = threshold_ms * ticks_per_ms
+  lasting = find_stretches(arrangement, rows).filter(stretch => stretch.length() >= least)
+  arrangement.map(placed => {
+    placed.end - placed.start >= least
+      and not lasting.any(stretch => is_heard_in(placed, stretch, arrangement, rows))
+  })
+}

@@ -1,0 +1,22 @@
+import ./standard_table { standard_rows }
+
+fn held(gesture: Gesture, start_ms: Int, end_ms: Int) -> Placed {
+  Placed { gesture, start: start_ms * 100, end: end_ms * 100 }
+}
+
+test "a closure is hidden once less than the threshold of it is in the clear" {
+  tip = held(:tip_closed, 100, 200)
+  expect find_hidden([tip, held(:lips_closed, 130, 300)], standard_rows, 30) == [false, false]
+  expect find_hidden([tip, held(:lips_closed, 129, 300)], standard_rows, 30) == [true, false]
+}
+
+test "a tighter gesture hides a looser one, but vowels blend" {
+  expect find_hidden([held(:tip_grooved, 0, 90), held(:tip_closed, 0, 90)], standard_rows, 30)
+    == [true, false]
+  expect find_hidden([held(:low_central, 0, 90), held(:high_front, 0, 90)], standard_rows, 30)
+    == [false, false]
+}
+
+test "a gesture that's merely brief isn't hidden" {
+  expect find_hidden([held(:tip_closed, 100, 129)], standard_rows, 30) == [false]
+}
