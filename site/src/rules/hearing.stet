@@ -2,7 +2,7 @@
 import ./arrangement { Placed, Tick, next_edge, pose_at, ticks_per_ms }
 import ./gestures { Gesture, Pose }
 import ./stretches { Stretch, find_stretches }
-import ./symbols { Part, Row, find_row }
+import ./symbols { Part, Row, find_row, look_up }
 import ./transcript { Threshold }
 
 // Whether the table takes any notice of a gesture that's part of this pose.
@@ -19,7 +19,13 @@ pub fn counts_in(gesture: Gesture, pose: Pose, rows: [Row]) -> Bool {
 pub fn is_heard_in(placed: Placed, stretch: Stretch, arrangement: [Placed], rows: [Row]) -> Bool {
   var time: Tick = max(placed.start, stretch.start)
   while time < min(placed.end, stretch.end) {
-    if counts_in(placed.gesture, pose_at(arrangement, time), rows) { return true }
+    pose = pose_at(arrangement, time)
+
+    // A sound can span a brief interruption, and what happens during that isn't heard.
+    if look_up(rows, pose) == stretch.reading and counts_in(placed.gesture, pose, rows) {
+      return true
+    }
+
     time = next_edge(arrangement, time)
   }
 

@@ -1,0 +1,110 @@
+// Says what happened to the sounds between one step of a blend and the next.
+import ./arrangement { Placed, timeline_ms }
+import ./hearing { find_hidden, is_heard_in }
+import ./stretches { Stretch }
+import ./symbols { Row }
+import ./transcript { Threshold, is_long, transcribe }
+import ./word { Clip, Percent, blend }
+
+pub table Kind | label: Str {
+  appears      | "appears"
+  splits       | "splits in two"
+  merges       | "merges"
+  hidden       | "is hidden"
+  lost         | "is lost"
+  lengthens    | "lengthens"
+  shortens     | "shortens"
+}
+
+// `into` is the neighbor that a sound merges into. A pause has no symbol.
+pub data Change { symbol: Text?, kind: Kind, into: Text? = none }
+
+// In one step an edge moves by at most a hundredth of the timeline, which is this many ticks.
+const longest_move = timeline_ms
+
+data Step { arrangement: List<Placed>, sounds: List<Stretch>, hidden: List<Bool> }
+
+fn Step.new(clips: [Clip], percent: Percent, rows: [Row], threshold: Threshold) -> Step {
+  arrangement = blend(clips, percent)
+  var sounds = transcribe(arrangement, rows, threshold)
+
+  // The silences before and after a word aren't part of it.
+  if sounds.last() is some(last) and last.reading is :silence { _ = sounds.pop() }
+  if sounds.first() is some(first) and first.reading is :silence { _ = sounds.remove(0) }
+  Step { hidden: find_hidden(arrangement, rows, threshold), arrangement, sounds }
+}
+
+// The positions of the clips that make a sound. The voice is left out, since most sounds share it.
+fn Step.makers(self, sound: Stretch, rows: [Row]) -> List<Int> {
+  var found = List<Int>()
+  for at, placed in @arrangement {
+    if placed.gesture != :voiced and is_heard_in(placed, sound, @arrangement, rows) {
+      found.push(at)
+    }
+  }
+
+  found
+}
+
+// The changes that arrive at this percentage, in their order in the word.
+pub fn changes_at(
+  clips: [Clip],
+  percent: Percent,
+  rows: [Row],
+  threshold: Threshold,
+) -> List<Change> {
+  if percent == 0 { return [] }
+  earlier = Step(clips, percent - 1, rows, threshold)
+  later = Step(clips, percent, rows, threshold)
+  var changes = List<Change>(), matched = 0
+  for sound in earlier.sounds {
+    skipped = later.sounds[matched..].find_where(other => is_same_sound(sound, other)) else {
+      changes.push(departure(sound, earlier, later, rows))
+      continue
+    }
+
+    for added in later.sounds[matched..matched + skipped] { changes.push(arrival(added, earlier)) }
+    if is_long(sound) != is_long(later.sounds[matched + skipped]) {
+      changes.push(change(sound, if is_long(sound) { :shortens } else { :lengthens }))
+    }
+
+    matched += skipped + 1
+  }
+
+  changes + later.sounds[matched..].map(added => arrival(added, earlier))
+}
+
+fn is_same_sound(one: Stretch, other: Stretch) -> Bool {
+  one.reading == other.reading
+    and one.start < other.end + longest_move
+    and other.start < one.end + longest_move
+}
+
+fn change(sound: Stretch, kind: Kind, into: Stretch? = none) -> Change {
+  symbol: Text? = if sound.reading is :silence { none } else { sound.reading.text() }
+  Change { symbol, kind, into: into.map(other => "{other.reading.text()}") }
+}
+
+fn arrival(sound: Stretch, earlier: Step) -> Change {
+  was_there = earlier.sounds.any(other => is_same_sound(sound, other))
+  change(sound, if was_there { :splits } else { :appears })
+}
+
+// A sound that's gone is hidden if one of its gestures is still made but no longer heard. It has
+// merged if a neighbor carries its gestures on. Otherwise it's simply lost.
+fn departure(sound: Stretch, earlier: Step, later: Step, rows: [Row]) -> Change {
+  if later.sounds.any(other => is_same_sound(sound, other)) {
+    return change(sound, :merges, into: sound)
+  }
+
+  makers = earlier.makers(sound, rows)
+  if makers.any(at => later.hidden[at] and not earlier.hidden[at]) { return change(sound, :hidden) }
+
+  next = later.sounds.count(other => other.start < sound.start)
+  neighbors = later.sounds[max(next - 1, 0)..min(next + 1, later.sounds.size)]
+  shares = neighbors.map(other => (other, later.makers(other, rows).count(at => makers.has(at))))
+  match shares.max_by(((_, shared)) => shared) {
+    some((heir, shared)) if shared > 0 => change(sound, :merges, into: heir)
+    else => change(sound, :lost)
+  }
+}

@@ -1,0 +1,50 @@
+// Follows a blend from the older arrangement to the newer, and divides it into stages.
+import ./stretches { Stretch }
+import ./symbols { Row }
+import ./transcript { Threshold, transcribe }
+import ./word { Clip, blend }
+
+// The sounds at each whole percentage of the blend.
+pub fn follow_blend(clips: [Clip], rows: [Row], threshold: Threshold) -> List<List<Stretch>> {
+  List.filled_by(101, percent => transcribe(blend(clips, percent), rows, threshold))
+}
+
+// The word is spelled the same way from the percentage `first` to `last`, inclusive.
+pub data Stage { key first: Int, last: Int, spelling: Text }
+
+pub fn Stage.has(self, percent: Int) -> Bool { @first <= percent <= @last }
+
+// Whether the stages cover every step once and in order, show its spelling, and each bring a
+// change.
+spec fn are_stages_of(stages: [Stage], spellings: [Text], count: Int) -> Bool {
+  (if stages.is_empty() {
+    count == 0
+  } else {
+    stages[0].first == 0 and stages[stages.size - 1].last == count - 1
+  })
+    and every at in 1..stages.size {
+      stages[at].first == stages[at - 1].last + 1 and stages[at].spelling != stages[at - 1].spelling
+    }
+    and every stage in stages {
+      0 <= stage.first <= stage.last < count
+        and count <= spellings.size
+        and every step in stage.first..=stage.last { spellings[step] == stage.spelling }
+    }
+}
+
+pub fn find_stages(spellings: [Text]) -> List<Stage> {
+  claim are_stages_of(result, spellings, spellings.size)
+
+  var stages = List<Stage>()
+  for step, spelling in spellings {
+    invariant are_stages_of(stages, spellings, step)
+
+    if not stages.is_empty() and stages[stages.size - 1].spelling == spelling {
+      stages[stages.size - 1].last = step
+    } else {
+      stages.push(Stage { first: step, last: step, spelling })
+    }
+  }
+
+  stages
+}
