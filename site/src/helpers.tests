@@ -1,0 +1,6 @@
+// What the page tests read back from the page.
+import test_tabs { BrowserTab, css }
+
+pub fn sounds(tab: BrowserTab) -> Text { tab.texts(css(".sound b")).join(" ") }
+
+pub fn lengths(tab: BrowserTab) -> Text { tab.texts(css(".sound small")).join(" ") }

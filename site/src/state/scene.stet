@@ -1,0 +1,26 @@
+// Where the researcher is looking, in time and in the blend, and what can be heard there.
+import ../rules/arrangement { Tick, pose_at, ticks_per_ms }
+import ../rules/hearing { find_hidden }
+import ../rules/stretches { find_stretches }
+import ../rules/transcript { transcribe }
+import ../rules/word { Ms, Percent, blend }
+import ./store
+
+// The page opens on the d that the first example gains.
+pub var percent: Percent = 100
+pub var time_ms: Ms = 388
+
+pub live clips = store.current.clips
+pub live blended = blend(@clips, @percent)
+pub live sounds = transcribe(@blended, store.rows, store.threshold)
+pub live hidden = find_hidden(@blended, store.rows, store.threshold)
+
+pub live brief_stretches = find_stretches(@blended, store.rows)
+  .filter(stretch => { stretch.length() < store.threshold * ticks_per_ms })
+
+pub live tick: Tick = @time_ms * ticks_per_ms
+pub live pose = pose_at(@blended, @tick)
+
+pub fn blend_to(percent: Percent) { @percent = percent }
+
+pub fn scrub_to(time_ms: Ms) { @time_ms = time_ms }

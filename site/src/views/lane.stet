@@ -1,0 +1,84 @@
+// One track's clips.
+import ../rules/arrangement { Placed }
+import ../rules/gestures { Track }
+import ../rules/word { Clip, Era }
+import ../state/scene
+import ../state/store
+import ./scale { across, whole_ms }
+
+// Gives each of a track's clips a level in the lane, by its position in the word. Clips that could
+// overlap anywhere in the blend get different levels, so that each can be seen and grabbed.
+fn find_levels(clips: [Clip], track: Track) -> Map<Int, Int> {
+  var levels = Map<Int, Int>()
+  for at, clip in clips {
+    if clip.gesture.track != track { continue }
+    var level = 0
+    while levels.any((other, taken) => taken == level and may_overlap(clip, clips[other])) {
+      level += 1
+    }
+
+    levels[at] = level
+  }
+
+  levels
+}
+
+fn may_overlap(one: Clip, other: Clip) -> Bool {
+  not stays_before(one, other) and not stays_before(other, one)
+}
+
+fn stays_before(one: Clip, other: Clip) -> Bool {
+  Era.all.all(era => one.span(era).end <= other.span(era).start)
+}
+
+pub view Lane(track: Track) {
+  live levels = find_levels(store.current.clips, track)
+  live depth = (@levels.values().max() else 0) + 1
+
+  <div
+    class="lane track-{track.name}"
+    role="group"
+    aria-label="{track.label} track"
+    style.--depth={@depth}
+  >
+    for at, level in @levels key at {
+      clip = scene.clips.get(at) else continue
+      for era in Era.all {
+        if not clip.is_steady() and era.percent != scene.percent {
+          <Outline placed={clip.placed(era.percent)} level={level}/>
+        }
+      }
+      <ClipBar at={at} placed={clip.placed(scene.percent)} level={level}/>
+    }
+  </div>
+}
+
+// Shows where a clip comes from, or where it's going.
+view Outline(placed: Placed, level: Int) {
+  <div
+    class="outline"
+    style.left="{across(placed.start)}%"
+    style.width="{across(placed.end - placed.start)}%"
+    style.--level={level}
+  ></div>
+}
+
+view ClipBar(at: Int, placed: Placed, level: Int) {
+  live is_hidden = scene.hidden.get(at) == true
+  live times = "{whole_ms(placed.start)} to {whole_ms(placed.end)} ms"
+
+  <button
+    class="plain clip"
+    class.unheard={@is_hidden}
+    class.absent={placed.start == placed.end}
+    aria-label="{placed.gesture.title()}, {@times}{if @is_hidden { ", hidden" } else { "" }}"
+    style.left="{across(placed.start)}%"
+    style.width="{across(placed.end - placed.start)}%"
+    style.--level={level}
+  >
+    <span class="name">
+      {placed.gesture.label}
+      if @is_hidden { <em>" · hidden"</em> }
+    </span>
+  </button>
+}

@@ -1,0 +1,50 @@
+// The sounds that the gestures make, laid out under them.
+import ../rules/arrangement { pose_at }
+import ../rules/stretches { Stretch }
+import ../rules/symbols { Airflow }
+import ../rules/transcript { spell_sound }
+import ../state/scene
+import ../state/store
+import ./scale { across, main_track, time_under, whole_ms }
+
+pub view SoundStrip() {
+  var is_scrubbing = false
+
+  <div
+    class="strip"
+    role="group"
+    aria-label="Sounds"
+    on.pointerdown={
+      @is_scrubbing = event.button == 0
+      if @is_scrubbing { scene.scrub_to(time_under(event)) }
+    }
+    on.pointermove={if @is_scrubbing { scene.scrub_to(time_under(event)) }}
+    on.pointerup={@is_scrubbing = false}
+    on.pointercancel={@is_scrubbing = false}
+  >
+    for at, sound in scene.sounds key at {
+      if sound.reading is not :silence { <Sound sound={sound}/> }
+    }
+    for at, stretch in scene.brief_stretches key at {
+      <div
+        class="brief"
+        style.left="{across(stretch.start)}%"
+        style.width="{across(stretch.length())}%"
+      ></div>
+    }
+  </div>
+}
+
+view Sound(sound: Stretch) {
+  live pose = pose_at(scene.blended, sound.start)
+
+  <div
+    class="sound track-{main_track(@pose, store.rows).name} airflow-{Airflow.of(@pose).name}"
+    class.unknown={sound.reading is :unknown(_)}
+    style.left="{across(sound.start)}%"
+    style.width="{across(sound.length())}%"
+  >
+    <b class="ipa">{spell_sound(sound)}</b>
+    <small>"{whole_ms(sound.length())}"</small>
+  </div>
+}

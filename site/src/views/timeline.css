@@ -1,0 +1,45 @@
+.timeline {
+  position: relative;
+  display: grid;
+  grid-template-columns: var(--heading-width) minmax(0, 1fr);
+  user-select: none;
+}
+
+.heading, .result, .unit { display: flex; align-items: center; font-size: 0.82rem; }
+.heading { justify-content: space-between; border-top: 1px solid var(--border); }
+.heading > span { color: var(--track-ink); font-weight: 600; line-height: 1.1; }
+.result { margin-top: 8px; font-weight: 600; }
+.unit, .ruler { color: var(--muted-foreground); font-size: 0.72rem; }
+
+.ruler { position: relative; height: 28px; }
+.ruler span { position: absolute; top: 6px; translate: -50%; }
+
+/* The slider overhangs by half a thumb on each side, so that its thumb lines up with the lanes. */
+.ruler input {
+  position: absolute;
+  inset: 0 -8px;
+  width: calc(100% + 16px);
+  max-width: none;
+  height: 100%;
+  margin: 0;
+  appearance: none;
+  background: none;
+  cursor: ew-resize;
+}
+.ruler input::-webkit-slider-thumb {
+  appearance: none;
+  width: 16px;
+  height: 20px;
+  border-radius: 4px 4px 10px 10px;
+  background: var(--foreground);
+}
+.ruler input::-moz-range-thumb {
+  width: 16px;
+  height: 20px;
+  border: 0;
+  border-radius: 4px 4px 10px 10px;
+  background: var(--foreground);
+}
+
+.overlay { position: absolute; inset: 22px 0 56px var(--heading-width); pointer-events: none; }
+.playhead { position: absolute; height: 100%; width: 1.5px; translate: -50%; background: var(--foreground); opacity: 0.6; }
