@@ -8,7 +8,7 @@
   --heading-width: 7.25rem;
 }
 
-body { background: light-dark(#f7f3ec, #171412); }
+:root, body { background: light-dark(#f7f3ec, #171412); }
 
 .ipa { font-family: var(--font-phonetic); font-variant-ligatures: none; }
 
@@ -37,6 +37,8 @@ body { background: light-dark(#f7f3ec, #171412); }
 .masthead { display: flex; flex-wrap: wrap; align-items: center; justify-content: space-between; gap: 0.25rem 1rem; padding: 0.7rem 0; }
 .masthead h1 { display: flex; align-items: center; gap: 0.5rem; font-size: 1.3rem; }
 .masthead h1 svg { color: var(--primary-text); }
+
+[role="tabpanel"] { margin: 0; padding: 0; }
 
 .desk { display: grid; grid-template-columns: minmax(0, 1fr) minmax(18rem, 30%); gap: 1rem; }
 

@@ -1,43 +1,53 @@
 import icons { Icon }
+import widgets/tabs
 import ./state/store
+import ./views/blend { BlendBar, StageList }
 import ./views/timeline { Timeline }
+import ./views/words { Headline, WordTabs }
 
 view Page() {
   <div class="page">
     <header class="masthead">
       <h1><Icon name={icons.speech}/>"Overlapping Speech Gestures"</h1>
     </header>
-    <main class="stack">
-      <nav class="words" aria-label="Words">
-        for at, word in store.saved.words key at {
-          <button
-            class="small"
-            aria-pressed={at == store.saved.open}
-            on.click={store.open_word(at)}
-          >
-            {word.title}
-          </button>
-        }
-      </nav>
-      <div class="desk">
-        <section class="panel" aria-label="Timeline">
-          <Timeline/>
-          <ThresholdField/>
-        </section>
-      </div>
+    <main>
+      <WordTabs/>
+      <tabs.Panel id="words">
+        <Headline/>
+        <Desk/>
+      </tabs.Panel>
     </main>
   </div>
 }
 
+view Desk() {
+  <div class="desk">
+    <section class="panel" aria-label="Timeline">
+      <BlendBar/>
+      <Timeline/>
+      <ThresholdField/>
+    </section>
+    <section class="panel">
+      <h2>"Stages"</h2>
+      <StageList/>
+    </section>
+  </div>
+}
+
 view ThresholdField() {
-  <label>
-    "Shortest sound"
+  <div class="threshold">
+    <label for="threshold">"Shortest sound"</label>
     <input
+      id="threshold"
       type="range"
       min="5"
       max="100"
       value={store.threshold}
       on.input={store.set_threshold(value)}
     />
-  </label>
+    <p class="hint">
+      <b class="number">"{store.threshold} ms"</b>
+      " · Shorter stretches are hatched, and don’t count."
+    </p>
+  </div>
 }

@@ -14,7 +14,8 @@
 .ruler { position: relative; height: 28px; }
 .ruler span { position: absolute; top: 6px; translate: -50%; }
 
-/* The slider overhangs by half a thumb on each side, so that its thumb lines up with the lanes. */
+/* An unseen slider gives the playhead its pointer, touch and keys. It overhangs by half a thumb on
+   each side, so that it lines up with the lanes. */
 .ruler input {
   position: absolute;
   inset: 0 -8px;
@@ -22,24 +23,18 @@
   max-width: none;
   height: 100%;
   margin: 0;
-  appearance: none;
-  background: none;
+  opacity: 0;
   cursor: ew-resize;
-}
-.ruler input::-webkit-slider-thumb {
-  appearance: none;
-  width: 16px;
-  height: 20px;
-  border-radius: 4px 4px 10px 10px;
-  background: var(--foreground);
-}
-.ruler input::-moz-range-thumb {
-  width: 16px;
-  height: 20px;
-  border: 0;
-  border-radius: 4px 4px 10px 10px;
-  background: var(--foreground);
 }
 
 .overlay { position: absolute; inset: 22px 0 56px var(--heading-width); pointer-events: none; }
-.playhead { position: absolute; height: 100%; width: 1.5px; translate: -50%; background: var(--foreground); opacity: 0.6; }
+.playhead { position: absolute; height: 100%; width: 1px; background: var(--foreground); }
+.playhead::before {
+  content: "";
+  position: absolute;
+  inset: -17px -6px auto;
+  height: 19px;
+  border-radius: 4px 4px 9px 9px;
+  background: inherit;
+}
+.timeline:has(.ruler input:focus-visible) .playhead::before { outline: 2px solid var(--ring); outline-offset: 2px; }

@@ -1,0 +1,52 @@
+.blend { display: flex; flex-wrap: wrap; align-items: center; gap: 0.25rem 0.6rem; }
+.era[aria-pressed="true"] { background: var(--primary); color: var(--primary-foreground); }
+.percent { width: 2.4rem; color: var(--muted-foreground); font-size: 0.85rem; }
+.play { min-width: 10rem; }
+
+.slider { display: grid; flex: 1; min-width: 10rem; }
+.slider input { width: 100%; margin: 0; }
+
+.band { display: flex; gap: 2px; min-width: 0; margin: 0 8px -6px; }
+.band span {
+  flex-basis: 0;
+  min-width: 0;
+  height: 1.6rem;
+  overflow: hidden;
+  border-radius: 5px;
+  background: var(--muted);
+  color: var(--muted-foreground);
+  font-size: 1.05rem;
+  line-height: 1.6rem;
+  text-align: center;
+  text-overflow: ellipsis;
+  white-space: nowrap;
+}
+.band .current { background: color-mix(in oklab, var(--primary) 16%, var(--card)); color: var(--foreground); }
+
+.stages { display: grid; gap: 0.35rem; max-height: 22rem; margin: 0; padding: 2px; overflow-y: auto; list-style: none; }
+
+.stage {
+  display: grid;
+  grid-template-columns: 1fr auto;
+  align-items: baseline;
+  gap: 0.2rem 0.5rem;
+  width: 100%;
+  padding: 0.4rem 0.75rem 0.5rem;
+  border: 1px solid var(--border);
+  border-radius: 9px;
+  text-align: start;
+}
+.stage[aria-current="true"] { border-color: var(--primary); background: color-mix(in oklab, var(--primary) 6%, var(--card)); }
+.stage b { font-size: 1.4rem; font-weight: 400; line-height: 1.25; overflow-wrap: anywhere; }
+.range { color: var(--muted-foreground); font-size: 0.8rem; }
+
+.changes { display: flex; flex-wrap: wrap; grid-column: 1 / -1; gap: 0.25rem; font-size: 0.85rem; }
+.change { --tone: #8a8580; padding: 0 0.5rem; border-radius: 1rem; background: color-mix(in oklab, var(--tone) 24%, var(--card)); }
+.kind-appears, .kind-splits { --tone: #2fa35c; }
+.kind-merges { --tone: #4688e0; }
+.kind-hidden { --tone: #9a6bd6; }
+.kind-lost { --tone: #e0527a; }
+
+@media (max-width: 40rem) {
+  .play { flex: 1; }
+}
