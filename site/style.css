@@ -52,7 +52,7 @@
   border-radius: 14px;
   background: var(--card);
 }
-.panel h2 { font-size: 1.25rem; }
+.panel h2 { margin: 0; font-family: var(--font-heading); font-size: 1.35rem; }
 .hint { color: var(--muted-foreground); font-size: 0.85rem; }
 
 @media (max-width: 60rem) {

@@ -2,6 +2,7 @@ import icons { Icon }
 import widgets/tabs
 import ./state/store
 import ./views/blend { BlendBar, StageList }
+import ./views/side_view { Readout, SideView }
 import ./views/timeline { Timeline }
 import ./views/words { Headline, WordTabs }
 
@@ -26,6 +27,10 @@ view Desk() {
       <BlendBar/>
       <Timeline/>
       <ThresholdField/>
+    </section>
+    <section class="panel" aria-label="Mouth">
+      <SideView/>
+      <Readout/>
     </section>
     <section class="panel">
       <h2>"Stages"</h2>

@@ -1,5 +1,5 @@
 .blend { display: flex; flex-wrap: wrap; align-items: center; gap: 0.25rem 0.6rem; }
-.era[aria-pressed="true"] { background: var(--primary); color: var(--primary-foreground); }
+.era[aria-pressed="true"] { background: var(--primary-text); color: var(--card); }
 .percent { width: 2.4rem; color: var(--muted-foreground); font-size: 0.85rem; }
 .play { min-width: 10rem; }
 
@@ -21,7 +21,7 @@
   text-overflow: ellipsis;
   white-space: nowrap;
 }
-.band .current { background: color-mix(in oklab, var(--primary) 16%, var(--card)); color: var(--foreground); }
+.band .current { background: color-mix(in oklab, var(--primary-text) 16%, var(--card)); color: var(--foreground); }
 
 .stages { display: grid; gap: 0.35rem; max-height: 22rem; margin: 0; padding: 2px; overflow-y: auto; list-style: none; }
 
@@ -36,7 +36,7 @@
   border-radius: 9px;
   text-align: start;
 }
-.stage[aria-current="true"] { border-color: var(--primary); background: color-mix(in oklab, var(--primary) 6%, var(--card)); }
+.stage[aria-current="true"] { border-color: var(--primary-text); background: color-mix(in oklab, var(--primary-text) 6%, var(--card)); }
 .stage b { font-size: 1.4rem; font-weight: 400; line-height: 1.25; overflow-wrap: anywhere; }
 .range { color: var(--muted-foreground); font-size: 0.8rem; }
 
