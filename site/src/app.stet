@@ -1,16 +1,15 @@
-import icons { Icon }
 import widgets/tabs
+import widgets/toasts
 import ./state/store
 import ./views/blend { BlendBar, StageList }
+import ./views/masthead { Masthead, run_shortcut }
 import ./views/side_view { Readout, SideView }
 import ./views/timeline { Timeline }
 import ./views/words { Headline, WordTabs }
 
 view Page() {
-  <div class="page">
-    <header class="masthead">
-      <h1><Icon name={icons.speech}/>"Overlapping Speech Gestures"</h1>
-    </header>
+  <div class="page" on.keydown={run_shortcut(event)}>
+    <Masthead/>
     <main>
       <WordTabs/>
       <tabs.Panel id="words">
@@ -18,6 +17,7 @@ view Page() {
         <Desk/>
       </tabs.Panel>
     </main>
+    <toasts.ToastList/>
   </div>
 }
 

@@ -5,13 +5,14 @@ import ../rules/stages { find_stages, follow_blend }
 import ../rules/stretches { find_stretches }
 import ../rules/transcript { spell }
 import ../rules/word { Ms, Percent, blend }
+import ./editor
 import ./store
 
 // The page opens on the d that the first example gains.
 pub var percent: Percent = 100
 pub var time_ms: Ms = 388
 
-pub live clips = store.current.clips
+pub live clips = editor.clips
 pub live steps = follow_blend(@clips, store.rows, store.threshold)
 pub live spellings = @steps.map(step => spell(step))
 pub live history = find_stages(@spellings)

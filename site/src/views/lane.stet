@@ -4,7 +4,8 @@ import ../rules/gestures { Track }
 import ../rules/word { Clip, Era }
 import ../state/scene
 import ../state/store
-import ./scale { across, whole_ms }
+import ./clip_bar { ClipBar }
+import ./scale { across }
 
 // Gives each of a track's clips a level in the lane, by its position in the word. Clips that could
 // overlap anywhere in the blend get different levels, so that each can be seen and grabbed.
@@ -61,24 +62,4 @@ view Outline(placed: Placed, level: Int) {
     style.width="{across(placed.end - placed.start)}%"
     style.--level={level}
   ></div>
-}
-
-view ClipBar(at: Int, placed: Placed, level: Int) {
-  live is_hidden = scene.hidden.get(at) == true
-  live times = "{whole_ms(placed.start)} to {whole_ms(placed.end)} ms"
-
-  <button
-    class="plain clip"
-    class.unheard={@is_hidden}
-    class.absent={placed.start == placed.end}
-    aria-label="{placed.gesture.title()}, {@times}{if @is_hidden { ", hidden" } else { "" }}"
-    style.left="{across(placed.start)}%"
-    style.width="{across(placed.end - placed.start)}%"
-    style.--level={level}
-  >
-    <span class="name">
-      {placed.gesture.label}
-      if @is_hidden { <em>" · hidden"</em> }
-    </span>
-  </button>
 }
