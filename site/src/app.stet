@@ -2,6 +2,7 @@ import widgets/tabs
 import widgets/toasts
 import ./state/store
 import ./views/blend { BlendBar, StageList }
+import ./views/inspector { Inspector }
 import ./views/masthead { Masthead, run_shortcut }
 import ./views/side_view { Readout, SideView }
 import ./views/timeline { Timeline }
@@ -27,6 +28,7 @@ view Desk() {
       <BlendBar/>
       <Timeline/>
       <ThresholdField/>
+      <Inspector/>
     </section>
     <section class="panel" aria-label="Mouth">
       <SideView/>

@@ -19,6 +19,9 @@ pub data Span { start: Ms, end: Ms } where start <= end
 
 pub fn Span.length(self) -> Ms { @end - @start }
 
+// Clips move in steps of this size, which makes it easy to line up their edges.
+pub const step_ms = 5
+
 // The part of a clip that's being moved.
 pub type Grip = whole | start | end
 
@@ -43,6 +46,14 @@ pub data Clip { gesture: Gesture, older: Span, newer: Span }
 // A clip that takes no part in the change.
 pub fn Clip.steady(gesture: Gesture, span: Span) -> Clip {
   Clip { gesture, older: span, newer: span }
+}
+
+// A new clip is centered on `time`. One that's added to the older arrangement is inherited by the
+// newer, and one that's added to the newer grows out of nothing.
+pub fn Clip.new(gesture: Gesture, time: Ms, era: Era) -> Clip {
+  span = Span { start: 0, end: 100 }.moved(:whole, time - time % step_ms - 50)
+  middle = Span { start: span.start + 50, end: span.start + 50 }
+  Clip { gesture, older: if era == :older { span } else { middle }, newer: span }
 }
 
 pub fn Clip.is_steady(self) -> Bool { @older == @newer }

@@ -1,10 +1,11 @@
 // Where the researcher is looking, in time and in the blend, and what can be heard there.
+import widgets/toasts
 import ../rules/arrangement { Tick, pose_at, ticks_per_ms }
 import ../rules/hearing { find_hidden }
 import ../rules/stages { find_stages, follow_blend }
 import ../rules/stretches { find_stretches }
 import ../rules/transcript { spell }
-import ../rules/word { Ms, Percent, blend }
+import ../rules/word { Era, Ms, Percent, blend }
 import ./editor
 import ./store
 
@@ -42,3 +43,18 @@ pub action play_change() {
 }
 
 pub fn scrub_to(time_ms: Ms) { @time_ms = time_ms }
+
+// A blend is worked out from its two ends, so only those can be edited.
+pub fn editable_era() -> Era? {
+  era = Era.all.first_where(it => it.percent == @percent)
+  if era is none { explain_blend() }
+  era
+}
+
+// This waits for its notice to go, so that a key that's held down doesn't pile them up.
+action explain_blend() {
+  skip if running
+
+  toasts.show("This is a blend. Choose Older or Newer to change its clips.", duration: 4s)
+  await sleep(4s)
+}

@@ -3,7 +3,7 @@ import storage
 import extra/undo { History }
 import ../rules/notebook { Notebook }
 import ../rules/transcript { Threshold }
-import ../rules/word { Clip }
+import ../rules/word { Clip, Word }
 
 live slot = storage.slot("notebook", Notebook(), on.outside_change: accept_outside_change())
 
@@ -63,7 +63,18 @@ pub fn set_threshold(threshold: Threshold) {
 }
 
 pub fn set_clip(position: Size, clip: Clip, source: Text? = none) {
+  change_word(word => word.clips[position] = clip, source: source)
+}
+
+pub fn add_clip(clip: Clip) { change_word(word => word.clips.push(clip)) }
+
+pub fn remove_clip(position: Size) {
+  change_word(word => { _ = word.clips.remove(position) })
+  begin_edition()
+}
+
+fn change_word(change: fn(edit Word), source: Text? = none) {
   var next = copy @saved
-  next.words[next.open].clips[position] = clip
+  change(edit next.words[@saved.open])
   save(next, source: source)
 }

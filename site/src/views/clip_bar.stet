@@ -1,15 +1,12 @@
 // A clip on the timeline, which is slid or stretched by a pointer or by the arrow keys.
 import page
 import extra/sortable/dragging
-import widgets/toasts
 import ../rules/arrangement { Placed, timeline_ms }
-import ../rules/word { Era, Grip }
+import ../rules/word { Grip, step_ms }
 import ../state/editor
 import ../state/scene
+import ../state/store
 import ./scale { across, whole_ms }
-
-// Clips move in steps of this size, which makes it easy to line up their edges.
-const step_ms = 5
 
 pub view ClipBar(at: Size, placed: Placed, level: Int) {
   var pressed_x = 0.0
@@ -17,15 +14,20 @@ pub view ClipBar(at: Size, placed: Placed, level: Int) {
   live is_hidden = scene.hidden.get(at) == true
   live times = "{whole_ms(placed.start)} to {whole_ms(placed.end)} ms"
   live drag = dragging.drag<Grip>(
-    on.lift: if editable_era() is some(era) { editor.lift(at, era, value) },
+    on.lift: lift(value),
     on.follow: follow(),
     on.drop: editor.drop(),
     on.cancel: editor.cancel_drag(),
   )
 
+  // A press doesn't choose the clip yet, since that would remove a field before it had been saved.
   fn press(event: PointerEvent) {
-    editor.choose(at)
     if @drag.begin(grip_under(event), event.handle, on_handle: true) { @pressed_x = event.client_x }
+  }
+
+  fn lift(grip: Grip) {
+    editor.choose(at)
+    if scene.editable_era() is some(era) { editor.lift(at, era, grip) }
   }
 
   fn follow() {
@@ -35,7 +37,6 @@ pub view ClipBar(at: Size, placed: Placed, level: Int) {
   }
 
   <button
-    id="clip-{at}"
     class="plain clip"
     class.unheard={@is_hidden}
     class.absent={placed.start == placed.end}
@@ -64,27 +65,20 @@ fn move_by_key(at: Size, event: KeyEvent) {
   distance = match event.key {
     "ArrowLeft" => -step_ms
     "ArrowRight" => step_ms
+    "Delete" | "Backspace" => return remove(at)
     else => return
   }
 
   event.prevent_default()
   editor.choose(at)
-  if editable_era() is some(era) {
+  if scene.editable_era() is some(era) {
     editor.nudge(at, era, if event.shift { :end } else { :whole }, distance)
   }
 }
 
-// A blend is worked out from its two ends, so only those can be edited.
-fn editable_era() -> Era? {
-  era = Era.all.first_where(it => it.percent == scene.percent)
-  if era is none { explain_blend() }
-  era
-}
-
-// This waits for its notice to go, so that a key that's held down doesn't pile them up.
-action explain_blend() {
-  skip if running
-
-  toasts.show("This is a blend. Choose Older or Newer to move a clip.", duration: 4s)
-  await sleep(4s)
+// The focus leaves first. Otherwise the next clip would inherit it, and a held key would delete
+// that too.
+pub fn remove(at: Size) {
+  Window.focus("timeline")
+  store.remove_clip(at)
 }

@@ -2,6 +2,7 @@
   position: relative;
   display: grid;
   grid-template-columns: var(--heading-width) minmax(0, 1fr);
+  outline: none;
   user-select: none;
 }
 

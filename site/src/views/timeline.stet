@@ -1,23 +1,45 @@
 // The gestural score: a ruler, a lane for each track, and the sounds that they make.
+import icons { Icon }
+import widgets/menus
 import ../rules/arrangement { ticks_per_ms, timeline_ms }
-import ../rules/gestures { Track }
+import ../rules/gestures { Gesture, Track }
+import ../rules/word { Clip }
+import ../state/editor
 import ../state/scene
+import ../state/store
 import ./lane { Lane }
 import ./scale { across }
 import ./sound_strip { SoundStrip }
 
 pub view Timeline() {
-  <div class="timeline">
+  <div id="timeline" class="timeline" tabindex="-1">
     <span class="unit">"ms"</span>
     <Ruler/>
     for track in Track.all {
-      <div class="heading track-{track.name}"><span>{track.label}</span></div>
+      <div class="heading track-{track.name}">
+        <span>{track.label}</span><AddMenu track={track}/>
+      </div>
       <Lane track={track}/>
     }
     <div class="result">"Sounds"</div>
     <SoundStrip/>
     <div class="overlay"><div class="playhead" style.left="{across(scene.tick)}%"></div></div>
   </div>
+}
+
+view AddMenu(track: Track) {
+  <menus.Menu class="ghost icon small" aria-label="Add to {track.label}">
+    view label() { <Icon name={icons.plus}/> }
+    for gesture in track.gestures() {
+      <menus.MenuItem on.click={add_at_playhead(gesture)}>{gesture.title()}</menus.MenuItem>
+    }
+  </menus.Menu>
+}
+
+fn add_at_playhead(gesture: Gesture) {
+  era = scene.editable_era() else return
+  store.add_clip(Clip(gesture, scene.time_ms, era))
+  editor.choose(store.current.clips.size - 1)
 }
 
 view Ruler() {

@@ -1,0 +1,66 @@
+import test_tabs { css, open_tab }
+import ../helpers { headline, label }
+
+with test_tabs
+
+const nose = ".track-nose .clip"
+
+test "typed times change one arrangement, and the newer can be matched to the older" {
+  tab = open_tab("/")
+  tab.click(css(nose))
+  expect tab.value("Older start") == "310" and tab.value("Newer end") == "365"
+  tab.type("Older end", "350")
+  tab.press("enter")
+  expect headline(tab) == "[θundre] → [θundre]" and label(tab, nose) == "Nose open, 265 to 365 ms"
+  tab.click("Match older")
+  expect label(tab, nose) == "Nose open, 310 to 350 ms"
+}
+
+test "a time that's off the timeline is refused, and one past the other end pushes it" {
+  tab = open_tab("/")
+  tab.click(css(nose))
+  for mistake in ["701", "-1", "soon", ""] {
+    tab.type("Newer start", mistake)
+    tab.press("enter")
+    expect label(tab, nose) == "Nose open, 265 to 365 ms"
+  }
+
+  tab.type("Newer start", "500")
+  tab.press("enter")
+  expect label(tab, ".absent") == "Nose open, 500 to 500 ms"
+}
+
+test "a time that's typed just before choosing another clip goes to the first clip" {
+  tab = open_tab("/")
+  tab.click(css(nose))
+  tab.type("Newer end", "400")
+  tab.click(css(".track-voice .clip"))
+  expect label(tab, nose) == "Nose open, 265 to 400 ms" and tab.value("Newer end") == "630"
+}
+
+test "a clip's gesture can be changed" {
+  tab = open_tab("/")
+  tab.click("Tongue tip on teeth, 60 to 170 ms")
+  tab.type("Gesture", "grooved")
+  expect headline(tab) == "[sunre] → [sundre]"
+}
+
+test "a clip that's added to the newer arrangement is new, and one added to the older is inherited" {
+  tab = open_tab("/")
+  tab.type("Playhead", "700")
+  tab.click("Add to Lips")
+  tab.click("Lips closed")
+  expect headline(tab) == "[θunre] → [θundrebp]" and tab.value("Newer start") == "600"
+  tab.click("Delete clip")
+  tab.click("Older")
+  tab.click("Add to Lips")
+  tab.click("Lips closed")
+  expect headline(tab) == "[θunrebp] → [θundrebp]"
+}
+
+test "pressing Delete twice deletes one clip" {
+  tab = open_tab("/")
+  tab.press_in("Tongue tip on teeth, 60 to 170 ms", "delete")
+  tab.press("delete")
+  expect tab.texts(css(".track-tip .clip")) == ["closed", "trilled"]
+}
