@@ -2,6 +2,7 @@ import widgets/tabs
 import widgets/toasts
 import ./state/store
 import ./views/blend { BlendBar, StageList }
+import ./views/change_map { ChangeMap }
 import ./views/inspector { Inspector }
 import ./views/masthead { Masthead, run_shortcut }
 import ./views/side_view { Readout, SideView }
@@ -33,6 +34,13 @@ view Desk() {
     <section class="panel" aria-label="Mouth">
       <SideView/>
       <Readout/>
+    </section>
+    <section class="panel">
+      <h2>"The whole change"</h2>
+      <ChangeMap/>
+      <p class="hint">
+        "Each line across is one step of the blend. Press anywhere to go to that moment."
+      </p>
     </section>
     <section class="panel">
       <h2>"Stages"</h2>

@@ -74,7 +74,8 @@ pub fn changes_at(
   changes + later.sounds[matched..].map(added => arrival(added, earlier))
 }
 
-fn is_same_sound(one: Stretch, other: Stretch) -> Bool {
+// Whether two sounds, from steps that are next to each other, are one sound that has moved.
+pub fn is_same_sound(one: Stretch, other: Stretch) -> Bool {
   one.reading == other.reading
     and one.start < other.end + longest_move
     and other.start < one.end + longest_move

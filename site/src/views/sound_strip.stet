@@ -6,21 +6,14 @@ import ../rules/transcript { spell_sound }
 import ../state/scene
 import ../state/store
 import ./scale { across, main_track, time_under, whole_ms }
+import ./scrubber { Scrubber }
 
 pub view SoundStrip() {
-  var is_scrubbing = false
-
-  <div
+  <Scrubber
     class="strip"
     role="group"
     aria-label="Sounds"
-    on.pointerdown={
-      @is_scrubbing = event.button == 0
-      if @is_scrubbing { scene.scrub_to(time_under(event)) }
-    }
-    on.pointermove={if @is_scrubbing { scene.scrub_to(time_under(event)) }}
-    on.pointerup={@is_scrubbing = false}
-    on.pointercancel={@is_scrubbing = false}
+    on.scrub={scene.scrub_to(time_under(value))}
   >
     for at, sound in scene.sounds key at {
       if sound.reading is not :silence { <Sound sound={sound}/> }
@@ -32,7 +25,7 @@ pub view SoundStrip() {
         style.width="{across(stretch.length())}%"
       ></div>
     }
-  </div>
+  </Scrubber>
 }
 
 view Sound(sound: Stretch) {
