@@ -6,6 +6,7 @@ import ./views/change_map { ChangeMap }
 import ./views/inspector { Inspector }
 import ./views/masthead { Masthead, run_shortcut }
 import ./views/side_view { Readout, SideView }
+import ./views/symbol_table { SymbolTable }
 import ./views/timeline { Timeline }
 import ./views/words { Headline, WordTabs }
 
@@ -46,6 +47,7 @@ view Desk() {
       <h2>"Stages"</h2>
       <StageList/>
     </section>
+    <section class="panel full-width"><SymbolTable/></section>
   </div>
 }
 

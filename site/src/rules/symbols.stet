@@ -92,3 +92,28 @@ pub fn look_up(rows: [Row], pose: Pose) -> Reading {
   symbol = rows[position].symbol(Airflow.of(pose))
   if symbol.is_empty() { :unknown(pose) } else { :symbol(symbol) }
 }
+
+// A row for just this shape of the mouth. It starts with the symbols that the shape already has.
+pub fn row_for(rows: [Row], pose: Pose) -> Row {
+  symbols: [Text; 4] = if find_row(rows, pose) is some(at) {
+    rows[at].symbols
+  } else {
+    ["", "", "", ""]
+  }
+
+  Row {
+    patterns: [exactly(pose.lips), exactly(pose.tip), exactly(pose.back), exactly(pose.body)],
+    symbols,
+  }
+}
+
+fn exactly(held: Gesture?) -> Pattern {
+  if held is some(gesture) { :only(gesture) } else { :at_rest }
+}
+
+// Fills in the cell that a pose is looked up in, and adds a row for it if none fits.
+pub fn name_pose(edit rows: List<Row>, pose: Pose, symbol: Str) {
+  position = find_row(rows, pose) else rows.size
+  if position == rows.size { rows.push(row_for([], pose)) }
+  rows[position].symbols[Int(Airflow.of(pose))] = symbol
+}

@@ -34,3 +34,16 @@ test "no standard row is wholly masked by those above it" {
     expect find_row(standard_rows, Pose.of(needed)) == at
   }
 }
+
+test "a pose that has been named is read by that name" (made: List<Gesture>, is_standard: Bool) {
+  var rows: List<Row> = if is_standard { standard_rows } else { [] }
+  name_pose(edit rows, Pose.of(made), "ʘ")
+  expect made.is_empty() or look_up(rows, Pose.of(made)) == :symbol("ʘ")
+}
+
+test "a new row changes no reading until it's edited" (made: List<Gesture>, more: List<Gesture>) {
+  rows = [row_for(standard_rows, Pose.of(made))] + standard_rows
+  for pose in [Pose.of(made), Pose.of(made + more)] {
+    expect look_up(rows, pose) == look_up(standard_rows, pose)
+  }
+}

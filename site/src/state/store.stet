@@ -2,6 +2,7 @@
 import storage
 import extra/undo { History }
 import ../rules/notebook { Notebook }
+import ../rules/symbols { Row }
 import ../rules/transcript { Threshold }
 import ../rules/word { Clip, Word }
 
@@ -76,5 +77,11 @@ pub fn remove_clip(position: Size) {
 fn change_word(change: fn(edit Word), source: Text? = none) {
   var next = copy @saved
   change(edit next.words[@saved.open])
+  save(next, source: source)
+}
+
+pub fn change_rows(change: fn(edit List<Row>), source: Text? = none) {
+  var next = copy @saved
+  change(edit next.rows)
   save(next, source: source)
 }

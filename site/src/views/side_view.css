@@ -33,3 +33,6 @@ text { fill: var(--foreground); font-size: 13px; font-style: italic; opacity: 0.
   text-align: center;
 }
 .readout .faint { opacity: 0.4; }
+
+.naming { display: flex; flex-direction: row; align-items: center; gap: 0.4rem; margin-top: 0.3rem; }
+.naming input { width: 3.5rem; text-align: center; }

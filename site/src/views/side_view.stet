@@ -2,7 +2,7 @@
 import ../mouth/outlines
 import ../mouth/shape { shape_at }
 import ../rules/gestures { Pose, Track }
-import ../rules/symbols { look_up }
+import ../rules/symbols { look_up, name_pose }
 import ../state/scene
 import ../state/store
 import ./scale { whole_ms }
@@ -76,8 +76,29 @@ pub view Readout() {
         <p class="hint">"At {whole_ms(stretch.length())} ms, this is too brief to count."</p>
       }
       if @reading is :unknown(_) {
-        <p class="hint">"Unknown: the table has no symbol for this."</p>
+        <p class="hint">"Unknown: it isn’t in the table."</p>
+        <NamingForm key={@made.join(" ")}/>
       }
     </div>
   </div>
+}
+
+view NamingForm() {
+  var symbol = ""
+
+  fn add() {
+    (pose, typed) = (scene.pose, @symbol)
+    store.change_rows(rows => name_pose(edit rows, pose, typed))
+  }
+
+  <form class="naming" on.submit={add()}>
+    <input
+      class="ipa"
+      aria-label="Symbol for this sound"
+      maxlength="8"
+      autocapitalize="off"
+      value={edit @symbol}
+    />
+    <button class="small" disabled={@symbol.is_blank()}>"Add to the table"</button>
+  </form>
 }

@@ -1,0 +1,46 @@
+import test_tabs { css, open_tab }
+import ../helpers { headline, label, sounds }
+
+with test_tabs
+
+test "editing the cell that's in use changes the transcription, and blanking it gives unknown" {
+  tab = open_tab("/")
+  expect label(tab, ".in-use") == "Row 2, Voiced"
+  tab.type("Row 2, Voiced", "d̪")
+  expect headline(tab) == "[θunre] → [θund̪re]"
+  tab.type("Row 2, Voiced", " ")
+  expect sounds(tab) == "θ u n ? r e" and tab.texts(css(".change")) == ["[?] appears"]
+  tab.click("Undo")
+  expect sounds(tab) == "θ u n d r e" and tab.value("Row 2, Voiced") == "d"
+}
+
+test "an unknown sound can be named where it's shown" {
+  tab = open_tab("/")
+  tab.click("Delete row 2")
+  expect sounds(tab) == "θ u ũ ? ? r e" and tab.is_disabled("Add to the table")
+  tab.type("Symbol for this sound", "D")
+  tab.click("Add to the table")
+  expect sounds(tab) == "θ u ũ ? D r e"
+  tab.click("Restore the table")
+  expect sounds(tab) == "θ u n d r e"
+}
+
+test "the order of the rows decides which closure is heard" {
+  tab = open_tab("/")
+  tab.click("impar")
+  tab.click("Lower row 1")
+  expect headline(tab) == "[inpar] → [inpar]" and tab.is_focused("Lower row 2")
+  tab.click("Raise row 2")
+  expect headline(tab) == "[inpar] → [impar]"
+}
+
+test "a row for the playhead singles out one shape of the mouth, until it's widened" {
+  tab = open_tab("/")
+  tab.type("Playhead", "480")
+  tab.click("Add a row for the playhead")
+  expect sounds(tab) == "θ u n d r e"
+  tab.type("Row 1, Voiced", "rʲ")
+  expect sounds(tab) == "θ u n d r rʲ e"
+  tab.type("Row 1, Tongue body", "any")
+  expect sounds(tab) == "θ u n d rʲ e"
+}
