@@ -1,3 +1,4 @@
+.words { display: grid; grid-template-columns: minmax(0, 1fr) auto; align-items: center; gap: 0.75rem; }
 .full-width { grid-column: 1 / -1; }
 
 .threshold { display: flex; flex-wrap: wrap; align-items: center; }

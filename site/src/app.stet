@@ -8,13 +8,13 @@ import ./views/masthead { Masthead, run_shortcut }
 import ./views/side_view { Readout, SideView }
 import ./views/symbol_table { SymbolTable }
 import ./views/timeline { Timeline }
-import ./views/words { Headline, WordTabs }
+import ./views/words { Headline, WordButtons, WordTabs }
 
 view Page() {
   <div class="page" on.keydown={run_shortcut(event)}>
     <Masthead/>
     <main>
-      <WordTabs/>
+      <div class="words"><WordTabs/><WordButtons/></div>
       <tabs.Panel id="words">
         <Headline/>
         <Desk/>

@@ -85,3 +85,24 @@ pub fn change_rows(change: fn(edit List<Row>), source: Text? = none) {
   change(edit next.rows)
   save(next, source: source)
 }
+
+pub fn add_word(word: Word) {
+  replace_all(Notebook { ..@saved, words: @saved.words + [word], open: @saved.words.size })
+}
+
+pub fn set_word(word: Word) {
+  change_word(open => open = word)
+  begin_edition()
+}
+
+pub fn remove_word() {
+  var words = copy @saved.words
+  _ = words.remove(@saved.open)
+  if words.is_empty() { return }
+  replace_all(Notebook { ..@saved, open: min(@saved.open, words.size - 1), words })
+}
+
+pub fn replace_all(next: Notebook) {
+  save(next)
+  begin_edition()
+}

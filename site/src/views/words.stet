@@ -1,7 +1,11 @@
 // The notebook's words, and the heading of the one that's open.
+import icons { Icon }
+import widgets/menus
 import widgets/tabs
+import ../rules/examples { examples }
 import ../state/scene
 import ../state/store
+import ./word_forms { DescribeDialog, NewWordDialog }
 
 pub view WordTabs() {
   live positions = List.filled_by(store.saved.words.size, at => Int(at))
@@ -20,6 +24,40 @@ pub view WordTabs() {
 pub view Headline() {
   <div class="headline">
     <h2 class="ipa">"[{scene.spellings[0]}]" <span>" → "</span> "[{scene.spellings[100]}]"</h2>
-    <p>{store.current.note}</p>
+    <p>
+      if store.current.note.is_empty() {
+        "Lay out the word in Older. Then choose Newer, and slide a clip."
+      } else {
+        {store.current.note}
+      }
+    </p>
   </div>
+}
+
+pub view WordButtons() {
+  var is_starting = false
+  var is_describing = false
+
+  <div class="row">
+    <button class="small" on.click={@is_starting = true}>
+      <Icon name={icons.plus}/>"New word"
+    </button>
+    <menus.Menu class="ghost icon small" aria-label="More">
+      view label() { <Icon name={icons.ellipsis}/> }
+      <menus.MenuItem on.click={@is_describing = true}>"Edit title and note"</menus.MenuItem>
+      <menus.MenuItem disabled={store.saved.words.size == 1} on.click={store.remove_word()}>
+        "Delete word"
+      </menus.MenuItem>
+      <menus.Submenu>
+        view label() { "Add a fresh example" }
+        for example in examples key example.title {
+          <menus.MenuItem on.click={store.add_word(example)}>{example.title}</menus.MenuItem>
+        }
+      </menus.Submenu>
+    </menus.Menu>
+  </div>
+  if @is_starting { <NewWordDialog on.close={@is_starting = false}/> }
+  if @is_describing {
+    <DescribeDialog key={store.saved.open} on.close={@is_describing = false}/>
+  }
 }

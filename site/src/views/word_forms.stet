@@ -1,0 +1,87 @@
+// The dialogs that start a word and describe it.
+import widgets/dialog { Dialog }
+import ../rules/layout { lay_out, most_sounds }
+import ../rules/word { Word }
+import ../state/scene
+import ../state/store
+
+const letters: List<Text> = ["ə", "æ", "ɑ", "ø", "ɨ", "ŋ", "θ", "ð", "ʃ", "ʒ", "ɣ"]
+
+fn title_from(typed: Str) -> Text {
+  if typed.is_blank() { "untitled" } else { typed.trim() }
+}
+
+pub view NewWordDialog(on.close) {
+  var typed = ""
+  live draft = lay_out(@typed, store.rows)
+
+  fn create() {
+    :ready(clips) = @draft else return
+    store.add_word(Word { title: title_from(@typed), note: "", clips })
+    scene.blend_to(if clips.is_empty() { 0 } else { 100 })
+    on.close()
+  }
+
+  <Dialog aria-label="Start a word" on.close={on.close()}>
+    <form on.submit={create()}>
+      <h2>"Start a word"</h2>
+      <label>
+        "Older pronunciation"
+        <input
+          id="typed"
+          class="ipa"
+          autofocus
+          autocapitalize="off"
+          placeholder="amla"
+          value={edit @typed}
+        />
+      </label>
+      <div class="row letters">
+        for letter in letters {
+          <button
+            type="button"
+            class="small ipa"
+            on.click={
+              @typed += letter
+              Window.focus("typed")
+            }
+          >
+            {letter}
+          </button>
+        }
+      </div>
+      <p class="hint" role="status">
+        match @draft {
+          :ready(_) => "This only drafts the clips. Leave it blank for an empty timeline."
+          :not_in_table(rest) => "The table has no symbol at the start of “{rest}”."
+          :too_long => "There’s room for {most_sounds} sounds."
+        }
+      </p>
+      <footer>
+        <button type="button" on.click={on.close()}>"Cancel"</button>
+        <button class="primary" disabled={@draft is not :ready(_)}>"Lay it out"</button>
+      </footer>
+    </form>
+  </Dialog>
+}
+
+pub view DescribeDialog(on.close) {
+  var title = store.current.title
+  var note = store.current.note
+
+  <Dialog aria-label="Describe the word" on.close={on.close()}>
+    <form
+      on.submit={
+        store.set_word(Word { ..store.current, title: title_from(@title), note: @note.trim() })
+        on.close()
+      }
+    >
+      <label>"Title" <input maxlength="30" value={edit @title}/></label>
+      <label>"Note" <textarea value={edit @note}></textarea></label>
+      <footer>
+        <button type="button" on.click={on.close()}>"Cancel"</button>
+        <button class="primary">"Save"</button>
+      </footer>
+    </form>
+  </Dialog>
+}

@@ -1,0 +1,34 @@
+import test_tabs { css, open_tab }
+import ../helpers { headline }
+
+with test_tabs
+
+test "a typed word is laid out, and its own change can be made" {
+  tab = open_tab("/")
+  tab.click("New word")
+  tab.type("Older pronunciation", "amqa")
+  expect tab.is_visible("The table has no symbol at the start of “qa”.")
+  tab.type("Older pronunciation", "amlaamla")
+  expect tab.is_visible("There’s room for 7 sounds.") and tab.is_disabled("Lay it out")
+  tab.type("Older pronunciation", "amla")
+  tab.click("Lay it out")
+  tab.click("Nose open, 250 to 350 ms")
+  tab.type("Newer end", "310")
+  tab.press("enter")
+  expect headline(tab) == "[amla] → [ambla]"
+  expect tab.texts(css(".stage .range")) == ["0–74%", "75–100%"]
+}
+
+test "a word can be renamed, deleted and brought back" {
+  tab = open_tab("/")
+  tab.click("film")
+  tab.click("More")
+  tab.click("Edit title and note")
+  tab.type("Title", "fillum")
+  tab.click("Save")
+  tab.click("More")
+  tab.click("Delete word")
+  expect headline(tab) == "[vita] → [vida]" and not tab.is_visible("fillum")
+  tab.click("Undo")
+  expect headline(tab) == "[film] → [filəm]" and tab.is_visible("fillum")
+}
