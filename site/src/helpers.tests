@@ -10,3 +10,18 @@ pub fn headline(tab: BrowserTab) -> Text { tab.texts(css(".headline h2")).join("
 pub fn label(tab: BrowserTab, selector: Str) -> Text {
   tab.attribute(css(selector), "aria-label") else ""
 }
+
+// Each stage's spelling and range.
+pub fn stages(tab: BrowserTab) -> List<Text> {
+  (spellings, ranges) = (tab.texts(css(".stage b")), tab.texts(css(".stage .range")))
+  List.filled_by(spellings.size, at => "{spellings[at]} {ranges[at]}")
+}
+
+// Types the newer times of the word's only nose clip.
+pub fn move_nose(tab: BrowserTab, start: Int, end: Int) {
+  tab.click(css(".track-nose .clip"))
+  for (field, ms) in [("Newer start", start), ("Newer end", end)] {
+    tab.type(field, "{ms}")
+    tab.press("enter")
+  }
+}
