@@ -2,7 +2,7 @@
 import ./arrangement { Placed, Tick, next_edge, pose_at, ticks_per_ms }
 import ./gestures { Gesture, Pose }
 import ./stretches { Stretch, find_stretches }
-import ./symbols { Part, Row, find_row, look_up }
+import ./symbols { Part, Reading, Row, find_row, look_up }
 import ./transcript { Threshold }
 
 // Whether the table takes any notice of a gesture that's part of this pose.
@@ -16,13 +16,24 @@ pub fn counts_in(gesture: Gesture, pose: Pose, rows: [Row]) -> Bool {
   rows[position].pattern(part) != :anything
 }
 
+// A sound can span a brief interruption, and what happens during that isn't heard.
+pub fn is_heard_as(gesture: Gesture, reading: Reading, pose: Pose, rows: [Row]) -> Bool {
+  look_up(rows, pose) == reading and counts_in(gesture, pose, rows)
+}
+
 pub fn is_heard_in(placed: Placed, stretch: Stretch, arrangement: [Placed], rows: [Row]) -> Bool {
+  claim result == any time in max(placed.start, stretch.start)..min(placed.end, stretch.end) {
+    is_heard_as(placed.gesture, stretch.reading, pose_at(arrangement, time), rows)
+  }
+
   var time: Tick = max(placed.start, stretch.start)
   while time < min(placed.end, stretch.end) {
-    pose = pose_at(arrangement, time)
+    invariant time >= max(placed.start, stretch.start)
+    invariant every earlier in max(placed.start, stretch.start)..time {
+      not is_heard_as(placed.gesture, stretch.reading, pose_at(arrangement, earlier), rows)
+    }
 
-    // A sound can span a brief interruption, and what happens during that isn't heard.
-    if look_up(rows, pose) == stretch.reading and counts_in(placed.gesture, pose, rows) {
+    if is_heard_as(placed.gesture, stretch.reading, pose_at(arrangement, time), rows) {
       return true
     }
 

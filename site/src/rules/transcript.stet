@@ -36,7 +36,7 @@ spec fn includes(sound: Stretch, stretch: Stretch) -> Bool {
   sound.reading == stretch.reading and sound.start <= stretch.start and stretch.end <= sound.end
 }
 
-fn keep_lasting(stretches: [Stretch], least: Int) -> List<Stretch> {
+pub fn keep_lasting(stretches: [Stretch], least: Int) -> List<Stretch> {
   proved require every at in 1..stretches.size { stretches[at - 1].end == stretches[at].start }
   proved require every stretch in stretches { stretch.start < stretch.end }
   claim are_lasting(result, stretches, least)

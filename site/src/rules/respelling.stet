@@ -1,0 +1,148 @@
+// Proves that what's heard depends on which poses a table tells apart, and not on how it writes
+// them.
+import ./arrangement { Placed, ticks_per_ms }
+import ./gestures { Pose }
+import ./hearing { find_hidden, is_heard_as, is_heard_in }
+import ./sameness { are_twins, cuts_agree, divide_alike }
+import ./stretches { Stretch, find_stretches }
+import ./symbols { Row, find_row }
+import ./transcript { Threshold, keep_lasting, transcribe }
+
+pub spec fn line_up(
+  first: [Stretch],
+  second: [Stretch],
+  arrangement: [Placed],
+  rows: [Row],
+  other_rows: [Row],
+) -> Bool {
+  first.size == second.size and every at in 0..first.size {
+    are_twins(first[at], second[at], arrangement, rows, other_rows)
+  }
+}
+
+pub spec fn have_same_patterns(rows: [Row], other_rows: [Row]) -> Bool {
+  rows.size == other_rows.size
+    and every at in 0..rows.size { rows[at].patterns == other_rows[at].patterns }
+}
+
+pub proof fn same_row_is_found(rows: [Row], other_rows: [Row], pose: Pose) {
+  require have_same_patterns(rows, other_rows)
+  claim find_row(rows, pose) == find_row(other_rows, pose)
+
+  prove every at in 0..rows.size { rows[at].fits(pose) == other_rows[at].fits(pose) }
+}
+
+proof fn stretches_line_up(arrangement: [Placed], rows: [Row], other_rows: [Row]) {
+  require divide_alike(rows, other_rows)
+  claim line_up(
+    find_stretches(arrangement, rows),
+    find_stretches(arrangement, other_rows),
+    arrangement,
+    rows,
+    other_rows,
+  )
+
+  first = find_stretches(arrangement, rows)
+  second = find_stretches(arrangement, other_rows)
+  cuts_agree(first, second, arrangement, rows, other_rows, min(first.size, second.size))
+}
+
+pub proof fn sounds_line_up(
+  arrangement: [Placed],
+  rows: [Row],
+  other_rows: [Row],
+  threshold: Threshold,
+) {
+  require divide_alike(rows, other_rows)
+  claim line_up(
+    transcribe(arrangement, rows, threshold),
+    transcribe(arrangement, other_rows, threshold),
+    arrangement,
+    rows,
+    other_rows,
+  )
+
+  stretches_line_up(arrangement, rows, other_rows)
+  first = find_stretches(arrangement, rows)
+  second = find_stretches(arrangement, other_rows)
+  lasting_line_up(first, second, arrangement, rows, other_rows, threshold * ticks_per_ms)
+}
+
+proof fn lasting_line_up(
+  first: [Stretch],
+  second: [Stretch],
+  arrangement: [Placed],
+  rows: [Row],
+  other_rows: [Row],
+  least: Int,
+) {
+  require every at in 1..first.size { first[at - 1].end == first[at].start }
+  require every stretch in first { stretch.start < stretch.end }
+  require divide_alike(rows, other_rows) and line_up(first, second, arrangement, rows, other_rows)
+  claim line_up(
+    keep_lasting(first, least),
+    keep_lasting(second, least),
+    arrangement,
+    rows,
+    other_rows,
+  )
+
+  prove every done in 0..=first.size {
+    line_up(
+      keep_lasting.given(first, least).after(done).sounds,
+      keep_lasting.given(second, least).after(done).sounds,
+      arrangement,
+      rows,
+      other_rows,
+    )
+  }
+}
+
+pub proof fn same_clips_are_hidden(
+  arrangement: [Placed],
+  rows: [Row],
+  other_rows: [Row],
+  threshold: Threshold,
+) {
+  require divide_alike(rows, other_rows) and have_same_patterns(rows, other_rows)
+  claim find_hidden(arrangement, rows, threshold) == find_hidden(arrangement, other_rows, threshold)
+
+  stretches_line_up(arrangement, rows, other_rows)
+  first = find_stretches(arrangement, rows)
+  second = find_stretches(arrangement, other_rows)
+  prove every placed in arrangement {
+    every at in 0..first.size {
+      is_heard_in(placed, first[at], arrangement, rows)
+        == is_heard_in(placed, second[at], arrangement, other_rows)
+    }
+  } by {
+    heard_alike(placed, first[at], second[at], arrangement, rows, other_rows)
+  }
+
+  least = threshold * ticks_per_ms
+  prove every placed in arrangement {
+    first.any(it => it.length() >= least and is_heard_in(placed, it, arrangement, rows))
+      == second.any(it => it.length() >= least and is_heard_in(placed, it, arrangement, other_rows))
+  }
+}
+
+proof fn heard_alike(
+  placed: Placed,
+  one: Stretch,
+  other: Stretch,
+  arrangement: [Placed],
+  rows: [Row],
+  other_rows: [Row],
+) {
+  require divide_alike(rows, other_rows) and have_same_patterns(rows, other_rows)
+  require are_twins(one, other, arrangement, rows, other_rows)
+  claim is_heard_in(placed, one, arrangement, rows)
+    == is_heard_in(placed, other, arrangement, other_rows)
+
+  prove every pose: Pose {
+    is_heard_as(placed.gesture, one.reading, pose, rows)
+      == is_heard_as(placed.gesture, other.reading, pose, other_rows)
+  } by {
+    same_row_is_found(rows, other_rows, pose)
+  }
+}
