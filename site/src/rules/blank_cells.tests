@@ -1,0 +1,46 @@
+import ./changes { Kind, changes_at }
+import ./lineages { find_lineages }
+import ./stages { follow_blend }
+import ./standard_table { standard_rows }
+import ./word { Clip, Percent }
+
+// The standard table, with a symbol of its own in each cell that was blank.
+fn full_rows() -> List<Row> {
+  var rows = copy standard_rows
+  for at in 0..rows.size {
+    for airflow in Airflow.all {
+      if rows[at].symbol(airflow).is_empty() {
+        rows[at].symbols[Int(airflow)] = "{at}{airflow.name}"
+      }
+    }
+  }
+
+  rows
+}
+
+// The map's regions, each as its first step and its times from then on.
+fn regions(clips: [Clip], rows: [Row], threshold: Threshold) -> List<(Int, List<(Tick, Tick)>)> {
+  find_lineages(follow_blend(clips, rows, threshold))
+    .map(lineage => (lineage.first, lineage.places.map(place => (place.start, place.end))))
+}
+
+// Changes of length are left out, since only a symbol takes a length mark.
+fn kinds(clips: [Clip], percent: Percent, rows: [Row], threshold: Threshold) -> List<Kind> {
+  changes_at(clips, percent, rows, threshold)
+    .map(change => change.kind)
+    .filter(kind => kind is not :lengthens | :shortens)
+}
+
+test "blank cells give the same map and the same changes as filled ones" (
+  clips: [Clip; 5],
+  threshold: Threshold,
+) {
+  (filled, traced) = (full_rows(), regions(clips, standard_rows, threshold))
+  expect traced == regions(clips, filled, threshold)
+
+  // These are the steps at which a sound comes or goes.
+  for percent in traced.flat_map(((first, places)) => [first, min(first + places.size, 100)]) {
+    expect kinds(clips, Percent(percent), standard_rows, threshold)
+      == kinds(clips, Percent(percent), filled, threshold)
+  }
+}
