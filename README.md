@@ -29,6 +29,11 @@ These are proved, for every arrangement, table and threshold, in site/src/rules.
 - **A combination that's missing from the table is unknown.** A symbol always comes from the highest
   row that fits, and no row or a blank cell gives unknown (symbols.stet). Whether a row fits, and
   which column applies, are only tested.
+- **A blank cell that's held for at least the threshold is shown as unknown,** as one sound for all
+  of that time. Two different blank cells never read as the same sound (blank_cells.stet).
+- **Filling a blank cell with a symbol that no other cell has changes only how that sound is
+  written.** There are as many sounds, at the same times, and the same clips are hidden
+  (blank_cells.stet). That the map and the described changes agree too is only tested.
 - **Stages cover every step once,** in order, and each is spelled differently from the one before
   (stages.stet). Working out each step's spelling is only tested.
 - **A blended clip** starts at its older place and ends at its newer, and sliding a clip keeps its
@@ -40,11 +45,15 @@ described, and all that the page draws, edits and saves.
 ## Choices that the brief left open
 
 - The timeline is 700 ms long. A sound of 200 ms or more gets a length mark, as in [tː].
+  An unknown sound takes none, however long it lasts.
 - On one track the tighter gesture wins, but vowels blend, so *a* with *u* gives *o*.
-- A stretch is an unbroken time with one symbol. Different unknown combinations are different stretches.
+- A stretch is an unbroken time with one symbol, or in one blank cell (the same row and column).
+  Two blank cells are two sounds, so adding a row can divide an unknown sound.
+- Where no row fits at all, each different combination is its own stretch.
 - A gesture is *hidden* if it lasts as long as the threshold but is heard in no sound. A sound
   *merges* if a neighbor carries its gestures on.
-- A blend has steps of 1%, so a stage that falls wholly between two steps isn't listed.
+- A blend has steps of 1%, so a stage that falls wholly between two steps isn't listed. Stages
+  go by spelling, so none begins where one unknown sound just takes the place of another.
 - A clip that's the same in both arrangements moves in both when it's dragged in the older one.
   Typed times change just one. To leave a clip out of an arrangement, shrink it to nothing.
 - All the words share one table and one threshold.

@@ -65,6 +65,14 @@ test "two blank cells are two sounds" {
   expect sounds(tab) == "θ u ? ? r e" and lengths(tab) == "110 95 75 45 90 130"
 }
 
+test "a row for the playhead has blank cells of its own" {
+  tab = open_tab("/")
+  move_nose(tab, 310, 500)
+  tab.type("Playhead", "480")
+  tab.click("Add a row for the playhead")
+  expect sounds(tab) == "θ u n ? ? e" and lengths(tab) == "110 120 100 50 40 130"
+}
+
 test "where no row fits, each combination is its own sound" {
   tab = open_tab("/")
   tab.click("Delete row 2")

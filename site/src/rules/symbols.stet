@@ -49,9 +49,12 @@ pub fn Row.fits(self, pose: Pose) -> Bool {
   Part.all.all(part => @pattern(part).allows(pose.on(part.track)))
 }
 
-// An unknown reading keeps its pose, so that two different gaps in the table aren't taken for one
-// sound.
-pub type Reading = silence | symbol(Text) | unknown(Pose)
+// What the table lacks. A blank cell is one gap, however many poses it's used for. Where no row
+// fits, nothing says which gestures matter, so each pose is a gap of its own.
+pub type Gap = blank_cell(row: Size, airflow: Airflow) | no_row(Pose)
+
+// An unknown reading keeps its gap, so that two different gaps aren't taken for one sound.
+pub type Reading = silence | symbol(Text) | unknown(Gap)
 
 pub fn Reading.text(self) -> Str {
   match self {
@@ -73,14 +76,17 @@ pub fn look_up(rows: [Row], pose: Pose) -> Reading {
       and any row in rows { row.fits(pose) and row.symbol(Airflow.of(pose)) == shown }
   }
 
-  claim if result is :unknown(missing) { missing == pose }
+  // A pose that no row fits is a gap of its own.
+  claim if pose != Pose {} and not rows.any(row => row.fits(pose)) {
+    result == :unknown(:no_row(pose))
+  }
 
   // The highest row that fits is always the one that's used.
   claim every at in 0..rows.size {
     if pose != Pose {} and rows[at].fits(pose) and not rows[..at].any(row => row.fits(pose)) {
       cell = rows[at].symbol(Airflow.of(pose))
       if cell.is_empty() {
-        result is :unknown(_)
+        result == :unknown(:blank_cell(at, Airflow.of(pose)))
       } else {
         result is :symbol(shown) and shown == cell
       }
@@ -88,9 +94,10 @@ pub fn look_up(rows: [Row], pose: Pose) -> Reading {
   }
 
   if pose == Pose {} { return :silence }
-  position = find_row(rows, pose) else return :unknown(pose)
-  symbol = rows[position].symbol(Airflow.of(pose))
-  if symbol.is_empty() { :unknown(pose) } else { :symbol(symbol) }
+  position = find_row(rows, pose) else return :unknown(:no_row(pose))
+  airflow = Airflow.of(pose)
+  symbol = rows[position].symbol(airflow)
+  if symbol.is_empty() { :unknown(:blank_cell(position, airflow)) } else { :symbol(symbol) }
 }
 
 // A row for just this shape of the mouth. It starts with the symbols that the shape already has.

@@ -20,7 +20,8 @@ test "a blank cell is unknown, and doesn't fall through to the vowel underneath"
 }
 
 test "an empty table knows nothing but silence" (pose: Pose) {
-  expect look_up([], pose) == if pose == Pose {} { Reading.silence } else { :unknown(pose) }
+  expect look_up([], pose)
+    == if pose == Pose {} { Reading.silence } else { :unknown(:no_row(pose)) }
 }
 
 test "no standard row is wholly masked by those above it" {
@@ -41,9 +42,16 @@ test "a pose that has been named is read by that name" (made: List<Gesture>, is_
   expect made.is_empty() or look_up(rows, Pose.of(made)) == :symbol("ʘ")
 }
 
-test "a new row changes no reading until it's edited" (made: List<Gesture>, more: List<Gesture>) {
+test "a new row changes no symbol until it's edited, and its blank cells are its own" (
+  made: List<Gesture>,
+  more: List<Gesture>,
+) {
   rows = [row_for(standard_rows, Pose.of(made))] + standard_rows
   for pose in [Pose.of(made), Pose.of(made + more)] {
-    expect look_up(rows, pose) == look_up(standard_rows, pose)
+    expect look_up(rows, pose) == match look_up(standard_rows, pose) {
+      :unknown(:blank_cell(row, airflow)) =>
+        Reading.unknown(:blank_cell(if rows[0].fits(pose) { 0 } else { row + 1 }, airflow))
+      known => known
+    }
   }
 }

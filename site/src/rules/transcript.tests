@@ -32,6 +32,12 @@ test "an unknown stretch shows only if it lasts" {
   expect heard(vowel + [held(:tip_grooved, 160, 180), held(:nose_open, 160, 180)]) == "a"
 }
 
+test "an unknown sound takes no length mark" {
+  nasal_trill = [held(:tip_trilled, 0, 300), held(:nose_open, 0, 300)]
+  expect heard(nasal_trill + [held(:mid_front, 50, 300)]) == "?"
+  expect spell(transcribe(nasal_trill, [], 30)) == "?"
+}
+
 test "long sounds and pauses are marked, right up to the ends of the timeline" {
   expect heard([held(:tip_grooved, 0, 199), held(:tip_grooved, 500, 700)]) == "s sː"
 }
