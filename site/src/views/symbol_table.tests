@@ -44,3 +44,10 @@ test "a row for the playhead singles out one shape of the mouth, until it's wide
   tab.type("Row 1, Tongue body", "any")
   expect sounds(tab) == "θ u n d rʲ e"
 }
+
+test "the Tongue tip column has room for its fields" {
+  tab = open_tab("/")
+  tab.resize(1280, 900)
+  expect tab.count(css("td:has(.track-tip)")) > 0
+  expect not tab.overflows_horizontally(css("td:has(.track-tip)"))
+}
