@@ -45,9 +45,13 @@ test "a row for the playhead singles out one shape of the mouth, until it's wide
   expect sounds(tab) == "θ u n d rʲ e"
 }
 
-test "the Tongue tip column has room for its fields" {
+test "every column has room for its fields, from a phone to a wide screen" {
   tab = open_tab("/")
-  tab.resize(1280, 900)
-  expect tab.count(css("td:has(.track-tip)")) > 0
-  expect not tab.overflows_horizontally(css("td:has(.track-tip)"))
+  for width in [390, 800, 1024, 1280, 1920] {
+    tab.resize(width, 900)
+    expect tab.count(css("td:has(.track-tip)")) > 0
+    expect not tab.overflows_horizontally(css(".symbols td"))
+    expect not tab.overflows_horizontally(css("html"))
+    expect tab.overflows_horizontally(css(".symbols")) == (width < 1280)
+  }
 }
