@@ -3,7 +3,7 @@ header > div { flex: 1 1 20rem; }
 
 .symbols { max-height: 30rem; }
 
-select { width: 100%; min-width: 7.5rem; border-color: transparent; background-color: transparent; box-shadow: none; color: var(--muted-foreground); }
+select { width: 100%; border-color: transparent; background-color: transparent; box-shadow: none; color: var(--muted-foreground); }
 select.particular { background-color: color-mix(in oklab, var(--track) 28%, var(--card)); color: var(--foreground); }
 
 input { width: 4rem; padding-block: 0; border-color: var(--border); font-size: 1.3rem; text-align: center; }

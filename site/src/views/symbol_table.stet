@@ -12,15 +12,15 @@ import ../state/store
 data Line { position: Int }
 pub Line is fields.Fields
 
-fn column(field: Str, label: Str) -> data_table.Column {
-  data_table.column(field, label, sortable: false, has_data: false)
+fn column(field: Str, label: Str, width: data_table.Width? = none) -> data_table.Column {
+  data_table.column(field, label, sortable: false, width: width, has_data: false)
 }
 
 live row_in_use: Size? = if scene.pose == Pose {} { none } else { find_row(store.rows, scene.pose) }
 
 pub view SymbolTable() {
   live lines = List.filled_by(store.rows.size, position => Line { position })
-  live columns = Part.all.map(part => column(part.name, part.track.label))
+  live columns = Part.all.map(part => column(part.name, part.track.label, width: 144))
     + Airflow.all.map(airflow => column(airflow.name, airflow.label))
     + [data_table.actions_column("Order", width: 128)]
   live grid = data_table.table(@lines, line => "{line.position}", @columns, is_paged: false)
