@@ -1,5 +1,5 @@
-import test_tabs { css, open_tab, wait }
-import ../helpers { lengths, sounds }
+import test_tabs { BrowserTab, css, open_tab, wait }
+import ../helpers { lengths, move_nose, sounds }
 
 with test_tabs
 
@@ -41,4 +41,16 @@ test "the change plays from older to newer, until the blend is taken over" {
   tab.type("Blend", "66")
   wait(5s)
   expect sounds(tab) == "θ u n r e" and tab.value("Blend") == "66"
+}
+
+fn is_last_stage_in_list(tab: BrowserTab) -> Bool {
+  (list, last) = (tab.bounding_box(css(".stages")), tab.bounding_box(css(".stages li:last-child")))
+  last.y + last.height <= list.y + list.height
+}
+
+test "the last of six stages shows without scrolling the list" {
+  tab = open_tab("/")
+  tab.resize(1280, 900)
+  move_nose(tab, 450, 520)
+  expect tab.count(css(".stage")) == 6 and is_last_stage_in_list(tab)
 }
