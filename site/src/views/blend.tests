@@ -1,4 +1,4 @@
-import test_tabs { BrowserTab, css, open_tab, wait }
+import test_tabs { css, open_tab, wait }
 import ../helpers { lengths, move_nose, sounds }
 
 with test_tabs
@@ -43,14 +43,18 @@ test "the change plays from older to newer, until the blend is taken over" {
   expect sounds(tab) == "θ u n r e" and tab.value("Blend") == "66"
 }
 
-fn is_last_stage_in_list(tab: BrowserTab) -> Bool {
-  (list, last) = (tab.bounding_box(css(".stages")), tab.bounding_box(css(".stages li:last-child")))
-  last.y + last.height <= list.y + list.height
-}
-
-test "the last of six stages shows without scrolling the list" {
+test "every stage shows without scrolling the list, however many there are" {
   tab = open_tab("/")
-  tab.resize(1280, 900)
-  move_nose(tab, 450, 520)
-  expect tab.count(css(".stage")) == 6 and is_last_stage_in_list(tab)
+  for (start, end, count) in [(450, 520, 6), (500, 560, 8), (0, 50, 12)] {
+    move_nose(tab, start, end)
+    expect tab.count(css(".stage")) == count
+    for width in [390, 1280] {
+      tab.resize(width, 900)
+      last = tab.bounding_box(css(".stages li:last-child"))
+      for holder in [".stages", ".panel:has(.stages)"] {
+        box = tab.bounding_box(css(holder))
+        expect last.y + last.height <= box.y + box.height
+      }
+    }
+  }
 }
