@@ -23,7 +23,7 @@
 }
 .band .current { background: color-mix(in oklab, var(--primary-text) 16%, var(--card)); color: var(--foreground); }
 
-.stages { display: grid; gap: 0.35rem; max-height: 22rem; margin: 0; padding: 2px; overflow-y: auto; list-style: none; }
+.stages { display: grid; gap: 0.35rem; margin: 0; padding: 2px; list-style: none; }
 
 .stage {
   display: grid;

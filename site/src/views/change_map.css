@@ -1,4 +1,4 @@
-.frame { display: grid; flex: 1; grid-template-columns: var(--heading-width) minmax(0, 1fr); min-height: 15rem; }
+.frame { display: grid; flex: 1; grid-template-columns: var(--heading-width) minmax(0, 1fr); min-height: 15rem; max-height: 36rem; }
 
 .axis { display: flex; flex-direction: column; gap: 0.3rem; font-size: 0.82rem; font-weight: 600; }
 .axis i { flex: 1; margin-inline-start: 1.1rem; border-inline-start: 1px dashed var(--muted-foreground); }
