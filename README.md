@@ -9,6 +9,9 @@ It's a web page with no server, written in Stet, whose pages are experimental. S
 ## Using it
 
 - **Pick a word.** The eight examples' timings illustrate their changes, and aren't measurements.
+- **Start your own with New word.** Type its older pronunciation, in up to seven of the table's
+  symbols, to draft its clips, or leave that blank for an empty timeline. The menu beside it edits
+  a word's title and note, deletes the word, or adds a fresh example.
 - **Drag a clip** to slide it, or an end to stretch it, in the Older or the Newer arrangement. The
   arrow keys slide it too, and stretch it with Shift. A track's + adds a clip at the playhead.
 - **Scrub** along the ruler or the sounds to watch the mouth.
@@ -30,7 +33,8 @@ These are proved, for every arrangement, table and threshold, in site/src/rules.
   row that fits, and no row or a blank cell gives unknown (symbols.stet). Whether a row fits, and
   which column applies, are only tested.
 - **A blank cell that's held for at least the threshold is shown as unknown,** as one sound for all
-  of that time. Two different blank cells never read as the same sound (blank_cells.stet).
+  of that time. Two different blank cells never read as the same sound (blank_cells.stet). As
+  above, which cell the mouth is in is only tested.
 - **Filling a blank cell with a symbol that no other cell has changes only how that sound is
   written.** There are as many sounds, at the same times, and the same clips are hidden
   (blank_cells.stet). That the map and the described changes agree too is only tested.
@@ -60,7 +64,7 @@ described, and all that the page draws, edits and saves.
 
 ## Stet's parts
 
-It uses the look, icons, tabs, menus, toasts, shortcuts, extra/data_table, extra/undo and
+It uses the look, icons, tabs, menus, dialog, toasts, shortcuts, extra/data_table, extra/undo and
 extra/sortable's `dragging`. It leaves out `Sortable`, which doesn't suit a table's rows, and
 data_table's grid, since cells here take effect as they're typed. It also leaves out range_slider,
 which can't slide a whole range, and panes and zoomable, since the timeline always fits.
