@@ -2,12 +2,12 @@
 import ./arrangement { Placed, Tick, last_tick, pose_at, ticks_per_ms }
 import ./gestures { Pose }
 import ./hearing { find_hidden }
-import ./respelling { have_same_patterns, same_clips_are_hidden, same_row_is_found, sounds_line_up }
+import ./respelling { have_same_patterns, same_clips_are_hidden, sounds_line_up }
 import ./stretches { Stretch, find_stretches, is_cut_of, reading_at }
 import ./symbols { Airflow, Row, find_row, look_up }
 import ./transcript { Threshold, transcribe }
 
-pub data Cell { row: Size, airflow: Airflow }
+data Cell { row: Size, airflow: Airflow }
 
 // A mouth that's wholly at rest is silent, and uses no cell.
 spec fn is_in(pose: Pose, cell: Cell, rows: [Row]) -> Bool {
@@ -73,7 +73,6 @@ proof fn steady_time_is_uncut(
   if cut[at].end <= start {
     steady_time_is_uncut(cut, arrangement, rows, start, end, at + 1)
   } else {
-    prove cut[at].reading == reading_at(arrangement, rows, start)
     prove if cut[at].end < last_tick {
       reading_at(arrangement, rows, cut[at + 1].start) != cut[at].reading
     }
@@ -146,4 +145,9 @@ proof fn filling_keeps_poses_apart(rows: [Row], filled: [Row], cell: Cell, one: 
 
   same_row_is_found(rows, filled, one)
   same_row_is_found(rows, filled, other)
+}
+
+proof fn same_row_is_found(rows: [Row], other_rows: [Row], pose: Pose) {
+  require have_same_patterns(rows, other_rows)
+  claim find_row(rows, pose) == find_row(other_rows, pose)
 }

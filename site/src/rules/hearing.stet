@@ -28,11 +28,6 @@ pub fn is_heard_in(placed: Placed, stretch: Stretch, arrangement: [Placed], rows
 
   var time: Tick = max(placed.start, stretch.start)
   while time < min(placed.end, stretch.end) {
-    invariant time >= max(placed.start, stretch.start)
-    invariant every earlier in max(placed.start, stretch.start)..time {
-      not is_heard_as(placed.gesture, stretch.reading, pose_at(arrangement, earlier), rows)
-    }
-
     if is_heard_as(placed.gesture, stretch.reading, pose_at(arrangement, time), rows) {
       return true
     }

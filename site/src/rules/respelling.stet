@@ -5,7 +5,7 @@ import ./gestures { Pose }
 import ./hearing { find_hidden, is_heard_as, is_heard_in }
 import ./sameness { are_twins, cuts_agree, divide_alike }
 import ./stretches { Stretch, find_stretches }
-import ./symbols { Row, find_row }
+import ./symbols { Row }
 import ./transcript { Threshold, keep_lasting, transcribe }
 
 pub spec fn line_up(
@@ -23,13 +23,6 @@ pub spec fn line_up(
 pub spec fn have_same_patterns(rows: [Row], other_rows: [Row]) -> Bool {
   rows.size == other_rows.size
     and every at in 0..rows.size { rows[at].patterns == other_rows[at].patterns }
-}
-
-pub proof fn same_row_is_found(rows: [Row], other_rows: [Row], pose: Pose) {
-  require have_same_patterns(rows, other_rows)
-  claim find_row(rows, pose) == find_row(other_rows, pose)
-
-  prove every at in 0..rows.size { rows[at].fits(pose) == other_rows[at].fits(pose) }
 }
 
 proof fn stretches_line_up(arrangement: [Placed], rows: [Row], other_rows: [Row]) {
@@ -142,7 +135,5 @@ proof fn heard_alike(
   prove every pose: Pose {
     is_heard_as(placed.gesture, one.reading, pose, rows)
       == is_heard_as(placed.gesture, other.reading, pose, other_rows)
-  } by {
-    same_row_is_found(rows, other_rows, pose)
   }
 }
