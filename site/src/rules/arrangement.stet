@@ -1,5 +1,5 @@
 // An arrangement is a list of gestures that are placed in time. It's all that a transcription sees.
-import ./gestures { Gesture, Pose }
+import ./gestures { Gesture, Pose, order_is_ignored }
 
 pub const timeline_ms = 700
 
@@ -16,11 +16,29 @@ pub data Placed { gesture: Gesture, start: Tick, end: Tick }
 pub fn Placed.covers(self, time: Int) -> Bool { @start <= time < @end }
 
 pub fn is_made(arrangement: [Placed], gesture: Gesture, time: Int) -> Bool {
+  claim result == any placed in arrangement {
+    placed.gesture == gesture and placed.start <= time < placed.end
+  }
+
   arrangement.any(placed => placed.gesture == gesture and placed.covers(time))
 }
 
 pub fn pose_at(arrangement: [Placed], time: Int) -> Pose {
+  // The mouth is at rest just when no gesture is being held.
+  claim (result == Pose {})
+    == every placed in arrangement { time < placed.start or placed.end <= time }
+
   Pose.of(Gesture.all.filter(gesture => is_made(arrangement, gesture, time)))
+}
+
+// The pose comes from all the gestures that are being held at that time, and from no others.
+pub proof fn pose_is_of_held_gestures(arrangement: [Placed], time: Int, held: [Gesture]) {
+  require every gesture: Gesture { held.has(gesture) == is_made(arrangement, gesture, time) }
+  claim pose_at(arrangement, time) == Pose.of(held)
+
+  made = Gesture.all.filter(gesture => is_made(arrangement, gesture, time))
+  prove every gesture: Gesture { made.has(gesture) == held.has(gesture) }
+  order_is_ignored(made, held)
 }
 
 // The first time after `time` at which a gesture starts or ends, or else the end of the timeline.

@@ -57,6 +57,15 @@ pub data Pose {
 
 // Where gestures compete for the lips, the tip or the back, the tightest wins. Vowels blend.
 pub fn Pose.of(gestures: [Gesture]) -> Pose {
+  claim is_tightest(result.lips, gestures, :lips)
+  claim is_tightest(result.tip, gestures, :tip)
+  claim is_tightest(result.back, gestures, :back)
+  claim is_blend(result.body, gestures)
+  claim result.is_nasal == gestures.has(:nose_open) and result.is_voiced == gestures.has(:voiced)
+
+  // No gesture leaves the mouth at rest, which would be read as silence.
+  claim (result == Pose {}) == gestures.is_empty()
+
   Pose {
     lips: tightest(gestures, :lips),
     tip: tightest(gestures, :tip),
@@ -65,6 +74,53 @@ pub fn Pose.of(gestures: [Gesture]) -> Pose {
     is_nasal: gestures.has(:nose_open),
     is_voiced: gestures.has(:voiced),
   }
+}
+
+spec fn is_tightest(held: Gesture?, gestures: [Gesture], track: Track) -> Bool {
+  winner = held else return every gesture in gestures { gesture.track != track }
+  winner.track == track
+    and gestures.has(winner)
+    and every gesture in gestures { gesture.track != track or Int(winner) <= Int(gesture) }
+}
+
+// On each axis, a blend goes whichever way its vowels pull. If they pull both ways, it stays put.
+spec fn is_blend(held: Gesture?, gestures: [Gesture]) -> Bool {
+  blended = held else return every gesture in gestures { gesture.track != :body }
+  blended.track == :body
+    and gestures.any(gesture => gesture.track == :body)
+    and height(blended) == net_pull(gestures, height)
+    and frontness(blended) == net_pull(gestures, frontness)
+}
+
+spec fn net_pull(gestures: [Gesture], axis: fn(Gesture) -> Int) -> Int {
+  (if gestures.any(gesture => axis(gesture) > 0) { 1 } else { 0 })
+    - (if gestures.any(gesture => axis(gesture) < 0) { 1 } else { 0 })
+}
+
+spec fn height(gesture: Gesture) -> Int {
+  match gesture {
+    :high_front | :high_central | :high_back => 1
+    :low_front | :low_central | :low_back => -1
+    else => 0
+  }
+}
+
+spec fn frontness(gesture: Gesture) -> Int {
+  match gesture {
+    :high_front | :mid_front | :low_front => 1
+    :high_back | :mid_back | :low_back => -1
+    else => 0
+  }
+}
+
+// A pose depends on which gestures are made, and not on their order or on any repeats.
+pub proof fn order_is_ignored(one: [Gesture], other: [Gesture]) {
+  require every gesture: Gesture { one.has(gesture) == other.has(gesture) }
+  claim Pose.of(one) == Pose.of(other)
+
+  prove every gesture in one { other.has(gesture) }
+  prove every gesture in other { one.has(gesture) }
+  prove Pose.of(one).body == Pose.of(other).body
 }
 
 pub fn Pose.on(self, track: Track) -> Gesture? {

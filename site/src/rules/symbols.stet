@@ -11,6 +11,9 @@ pub table Airflow | label: Str {
 }
 
 pub fn Airflow.of(pose: Pose) -> Airflow {
+  claim (result is :nasal | :voiceless_nasal) == pose.is_nasal
+  claim (result is :voiced | :nasal) == pose.is_voiced
+
   match (pose.is_nasal, pose.is_voiced) {
     (false, false) => :voiceless
     (false, true) => :voiced
@@ -43,10 +46,32 @@ pub Row is Json
 
 pub fn Row.pattern(self, part: Part) -> Pattern { @patterns[Int(part)] }
 
-pub fn Row.symbol(self, airflow: Airflow) -> Str { @symbols[Int(airflow)].trim() }
+pub fn Row.symbol(self, airflow: Airflow) -> Str {
+  // Saved tables have their columns in this order, so Airflow's cases can't be rearranged.
+  claim result == match airflow {
+    :voiceless => @symbols[0].trim()
+    :voiced => @symbols[1].trim()
+    :nasal => @symbols[2].trim()
+    :voiceless_nasal => @symbols[3].trim()
+  }
+
+  @symbols[Int(airflow)].trim()
+}
 
 pub fn Row.fits(self, pose: Pose) -> Bool {
+  // Each pattern is held against its own part of the mouth, and the nose and voice have no say.
+  claim result
+    == (is_met(@patterns[0], pose.lips)
+      and is_met(@patterns[1], pose.tip)
+      and is_met(@patterns[2], pose.back)
+      and is_met(@patterns[3], pose.body))
+
   Part.all.all(part => @pattern(part).allows(pose.on(part.track)))
+}
+
+// This says again what `allows` does, so that a slip in either one is caught.
+spec fn is_met(pattern: Pattern, held: Gesture?) -> Bool {
+  pattern == :anything or pattern == if held is some(gesture) { :only(gesture) } else { :at_rest }
 }
 
 // What the table lacks. A blank cell is one gap, however many poses it's used for. Where no row
@@ -102,6 +127,11 @@ pub fn look_up(rows: [Row], pose: Pose) -> Reading {
 
 // A row for just this shape of the mouth. It starts with the symbols that the shape already has.
 pub fn row_for(rows: [Row], pose: Pose) -> Row {
+  claim every other: Pose {
+    result.fits(other)
+      == (other == Pose { ..pose, is_nasal: other.is_nasal, is_voiced: other.is_voiced })
+  }
+
   symbols: [Text; 4] = if find_row(rows, pose) is some(at) {
     rows[at].symbols
   } else {
@@ -120,6 +150,17 @@ fn exactly(held: Gesture?) -> Pattern {
 
 // Fills in the cell that a pose is looked up in, and adds a row for it if none fits.
 pub fn name_pose(edit rows: List<Row>, pose: Pose, symbol: Str) {
+  claim if pose != Pose {} and not symbol.trim().is_empty() {
+    look_up(rows, pose) is :symbol(shown) and shown == symbol.trim()
+  }
+
+  // Naming an unknown sound changes how no other sound is read.
+  claim every other: Pose {
+    if look_up(old rows, pose) is :unknown(_) and look_up(old rows, other) is :symbol(_) {
+      look_up(rows, other) == look_up(old rows, other)
+    }
+  }
+
   position = find_row(rows, pose) else rows.size
   if position == rows.size { rows.push(row_for([], pose)) }
   rows[position].symbols[Int(Airflow.of(pose))] = symbol

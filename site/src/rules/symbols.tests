@@ -9,6 +9,14 @@ test "the nose and the voice choose the column" {
   expect shown([:lips_closed, :nose_open]) == "m̥"
 }
 
+test "a pattern allows anything, a part at rest, or one gesture" {
+  row = Row { patterns: [:at_rest, :only(:tip_closed), :anything, :anything], symbols: [""; 4] }
+  expect row.fits(Pose.of([:tip_closed]))
+  expect row.fits(Pose.of([:tip_closed, :back_narrow, :low_back, :nose_open, :voiced]))
+  expect not row.fits(Pose.of([:tip_closed, :lips_rounded]))
+  expect not row.fits(Pose.of([:tip_grooved])) and not row.fits(Pose.of([:back_closed]))
+}
+
 test "a higher row masks a lower one" {
   both = Pose.of([:lips_closed, :tip_closed])
   expect look_up(standard_rows, both) == :symbol("p")
