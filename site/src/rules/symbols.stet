@@ -48,14 +48,18 @@ pub fn Row.pattern(self, part: Part) -> Pattern { @patterns[Int(part)] }
 
 pub fn Row.symbol(self, airflow: Airflow) -> Str {
   // Saved tables have their columns in this order, so Airflow's cases can't be rearranged.
-  claim result == match airflow {
+  spec typed = match airflow {
     :voiceless => @symbols[0].trim()
     :voiced => @symbols[1].trim()
     :nasal => @symbols[2].trim()
     :voiceless_nasal => @symbols[3].trim()
   }
 
-  @symbols[Int(airflow)].trim()
+  claim if typed.is_blank() { result.is_empty() } else { result == typed }
+
+  // `trim` leaves a no-break space, which would otherwise be a symbol that nobody could see.
+  cell = @symbols[Int(airflow)].trim()
+  if cell.is_blank() { "" } else { cell }
 }
 
 pub fn Row.fits(self, pose: Pose) -> Bool {
@@ -97,7 +101,7 @@ pub fn look_up(rows: [Row], pose: Pose) -> Reading {
 
   // No symbol is ever guessed, and a combination that the table lacks is unknown.
   claim if result is :symbol(shown) {
-    not shown.is_empty()
+    not shown.is_blank()
       and any row in rows { row.fits(pose) and row.symbol(Airflow.of(pose)) == shown }
   }
 
@@ -150,7 +154,7 @@ fn exactly(held: Gesture?) -> Pattern {
 
 // Fills in the cell that a pose is looked up in, and adds a row for it if none fits.
 pub fn name_pose(edit rows: List<Row>, pose: Pose, symbol: Str) {
-  claim if pose != Pose {} and not symbol.trim().is_empty() {
+  claim if pose != Pose {} and not symbol.trim().is_blank() {
     look_up(rows, pose) is :symbol(shown) and shown == symbol.trim()
   }
 

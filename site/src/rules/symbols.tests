@@ -27,6 +27,13 @@ test "a blank cell is unknown, and doesn't fall through to the vowel underneath"
   expect shown([:tip_grooved, :low_central, :voiced, :nose_open]) == "?"
 }
 
+test "a cell with nothing to see in it is blank, whichever kind of space it holds" {
+  for space in [" ", "\u{a0}", "\u{3000}", "\u{200b}", " \u{feff}\u{a0} "] {
+    rows = [Row { patterns: [Pattern.anything; 4], symbols: ["", space, "", ""] }]
+    expect look_up(rows, Pose { is_voiced: true }) == :unknown(:blank_cell(0, :voiced))
+  }
+}
+
 test "an empty table knows nothing but silence" (pose: Pose) {
   expect look_up([], pose)
     == if pose == Pose {} { Reading.silence } else { :unknown(:no_row(pose)) }
