@@ -1,10 +1,11 @@
 // Proves that a blank cell is a sound like any other, which only lacks a symbol.
-import ./arrangement { Placed, Tick, last_tick, pose_at, ticks_per_ms }
+import ./arrangement { Placed, Tick, pose_at, ticks_per_ms }
 import ./gestures { Pose }
 import ./hearing { find_hidden }
 import ./respelling { have_same_patterns, same_clips_are_hidden, sounds_line_up }
-import ./stretches { Stretch, find_stretches, is_cut_of, reading_at }
+import ./stretches { reading_at }
 import ./symbols { Airflow, Row, find_row, look_up }
+import ./timing { held_reading_is_shown }
 import ./transcript { Threshold, transcribe }
 
 data Cell { row: Size, airflow: Airflow }
@@ -45,38 +46,7 @@ pub proof fn held_blank_cell_is_shown(
     blank_cell_is_one_sound(rows, cell, pose_at(arrangement, start), pose_at(arrangement, time))
   }
 
-  cut = find_stretches(arrangement, rows)
-  steady_time_is_uncut(cut, arrangement, rows, start, end, 0)
-}
-
-// A time that reads the same throughout lies within one stretch, which is no earlier than `at`.
-proof fn steady_time_is_uncut(
-  cut: [Stretch],
-  arrangement: [Placed],
-  rows: [Row],
-  start: Tick,
-  end: Tick,
-  at: Size,
-) {
-  require is_cut_of(cut, arrangement, rows, last_tick)
-  require at < cut.size and cut[at].start <= start < end
-  require every time in start..end {
-    reading_at(arrangement, rows, time) == reading_at(arrangement, rows, start)
-  }
-
-  claim any stretch in cut {
-    stretch.reading == reading_at(arrangement, rows, start)
-      and stretch.start <= start
-      and end <= stretch.end
-  }
-
-  if cut[at].end <= start {
-    steady_time_is_uncut(cut, arrangement, rows, start, end, at + 1)
-  } else {
-    prove if cut[at].end < last_tick {
-      reading_at(arrangement, rows, cut[at + 1].start) != cut[at].reading
-    }
-  }
+  held_reading_is_shown(arrangement, rows, threshold, start, end)
 }
 
 // Whether `filled` is `rows` with a symbol in one blank cell, which no other cell has.

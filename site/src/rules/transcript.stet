@@ -12,9 +12,19 @@ pub const long_ms = 200
 pub fn transcribe(arrangement: [Placed], rows: [Row], threshold_ms: Threshold) -> List<Stretch> {
   spec least = threshold_ms * ticks_per_ms
 
-  // The gestures hold each sound, without a break, for at least the threshold.
+  // The sounds are in order of time, and no two overlap.
+  claim are_in_order(result)
+
+  // The gestures hold each sound, without a break, for at least the threshold from its start.
   claim every sound in result {
-    sound.length() >= least and every time in sound.start..sound.start + least {
+    sound.end - sound.start >= least and every time in sound.start..sound.start + least {
+      reading_at(arrangement, rows, time) == sound.reading
+    }
+  }
+
+  // They hold it for as long up to its end, so it takes in no brief stretch at either edge.
+  claim every sound in result {
+    every time in sound.end - least..sound.end {
       reading_at(arrangement, rows, time) == sound.reading
     }
   }
@@ -30,6 +40,12 @@ pub fn transcribe(arrangement: [Placed], rows: [Row], threshold_ms: Threshold) -
   }
 
   keep_lasting(find_stretches(arrangement, rows), threshold_ms * ticks_per_ms)
+}
+
+pub spec fn are_in_order(sounds: [Stretch]) -> Bool {
+  every later in 0..sounds.size {
+    every earlier in 0..later { sounds[earlier].end <= sounds[later].start }
+  }
 }
 
 spec fn includes(sound: Stretch, stretch: Stretch) -> Bool {
@@ -53,10 +69,16 @@ pub fn keep_lasting(stretches: [Stretch], least: Int) -> List<Stretch> {
 }
 
 spec fn are_lasting(sounds: [Stretch], stretches: [Stretch], least: Int) -> Bool {
-  every at in 1..sounds.size { sounds[at - 1].reading != sounds[at].reading }
+  are_in_order(sounds)
+    and every at in 1..sounds.size { sounds[at - 1].reading != sounds[at].reading }
     and every sound in sounds {
       any stretch in stretches {
         stretch.length() >= least and stretch.start == sound.start and includes(sound, stretch)
+      }
+    }
+    and every sound in sounds {
+      any stretch in stretches {
+        stretch.length() >= least and stretch.end == sound.end and includes(sound, stretch)
       }
     }
     and every stretch in stretches {

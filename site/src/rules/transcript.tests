@@ -42,6 +42,15 @@ test "long sounds and pauses are marked, right up to the ends of the timeline" {
   expect heard([held(:tip_grooved, 0, 199), held(:tip_grooved, 500, 700)]) == "s sː"
 }
 
+test "a sound's length counts an interruption inside it, but not a brief stretch at its edge" {
+  long_vowel = [held(:low_central, 100, 300), held(:voiced, 100, 300)]
+  expect heard(long_vowel + [held(:lips_closed, 190, 219)]) == "aː"
+  expect heard(long_vowel + [held(:lips_closed, 100, 101)]) == "a"
+  expect heard(long_vowel + [held(:lips_closed, 299, 300)]) == "a"
+  expect heard(long_vowel + [held(:lips_closed, 270, 271)]) == "a"
+  expect heard(long_vowel + [held(:lips_closed, 269, 270)]) == "aː"
+}
+
 // These are packed into a short time, so that most of them overlap.
 type Early = Int where 0 <= it <= 120
 
@@ -50,15 +59,17 @@ test "the sounds match those found by listening to every millisecond" (
   threshold: Threshold,
 ) {
   arrangement = clips.map(((gesture, start, length)) => held(gesture, start, start + length))
-  readings = List.filled_by(400, ms => reading_at(arrangement, standard_rows, ms * 100))
+  readings = List.filled_by(700, ms => reading_at(arrangement, standard_rows, ms * 100))
   var expected = List<Stretch>(), run = 0
   for ms, reading in readings {
     run = if ms > 0 and readings[ms - 1] == reading { run + 1 } else { 1 }
-    if run == threshold and expected.last()?.reading != reading {
+    if run < threshold { continue }
+    if expected.last()?.reading != reading {
       expected.push(Stretch { reading, start: (ms + 1 - run) * 100, end: 0 })
     }
+
+    expected[expected.size - 1].end = (ms + 1) * 100
   }
 
-  expect transcribe(arrangement, standard_rows, threshold).map(sound => Stretch { ..sound, end: 0 })
-    == expected
+  expect transcribe(arrangement, standard_rows, threshold) == expected
 }
