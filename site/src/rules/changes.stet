@@ -1,10 +1,10 @@
 // Says what happened to the sounds between one step of a blend and the next.
-import ./arrangement { Placed, timeline_ms }
+import ./arrangement { Placed }
 import ./hearing { find_hidden, is_heard_in }
 import ./stretches { Stretch }
 import ./symbols { Row }
 import ./transcript { Threshold, is_long, transcribe }
-import ./word { Clip, Percent, blend }
+import ./word { Clip, Percent, blend, longest_move }
 
 pub table Kind | label: Str {
   appears      | "appears"
@@ -18,9 +18,6 @@ pub table Kind | label: Str {
 
 // `into` is the neighbor that a sound merges into. A pause has no symbol.
 pub data Change { symbol: Text?, kind: Kind, into: Text? = none }
-
-// In one step an edge moves by at most a hundredth of the timeline, which is this many ticks.
-const longest_move = timeline_ms
 
 data Step { arrangement: List<Placed>, sounds: List<Stretch>, hidden: List<Bool> }
 

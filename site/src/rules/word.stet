@@ -31,6 +31,13 @@ pub fn Span.moved(self, grip: Grip, distance: Int) -> Span {
   claim if grip == :start { result.end == @end }
   claim if grip == :end { result.start == @start }
 
+  // It goes the whole distance, unless an end of the timeline or its own other end is in the way.
+  claim match grip {
+    :whole => result.start == min(max(@start + distance, 0), timeline_ms - (@end - @start))
+    :start => result.start == min(max(@start + distance, 0), @end)
+    :end => result.end == min(max(@end + distance, @start), timeline_ms)
+  }
+
   match grip {
     :whole => {
       shift = distance.clamp(-@start, timeline_ms - @end)
@@ -69,9 +76,14 @@ pub fn Clip.with_span(self, era: Era, span: Span) -> Clip {
 // The newer arrangement inherits from the older. So a steady clip that's moved in the older one
 // stays steady, and laying out a word doesn't make a sound change by accident.
 pub fn Clip.moved(self, era: Era, grip: Grip, distance: Int) -> Clip {
-  claim if era == :newer { result.older == @older }
+  claim result.gesture == @gesture
+  claim if era == :newer {
+    result.newer == @newer.moved(grip, distance) and result.older == @older
+  }
+
   claim if era == :older {
-    if @is_steady() { result.is_steady() } else { result.newer == @newer }
+    result.older == @older.moved(grip, distance)
+      and result.newer == if @older == @newer { result.older } else { @newer }
   }
 
   span = @span(era).moved(grip, distance)
@@ -87,6 +99,10 @@ pub fn Clip.placed(self, percent: Percent) -> Placed {
     }
   }
 
+  // Each edge has gone that share of its way. One percent of a millisecond is a tick.
+  claim result.start == @older.start * ticks_per_ms + (@newer.start - @older.start) * percent
+  claim result.end == @older.end * ticks_per_ms + (@newer.end - @older.end) * percent
+
   Placed {
     gesture: @gesture,
     start: between(@older.start, @newer.start, percent),
@@ -101,7 +117,35 @@ fn between(older: Ms, newer: Ms, percent: Percent) -> Tick {
   older * (100 - percent) + newer * percent
 }
 
+// In one step an edge moves by at most a hundredth of the timeline, which is this many ticks.
+pub const longest_move = timeline_ms
+
+// A blend never takes an edge beyond either of its two places, or back the way that it came.
+pub proof fn blend_keeps_its_course(clip: Clip, earlier: Percent, later: Percent) {
+  require earlier <= later
+
+  spec (from, to) = (clip.placed(earlier), clip.placed(later))
+  claim is_on_course(clip.older.start, from.start, to.start, clip.newer.start)
+  claim is_on_course(clip.older.end, from.end, to.end, clip.newer.end)
+}
+
+spec fn is_on_course(older: Ms, from: Tick, to: Tick, newer: Ms) -> Bool {
+  (first, last) = (older * ticks_per_ms, newer * ticks_per_ms)
+  first <= from <= to <= last or first >= from >= to >= last
+}
+
+pub proof fn blend_never_jumps(clip: Clip, percent: Percent) {
+  require percent > 0
+
+  spec (from, to) = (clip.placed(percent - 1), clip.placed(percent))
+  claim (to.start - from.start).abs() <= longest_move and (to.end - from.end).abs() <= longest_move
+}
+
+// Each clip keeps its position in the list, which is how the page knows which one is hidden.
 pub fn blend(clips: [Clip], percent: Percent) -> List<Placed> {
+  claim result.size == clips.size
+  claim every at in 0..clips.size { result[at] == clips[at].placed(percent) }
+
   clips.map(clip => clip.placed(percent))
 }
 

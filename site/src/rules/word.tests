@@ -15,3 +15,10 @@ test "a blend isn't rounded to milliseconds" {
   clip = Clip { gesture: :voiced, older: middle, newer: Span { start: 155, end: 301 } }
   expect clip.placed(33) == Placed { gesture: :voiced, start: 18_515, end: 30_033 }
 }
+
+test "a steady clip that's moved in the older arrangement takes the newer along" {
+  (steady, later) = (Clip.steady(:voiced, middle), Span { start: 210, end: 310 })
+  expect steady.moved(:older, :whole, 10) == Clip.steady(:voiced, later)
+  expect steady.moved(:newer, :whole, 10) == Clip { ..steady, newer: later }
+  expect Clip { ..steady, newer: later }.moved(:older, :whole, -10).newer == later
+}
