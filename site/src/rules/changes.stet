@@ -3,7 +3,7 @@ import ./arrangement { Placed }
 import ./hearing { find_hidden, is_heard_in }
 import ./stretches { Stretch }
 import ./symbols { Row }
-import ./transcript { Threshold, is_long, transcribe }
+import ./transcript { Threshold, is_long, spoken, transcribe }
 import ./word { Clip, Percent, blend, longest_move }
 
 pub table Kind | label: Str {
@@ -23,11 +23,7 @@ data Step { arrangement: List<Placed>, sounds: List<Stretch>, hidden: List<Bool>
 
 fn Step.new(clips: [Clip], percent: Percent, rows: [Row], threshold: Threshold) -> Step {
   arrangement = blend(clips, percent)
-  var sounds = transcribe(arrangement, rows, threshold)
-
-  // The silences before and after a word aren't part of it.
-  if sounds.last() is some(last) and last.reading is :silence { _ = sounds.pop() }
-  if sounds.first() is some(first) and first.reading is :silence { _ = sounds.remove(0) }
+  sounds: List<Stretch> = spoken(transcribe(arrangement, rows, threshold))
   Step { hidden: find_hidden(arrangement, rows, threshold), arrangement, sounds }
 }
 

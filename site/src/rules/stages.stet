@@ -2,10 +2,15 @@
 import ./stretches { Stretch }
 import ./symbols { Row }
 import ./transcript { Threshold, transcribe }
-import ./word { Clip, blend }
+import ./word { Clip, Percent, blend }
 
 // The sounds at each whole percentage of the blend.
 pub fn follow_blend(clips: [Clip], rows: [Row], threshold: Threshold) -> List<List<Stretch>> {
+  claim result.size == 101
+  claim every percent: Percent {
+    result[percent] == transcribe(blend(clips, percent), rows, threshold)
+  }
+
   List.filled_by(101, percent => transcribe(blend(clips, percent), rows, threshold))
 }
 
@@ -35,9 +40,13 @@ spec fn are_stages_of(stages: [Stage], spellings: [Text], count: Int) -> Bool {
 pub fn find_stages(spellings: [Text]) -> List<Stage> {
   claim are_stages_of(result, spellings, spellings.size)
 
+  // The page marks the stage that has the current step, so there has to be just one.
+  claim every step in 0..spellings.size { result.count(stage => stage.has(step)) == 1 }
+
   var stages = List<Stage>()
   for step, spelling in spellings {
     invariant are_stages_of(stages, spellings, step)
+    invariant every seen in 0..step { stages.count(stage => stage.has(seen)) == 1 }
 
     if not stages.is_empty() and stages[stages.size - 1].spelling == spelling {
       stages[stages.size - 1].last = step

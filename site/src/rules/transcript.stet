@@ -1,7 +1,7 @@
 // Reads off the sounds that an arrangement makes.
 import ./arrangement { Placed, last_tick, ticks_per_ms }
 import ./stretches { Stretch, append, find_stretches, is_cut_of, reading_at }
-import ./symbols { Row }
+import ./symbols { Reading, Row }
 
 pub type Threshold = Int where 5 <= it <= 100
 
@@ -93,8 +93,43 @@ pub fn is_long(sound: Stretch) -> Bool {
 }
 
 pub fn spell_sound(sound: Stretch) -> Text {
+  claim result == written(sound)
+
   if is_long(sound) { "{sound.reading.text()}ː" } else { sound.reading.text() }
 }
 
+pub spec fn written(sound: Stretch) -> [u8] {
+  match sound.reading {
+    :silence => " ".bytes
+    :unknown(_) => "?".bytes
+    :symbol(symbol) => if sound.end - sound.start < 200 * ticks_per_ms {
+      symbol.bytes
+    } else {
+      symbol + "ː"
+    }
+  }
+}
+
+// The silences before and after a word aren't part of it.
+pub fn spoken(sounds: [Stretch]) -> [Stretch] {
+  spec from = if sounds.first()?.reading == Reading.silence { 1 } else { 0 }
+  spec to = sounds.size - if sounds.last()?.reading == Reading.silence { 1 } else { 0 }
+  claim result == sounds[from..max(from, to)]
+
+  var rest = sounds
+  if rest.last() is some(last) and last.reading is :silence { rest = rest[..rest.size - 1] }
+  if rest.first() is some(first) and first.reading is :silence { rest = rest[1..] }
+  rest
+}
+
 // A silence inside the word is written as a space.
-pub fn spell(sounds: [Stretch]) -> Text { sounds.map(spell_sound).join("").trim() }
+pub fn spell(sounds: [Stretch]) -> Text {
+  claim result == spoken(sounds).flat_map(written)
+
+  // A sound that the table lacks is never passed over.
+  claim every sound in sounds {
+    if sound.reading is :unknown(_) { result.has('?') }
+  }
+
+  spoken(sounds).map(spell_sound).join("")
+}
