@@ -1,9 +1,9 @@
 // Works out which gestures can be heard, and which are made without leaving a trace.
 import ./arrangement { Placed, Tick, next_edge, pose_at, ticks_per_ms }
 import ./gestures { Gesture, Pose }
-import ./stretches { Stretch, find_stretches }
+import ./stretches { Stretch }
 import ./symbols { Part, Reading, Row, find_row, look_up }
-import ./transcript { Threshold }
+import ./transcript { Threshold, transcribe }
 
 // Whether the table takes any notice of a gesture that's part of this pose.
 pub fn counts_in(gesture: Gesture, pose: Pose, rows: [Row]) -> Bool {
@@ -41,9 +41,9 @@ pub fn is_heard_in(placed: Placed, stretch: Stretch, arrangement: [Placed], rows
 // Says of each gesture whether it's hidden: held long enough to be a sound, but heard in none.
 pub fn find_hidden(arrangement: [Placed], rows: [Row], threshold_ms: Threshold) -> List<Bool> {
   least = threshold_ms * ticks_per_ms
-  lasting = find_stretches(arrangement, rows).filter(stretch => stretch.length() >= least)
+  sounds = transcribe(arrangement, rows, threshold_ms)
   arrangement.map(placed => {
     placed.end - placed.start >= least
-      and not lasting.any(stretch => is_heard_in(placed, stretch, arrangement, rows))
+      and not sounds.any(sound => is_heard_in(placed, sound, arrangement, rows))
   })
 }

@@ -20,3 +20,21 @@ test "a tighter gesture hides a looser one, but vowels blend" {
 test "a gesture that's merely brief isn't hidden" {
   expect find_hidden([held(:tip_closed, 100, 129)], standard_rows, 30) == [false]
 }
+
+test "a gesture that's heard between two interruptions of a sound isn't hidden" {
+  arrangement = [
+    held(:low_central, 105, 145),  // From 120 to 130 ms, nothing but this keeps the a going.
+    held(:low_central, 0, 120),
+    held(:low_central, 130, 400),
+    held(:voiced, 0, 400),
+    held(:lips_closed, 100, 120),
+    held(:lips_closed, 130, 150),
+  ]
+  expect not find_hidden(arrangement, standard_rows, 30)[0]
+}
+
+test "a gesture that's only in the clear during an interruption is hidden" {
+  closure: List<Placed> = [held(:lips_closed, 0, 100), held(:lips_closed, 120, 200)]
+  expect find_hidden([held(:tip_closed, 50, 150)] + closure, standard_rows, 30)
+    == [true, false, false]
+}

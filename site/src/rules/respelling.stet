@@ -100,9 +100,9 @@ pub proof fn same_clips_are_hidden(
   require divide_alike(rows, other_rows) and have_same_patterns(rows, other_rows)
   claim find_hidden(arrangement, rows, threshold) == find_hidden(arrangement, other_rows, threshold)
 
-  stretches_line_up(arrangement, rows, other_rows)
-  first = find_stretches(arrangement, rows)
-  second = find_stretches(arrangement, other_rows)
+  sounds_line_up(arrangement, rows, other_rows, threshold)
+  first = transcribe(arrangement, rows, threshold)
+  second = transcribe(arrangement, other_rows, threshold)
   prove every placed in arrangement {
     every at in 0..first.size {
       is_heard_in(placed, first[at], arrangement, rows)
@@ -112,10 +112,9 @@ pub proof fn same_clips_are_hidden(
     heard_alike(placed, first[at], second[at], arrangement, rows, other_rows)
   }
 
-  least = threshold * ticks_per_ms
   prove every placed in arrangement {
-    first.any(it => it.length() >= least and is_heard_in(placed, it, arrangement, rows))
-      == second.any(it => it.length() >= least and is_heard_in(placed, it, arrangement, other_rows))
+    first.any(sound => is_heard_in(placed, sound, arrangement, rows))
+      == second.any(sound => is_heard_in(placed, sound, arrangement, other_rows))
   }
 }
 
