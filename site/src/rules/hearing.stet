@@ -1,12 +1,21 @@
 // Works out which gestures can be heard, and which are made without leaving a trace.
 import ./arrangement { Placed, Tick, next_edge, pose_at, ticks_per_ms }
 import ./gestures { Gesture, Pose }
-import ./stretches { Stretch }
+import ./stretches { Stretch, reading_at }
 import ./symbols { Part, Reading, Row, find_row, look_up }
 import ./transcript { Threshold, transcribe }
 
 // Whether the table takes any notice of a gesture that's part of this pose.
 pub fn counts_in(gesture: Gesture, pose: Pose, rows: [Row]) -> Bool {
+  spec used = find_row(rows, pose)
+  claim result == match gesture.track {
+    :lips => pose.lips == gesture and is_asked_about(rows, used, 0)
+    :tip => pose.tip == gesture and is_asked_about(rows, used, 1)
+    :back => pose.back == gesture and is_asked_about(rows, used, 2)
+    :body => is_asked_about(rows, used, 3)
+    :nose | :voice => true
+  }
+
   // The nose and the voice always choose the column.
   part = Part.all.first_where(part => part.track == gesture.track) else return true
 
@@ -14,6 +23,12 @@ pub fn counts_in(gesture: Gesture, pose: Pose, rows: [Row]) -> Bool {
   if part != :body and pose.on(part.track) != gesture { return false }
   position = find_row(rows, pose) else return true
   rows[position].pattern(part) != :anything
+}
+
+// Where no row fits, any part of the mouth might matter.
+spec fn is_asked_about(rows: [Row], used: Size?, pattern: Int) -> Bool {
+  at = used else return true
+  rows[at].patterns[pattern] != :anything
 }
 
 // A sound can span a brief interruption, and what happens during that isn't heard.
@@ -40,6 +55,18 @@ pub fn is_heard_in(placed: Placed, stretch: Stretch, arrangement: [Placed], rows
 
 // Says of each gesture whether it's hidden: held long enough to be a sound, but heard in none.
 pub fn find_hidden(arrangement: [Placed], rows: [Row], threshold_ms: Threshold) -> List<Bool> {
+  claim result.size == arrangement.size
+  claim every at, placed in arrangement {
+    result[at]
+      == (placed.end - placed.start >= threshold_ms * ticks_per_ms
+        and every sound in transcribe(arrangement, rows, threshold_ms) {
+          every time in max(placed.start, sound.start)..min(placed.end, sound.end) {
+            reading_at(arrangement, rows, time) != sound.reading
+              or not counts_in(placed.gesture, pose_at(arrangement, time), rows)
+          }
+        })
+  }
+
   least = threshold_ms * ticks_per_ms
   sounds = transcribe(arrangement, rows, threshold_ms)
   arrangement.map(placed => {

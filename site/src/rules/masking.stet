@@ -1,0 +1,49 @@
+// Proves that the plainest cases of masking come out as a phonetician would expect.
+import ./arrangement { Placed, Tick, pose_at, ticks_per_ms }
+import ./hearing { find_hidden }
+import ./symbols { Part, Row, find_row }
+import ./timing { held_reading_is_shown }
+import ./transcript { Threshold }
+
+// If a row that asks for a clip's gesture is in use for the threshold, the clip isn't hidden.
+pub proof fn clip_that_makes_a_sound_is_heard(
+  arrangement: [Placed],
+  rows: [Row],
+  threshold: Threshold,
+  clip: Size,
+  start: Tick,
+  end: Tick,
+  row: Size,
+  part: Part,
+) {
+  require clip < arrangement.size and row < rows.size
+  require arrangement[clip].start <= start < arrangement[clip].end
+  require end - start >= threshold * ticks_per_ms
+  require every time in start..end { pose_at(arrangement, time) == pose_at(arrangement, start) }
+  require find_row(rows, pose_at(arrangement, start)) == row
+  require part.track == arrangement[clip].gesture.track
+    and rows[row].pattern(part) == :only(arrangement[clip].gesture)
+  claim not find_hidden(arrangement, rows, threshold)[clip]
+
+  held_reading_is_shown(arrangement, rows, threshold, start, end)
+}
+
+// A clip that lasts, but is wholly under a tighter one on its track, is hidden whatever the table.
+pub proof fn covered_clip_is_hidden(
+  arrangement: [Placed],
+  rows: [Row],
+  threshold: Threshold,
+  clip: Size,
+  cover: Size,
+) {
+  require clip < arrangement.size and cover < arrangement.size
+
+  spec (under, over) = (arrangement[clip], arrangement[cover])
+
+  require under.gesture.track is :lips | :tip | :back and over.gesture.track == under.gesture.track
+  require Int(over.gesture) < Int(under.gesture)
+  require over.start <= under.start and under.end <= over.end
+  require under.end - under.start >= threshold * ticks_per_ms
+
+  claim find_hidden(arrangement, rows, threshold)[clip]
+}
