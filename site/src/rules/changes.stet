@@ -67,11 +67,12 @@ pub fn changes_at(
   changes + later.sounds[matched..].map(added => arrival(added, earlier))
 }
 
-// Whether two sounds, from steps that are next to each other, are one sound that has moved.
+// Whether two sounds, from steps that are next to each other, are one sound that has moved. They
+// overlap, unless the sound is so brief that a single step can carry it past its own length.
 pub fn is_same_sound(one: Stretch, other: Stretch) -> Bool {
-  one.reading == other.reading
-    and one.start < other.end + longest_move
-    and other.start < one.end + longest_move
+  overlaps = one.start < other.end and other.start < one.end
+  moved = max((one.start - other.start).abs(), (one.end - other.end).abs())
+  one.reading == other.reading and (overlaps or moved <= longest_move)
 }
 
 fn change(sound: Stretch, kind: Kind, into: Stretch? = none) -> Change {

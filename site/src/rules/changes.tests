@@ -6,14 +6,15 @@ import ./transcript { spell }
 import ./word { Ms, Span }
 
 // Each stage, as the percentage where it begins, its spelling and its changes.
-fn story(clips: [Clip]) -> List<Text> {
-  find_stages(follow_blend(clips, standard_rows, 30).map(sounds => spell(sounds))).map(stage => {
-    told = changes_at(clips, stage.first, standard_rows, 30).map(it => {
-      ", {it.symbol else "pause"} {it.kind.name}{it.into.map(heir => " {heir}") else ""}"
-    })
+fn story(clips: [Clip], threshold: Threshold = 30) -> List<Text> {
+  find_stages(follow_blend(clips, standard_rows, threshold).map(sounds => spell(sounds)))
+    .map(stage => {
+      told = changes_at(clips, stage.first, standard_rows, threshold).map(it => {
+        ", {it.symbol else "pause"} {it.kind.name}{it.into.map(heir => " {heir}") else ""}"
+      })
 
-    "{stage.first} {stage.spelling}{told.join("")}"
-  })
+      "{stage.first} {stage.spelling}{told.join("")}"
+    })
 }
 
 fn example(title: Str) -> List<Text> {
@@ -59,6 +60,22 @@ test "a closure that shrinks away is lost, and one that grows splits its vowel" 
     == ["0 a", "50 aba, b appears, a splits"]
 }
 
+test "a very brief sound keeps its two neighbors apart, though they have one symbol" {
+  rest: List<Clip> = [
+    moving(:lips_closed, (100, 105), (100, 105)),
+    moving(:tip_grooved, (105, 200), (105, 200)),
+  ]
+  expect story(rest + [moving(:tip_grooved, (90, 100), (100, 100))], threshold: 5)
+    == ["0 sps", "51 ps, s lost"]
+  expect story(rest + [moving(:tip_grooved, (100, 100), (90, 100))], threshold: 5)
+    == ["0 ps", "50 sps, s appears"]
+}
+
+test "a very brief sound is followed, though it moves further than its length at each step" {
+  clips = [moving(:lips_closed, (0, 5), (695, 700))]
+  for percent in 0..=100 { expect changes_at(clips, percent, standard_rows, 5) == [] }
+}
+
 test "a pause counts inside a word, but not at its edge" {
   clips = [moving(:tip_grooved, (100, 200), (0, 100)), moving(:lips_closed, (200, 400), (200, 300))]
   expect story(clips) == ["0 spː", "1 sp, p shortens", "30 s p, pause appears"]
@@ -68,5 +85,30 @@ test "every stage after the first says what changed" (clips: [Clip; 4], threshol
   stages = find_stages(follow_blend(clips, standard_rows, threshold).map(sounds => spell(sounds)))
   for stage in stages[1..] {
     expect not changes_at(clips, stage.first, standard_rows, threshold).is_empty()
+  }
+}
+
+// These are packed into a short time and onto few gestures, so that brief sounds crowd together.
+type Crowded = Int where 0 <= it <= 40
+type Common = Int where 0 <= it <= 2
+type Low = Int where 5 <= it <= 12
+
+test "only a sound that's there twice has split, or can merge into itself" (
+  drawn: [(Common, Crowded, Crowded, Crowded, Crowded); 5],
+  threshold: Low,
+) {
+  clips = drawn.map(((kind, a, b, c, d)) => {
+    gesture = [Gesture.lips_closed, :tip_grooved, :voiced][kind]
+    moving(gesture, (min(a, b), max(a, b)), (min(c, d), max(c, d)))
+  })
+
+  steps = follow_blend(clips, standard_rows, threshold)
+  for stage in find_stages(steps.map(sounds => spell(sounds)))[1..] {
+    (earlier, later) = (spoken(steps[stage.first - 1]), spoken(steps[stage.first]))
+    for change in changes_at(clips, stage.first, standard_rows, threshold) {
+      symbol = change.symbol else " "
+      if change.kind == :splits { expect later.count(it => it.reading.text() == symbol) > 1 }
+      if change.into == symbol { expect earlier.count(it => it.reading.text() == symbol) > 1 }
+    }
   }
 }
