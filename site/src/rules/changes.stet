@@ -76,8 +76,15 @@ pub fn is_same_sound(one: Stretch, other: Stretch) -> Bool {
 }
 
 fn change(sound: Stretch, kind: Kind, into: Stretch? = none) -> Change {
-  symbol: Text? = if sound.reading is :silence { none } else { sound.reading.text() }
-  Change { symbol, kind, into: into.map(other => "{other.reading.text()}") }
+  Change {
+    symbol: symbol_of(sound),
+    kind,
+    into: if into is some(heir) { symbol_of(heir) } else { none },
+  }
+}
+
+fn symbol_of(sound: Stretch) -> Text? {
+  if sound.reading is :silence { none } else { sound.reading.text() }
 }
 
 fn arrival(sound: Stretch, earlier: Step) -> Change {

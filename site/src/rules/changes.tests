@@ -81,6 +81,15 @@ test "a pause counts inside a word, but not at its edge" {
   expect story(clips) == ["0 spː", "1 sp, p shortens", "30 s p, pause appears"]
 }
 
+test "two pauses merge once the sound between them is lost" {
+  ends: List<Clip> = [
+    moving(:tip_grooved, (0, 100), (0, 100)),
+    moving(:tip_grooved, (400, 500), (400, 500)),
+  ]
+  expect story(ends + [moving(:lips_closed, (220, 280), (250, 250))])
+    == ["0 s p s", "51 s s, p lost, pause merges"]
+}
+
 test "every stage after the first says what changed" (clips: [Clip; 4], threshold: Threshold) {
   stages = find_stages(follow_blend(clips, standard_rows, threshold).map(sounds => spell(sounds)))
   for stage in stages[1..] {
@@ -95,13 +104,16 @@ type Low = Int where 5 <= it <= 12
 
 test "only a sound that's there twice has split, or can merge into itself" (
   drawn: [(Common, Crowded, Crowded, Crowded, Crowded); 5],
+  has_background: Bool,
   threshold: Low,
 ) {
-  clips = drawn.map(((kind, a, b, c, d)) => {
+  var clips = drawn.map(((kind, a, b, c, d)) => {
     gesture = [Gesture.lips_closed, :tip_grooved, :voiced][kind]
     moving(gesture, (min(a, b), max(a, b)), (min(c, d), max(c, d)))
   })
 
+  // A sound that's held throughout gives the closures something to cut in two.
+  if has_background { clips.push(moving(:tip_grooved, (0, 45), (0, 45))) }
   steps = follow_blend(clips, standard_rows, threshold)
   for stage in find_stages(steps.map(sounds => spell(sounds)))[1..] {
     (earlier, later) = (spoken(steps[stage.first - 1]), spoken(steps[stage.first]))

@@ -12,6 +12,22 @@ test "the stages are listed with their ranges and their changes" {
   expect tab.texts(css(".change")) == ["[õ] appears", "[n] merges into [õ]", "[o] merges into [õ]"]
 }
 
+test "a pause is described in words" {
+  tab = open_tab("/")
+  tab.click("New word")
+  tab.type("Older pronunciation", "spk")
+  tab.click("Lay it out")
+  tab.click("Lips closed, 300 to 400 ms")
+  for (field, ms) in [("Newer start", "350"), ("Newer end", "350")] {
+    tab.type(field, ms)
+    tab.press("enter")
+  }
+
+  expect tab.texts(css(".stage b")) == ["[spk]", "[s p k]", "[s k]"]
+  expect tab.texts(css(".change"))
+    == ["a pause appears", "a pause appears", "[p] is lost", "a pause merges"]
+}
+
 test "choosing a stage blends to where it begins" {
   tab = open_tab("/")
   tab.click("impar")
