@@ -69,6 +69,11 @@ test "a very brief sound keeps its two neighbors apart, though they have one sym
     == ["0 sps", "51 ps, s lost"]
   expect story(rest + [moving(:tip_grooved, (100, 100), (90, 100))], threshold: 5)
     == ["0 ps", "50 sps, s appears"]
+
+  // At 81%, the s before the p gets too brief just as the one after it begins to count.
+  crossing = [moving(:lips_closed, (9, 32), (7, 8)), moving(:tip_grooved, (0, 0), (3, 22))]
+  expect story(crossing, threshold: 5)
+    == ["0 p", "27 sp, s appears", "81 ps, s lost, s appears", "82 s, p lost"]
 }
 
 test "a very brief sound is followed, though it moves further than its length at each step" {

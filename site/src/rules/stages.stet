@@ -1,7 +1,9 @@
 // Follows a blend from the older arrangement to the newer, and divides it into stages.
+import ./changes { changes_at }
+import ./faithful { are_alike }
 import ./stretches { Stretch }
 import ./symbols { Row }
-import ./transcript { Threshold, transcribe }
+import ./transcript { Threshold, spell, spoken, transcribe, written }
 import ./word { Clip, Percent, blend }
 
 // The sounds at each whole percentage of the blend.
@@ -12,6 +14,13 @@ pub fn follow_blend(clips: [Clip], rows: [Row], threshold: Threshold) -> List<Li
   }
 
   List.filled_by(101, percent => transcribe(blend(clips, percent), rows, threshold))
+}
+
+pub fn spell_steps(steps: [List<Stretch>]) -> List<Text> {
+  claim result.size == steps.size
+  claim every at in 0..steps.size { result[at] == spoken(steps[at]).flat_map(written) }
+
+  steps.map(sounds => spell(sounds))
 }
 
 // The word is spelled the same way from the percentage `first` to `last`, inclusive.
@@ -56,4 +65,42 @@ pub fn find_stages(spellings: [Text]) -> List<Stage> {
   }
 
   stages
+}
+
+// A stage that the page lists has the spelling of each of its steps, and unless it's the first, it
+// says what changed.
+pub proof fn stage_tells_its_change(clips: [Clip], rows: [Row], threshold: Threshold, at: Size) {
+  spec spellings = spell_steps(follow_blend(clips, rows, threshold))
+  spec stages = find_stages(spellings)
+
+  require at < stages.size
+
+  claim every percent in stages[at].first..=stages[at].last {
+    stages[at].spelling
+      == spoken(transcribe(blend(clips, percent), rows, threshold)).flat_map(written)
+  }
+
+  spec told = changes_at(clips, stages[at].first, rows, threshold)
+  claim told.is_empty() == (at == 0)
+
+  if at > 0 {
+    percent = stages[at].first
+    prove 0 < percent <= 100 and spellings[percent - 1] != spellings[percent]
+    was = spoken(transcribe(blend(clips, percent - 1), rows, threshold))
+    now = spoken(transcribe(blend(clips, percent), rows, threshold))
+    prove spellings[percent - 1] == was.flat_map(written)
+    prove spellings[percent] == now.flat_map(written)
+    if are_alike(was, now) { alike_are_written_alike(was, now) }
+    prove not are_alike(was, now)
+    prove told.is_empty() == are_alike(was, now)
+  }
+}
+
+proof fn alike_are_written_alike(was: [Stretch], now: [Stretch]) {
+  require are_alike(was, now)
+  claim was.flat_map(written) == now.flat_map(written)
+
+  if was.size > 0 {
+    alike_are_written_alike(was[..was.size - 1], now[..now.size - 1])
+  }
 }

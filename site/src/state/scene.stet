@@ -2,9 +2,8 @@
 import widgets/toasts
 import ../rules/arrangement { Tick, pose_at, ticks_per_ms }
 import ../rules/hearing { find_hidden }
-import ../rules/stages { find_stages, follow_blend }
+import ../rules/stages { find_stages, follow_blend, spell_steps }
 import ../rules/stretches { find_stretches }
-import ../rules/transcript { spell }
 import ../rules/word { Era, Ms, Percent, blend }
 import ./editor
 import ./store
@@ -15,7 +14,7 @@ pub var time_ms: Ms = 388
 
 pub live clips = editor.clips
 pub live steps = follow_blend(@clips, store.rows, store.threshold)
-pub live spellings = @steps.map(step => spell(step))
+pub live spellings = spell_steps(@steps)
 pub live history = find_stages(@spellings)
 
 pub live blended = blend(@clips, @percent)
