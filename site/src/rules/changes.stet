@@ -1,10 +1,13 @@
 // Says what happened to the sounds between one step of a blend and the next.
-import ./arrangement { Placed }
-import ./faithful { adds_up, are_alike, lists_arrivals, lists_departures }
+import ./arrangement { Placed, ticks_per_ms }
+import ./faithful {
+  adds_up, are_alike, has_happened, is_fate_of, is_heir, is_maker, is_next_to, is_origin_of,
+  lists_arrivals, lists_departures,
+}
 import ./hearing { find_hidden, is_heard_in }
 import ./stretches { Stretch }
 import ./symbols { Row }
-import ./transcript { Threshold, is_long, spoken, transcribe }
+import ./transcript { Threshold, are_in_order, is_long, spoken, transcribe }
 import ./word { Clip, Percent, blend, longest_move }
 
 pub table Kind | label: Str {
@@ -25,6 +28,7 @@ pub type Step {
   pub readonly sounds: List<Stretch>,
   pub readonly hidden: List<Bool>,
 }
+  claim are_in_order(@sounds) and every sound in @sounds { sound.start < sound.end }
   claim @hidden.size == @arrangement.size
 
 pub fn Step.new(clips: [Clip], percent: Percent, rows: [Row], threshold: Threshold) -> Step {
@@ -39,7 +43,10 @@ pub fn Step.new(clips: [Clip], percent: Percent, rows: [Row], threshold: Thresho
 
 // The positions of the clips that make a sound. The voice is left out, since most sounds share it.
 fn Step.makers(self, sound: Stretch, rows: [Row]) -> List<Int> {
-  claim every at in result { 0 <= at < @arrangement.size }
+  claim every at in result { is_maker(at, sound, self, rows) }
+  claim every at in 0..@arrangement.size {
+    if is_maker(at, sound, self, rows) { result.has(at) }
+  }
 
   var found = List<Int>()
   for at, placed in @arrangement {
@@ -49,6 +56,17 @@ fn Step.makers(self, sound: Stretch, rows: [Row]) -> List<Int> {
   }
 
   found
+}
+
+// The sounds on either side of where a sound from another step starts.
+fn Step.neighbors(self, sound: Stretch) -> [Stretch] {
+  claim every other in result { @sounds.has(other) and is_next_to(other, sound, @sounds) }
+  claim every other in @sounds {
+    if is_next_to(other, sound, @sounds) { result.has(other) }
+  }
+
+  next = @sounds.find_where(other => other.start >= sound.start) else @sounds.size
+  @sounds[max(next - 1, 0)..min(next + 1, @sounds.size)]
 }
 
 // The changes that arrive at this percentage, in their order in the word.
@@ -83,6 +101,9 @@ fn compare(earlier: Step, later: Step, rows: [Row]) -> List<Change> {
   // Something is listed just when the two steps' sounds differ.
   claim result.is_empty() == are_alike(was, now)
 
+  // Whatever is listed has happened.
+  claim every told in result { has_happened(told, earlier, later, rows) }
+
   // Every sound that goes is listed, and so is every sound that's new.
   claim lists_departures(result, was, now) and lists_arrivals(result, now, was)
 
@@ -96,6 +117,7 @@ fn compare(earlier: Step, later: Step, rows: [Row]) -> List<Change> {
     invariant if are_alike(was, now) { changes.is_empty() and matched == at }
     invariant lists_departures(changes, was[..at], now)
       and lists_arrivals(changes, now[..matched], was)
+    invariant every told in changes { has_happened(told, earlier, later, rows) }
     invariant adds_up(changes, was[..at], now[..matched])
 
     skipped = later.sounds[matched..].find_where(other => is_same_sound(sound, other)) else {
@@ -103,20 +125,29 @@ fn compare(earlier: Step, later: Step, rows: [Row]) -> List<Change> {
       continue
     }
 
-    changes += later.sounds[matched..matched + skipped].map(added => arrival(added, earlier))
+    changes += arrivals(later.sounds[matched..matched + skipped], earlier)
     if is_long(sound) != is_long(later.sounds[matched + skipped]) {
       changes.push(change(sound, if is_long(sound) { :shortens } else { :lengthens }))
     }
 
+    prove now[..matched + skipped + 1]
+      == now[..matched] + now[matched..matched + skipped] + [now[matched + skipped]]
+    prove symbol_of(now[matched + skipped]) == symbol_of(sound)
     matched += skipped + 1
   }
 
-  changes + later.sounds[matched..].map(added => arrival(added, earlier))
+  changes + arrivals(later.sounds[matched..], earlier)
 }
 
 // Whether two sounds, from steps that are next to each other, are one sound that has moved. They
 // overlap, unless the sound is so brief that a single step can carry it past its own length.
 pub fn is_same_sound(one: Stretch, other: Stretch) -> Bool {
+  spec shares_time = one.start < other.end and other.start < one.end
+  claim if one.reading != other.reading { not result } else if shares_time { result }
+
+  // Two that share no time are only taken for one if both are very brief.
+  claim if result and not shares_time { max(one.length(), other.length()) <= 7 * ticks_per_ms }
+
   overlaps = one.start < other.end and other.start < one.end
   moved = max((one.start - other.start).abs(), (one.end - other.end).abs())
   one.reading == other.reading and (overlaps or moved <= longest_move)
@@ -140,17 +171,22 @@ pub fn symbol_of(sound: Stretch) -> Text? {
   if sound.reading is :silence { none } else { sound.reading.text() }
 }
 
-fn arrival(sound: Stretch, earlier: Step) -> Change {
-  claim result.symbol == symbol_of(sound) and result.kind is :appears | :splits
+fn arrivals(sounds: [Stretch], earlier: Step) -> List<Change> {
+  claim result.size == sounds.size and adds_up(result, [], sounds)
+  claim every at in 0..sounds.size { is_origin_of(result[at], sounds[at], earlier.sounds) }
 
-  was_there = earlier.sounds.any(other => is_same_sound(sound, other))
-  change(sound, if was_there { :splits } else { :appears })
+  sounds.map(sound => {
+    was_there = earlier.sounds.any(other => is_same_sound(sound, other))
+    change(sound, if was_there { :splits } else { :appears })
+  })
 }
 
 // A sound that's gone is hidden if one of its gestures is still made but no longer heard. It has
 // merged if a neighbor carries its gestures on. Otherwise it's simply lost.
 fn departure(sound: Stretch, earlier: Step, later: Step, rows: [Row]) -> Change {
+  proved require earlier.arrangement.size == later.arrangement.size
   claim result.symbol == symbol_of(sound) and result.kind is :merges | :hidden | :lost
+  claim is_fate_of(result, sound, earlier, later, rows)
 
   if later.sounds.any(other => is_same_sound(sound, other)) {
     return change(sound, :merges, into: sound)
@@ -158,12 +194,31 @@ fn departure(sound: Stretch, earlier: Step, later: Step, rows: [Row]) -> Change 
 
   makers = earlier.makers(sound, rows)
   if makers.any(at => later.hidden[at] and not earlier.hidden[at]) { return change(sound, :hidden) }
+  heir = find_heir(sound, earlier, later, rows) else return change(sound, :lost)
+  change(sound, :merges, into: heir)
+}
 
-  next = later.sounds.count(other => other.start < sound.start)
-  neighbors = later.sounds[max(next - 1, 0)..min(next + 1, later.sounds.size)]
-  shares = neighbors.map(other => (other, later.makers(other, rows).count(at => makers.has(at))))
-  match shares.max_by(((_, shared)) => shared) {
-    some((heir, shared)) if shared > 0 => change(sound, :merges, into: heir)
-    else => change(sound, :lost)
+// The neighbor that carries on the most of a sound's clips, if either carries on any.
+fn find_heir(sound: Stretch, earlier: Step, later: Step, rows: [Row]) -> Stretch? {
+  claim match result {
+    some(heir) => later.sounds.has(heir) and is_heir(heir, sound, earlier, later, rows)
+    none => every other in later.sounds { not is_heir(other, sound, earlier, later, rows) }
   }
+
+  makers = earlier.makers(sound, rows)
+  neighbors = later.neighbors(sound)
+  var heir: Stretch? = none, most = 0
+  for seen, other in neighbors {
+    invariant match heir {
+      some(best) =>
+        most > 0 and later.sounds.has(best) and is_heir(best, sound, earlier, later, rows)
+      none => most == 0
+        and every passed in neighbors[..seen] { not is_heir(passed, sound, earlier, later, rows) }
+    }
+
+    shared = later.makers(other, rows).count(at => makers.has(at))
+    if shared > most { (heir, most) = (other, shared) }
+  }
+
+  heir
 }

@@ -1,7 +1,9 @@
 // What it means for a list of changes to be a faithful account of one step of a blend.
 // `was` has the sounds before that step, and `now` has those after it.
-import ./changes { Change, is_same_sound, symbol_of }
+import ./changes { Change, Step, is_same_sound, symbol_of }
+import ./hearing { is_heard_in }
 import ./stretches { Stretch }
+import ./symbols { Row }
 import ./transcript { is_long }
 
 // Whether they're the same sounds in the same order, with the same length marks.
@@ -36,5 +38,95 @@ pub spec fn adds_up(changes: [Change], was: [Stretch], now: [Stretch]) -> Bool {
       == was.count(sound => symbol_of(sound) == symbol)
         + changes.count(told => told.symbol == symbol and told.kind is :appears | :splits)
         - changes.count(told => told.symbol == symbol and told.kind is :merges | :hidden | :lost)
+  }
+}
+
+pub spec fn has_happened(told: Change, earlier: Step, later: Step, rows: [Row]) -> Bool {
+  match told.kind {
+    :appears | :splits => any sound in later.sounds { is_origin_of(told, sound, earlier.sounds) }
+    :merges | :hidden | :lost => any sound in earlier.sounds {
+      is_fate_of(told, sound, earlier, later, rows)
+    }
+    :lengthens | :shortens => any sound in earlier.sounds {
+      is_length_change_of(told, sound, later.sounds)
+    }
+  }
+}
+
+pub spec fn is_origin_of(told: Change, sound: Stretch, was: [Stretch]) -> Bool {
+  told == Change {
+    symbol: symbol_of(sound),
+    kind: if is_among(sound, was) { :splits } else { :appears },
+  }
+}
+
+spec fn is_length_change_of(told: Change, sound: Stretch, now: [Stretch]) -> Bool {
+  told == Change {
+    symbol: symbol_of(sound),
+    kind: if is_long(sound) { :shortens } else { :lengthens },
+  }
+    and any other in now {
+      is_same_sound(sound, other) and is_long(other) != is_long(sound)
+    }
+}
+
+// A sound that's gone has joined its own kind, or been hidden, or passed to a neighbor. It's only
+// called lost if none of those is so.
+pub spec fn is_fate_of(
+  told: Change,
+  sound: Stretch,
+  earlier: Step,
+  later: Step,
+  rows: [Row],
+) -> Bool {
+  opaque
+
+  symbol = symbol_of(sound)
+  if is_among(sound, later.sounds) {
+    return told == Change { symbol, kind: :merges, into: symbol }
+  }
+
+  if is_newly_hidden(sound, earlier, later, rows) {
+    return told == Change { symbol, kind: :hidden }
+  }
+
+  if told == Change { symbol, kind: :lost } {
+    return every other in later.sounds { not is_heir(other, sound, earlier, later, rows) }
+  }
+
+  any other in later.sounds {
+    is_heir(other, sound, earlier, later, rows)
+      and told == Change { symbol, kind: :merges, into: symbol_of(other) }
+  }
+}
+
+pub spec fn is_maker(clip: Int, sound: Stretch, step: Step, rows: [Row]) -> Bool {
+  0 <= clip < step.arrangement.size
+    and step.arrangement[clip].gesture != :voiced
+    and is_heard_in(step.arrangement[clip], sound, step.arrangement, rows)
+}
+
+spec fn is_newly_hidden(sound: Stretch, earlier: Step, later: Step, rows: [Row]) -> Bool {
+  any clip in 0..later.hidden.size {
+    is_maker(clip, sound, earlier, rows) and later.hidden[clip] and not earlier.hidden[clip]
+  }
+}
+
+// Whether a later sound is next to where `sound` was, and is made by one of the same clips.
+pub spec fn is_heir(
+  other: Stretch,
+  sound: Stretch,
+  earlier: Step,
+  later: Step,
+  rows: [Row],
+) -> Bool {
+  is_next_to(other, sound, later.sounds) and any clip in 0..later.arrangement.size {
+    is_maker(clip, sound, earlier, rows) and is_maker(clip, other, later, rows)
+  }
+}
+
+pub spec fn is_next_to(other: Stretch, sound: Stretch, now: [Stretch]) -> Bool {
+  every between in now {
+    not (other.start < between.start < sound.start or sound.start <= between.start < other.start)
   }
 }
