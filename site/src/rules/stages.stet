@@ -8,6 +8,8 @@ import ./word { Clip, Percent, blend }
 
 // The sounds at each whole percentage of the blend.
 pub fn follow_blend(clips: [Clip], rows: [Row], threshold: Threshold) -> List<List<Stretch>> {
+  claim never panics
+  claim terminates
   claim result.size == 101
   claim every percent: Percent {
     result[percent] == transcribe(blend(clips, percent), rows, threshold)
