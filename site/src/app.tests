@@ -26,3 +26,20 @@ test "a gesture that's made but not heard is marked" {
   expect sounds(tab) == "i m p a r"
   expect tab.attribute(css(".unheard"), "aria-label") == "Tongue tip closed, 170 to 280 ms, hidden"
 }
+
+test "a saved threshold that's out of range never reaches the transcription" {
+  tab = open_tab("/")
+  tab.type("Shortest sound", "25")
+  saved = tab.stored(:local, "notebook") else ""
+  expect saved.contains(`"threshold":25`)
+  tab.store(:local, "notebook", saved.replace(`"threshold":25`, `"threshold":0`))
+  tab.reload()
+  expect tab.value("Shortest sound") == "30" and sounds(tab) == "θ u n d r e"
+}
+
+test "no run of random steps breaks the page" {
+  set_time_limit(120s)
+  tab = open_tab("/")
+  tab.run_random_steps(40)
+  expect tab.count(css(".stage")) > 0
+}

@@ -1,5 +1,5 @@
 import test_tabs { css, open_tab, wait }
-import ../helpers { lengths, move_nose, sounds }
+import ../helpers { label, lengths, move_nose, sounds, stages }
 
 with test_tabs
 
@@ -44,6 +44,35 @@ test "the threshold moves the stages" {
   tab.type("Shortest sound", "46")
   expect tab.texts(css(".stage .range")) == ["0–100%"]
   expect tab.has_text(css("main"), "No sound changes yet.")
+}
+
+test "the changes and the hidden clips follow the threshold and the table too" {
+  tab = open_tab("/")
+  tab.click("impar")
+  tab.type("Shortest sound", "50")
+  tab.type("Row 1, Nasal", "M")
+
+  // The lips close 1.1 ms earlier at each step, over an n that lasts 110 ms.
+  expect stages(tab) == ["[inpar] 0–45%", "[inMpar] 46–54%", "[iMpar] 55–100%"]
+  expect tab.texts(css(".change")) == ["[M] appears", "[n] is hidden"]
+  tab.type("Blend", "54")
+  expect tab.count(css(".unheard")) == 0
+  tab.type("Blend", "55")
+  expect label(tab, ".unheard") == "Tongue tip closed, 170 to 280 ms, hidden"
+
+  // Once the tip's row is the higher, the lips can't cover the n.
+  tab.click("Lower row 1")
+  expect stages(tab) == ["[inpar] 0–100%"] and tab.count(css(".unheard")) == 0
+}
+
+test "Pause stops the change where it is" {
+  tab = open_tab("/")
+  tab.click("Play the change")
+  wait(1s)
+  tab.click("Pause")
+  reached = tab.value("Blend")
+  wait(5s)
+  expect tab.value("Blend") == reached and sounds(tab) == "θ u n r e"
 }
 
 test "the change plays from older to newer, until the blend is taken over" {

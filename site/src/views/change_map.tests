@@ -27,3 +27,13 @@ test "pressing the map moves the blend and the playhead, and hovering doesn't" {
   tab.point_at(css(".map"), 5.0, 5.0)
   expect tab.value("Blend") == "50" and tab.texts(css(".readout b")) == ["u"]
 }
+
+test "dragging across the map scrubs until the pointer is let go" {
+  tab = open_tab("/")
+  box = tab.bounding_box(css(".map"))
+  tab.point_at(css(".map"), box.width * 0.3, box.height * 0.2)
+  tab.pointer_down()
+  tab.point_at(css(".map"), box.width * 0.8, box.height * 0.5)
+  tab.pointer_up()
+  expect tab.value("Blend") == "50" and tab.texts(css(".readout b")) == ["e"]
+}

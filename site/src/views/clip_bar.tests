@@ -66,6 +66,17 @@ test "the arrow keys slide a clip, and stretch it with Shift, in one arrangement
   expect label(tab, nose) == "Nose open, 260 to 355 ms" and headline(tab) == "[θunre] → [θuũndre]"
 }
 
+test "a run of key presses is one step to undo, and to redo" {
+  tab = open_tab("/")
+  tab.press_in(css(nose), "right")
+  tab.press_in(css(nose), "right")
+  expect label(tab, nose) == "Nose open, 275 to 375 ms"
+  tab.press("ctrl+z")
+  expect label(tab, nose) == "Nose open, 265 to 365 ms"
+  tab.press("ctrl+shift+z")
+  expect label(tab, nose) == "Nose open, 275 to 375 ms"
+}
+
 test "a clip can't be moved partway through the blend" {
   tab = open_tab("/")
   tab.type("Blend", "40")
