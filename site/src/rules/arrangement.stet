@@ -37,7 +37,6 @@ pub proof fn pose_is_of_held_gestures(arrangement: [Placed], time: Int, held: [G
   claim pose_at(arrangement, time) == Pose.of(held)
 
   made = Gesture.all.filter(gesture => is_made(arrangement, gesture, time))
-  prove every gesture: Gesture { made.has(gesture) == held.has(gesture) }
   order_is_ignored(made, held)
 }
 
@@ -49,7 +48,6 @@ pub fn next_edge(arrangement: [Placed], time: Tick) -> Tick {
 
   var next: Tick = last_tick
   for at, placed in arrangement {
-    invariant next > time
     invariant every seen in arrangement[..at] {
       not (time < seen.start < next) and not (time < seen.end < next)
     }

@@ -40,6 +40,7 @@ pub proof fn held_blank_cell_is_shown(
     sound.reading is :unknown(_) and sound.start <= start and end <= sound.end
   }
 
+  // The reading never changes in that time, since the cell doesn't.
   prove every time in start..end {
     reading_at(arrangement, rows, time) == reading_at(arrangement, rows, start)
   } by {

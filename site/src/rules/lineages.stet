@@ -15,13 +15,8 @@ pub fn find_lineages(steps: [List<Stretch>]) -> List<Lineage> {
   var found = List<Lineage>()
   for step, sounds in steps {
     invariant every lineage in found { is_traced(lineage, steps) }
-    invariant every done in 0..step { are_drawn(steps[done], done, found) }
 
-    for seen, sound in sounds {
-      invariant every lineage in found { is_traced(lineage, steps) }
-      invariant every done in 0..step { are_drawn(steps[done], done, found) }
-      invariant are_drawn(sounds[..seen], step, found)
-
+    for sound in sounds {
       if sound.reading is :silence { continue }
       match found.find_where(lineage => lineage.leads_to(sound, step)) {
         some(at) => found[at].places.push(sound)

@@ -34,6 +34,7 @@ pub fn find_stretches(arrangement: [Placed], rows: [Row]) -> List<Stretch> {
   var found = List<Stretch>()
   var start: Tick = 0
   while start < last_tick {
+    // Everything before `start` has been cut already.
     invariant is_cut_of(found, arrangement, rows, start)
 
     end = next_edge(arrangement, start)
