@@ -22,40 +22,80 @@ Your work is saved in the browser, and edits can be undone.
 
 ## The rules that it keeps
 
-These are proved, for every arrangement, table and threshold, in site/src/rules.
+These are proved, for every word, table and threshold, in site/src/rules.
+
+**From gestures to a symbol**
 
 - **The same gestures give the same sounds,** whatever the order of the clips, and even if one is
   repeated or cut in two (sameness.stet).
-- **A stretch shorter than the threshold is never a separate sound.** Each sound is held unbroken
-  for at least the threshold, a brief interruption never makes two sounds of one, and no stretch
-  that's long enough is left out (stretches.stet, transcript.stet).
-- **A combination that's missing from the table is unknown.** A symbol always comes from the highest
-  row that fits, and no row or a blank cell gives unknown (symbols.stet). Whether a row fits, and
-  which column applies, are only tested.
+- **The mouth's pose comes from just the clips that are being held.** On the lips, the tip and the
+  back the tightest wins, and vowels blend. It's silent only when no clip is held (gestures.stet,
+  arrangement.stet).
+- **A combination that's missing from the table is unknown.** A row fits when each of its four
+  patterns allows its part of the mouth, and the nose and voice choose the column. A symbol always
+  comes from the highest row that fits, and no row or a blank cell gives unknown (symbols.stet).
+- **Naming an unknown sound gives it that symbol,** and changes no sound that had one
+  (symbols.stet).
 - **A blank cell that's held for at least the threshold is shown as unknown,** as one sound for all
-  of that time. Two different blank cells never read as the same sound (blank_cells.stet). As
-  above, which cell the mouth is in is only tested.
+  of that time. Two different blank cells never read as the same sound (blank_cells.stet).
 - **Filling a blank cell with a symbol that no other cell has changes only how that sound is
   written.** There are as many sounds, at the same times, and the same clips are hidden
   (blank_cells.stet). That the map and the described changes agree too is only tested.
-- **Stages cover every step once,** in order, and each is spelled differently from the one before
-  (stages.stet). Working out each step's spelling is only tested.
-- **A blended clip** starts at its older place and ends at its newer, and sliding a clip keeps its
-  length (word.stet).
 
-Everything else is only tested: how overlapping gestures combine, which are hidden, how a change is
-described, and all that the page draws, edits and saves.
+**Sounds**
+
+- **A stretch shorter than the threshold is never a separate sound.** Each sound is held unbroken
+  for at least the threshold from its start, and again up to its end. A brief interruption never
+  makes two sounds of one (transcript.stet).
+- **Sounds are in order and never overlap,** and whatever is held for the threshold is shown, as one
+  sound for all of that time (transcript.stet, timing.stet).
+- **A spelling is the word's sounds in order,** with a length mark on each symbol that lasts 200 ms
+  or more, a ? for each unknown sound and a space for each pause (transcript.stet).
+- **A clip is marked hidden just when it lasts as long as the threshold and is heard in no sound**
+  (hearing.stet). So one that's wholly under a tighter clip on its track is hidden if it lasts, and
+  one that the row in use asks for isn't, if the mouth holds still for the threshold (masking.stet).
+
+**The blend**
+
+- **A blended clip's edges go evenly** from their older places to their newer, and never overshoot
+  or turn back. Sliding a clip keeps its length, and a moved clip or edge goes as far as it's asked
+  to, if there's room (word.stet). Turning the pointer's movement into a distance is only tested.
+- **Stages cover each step from 0% to 100% once,** in order. Each has the spelling of all its steps,
+  which differs from the stage before, and each but the first lists a change (stages.stet).
+- **The listed changes are true, and leave out no sound that comes or goes.** For each symbol, they
+  add up to the difference from the step before. A sound that goes is hidden, merges or is lost as
+  defined below (changes.stet, faithful.stet). All of this takes two sounds for the same one as
+  defined there too. It's only tested that the changes are in the word's order, that every change
+  of length is among them, that a sound which splits is then there twice, and which neighbor a sound
+  merges into if both would do.
+- **The map's regions hold every sound of every step,** and each follows one sound (lineages.stet).
+  That a sound is in only one region, which isn't needlessly broken, is only tested.
+- **Working out the steps and the changes never panics or hangs** (stages.stet, changes.stet).
+
+The proofs stop at those functions' answers. That the page gives them the right word, table and
+threshold is only tested, as is all that it draws, edits, undoes and saves. So are the standard
+table, the examples, and drafting clips from typed symbols. The ranges of times and of the threshold
+are checked at run time, when one is typed or a saved notebook is read.
 
 ## Choices that the brief left open
 
 - The timeline is 700 ms long. A sound of 200 ms or more gets a length mark, as in [tː].
-  An unknown sound takes none, however long it lasts.
+  An unknown sound takes none, however long it lasts. A brief interruption inside a sound counts
+  toward its length, and a brief stretch at its edge doesn't.
+- A cell that holds only spaces, of any kind, is blank.
 - On one track the tighter gesture wins, but vowels blend, so *a* with *u* gives *o*.
 - A stretch is an unbroken time with one symbol, or in one blank cell (the same row and column).
   Two blank cells are two sounds, so adding a row can divide an unknown sound.
 - Where no row fits at all, each different combination is its own stretch.
-- A gesture is *hidden* if it lasts as long as the threshold but is heard in no sound. A sound
-  *merges* if a neighbor carries its gestures on.
+- A gesture is *hidden* if it lasts as long as the threshold but is heard in no sound. It's *heard*
+  while the mouth makes that sound, unless a tighter gesture covers it or the row in use has "any"
+  for its track. So deleting a hidden clip can still change a sound, by letting a higher row fit.
+- A sound that goes *is hidden* if a clip that made it becomes hidden. Otherwise it *merges* if a
+  neighbor carries one of its clips on, and *is lost* if neither does. The voice doesn't count here.
+  Two sounds that join into one also merge.
+- From one step to the next, a sound is *the same* if it reads the same and overlaps its old place,
+  or if neither edge has moved over 7 ms. So at a threshold of 7 ms or less, a sound that travels
+  hundreds of milliseconds in the blend can be mistaken for a close neighbor with the same symbol.
 - A blend has steps of 1%, so a stage that falls wholly between two steps isn't listed. Stages
   go by spelling, so none begins where one unknown sound just takes the place of another.
 - A clip that's the same in both arrangements moves in both when it's dragged in the older one.

@@ -1,4 +1,4 @@
-// Everything that a researcher has made. It's what is saved, exported and undone.
+// Everything that a researcher has made. It's what is saved and undone.
 import json { Json }
 import ./examples { examples }
 import ./standard_table { standard_rows }
