@@ -86,3 +86,19 @@ test "a blank cell is one sound when a masked vowel ends inside it" {
   expect sounds(tab) == "f i ? ə̃ m" and lengths(tab) == "100 110 100 60 130"
   expect stages(tab) == ["[film] 0–29%", "[fil?m] 30–49%", "[fil?ə̃m] 50–70%", "[fi?ə̃m] 71–100%"]
 }
+
+test "a stage begins where one unknown sound takes the place of another" {
+  tab = open_tab("/")
+  tab.click("impar")
+  tab.type("Shortest sound", "55")
+  tab.click("Lips closed, 170 to 380 ms")
+  tab.type("Newer start", "169")
+  tab.press("enter")
+
+  // The lips close 1.11 ms earlier at each step, so at 50% they cover 55.5 ms of the n's 110.
+  expect stages(tab) == ["[inpar] 0–49%", "[impar] 50–100%"]
+  tab.type("Row 1, Nasal", "")
+  tab.type("Row 2, Nasal", "")
+  expect stages(tab) == ["[i?par] 0–49%", "[i?par] 50–100%"]
+  expect tab.texts(css(".change")) == ["[?] is hidden", "[?] appears"]
+}

@@ -95,6 +95,14 @@ test "two pauses merge once the sound between them is lost" {
     == ["0 s p s", "51 s s, p lost, pause merges"]
 }
 
+test "a sound that's lost just as its like appears elsewhere begins a stage" {
+  clips = [
+    moving(:tip_grooved, (100, 160), (100, 100)),
+    moving(:tip_grooved, (400, 400), (400, 459)),
+  ]
+  expect story(clips) == ["0 s", "51 s, s lost, s appears"]
+}
+
 test "every stage after the first says what changed" (clips: [Clip; 4], threshold: Threshold) {
   stages = find_stages(follow_blend(clips, standard_rows, threshold).map(sounds => spell(sounds)))
   for stage in stages[1..] {
