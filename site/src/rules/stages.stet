@@ -94,6 +94,21 @@ pub proof fn stage_tells_its_change(clips: [Clip], rows: [Row], threshold: Thres
   }
 }
 
+// The page only lists the changes at a stage's first step, so there must be none at its others.
+pub proof fn no_change_goes_unlisted(
+  clips: [Clip],
+  rows: [Row],
+  threshold: Threshold,
+  at: Size,
+  percent: Percent,
+) {
+  spec stages = find_stages(spell_steps(follow_blend(clips, rows, threshold)))
+
+  require at < stages.size and stages[at].first < percent <= stages[at].last
+
+  claim changes_at(clips, percent, rows, threshold).is_empty()
+}
+
 proof fn alike_are_written_alike(was: [Stretch], now: [Stretch]) {
   require are_alike(was, now)
   claim was.flat_map(written) == now.flat_map(written)
