@@ -61,7 +61,7 @@ These are proved, for every word, table and threshold, in site/src/rules.
   or turn back. Sliding a clip keeps its length, and a moved clip or edge goes as far as it's asked
   to, if there's room (word.stet). Turning the pointer's movement into a distance is only tested.
 - **Stages cover each step from 0% to 100% once,** in order. Each has the spelling of all its steps,
-  which differs from the stage before, and each but the first lists a change (stages.stet).
+  and a new one begins just where there's a change to list (stages.stet).
 - **The listed changes are true, and leave out no sound that comes or goes.** For each symbol, they
   add up to the difference from the step before. A sound that goes is hidden, merges or is lost as
   defined below (changes.stet, faithful.stet). All of this takes two sounds for the same one as
@@ -96,8 +96,8 @@ are checked at run time, when one is typed or a saved notebook is read.
 - From one step to the next, a sound is *the same* if it reads the same and overlaps its old place,
   or if neither edge has moved over 7 ms. So at a threshold of 7 ms or less, a sound that travels
   hundreds of milliseconds in the blend can be mistaken for a close neighbor with the same symbol.
-- A blend has steps of 1%, so a stage that falls wholly between two steps isn't listed. Stages
-  go by spelling, so none begins where one unknown sound just takes the place of another.
+- A blend has steps of 1%, so a stage that falls wholly between two steps isn't listed.
+- Two stages in a row can be spelled alike, as when one unknown sound takes the place of another.
 - A clip that's the same in both arrangements moves in both when it's dragged in the older one.
   Typed times change just one. To leave a clip out of an arrangement, shrink it to nothing.
 - All the words share one table and one threshold.

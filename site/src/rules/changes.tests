@@ -2,19 +2,17 @@ import ./examples { examples }
 import ./gestures { Gesture }
 import ./stages { find_stages, follow_blend }
 import ./standard_table { standard_rows }
-import ./transcript { spell }
 import ./word { Ms, Span }
 
 // Each stage, as the percentage where it begins, its spelling and its changes.
 fn story(clips: [Clip], threshold: Threshold = 30) -> List<Text> {
-  find_stages(follow_blend(clips, standard_rows, threshold).map(sounds => spell(sounds)))
-    .map(stage => {
-      told = changes_at(clips, stage.first, standard_rows, threshold).map(it => {
-        ", {it.symbol else "pause"} {it.kind.name}{it.into.map(heir => " {heir}") else ""}"
-      })
-
-      "{stage.first} {stage.spelling}{told.join("")}"
+  find_stages(follow_blend(clips, standard_rows, threshold)).map(stage => {
+    told = changes_at(clips, stage.first, standard_rows, threshold).map(it => {
+      ", {it.symbol else "pause"} {it.kind.name}{it.into.map(heir => " {heir}") else ""}"
     })
+
+    "{stage.first} {stage.spelling}{told.join("")}"
+  })
 }
 
 fn example(title: Str) -> List<Text> {
@@ -104,7 +102,7 @@ test "a sound that's lost just as its like appears elsewhere begins a stage" {
 }
 
 test "every stage after the first says what changed" (clips: [Clip; 4], threshold: Threshold) {
-  stages = find_stages(follow_blend(clips, standard_rows, threshold).map(sounds => spell(sounds)))
+  stages = find_stages(follow_blend(clips, standard_rows, threshold))
   for stage in stages[1..] {
     expect not changes_at(clips, stage.first, standard_rows, threshold).is_empty()
   }
@@ -128,7 +126,7 @@ test "only a sound that's there twice has split, or can merge into itself" (
   // A sound that's held throughout gives the closures something to cut in two.
   if has_background { clips.push(moving(:tip_grooved, (0, 45), (0, 45))) }
   steps = follow_blend(clips, standard_rows, threshold)
-  for stage in find_stages(steps.map(sounds => spell(sounds)))[1..] {
+  for stage in find_stages(steps)[1..] {
     (earlier, later) = (spoken(steps[stage.first - 1]), spoken(steps[stage.first]))
     for change in changes_at(clips, stage.first, standard_rows, threshold) {
       symbol = change.symbol else " "

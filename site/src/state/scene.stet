@@ -2,7 +2,7 @@
 import widgets/toasts
 import ../rules/arrangement { Tick, pose_at, ticks_per_ms }
 import ../rules/hearing { find_hidden }
-import ../rules/stages { find_stages, follow_blend, spell_steps }
+import ../rules/stages { find_stages, follow_blend }
 import ../rules/stretches { find_stretches }
 import ../rules/word { Era, Ms, Percent, blend }
 import ./editor
@@ -14,8 +14,7 @@ pub var time_ms: Ms = 388
 
 pub live clips = editor.clips
 pub live steps = follow_blend(@clips, store.rows, store.threshold)
-pub live spellings = spell_steps(@steps)
-pub live history = find_stages(@spellings)
+pub live history = find_stages(@steps)
 
 pub live blended = blend(@clips, @percent)
 pub live sounds = @steps[@percent]

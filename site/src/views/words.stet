@@ -3,6 +3,7 @@ import icons { Icon }
 import widgets/menus
 import widgets/tabs
 import ../rules/examples { examples }
+import ../rules/transcript { spell }
 import ../state/scene
 import ../state/store
 import ./word_forms { DescribeDialog, NewWordDialog }
@@ -23,7 +24,9 @@ pub view WordTabs() {
 
 pub view Headline() {
   <div class="headline">
-    <h2 class="ipa">"[{scene.spellings[0]}]" <span>" → "</span> "[{scene.spellings[100]}]"</h2>
+    <h2 class="ipa">
+      "[{spell(scene.steps[0])}]" <span>" → "</span> "[{spell(scene.steps[100])}]"
+    </h2>
     <p>
       if store.current.note.is_empty() {
         "Lay out the word in Older. Then choose Newer, and slide a clip."
