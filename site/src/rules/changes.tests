@@ -101,6 +101,20 @@ test "a sound that's lost just as its like appears elsewhere begins a stage" {
   expect story(clips) == ["0 s", "51 s, s lost, s appears"]
 }
 
+test "a sound doesn't merge into one that's on the far side of another" {
+  held: List<Clip> = [
+    moving(:low_central, (100, 500), (100, 500)),
+    moving(:voiced, (100, 500), (100, 500)),
+    moving(:lips_closed, (260, 340), (260, 340)),
+  ]
+
+  // These are one change and its mirror image. One clip makes both a's, and a b stays between them.
+  expect story(held + [moving(:lips_closed, (420, 500), (340, 500))])
+    == ["0 abab", "63 abː, b lengthens, a lost, b merges b"]
+  expect story(held + [moving(:lips_closed, (100, 180), (100, 260))])
+    == ["0 baba", "63 bːa, b lengthens, a lost, b merges b"]
+}
+
 test "every stage after the first says what changed" (clips: [Clip; 4], threshold: Threshold) {
   stages = find_stages(follow_blend(clips, standard_rows, threshold))
   for stage in stages[1..] {
