@@ -125,8 +125,9 @@ pub spec fn is_heir(
   }
 }
 
+// Whether nothing is heard at any time between the two, whichever comes first.
 pub spec fn is_next_to(other: Stretch, sound: Stretch, now: [Stretch]) -> Bool {
-  every between in now {
-    not (other.start < between.start < sound.start or sound.start <= between.start < other.start)
+  every time in min(other.end, sound.end)..max(other.start, sound.start) {
+    every between in now { time < between.start or between.end <= time }
   }
 }
