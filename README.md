@@ -67,7 +67,7 @@ These are proved, for every word, table and threshold, in site/src/rules.
   defined below (changes.stet, faithful.stet). All of this takes two sounds for the same one as
   defined there too. It's only tested that the changes are in the word's order, that every change
   of length is among them, that a sound which splits is then there twice, and which neighbor a sound
-  merges into if both would do.
+  merges into if several would do.
 - **The map's regions hold every sound of every step,** and each follows one sound (lineages.stet).
   That a sound is in only one region, which isn't needlessly broken, is only tested.
 - **Working out the steps and the changes never panics or hangs** (stages.stet, changes.stet).
@@ -92,7 +92,7 @@ are checked at run time, when one is typed or a saved notebook is read.
   for its track. So deleting a hidden clip can still change a sound, by letting a higher row fit.
 - A sound that goes *is hidden* if a clip that made it becomes hidden. Otherwise it *merges* if a
   neighbor carries one of its clips on, and *is lost* if neither does. The voice doesn't count here.
-  Two sounds that join into one also merge.
+  A *neighbor* has no other sound or pause between. Two sounds that join into one also merge.
 - From one step to the next, a sound is *the same* if it reads the same and overlaps its old place,
   or if neither edge has moved over 7 ms. So at a threshold of 7 ms or less, a sound that travels
   hundreds of milliseconds in the blend can be mistaken for a close neighbor with the same symbol.

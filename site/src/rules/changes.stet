@@ -58,15 +58,17 @@ fn Step.makers(self, sound: Stretch, rows: [Row]) -> List<Int> {
   found
 }
 
-// The sounds on either side of where a sound from another step starts.
-fn Step.neighbors(self, sound: Stretch) -> [Stretch] {
+// The sounds that no other separates from where a sound from another step was.
+fn Step.neighbors(self, sound: Stretch) -> List<Stretch> {
   claim every other in result { @sounds.has(other) and is_next_to(other, sound, @sounds) }
   claim every other in @sounds {
     if is_next_to(other, sound, @sounds) { result.has(other) }
   }
 
-  next = @sounds.find_where(other => other.start >= sound.start) else @sounds.size
-  @sounds[max(next - 1, 0)..min(next + 1, @sounds.size)]
+  @sounds.filter(other => {
+    (from, to) = (min(other.end, sound.end), max(other.start, sound.start))
+    not @sounds.any(between => max(between.start, from) < min(between.end, to))
+  })
 }
 
 // The changes that arrive at this percentage, in their order in the word.
@@ -198,7 +200,7 @@ fn departure(sound: Stretch, earlier: Step, later: Step, rows: [Row]) -> Change 
   change(sound, :merges, into: heir)
 }
 
-// The neighbor that carries on the most of a sound's clips, if either carries on any.
+// The neighbor that carries on the most of a sound's clips, if one carries on any.
 fn find_heir(sound: Stretch, earlier: Step, later: Step, rows: [Row]) -> Stretch? {
   claim match result {
     some(heir) => later.sounds.has(heir) and is_heir(heir, sound, earlier, later, rows)
