@@ -150,6 +150,13 @@ pub fn is_same_sound(one: Stretch, other: Stretch) -> Bool {
   // Two that share no time are only taken for one if both are very brief.
   claim if result and not shares_time { max(one.length(), other.length()) <= 7 * ticks_per_ms }
 
+  // They're one just when a single step could have carried each edge of one to the other's.
+  claim if one.reading == other.reading and not shares_time {
+    result
+      == ((one.start - other.start).abs() <= 7 * ticks_per_ms
+        and (one.end - other.end).abs() <= 7 * ticks_per_ms)
+  }
+
   overlaps = one.start < other.end and other.start < one.end
   moved = max((one.start - other.start).abs(), (one.end - other.end).abs())
   one.reading == other.reading and (overlaps or moved <= longest_move)
