@@ -32,3 +32,13 @@ test "a word can be renamed, deleted and brought back" {
   tab.click("Undo")
   expect headline(tab) == "[film] → [filəm]" and tab.is_visible("fillum")
 }
+
+test "a typed symbol is drafted as itself, though a higher row has its plainest gestures" {
+  tab = open_tab("/")
+  tab.click("Add a row for the playhead")
+  tab.type("Row 1, Voiced", "ɖ")
+  tab.click("New word")
+  tab.type("Older pronunciation", "daɖa")
+  tab.click("Lay it out")
+  expect headline(tab) == "[daɖa] → [daɖa]"
+}
