@@ -2,8 +2,8 @@
 // kept, so the transcription still comes only from the gestures.
 import unicode
 import ./arrangement { timeline_ms }
-import ./gestures { Gesture }
-import ./symbols { Airflow, Row }
+import ./gestures { Gesture, Pose }
+import ./symbols { Airflow, Part, Row, look_up }
 import ./word { Clip, Span }
 
 const sound_ms = 100
@@ -13,21 +13,37 @@ pub type Draft = ready(List<Clip>) | not_in_table(Text) | too_long
 
 data Recipe { symbol: Text, made: List<Gesture> }
 
-fn recipe(row: Row, airflow: Airflow) -> Recipe {
-  var made = List<Gesture>()
-  for pattern in row.patterns {
-    if pattern is :only(gesture) { made.push(gesture) }
+// Every shape of the mouth that a row fits, starting with the plainest.
+fn shapes_for(row: Row) -> List<List<Gesture>> {
+  var shapes: List<List<Gesture>> = [[]]
+  for part in reverse Part.all {
+    match row.pattern(part) {
+      :at_rest => {}
+      :only(gesture) => for edit shape in shapes { shape.push(gesture) }
+      :anything => shapes += part.track.gestures().flat_map(it => shapes.map(shape => shape + [it]))
+    }
   }
 
-  if airflow is :nasal | :voiceless_nasal { made.push(:nose_open) }
-  if airflow is :nasal | :voiced { made.push(:voiced) }
-  Recipe { symbol: unicode.nfd(row.symbol(airflow)), made }
+  shapes
+}
+
+// A higher row may have taken a cell's plainest shape, or even all of them.
+fn recipe(row: Row, airflow: Airflow, rows: [Row]) -> Recipe? {
+  symbol = row.symbol(airflow)
+  if symbol.is_empty() { return none }
+  var flow = List<Gesture>()
+  if airflow is :nasal | :voiceless_nasal { flow.push(:nose_open) }
+  if airflow is :nasal | :voiced { flow.push(:voiced) }
+  made = try shapes_for(row)
+    .map(shape => shape + flow)
+    .first_where(it => { look_up(rows, Pose.of(it)) == :symbol(symbol) })
+
+  Recipe { symbol: unicode.nfd(symbol), made }
 }
 
 pub fn lay_out(typed: Str, rows: [Row]) -> Draft {
   recipes = rows
-    .flat_map(row => Airflow.all.map(airflow => recipe(row, airflow)))
-    .filter(it => not it.symbol.is_empty())
+    .flat_map(row => Airflow.all.filter_map(airflow => recipe(row, airflow, rows)))
     .sorted_by(it => (-it.symbol.size, it.made.has(:lips_rounded)))
   var rest = unicode.nfd(typed.replace(" ", "")), sounds = List<Recipe>()
   while not rest.is_empty() {

@@ -1,6 +1,5 @@
-import ./gestures { Pose }
 import ./standard_table { standard_rows }
-import ./symbols { Part, look_up, row_for }
+import ./symbols { row_for }
 import ./transcript { spell, transcribe }
 import ./word { blend }
 
