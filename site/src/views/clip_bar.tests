@@ -77,6 +77,15 @@ test "a run of key presses is one step to undo, and to redo" {
   expect label(tab, nose) == "Nose open, 275 to 375 ms"
 }
 
+test "the keys slide an older clip past its newer place, and leave that where it is" {
+  tab = open_tab("/")
+  tab.click("Older")
+  for _ in 0..10 { tab.press_in(css(nose), "left") }
+  expect label(tab, nose) == "Nose open, 260 to 360 ms"
+  for _ in 0..10 { tab.press_in(css(nose), "right") }
+  expect label(tab, nose) == "Nose open, 310 to 410 ms" and headline(tab) == "[θunre] → [θundre]"
+}
+
 test "a clip can't be moved partway through the blend" {
   tab = open_tab("/")
   tab.type("Blend", "40")
