@@ -86,6 +86,35 @@ test "the keys slide an older clip past its newer place, and leave that where it
   expect label(tab, nose) == "Nose open, 310 to 410 ms" and headline(tab) == "[θunre] → [θundre]"
 }
 
+const moves: List<Text> = ["left", "right", "shift+left", "shift+right"]
+
+fn newer_times(tab: BrowserTab) -> Text { "{tab.value("Newer start")}-{tab.value("Newer end")}" }
+
+test "a run of keys in Older moves the newer place only if the two began the same" {
+  first = moves[each(0..4)]
+  tab = open_tab("/")
+  tab.click(css(nose))
+  for second in moves {
+    tab.click("Match older")
+    tab.click("Newer")
+    tab.press_in(css(nose), first)
+    newer = newer_times(tab)
+
+    // The first of these brings the two places together.
+    tab.click("Older")
+    tab.press_in(css(nose), first)
+    expect tab.is_disabled("Match older")
+    tab.press(second)
+    expect newer_times(tab) == newer
+  }
+
+  // A run that begins with them together keeps them together.
+  tab.click("Match older")
+  matched = newer_times(tab)
+  for _ in 0..2 { tab.press_in(css(nose), first) }
+  expect tab.is_disabled("Match older") and newer_times(tab) != matched
+}
+
 test "a clip can't be moved partway through the blend" {
   tab = open_tab("/")
   tab.type("Blend", "40")
