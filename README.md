@@ -99,7 +99,8 @@ are checked at run time, when one is typed or a saved notebook is read.
 - A blend has steps of 1%, so a stage that falls wholly between two steps isn't listed.
 - Two stages in a row can be spelled alike, as when one unknown sound takes the place of another.
 - A clip that's the same in both arrangements moves in both when it's dragged in the older one.
-  Typed times change just one. To leave a clip out of an arrangement, shrink it to nothing.
+  A run of arrow keys counts as one drag, until the focus leaves the clip. Typed times change just
+  one arrangement. To leave a clip out of an arrangement, shrink it to nothing.
 - A drafted sound has just the gestures that its row asks for. If a higher row would take those, it
   gets another that the row ignores. A symbol that higher rows wholly cover can't be typed.
 - All the words share one table and one threshold.

@@ -9,6 +9,10 @@ data Choice { edition: Int, position: Size }
 var drag: Drag? = none
 var choice: Choice? = none
 
+// The clip that the keys are moving, if its older and newer places began apart. A run of keys is
+// one move, like a drag, so it can take one place through the other without picking that up.
+var parted: Choice? = none
+
 pub live chosen: Size? = if @choice is some(it) and it.edition == store.edition {
   it.position
 } else {
@@ -31,6 +35,7 @@ fn with_drag(take clips: List<Clip>, drag: Drag?) -> List<Clip> {
 pub fn choose(position: Size) { @choice = Choice { edition: store.edition, position } }
 
 pub fn lift(position: Size, era: Era, grip: Grip) {
+  end_keys()
   @drag = Drag { edition: store.edition, position, era, grip }
 }
 
@@ -47,9 +52,15 @@ pub fn cancel_drag() { @drag = none }
 
 pub fn nudge(position: Size, era: Era, grip: Grip, distance: Int) {
   cancel_drag()
-  store.set_clip(
-    position,
-    @clips[position].moved(era, grip, distance),
-    source: "keys {position} {era.name}",
-  )
+  (clip, nudged) = (@clips[position], Choice { edition: store.edition, position })
+  if not clip.is_steady() { @parted = nudged }
+  moved = if @parted == nudged {
+    clip.with_span(era, clip.span(era).moved(grip, distance))
+  } else {
+    clip.moved(era, grip, distance)
+  }
+
+  store.set_clip(position, moved, source: "keys {position} {era.name}")
 }
+
+pub fn end_keys() { @parted = none }

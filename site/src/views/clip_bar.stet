@@ -48,6 +48,7 @@ pub view ClipBar(at: Size, placed: Placed, level: Int) {
     on.click={editor.choose(at)}
     on.pointerdown={press(event)}
     on.keydown={move_by_key(at, event)}
+    on.blur={editor.end_keys()}
   >
     <span class="name">
       {placed.gesture.label}

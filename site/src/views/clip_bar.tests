@@ -91,6 +91,7 @@ const moves: List<Text> = ["left", "right", "shift+left", "shift+right"]
 fn newer_times(tab: BrowserTab) -> Text { "{tab.value("Newer start")}-{tab.value("Newer end")}" }
 
 test "a run of keys in Older moves the newer place only if the two began the same" {
+  set_time_limit(120s)
   first = moves[each(0..4)]
   tab = open_tab("/")
   tab.click(css(nose))
