@@ -1,4 +1,4 @@
-import test_tabs { css, open_tab }
+import test_tabs { BrowserTab, css, open_blank_tab, open_tab }
 import ../helpers { headline, label }
 
 with test_tabs
@@ -36,6 +36,28 @@ test "a time that's typed just before choosing another clip goes to the first cl
   tab.type("Newer end", "400")
   tab.click(css(".track-voice .clip"))
   expect label(tab, nose) == "Nose open, 265 to 400 ms" and tab.value("Newer end") == "630"
+}
+
+fn open_touch_tab() -> BrowserTab {
+  tab = open_blank_tab()
+  tab.add_touch_screen()
+  tab.visit("/")
+  tab
+}
+
+fn drag_by_finger(tab: BrowserTab, clip: Str) {
+  tab.finger_down(css(clip), 40.0, 10.0)
+  for x in [55.0, 70.0] { tab.finger_move(css(clip), x, 10.0) }
+  tab.finger_up()
+}
+
+test "a time that's typed just before a finger drags another clip is kept" {
+  tab = open_touch_tab()
+  tab.click(css(nose))
+  tab.type("Newer end", "400")
+  drag_by_finger(tab, ".track-voice .clip")
+  expect tab.value("Older end") == "630" and tab.value("Newer end") != "630"
+  expect label(tab, nose) == "Nose open, 265 to 400 ms"
 }
 
 test "a clip's gesture can be changed" {
