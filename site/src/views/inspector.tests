@@ -60,6 +60,34 @@ test "a time that's typed just before a finger drags another clip is kept" {
   expect label(tab, nose) == "Nose open, 265 to 400 ms"
 }
 
+type Way = click | tap | mouse_drag | finger_drag
+
+test "however a clip is taken up, it gets the focus, and a typed time is saved first" {
+  set_time_limit(120s)
+  way = Way.all[each(0..4)]
+  tab = open_touch_tab()
+  for (clip, older_end) in [(".track-voice .clip", "450"), (nose, "460")] {
+    tab.click(css(nose))
+    tab.type("Older end", older_end)
+    match way {
+      :click => tab.click(css(clip))
+      :tap => tab.tap(css(clip))
+      :mouse_drag => {
+        tab.point_at(css(clip), 40.0, 10.0)
+        tab.pointer_down()
+        for x in [55.0, 70.0] { tab.point_at(css(clip), x, 10.0) }
+        tab.pointer_up()
+      }
+      :finger_drag => drag_by_finger(tab, clip)
+    }
+
+    expect tab.is_focused(css(clip))
+    tab.reload()
+    tab.click(css(nose))
+    expect tab.value("Older end") == older_end
+  }
+}
+
 test "a clip's gesture can be changed" {
   tab = open_tab("/")
   tab.click("Tongue tip on teeth, 60 to 170 ms")
