@@ -21,7 +21,9 @@ pub view ClipBar(at: Size, placed: Placed, level: Int) {
   )
 
   // A press doesn't choose the clip yet, since that would remove a field before it had been saved.
+  // The field saves when it loses the focus, which a finger's drag wouldn't move by itself.
   fn press(event: PointerEvent) {
+    Window.focus("clip-{at}")
     if @drag.begin(grip_under(event), event.handle, on_handle: true) { @pressed_x = event.client_x }
   }
 
@@ -37,6 +39,7 @@ pub view ClipBar(at: Size, placed: Placed, level: Int) {
   }
 
   <button
+    id="clip-{at}"
     class="plain clip"
     class.unheard={@is_hidden}
     class.absent={placed.start == placed.end}
