@@ -1,4 +1,4 @@
-import test_tabs { css, open_tab }
+import test_tabs { BrowserTab, css, open_tab }
 import ../helpers { headline }
 
 with test_tabs
@@ -41,4 +41,24 @@ test "a typed symbol is drafted as itself, though a higher row has its plainest 
   tab.type("Older pronunciation", "daɖa")
   tab.click("Lay it out")
   expect headline(tab) == "[daɖa] → [daɖa]"
+}
+
+fn click_outside_dialog(tab: BrowserTab) {
+  tab.point_at(css("dialog"), -30.0, -30.0)
+  tab.pointer_down()
+  tab.pointer_up()
+}
+
+test "a stray click outside a dialog keeps what has been typed in it" {
+  tab = open_tab("/")
+  tab.click("More")
+  tab.click("Edit title and note")
+  tab.type("Note", "See Campbell, §478.")
+  click_outside_dialog(tab)
+  expect tab.count(css("dialog")) == 1 and tab.value("Note") == "See Campbell, §478."
+  tab.press("escape")
+  tab.click("New word")
+  tab.type("Older pronunciation", "θʃə")
+  click_outside_dialog(tab)
+  expect tab.count(css("dialog")) == 1 and tab.value("Older pronunciation") == "θʃə"
 }
