@@ -1,5 +1,6 @@
-// The dialogs that start a word and describe it.
-import widgets/dialog { Dialog }
+// The dialogs that start a word and describe it. They hold typed text, so a click outside does
+// nothing.
+import widgets/dialog { AlertDialog }
 import ../rules/layout { lay_out, most_sounds }
 import ../rules/word { Word }
 import ../state/scene
@@ -22,7 +23,7 @@ pub view NewWordDialog(on.close) {
     on.close()
   }
 
-  <Dialog aria-label="Start a word" on.close={on.close()}>
+  <AlertDialog aria-label="Start a word" on.close={on.close()}>
     <form on.submit={create()}>
       <h2>"Start a word"</h2>
       <label>
@@ -62,14 +63,14 @@ pub view NewWordDialog(on.close) {
         <button class="primary" disabled={@draft is not :ready(_)}>"Lay it out"</button>
       </footer>
     </form>
-  </Dialog>
+  </AlertDialog>
 }
 
 pub view DescribeDialog(on.close) {
   var title = store.current.title
   var note = store.current.note
 
-  <Dialog aria-label="Describe the word" on.close={on.close()}>
+  <AlertDialog aria-label="Describe the word" on.close={on.close()}>
     <form
       on.submit={
         store.set_word(Word { ..store.current, title: title_from(@title), note: @note.trim() })
@@ -83,5 +84,5 @@ pub view DescribeDialog(on.close) {
         <button class="primary">"Save"</button>
       </footer>
     </form>
-  </Dialog>
+  </AlertDialog>
 }
