@@ -34,6 +34,13 @@ test "the order of the rows decides which closure is heard" {
   expect headline(tab) == "[inpar] → [impar]"
 }
 
+test "a row that's raised to the top stays there if Enter is pressed again" {
+  tab = open_tab("/")
+  tab.press_in("Raise row 2", "enter")
+  tab.press("enter")
+  expect tab.value("Row 1, Voiced") == "d" and tab.value("Row 2, Voiced") == "b"
+}
+
 test "a row for the playhead singles out one shape of the mouth, until it's widened" {
   tab = open_tab("/")
   tab.type("Playhead", "480")
