@@ -41,6 +41,18 @@ test "a row that's raised to the top stays there if Enter is pressed again" {
   expect tab.value("Row 1, Voiced") == "d" and tab.value("Row 2, Voiced") == "b"
 }
 
+test "the focus stays with a row however far it's moved, toward either end" {
+  (verb, from, step) = [("Raise", 3, -1), ("Lower", 27, 1)][each(0..2)]
+  tab = open_tab("/")
+  tab.type("Row {from}, Voiced", "mine")
+  tab.focus("{verb} row {from}")
+  for presses in 1..=4 {
+    tab.press("enter")
+    row = (from + presses * step).clamp(1, 29)
+    expect tab.value("Row {row}, Voiced") == "mine" and tab.is_focused("{verb} row {row}")
+  }
+}
+
 test "a row for the playhead singles out one shape of the mouth, until it's widened" {
   tab = open_tab("/")
   tab.type("Playhead", "480")
