@@ -132,8 +132,8 @@ view RowButtons(at: Size) {
       id="raise-{at}"
       class="ghost icon small"
       aria-label="Raise row {at + 1}"
-      disabled={at == 0}
-      on.click={move_row(at, at - 1)}
+      aria-disabled={at == 0}
+      on.click={if at > 0 { move_row(at, at - 1) }}
     >
       <Icon name={icons.arrow_up}/>
     </button>
@@ -141,8 +141,8 @@ view RowButtons(at: Size) {
       id="lower-{at}"
       class="ghost icon small"
       aria-label="Lower row {at + 1}"
-      disabled={at + 1 == store.rows.size}
-      on.click={move_row(at, at + 1)}
+      aria-disabled={at + 1 == store.rows.size}
+      on.click={if at + 1 < store.rows.size { move_row(at, at + 1) }}
     >
       <Icon name={icons.arrow_down}/>
     </button>
@@ -156,7 +156,8 @@ view RowButtons(at: Size) {
   </div>
 }
 
-// The focus goes with the row, so that pressing Enter again moves it further.
+// The focus goes with the row, so that pressing Enter again moves it further. That's why the
+// buttons at the ends aren't `disabled`, which would keep the focus out.
 fn move_row(from: Size, to: Size) {
   store.change_rows(rows => rows.swap(from, to))
   Window.focus(if to < from { "raise-{to}" } else { "lower-{to}" })
