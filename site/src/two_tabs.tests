@@ -37,3 +37,64 @@ test "edits still add up when there's no room to save them" {
   tab.reload()
   expect label(tab, nose) == "Nose open, 250 to 350 ms"
 }
+
+// Each way in which the page saves the notebook.
+type Act =
+  | open_word
+  | undo
+  | redo
+  | threshold
+  | move_clip
+  | add_clip
+  | delete_clip
+  | edit_cell
+  | new_word
+  | describe
+  | delete_word
+
+fn perform(tab: BrowserTab, act: Act) {
+  match act {
+    :open_word => tab.click("bon")
+    :undo => tab.click("Undo")
+    :redo => tab.click("Redo")
+    :threshold => tab.type("Shortest sound", "40")
+    :move_clip => tab.press_in(css(nose), "left")
+    :add_clip => click_each(tab, ["Add to Lips", "Lips closed"])
+    :delete_clip => tab.press_in(css(nose), "delete")
+    :edit_cell => tab.type("Row 2, Voiced", "D")
+    :new_word => click_each(tab, ["New word", "Lay it out"])
+    :describe => {
+      start_note(tab)
+      tab.click("Save")
+    }
+    :delete_word => click_each(tab, ["More", "Delete word"])
+  }
+}
+
+fn click_each(tab: BrowserTab, targets: [Str]) {
+  for target in targets { tab.click(target) }
+}
+
+fn start_note(tab: BrowserTab) {
+  click_each(tab, ["More", "Edit title and note"])
+  tab.type("Note", "My note.")
+}
+
+test "nothing that a sleeping tab does erases the work that it missed" {
+  set_time_limit(120s)
+  act = Act.all[each(0..Act.all.size)]
+  tab = open_tab("/")
+
+  // This leaves one step to undo and one to redo.
+  tab.type("Shortest sound", "25")
+  tab.press_in(css(nose), "right")
+  tab.click("Undo")
+  rename_unheard(tab)
+  perform(tab, act)
+  tab.reload()
+  expect tab.is_visible("mine")
+
+  // What was typed in a dialog is kept too.
+  expect tab.is_visible("untitled") == (act == :new_word)
+  expect tab.is_visible("My note.") == (act == :describe)
+}
