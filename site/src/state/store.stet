@@ -1,6 +1,7 @@
 // The notebook, which is kept in the browser, and the history of changes to it.
 import storage
 import extra/undo { History }
+import widgets/toasts
 import ../rules/notebook { Notebook }
 import ../rules/symbols { Row }
 import ../rules/transcript { Threshold }
@@ -24,11 +25,27 @@ pub live threshold: Threshold = @saved.threshold
 pub live can_undo = @history.can_undo()
 pub live can_redo = @history.can_redo()
 
-fn save(next: Notebook, source: Text? = none) {
-  if next == @saved { return }
-  if source is none or source != @last_source { @history.record(@saved) }
-  @last_source = source
+// Every save comes through here. A tab that's been frozen may have missed another's saves, and a
+// notebook that was made from its old copy would erase them.
+fn write(next: Notebook) -> ignorable Bool {
+  shown = copy @saved
+  @slot.read_again()
+  if @saved != shown {
+    toasts.show("Another tab has changed your work. This one has caught up, so try that again.")
+    return false
+  }
+
   @slot.set(next)
+  true
+}
+
+fn save(next: Notebook, source: Text? = none) -> ignorable Bool {
+  if next == @saved { return true }
+  before = copy @saved
+  if not write(next) { return false }
+  if source is none or source != @last_source { @history.record(before) }
+  @last_source = source
+  true
 }
 
 fn begin_edition() {
@@ -55,7 +72,7 @@ pub fn step_forward() {
 pub fn open_word(position: Size) { show(Notebook { ..@saved, open: position }) }
 
 fn show(next: Notebook) {
-  @slot.set(next)
+  write(next)
   begin_edition()
 }
 
@@ -67,14 +84,15 @@ pub fn set_clip(position: Size, clip: Clip, source: Text? = none) {
   change_word(word => word.clips[position] = clip, source: source)
 }
 
-pub fn add_clip(clip: Clip) { change_word(word => word.clips.push(clip)) }
+// Returns false if the clip wasn't added.
+pub fn add_clip(clip: Clip) -> Bool { change_word(word => word.clips.push(clip)) }
 
 pub fn remove_clip(position: Size) {
   change_word(word => { _ = word.clips.remove(position) })
   begin_edition()
 }
 
-fn change_word(change: fn(edit Word), source: Text? = none) {
+fn change_word(change: fn(edit Word), source: Text? = none) -> ignorable Bool {
   var next = copy @saved
   change(edit next.words[@saved.open])
   save(next, source: source)
@@ -86,12 +104,15 @@ pub fn change_rows(change: fn(edit List<Row>), source: Text? = none) {
   save(next, source: source)
 }
 
+// What was typed in a dialog can't simply be tried again, so these two catch up first.
 pub fn add_word(word: Word) {
+  @slot.read_again()
   replace_all(Notebook { ..@saved, words: @saved.words + [word], open: @saved.words.size })
 }
 
-pub fn set_word(word: Word) {
-  change_word(open => open = word)
+pub fn describe_word(title: Str, note: Str) {
+  @slot.read_again()
+  change_word(word => word = Word { ..word, title, note })
   begin_edition()
 }
 

@@ -38,8 +38,9 @@ view AddMenu(track: Track) {
 
 fn add_at_playhead(gesture: Gesture) {
   era = scene.editable_era() else return
-  store.add_clip(Clip(gesture, scene.time_ms, era))
-  editor.choose(store.current.clips.size - 1)
+  if store.add_clip(Clip(gesture, scene.time_ms, era)) {
+    editor.choose(store.current.clips.size - 1)
+  }
 }
 
 view Ruler() {

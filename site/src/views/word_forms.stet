@@ -73,7 +73,7 @@ pub view DescribeDialog(on.close) {
   <AlertDialog aria-label="Describe the word" on.close={on.close()}>
     <form
       on.submit={
-        store.set_word(Word { ..store.current, title: title_from(@title), note: @note.trim() })
+        store.describe_word(title_from(@title), @note.trim())
         on.close()
       }
     >
