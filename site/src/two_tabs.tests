@@ -1,6 +1,6 @@
 // What's made in one tab has to survive whatever is done in another.
 import test_tabs { BrowserTab, css, open_tab }
-import ./helpers { label }
+import ./helpers { headline, label }
 
 with test_tabs
 
@@ -97,4 +97,22 @@ test "nothing that a sleeping tab does erases the work that it missed" {
   // What was typed in a dialog is kept too.
   expect tab.is_visible("untitled") == (act == :new_word)
   expect tab.is_visible("My note.") == (act == :describe)
+}
+
+test "a note that's being written stays with its word when another tab opens a different one" {
+  (one, other) = (open_tab("/"), open_tab("/"))
+  start_note(one)
+  other.click("bon")
+  expect one.value("Note") == "My note."
+  one.click("Save")
+  expect headline(one) == "[θunre] → [θundre]" and one.is_visible("My note.")
+}
+
+test "a note for a word that another tab deletes brings it back, and spares the next word" {
+  (one, other) = (open_tab("/"), open_tab("/"))
+  start_note(one)
+  perform(other, :delete_word)
+  one.click("Save")
+  expect one.is_visible("impar")
+  expect headline(one) == "[θunre] → [θundre]" and one.is_visible("My note.")
 }
