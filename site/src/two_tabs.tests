@@ -1,6 +1,9 @@
 // What's made in one tab has to survive whatever is done in another.
+import json
 import test_tabs { BrowserTab, css, open_tab }
 import ./helpers { headline, label }
+import ./rules/notebook { Notebook }
+import ./rules/word { Word }
 
 with test_tabs
 
@@ -80,15 +83,18 @@ fn start_note(tab: BrowserTab) {
   tab.type("Note", "My note.")
 }
 
+// Leaves one step to undo and one to redo.
+fn make_history(tab: BrowserTab) {
+  tab.type("Shortest sound", "25")
+  tab.press_in(css(nose), "right")
+  tab.click("Undo")
+}
+
 test "nothing that a sleeping tab does erases the work that it missed" {
   set_time_limit(120s)
   act = Act.all[each(0..Act.all.size)]
   tab = open_tab("/")
-
-  // This leaves one step to undo and one to redo.
-  tab.type("Shortest sound", "25")
-  tab.press_in(css(nose), "right")
-  tab.click("Undo")
+  make_history(tab)
   rename_unheard(tab)
   perform(tab, act)
   tab.reload()
@@ -115,4 +121,30 @@ test "a note for a word that another tab deletes brings it back, and spares the 
   one.click("Save")
   expect one.is_visible("impar")
   expect headline(one) == "[θunre] → [θundre]" and one.is_visible("My note.")
+}
+
+fn saved_words(tab: BrowserTab) -> List<Word> {
+  json.try_decode<Notebook>(tab.stored(:local, "notebook") else "")?.words else panic("none saved")
+}
+
+test "whatever another tab does meanwhile, a new title is saved and nothing else is changed" {
+  set_time_limit(120s)
+  act = Act.all[each(0..Act.all.size)]
+  (one, other) = (open_tab("/"), open_tab("/"))
+  make_history(other)
+  thunder = saved_words(one)[0]
+  click_each(one, ["More", "Edit title and note"])
+  one.type("Title", "þunor")
+  perform(other, act)
+  var expected = saved_words(one)
+  one.click("Save")
+
+  // If there's no longer a word with that title and note, it's saved as a word of its own.
+  if act is :describe | :delete_word {
+    expected.push(Word { ..thunder, title: "þunor" })
+  } else {
+    expected[0].title = "þunor"
+  }
+
+  expect saved_words(one) == expected
 }
