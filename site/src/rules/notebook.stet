@@ -15,3 +15,35 @@ pub Notebook is Json
 pub fn Notebook.new() -> Notebook {
   Notebook { words: examples, open: 0, rows: standard_rows, threshold: 30 }
 }
+
+// Gives a new title and note to `word`, and opens it. It was at `position` when they were typed,
+// but another tab may since have moved or edited it. If it's gone or renamed, it's added again.
+pub fn Notebook.described(self, word: Word, position: Size, title: Str, note: Str) -> Notebook {
+  claim result.words[result.open].title == title and result.words[result.open].note == note
+  claim if @words.get(position) == word { result.open == position }
+  claim result.rows == @rows and result.threshold == @threshold
+
+  // No word or clip is lost, and no title or note other than those that the writer saw.
+  claim result.words.size >= @words.size
+  claim every at, other in @words {
+    result.words[at] == other
+      or (at == result.open
+        and result.words[at].clips == other.clips
+        and other.title == word.title
+        and other.note == word.note)
+  }
+
+  open = if @words.get(position) == word {
+    position
+  } else {
+    @words.find(word)
+      else @words.find_where(other => other.title == word.title and other.note == word.note)
+      else @words.size
+  }
+
+  var words = copy @words
+  if open == words.size { words.push(word) }
+  words[open].title = title
+  words[open].note = note
+  Notebook { ..self, words, open }
+}

@@ -110,10 +110,9 @@ pub fn add_word(word: Word) {
   replace_all(Notebook { ..@saved, words: @saved.words + [word], open: @saved.words.size })
 }
 
-pub fn describe_word(title: Str, note: Str) {
+pub fn describe_word(word: Word, position: Size, title: Str, note: Str) {
   @slot.read_again()
-  change_word(word => word = Word { ..word, title, note })
-  begin_edition()
+  replace_all(@saved.described(word, position, title, note))
 }
 
 pub fn remove_word() {

@@ -67,13 +67,16 @@ pub view NewWordDialog(on.close) {
 }
 
 pub view DescribeDialog(on.close) {
+  // These stay as they were when the dialog opened, whichever word another tab goes on to.
+  var word = store.current
+  var position = store.saved.open
   var title = store.current.title
   var note = store.current.note
 
   <AlertDialog aria-label="Describe the word" on.close={on.close()}>
     <form
       on.submit={
-        store.describe_word(title_from(@title), @note.trim())
+        store.describe_word(@word, @position, title_from(@title), @note.trim())
         on.close()
       }
     >

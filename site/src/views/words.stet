@@ -60,7 +60,5 @@ pub view WordButtons() {
     </menus.Menu>
   </div>
   if @is_starting { <NewWordDialog on.close={@is_starting = false}/> }
-  if @is_describing {
-    <DescribeDialog key={store.saved.open} on.close={@is_describing = false}/>
-  }
+  if @is_describing { <DescribeDialog on.close={@is_describing = false}/> }
 }
