@@ -148,3 +148,12 @@ test "whatever another tab does meanwhile, a new title is saved and nothing else
 
   expect saved_words(one) == expected
 }
+
+test "a deleted word can be brought back after another tab has only looked at a word" {
+  (one, other) = (open_tab("/"), open_tab("/"))
+  perform(one, :delete_word)
+  other.click("bon")
+  expect one.is_enabled("Undo")
+  one.click("Undo")
+  expect headline(one) == "[θunre] → [θundre]"
+}
