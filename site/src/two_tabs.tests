@@ -157,3 +157,15 @@ test "a deleted word can be brought back after another tab has only looked at a 
   one.click("Undo")
   expect headline(one) == "[θunre] → [θundre]"
 }
+
+test "a tab loses its Undo just when another has changed something" {
+  set_time_limit(120s)
+  act = Act.all[each(0..Act.all.size)]
+  (one, other) = (open_tab("/"), open_tab("/"))
+  one.type("Row 1, Voiced", "B")
+
+  // The other tab needs a history of its own to undo or redo, and making that is a change.
+  if act is :undo | :redo { make_history(other) }
+  perform(other, act)
+  expect one.is_enabled("Undo") == (act == :open_word)
+}
