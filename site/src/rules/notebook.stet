@@ -16,6 +16,11 @@ pub fn Notebook.new() -> Notebook {
   Notebook { words: examples, open: 0, rows: standard_rows, threshold: 30 }
 }
 
+// Whether two notebooks hold the same work, whichever word each has open.
+pub fn Notebook.has_same_work(self, other: Notebook) -> Bool {
+  Notebook { ..self, open: 0 } == Notebook { ..other, open: 0 }
+}
+
 // Gives a new title and note to `word`, and opens it. It was at `position` when they were typed,
 // but another tab may since have moved or edited it. If it's gone or renamed, it's added again.
 pub fn Notebook.described(self, word: Word, position: Size, title: Str, note: Str) -> Notebook {

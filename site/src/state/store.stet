@@ -11,6 +11,9 @@ live slot = storage.slot("notebook", Notebook(), on.outside_change: accept_outsi
 
 var history = History<Notebook>.new(max_steps: 200)
 
+// The notebook as this tab last saved it, which is where its history leads.
+var last_written: Notebook? = none
+
 // Changes that come one after another from the same field or slider are undone together.
 var last_source: Text? = none
 
@@ -30,12 +33,13 @@ pub live can_redo = @history.can_redo()
 fn write(next: Notebook) -> ignorable Bool {
   shown = copy @saved
   @slot.read_again()
-  if @saved != shown {
+  if not @saved.has_same_work(shown) {
     toasts.show("Another tab has changed your work. This one has caught up, so try that again.")
     return false
   }
 
   @slot.set(next)
+  @last_written = next
   true
 }
 
@@ -53,9 +57,9 @@ fn begin_edition() {
   @last_source = none
 }
 
-// Undoing past another tab's change would erase it.
+// Undoing past another tab's change would erase it, but just opening a word is no change.
 fn accept_outside_change() {
-  @history.clear()
+  if not (@last_written is some(ours) and ours.has_same_work(@saved)) { @history.clear() }
   begin_edition()
 }
 
