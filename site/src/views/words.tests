@@ -62,3 +62,13 @@ test "a stray click outside a dialog keeps what has been typed in it" {
   click_outside_dialog(tab)
   expect tab.count(css("dialog")) == 1 and tab.value("Older pronunciation") == "θʃə"
 }
+
+test "Redo shows the word that it changes" {
+  tab = open_tab("/")
+  tab.press_in(css(".track-nose .clip"), "left")
+  tab.click("impar")
+  tab.click("Undo")
+  expect headline(tab) == "[θunre] → [θundre]"
+  tab.click("Redo")
+  expect headline(tab) == "[θunre] → [θuũndre]"
+}
