@@ -72,3 +72,22 @@ test "Redo shows the word that it changes" {
   tab.click("Redo")
   expect headline(tab) == "[θunre] → [θuũndre]"
 }
+
+test "Undo and Redo show the word of each edit, whichever was open" {
+  set_time_limit(120s)
+  titles = ["thunder", "impar", "bon"]
+  edited = [titles[0], titles[each(0..2)]]
+  visited = titles[2]
+  tab = open_tab("/")
+  for title in edited {
+    tab.click(title)
+    tab.press_in(css(".track-nose .clip"), "left")
+    tab.click(visited)
+  }
+
+  for (button, step) in [("Undo", 1), ("Undo", 0), ("Redo", 0), ("Redo", 1), ("Undo", 1)] {
+    tab.click(button)
+    expect tab.texts(css("[role=tab][aria-selected=true]")) == [edited[step]]
+    tab.click(visited)
+  }
+}
