@@ -21,6 +21,16 @@ pub fn Notebook.has_same_work(self, other: Notebook) -> Bool {
   Notebook { ..self, open: 0 } == Notebook { ..other, open: 0 }
 }
 
+// Opens the word that's been edited or added since `before`, if there is one.
+pub fn Notebook.opened_at_change(self, before: Notebook) -> Notebook {
+  if @words.size < before.words.size { return self }
+  for at, word in @words {
+    if before.words.get(at) != word { return Notebook { ..self, open: at } }
+  }
+
+  self
+}
+
 // Gives a new title and note to `word`, and opens it. It was at `position` when they were typed,
 // but another tab may since have moved or edited it. If it's gone or renamed, it's added again.
 pub fn Notebook.described(self, word: Word, position: Size, title: Str, note: Str) -> Notebook {

@@ -65,12 +65,12 @@ fn accept_outside_change() {
 
 pub fn step_back() {
   var restored = copy @saved
-  if @history.undo(edit restored) { show(restored) }
+  if @history.undo(edit restored) { show(restored.opened_at_change(@saved)) }
 }
 
 pub fn step_forward() {
   var restored = copy @saved
-  if @history.redo(edit restored) { show(restored) }
+  if @history.redo(edit restored) { show(restored.opened_at_change(@saved)) }
 }
 
 pub fn open_word(position: Size) { show(Notebook { ..@saved, open: position }) }
