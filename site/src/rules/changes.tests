@@ -115,6 +115,16 @@ test "a sound doesn't merge into one that's on the far side of another" {
     == ["0 baba", "63 bːa, b lengthens, a lost, b merges b"]
 }
 
+test "a lone sound doesn't merge into itself when another piece of its clip takes over" {
+  // A brief p slides through the s. At 85%, the piece before it counts, and the piece after stops.
+  clips = [
+    moving(:lips_closed, (0, 1), (37, 40)),
+    moving(:lips_closed, (0, 32), (0, 18)),
+    moving(:tip_grooved, (0, 45), (0, 45)),
+  ]
+  expect story(clips, threshold: 11) == ["0 ps", "85 ps, s lost, s appears"]
+}
+
 test "every stage after the first says what changed" (clips: [Clip; 4], threshold: Threshold) {
   stages = find_stages(follow_blend(clips, standard_rows, threshold))
   for stage in stages[1..] {
