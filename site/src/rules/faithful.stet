@@ -112,7 +112,8 @@ spec fn is_newly_hidden(sound: Stretch, earlier: Step, later: Step, rows: [Row])
   }
 }
 
-// Whether a later sound is next to where `sound` was, and is made by one of the same clips.
+// Whether a later sound is next to where `sound` was, and is made by one of the same clips. It has
+// to be a different sound, since one only merges with its own kind by joining it.
 pub spec fn is_heir(
   other: Stretch,
   sound: Stretch,
@@ -120,9 +121,11 @@ pub spec fn is_heir(
   later: Step,
   rows: [Row],
 ) -> Bool {
-  is_next_to(other, sound, later.sounds) and any clip in 0..later.arrangement.size {
-    is_maker(clip, sound, earlier, rows) and is_maker(clip, other, later, rows)
-  }
+  other.reading != sound.reading
+    and is_next_to(other, sound, later.sounds)
+    and any clip in 0..later.arrangement.size {
+      is_maker(clip, sound, earlier, rows) and is_maker(clip, other, later, rows)
+    }
 }
 
 // Whether nothing is heard at any time between the two, whichever comes first.
