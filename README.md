@@ -92,7 +92,8 @@ are checked at run time, when one is typed or a saved notebook is read.
   for its track. So deleting a hidden clip can still change a sound, by letting a higher row fit.
 - A sound that goes *is hidden* if a clip that made it becomes hidden. Otherwise it *merges* if a
   neighbor carries one of its clips on, and *is lost* if neither does. The voice doesn't count here.
-  A *neighbor* has no other sound or pause between. Two sounds that join into one also merge.
+  A *neighbor* is a different sound, with no other sound or pause between. Two like sounds that
+  join into one also merge.
 - From one step to the next, a sound is *the same* if it reads the same and overlaps its old place,
   or if neither edge has moved over 7 ms. So at a threshold of 7 ms or less, a sound that travels
   hundreds of milliseconds in the blend can be mistaken for a close neighbor with the same symbol.

@@ -225,6 +225,7 @@ fn find_heir(sound: Stretch, earlier: Step, later: Step, rows: [Row]) -> Stretch
         and every passed in neighbors[..seen] { not is_heir(passed, sound, earlier, later, rows) }
     }
 
+    if other.reading == sound.reading { continue }
     shared = later.makers(other, rows).count(at => makers.has(at))
     if shared > most { (heir, most) = (other, shared) }
   }
