@@ -18,7 +18,29 @@ It's a web page with no server, written in Stet, whose pages are experimental. S
 - **Blend** from Older to Newer to find the stages at which sounds appear, merge or are hidden.
 - **Edit the table** of symbols. The highest row that fits the mouth is the one that's used.
 
-Your work is saved in the browser, and edits can be undone.
+Your work is saved in the browser, and edits can be undone. All of a browser's tabs share it, and an
+edit in one empties the others' Undo. A tab that has slept through such an edit refuses its own next
+one, says so and catches up.
+
+## Questions for the owner
+
+1. **Should "hidden" mean "covered by another gesture"?** It now means "heard in no sound". So a
+   50 ms closure that's half voiced is hidden at a threshold of 30 ms, with nothing over it. And
+   lips on teeth over rounded lips in a *k* are hidden, though deleting them gives *kʷ*.
+2. **Should the threshold stop at 8 ms?** Below that, a sound that travels some 500 ms can be
+   mistaken for its like. At 5 ms, a [psp] that slides 600 ms and loses its first *p* lists
+   "[s] splits in two". The alternative is to follow each sound by its clips' edges.
+3. **Are steps of 1% fine enough?** A 31 ms voice clip that crosses a 31 ms *p* on a 430 ms slide
+   makes a *b* only from 46.3% to 46.7%, so no stage has it. Finding each change's exact point would
+   list it, with stages in fractions of a percent.
+4. **Should a long run of brief stretches part two like sounds?** At a threshold of 100 ms, an *a*
+   with three closures of 90 ms in a row is one [aː], whose length includes them.
+5. **Should each tab have its own open word?** They now follow each other, so two words can't be
+   compared side by side.
+6. **Should the work be kept more safely?** A browser that's killed can lose the last minute of it.
+   Stet's `:unsent` storage wouldn't, but an older build of the page couldn't read it there. A
+   notebook that can't be read gives way to the examples with no notice, and is set aside under the
+   key `notebook.unread`. There's no export.
 
 ## The rules that it keeps
 
@@ -62,15 +84,20 @@ These are proved, for every word, table and threshold, in site/src/rules.
   to, if there's room (word.stet). Turning the pointer's movement into a distance is only tested.
 - **Stages cover each step from 0% to 100% once,** in order. Each has the spelling of all its steps,
   and a new one begins just where there's a change to list (stages.stet).
-- **The listed changes are true, and leave out no sound that comes or goes.** For each symbol, they
-  add up to the difference from the step before. A sound that goes is hidden, merges or is lost as
-  defined below (changes.stet, faithful.stet). All of this takes two sounds for the same one as
-  defined there too. It's only tested that the changes are in the word's order, that every change
-  of length is among them, that a sound which splits is then there twice, and which neighbor a sound
-  merges into if several would do.
+- **The listed changes are true, and leave out no sound that comes or goes between two steps.** For
+  each symbol, they add up to the difference from the step before. A sound that goes is hidden,
+  merges or is lost as defined below (changes.stet, faithful.stet). All of this takes two sounds for
+  the same one as defined there too. It's only tested that the changes are in the word's order, that
+  every change of length is among them, that a sound which splits is then there twice, and which
+  neighbor a sound merges into if several would do.
 - **The map's regions hold every sound of every step,** and each follows one sound (lineages.stet).
   That a sound is in only one region, which isn't needlessly broken, is only tested.
 - **Working out the steps and the changes never panics or hangs** (stages.stet, changes.stet).
+
+**The notebook**
+
+- **A new title and note are always put in the notebook,** and only replace the title and note that
+  the writer saw. No word or clip is lost, whatever another tab has done meanwhile (notebook.stet).
 
 The proofs stop at those functions' answers. That the page gives them the right word, table and
 threshold is only tested, as is all that it draws, edits, undoes and saves. So are the standard
