@@ -15,8 +15,20 @@ fn story(clips: [Clip], threshold: Threshold = 30) -> List<Text> {
   })
 }
 
-fn example(title: Str) -> List<Text> {
-  story(examples.filter(word => word.title == title)[0].clips)
+fn clips_of(title: Str) -> List<Clip> { examples.filter(word => word.title == title)[0].clips }
+
+fn example(title: Str) -> List<Text> { story(clips_of(title)) }
+
+// Each gesture that's ever hidden, with the first step at which it is, and for how many.
+fn hidden_steps(clips: [Clip], threshold: Threshold = 30) -> List<Text> {
+  marks = List.filled_by(101, percent => Step(clips, percent, standard_rows, threshold).hidden)
+  var found = List<Text>()
+  for at, clip in clips {
+    first = marks.find_where(hidden => hidden[at]) else continue
+    found.push("{clip.gesture.name} from {first}, for {marks.count(hidden => hidden[at])}")
+  }
+
+  found
 }
 
 fn moving(gesture: Gesture, older: (Ms, Ms), newer: (Ms, Ms)) -> Clip {
@@ -37,6 +49,32 @@ test "sounds appear" {
 test "sounds become hidden" {
   expect example("impar") == ["0 inpar", "28 inmpar, m appears", "73 impar, n hidden"]
   expect example("otto") == ["0 okto", "73 otːo, k hidden, t lengthens"]
+  expect hidden_steps(clips_of("impar")) == ["tip_closed from 73, for 28"]
+  expect hidden_steps(clips_of("otto")) == ["back_closed from 73, for 28"]
+}
+
+test "a closure that the voice cuts into two brief halves is lost, and isn't hidden" {
+  var vida = clips_of("vida")
+  expect story(vida, threshold: 60) == ["0 vita", "41 via, t lost", "60 vida, d appears"]
+  expect hidden_steps(vida, threshold: 60) == []
+
+  vida[1].newer = Span { start: 390, end: 440 }
+  vida[4].newer.end = 415
+  expect story(vida) == ["0 vita", "94 via, t lost"]
+  expect hidden_steps(vida) == []
+}
+
+test "an unheard closure that's only partly covered is hidden, but the open nose isn't" {
+  impar = clips_of("impar")
+  expect story(impar, threshold: 100) == ["0 inpa", "10 ipa, n hidden", "91 impa, m appears"]
+  expect hidden_steps(impar, threshold: 100) == ["tip_closed from 10, for 91"]
+}
+
+test "a sound whose unheard closure isn't covered merges into the neighbor that keeps its nose" {
+  var bon = clips_of("bon")
+  bon[4].newer = Span { start: 250, end: 440 }
+  expect story(bon).has("39 boõ, n merges õ")
+  expect not Step(bon, 39, standard_rows, 30).hidden.has(true)
 }
 
 test "sounds merge" {

@@ -65,6 +65,24 @@ test "the changes and the hidden clips follow the threshold and the table too" {
   expect stages(tab) == ["[inpar] 0–100%"] and tab.count(css(".unheard")) == 0
 }
 
+test "a gesture with nothing over it is neither marked nor listed as hidden" {
+  tab = open_tab("/")
+  tab.click("vida")
+  tab.type("Shortest sound", "60")
+  tab.type("Blend", "41")
+  expect stages(tab) == ["[vita] 0–40%", "[via] 41–59%", "[vida] 60–100%"]
+  expect tab.texts(css(".change")) == ["[t] is lost", "[d] appears"]
+  expect tab.count(css(".unheard")) == 0
+
+  // Neither impar's tip nor its nose is heard here, but only the tip is covered.
+  tab.click("impar")
+  tab.type("Shortest sound", "100")
+  tab.type("Blend", "10")
+  expect tab.texts(css(".change")) == ["[n] is hidden", "[m] appears"]
+  expect tab.texts(css(".unheard")) == ["closed · hidden"]
+  expect label(tab, ".unheard") == "Tongue tip closed, 170 to 280 ms, hidden"
+}
+
 test "Pause stops the change where it is" {
   tab = open_tab("/")
   tab.click("Play the change")
