@@ -53,12 +53,33 @@ pub fn is_heard_in(placed: Placed, stretch: Stretch, arrangement: [Placed], rows
   false
 }
 
-// Says of each gesture whether it's hidden: held long enough to be a sound, but heard in none.
+// Whether a tighter clip on the gesture's track is held, or the row in use has "any" for that
+// track.
+pub spec fn is_covered_at(gesture: Gesture, time: Int, arrangement: [Placed], rows: [Row]) -> Bool {
+  used = find_row(rows, pose_at(arrangement, time))
+  is_under_another = any over in arrangement {
+    over.covers(time) and over.gesture.track == gesture.track and Int(over.gesture) < Int(gesture)
+  }
+
+  match gesture.track {
+    :lips => is_under_another or not is_asked_about(rows, used, 0)
+    :tip => is_under_another or not is_asked_about(rows, used, 1)
+    :back => is_under_another or not is_asked_about(rows, used, 2)
+    :body => not is_asked_about(rows, used, 3)
+    :nose | :voice => false
+  }
+}
+
+// Says of each gesture whether it's hidden: held long enough to be a sound, heard in none, and
+// covered for some of its time.
 pub fn find_hidden(arrangement: [Placed], rows: [Row], threshold_ms: Threshold) -> List<Bool> {
   claim result.size == arrangement.size
   claim every at, placed in arrangement {
     result[at]
       == (placed.end - placed.start >= threshold_ms * ticks_per_ms
+        and any time in placed.start..placed.end {
+          is_covered_at(placed.gesture, time, arrangement, rows)
+        }
         and every sound in transcribe(arrangement, rows, threshold_ms) {
           every time in max(placed.start, sound.start)..min(placed.end, sound.end) {
             reading_at(arrangement, rows, time) != sound.reading

@@ -1,9 +1,12 @@
 // Proves that the plainest cases of masking come out as a phonetician would expect.
 import ./arrangement { Placed, Tick, pose_at, ticks_per_ms }
-import ./hearing { find_hidden }
+import ./changes { changes_at, symbol_of }
+import ./faithful { is_fate_of }
+import ./hearing { find_hidden, is_covered_at, is_heard_in }
 import ./symbols { Part, Row, find_row }
 import ./timing { held_reading_is_shown }
-import ./transcript { Threshold }
+import ./transcript { Threshold, spoken, transcribe }
+import ./word { Clip, Percent, blend }
 
 // If a row that asks for a clip's gesture is in use for the threshold, the clip isn't hidden.
 pub proof fn clip_that_makes_a_sound_is_heard(
@@ -46,4 +49,45 @@ pub proof fn covered_clip_is_hidden(
   require under.end - under.start >= threshold * ticks_per_ms
 
   claim find_hidden(arrangement, rows, threshold)[clip]
+}
+
+// The nose and the voice are never hidden, and nor is any other clip that nothing covers.
+pub proof fn clip_in_the_clear_is_not_hidden(
+  arrangement: [Placed],
+  rows: [Row],
+  threshold: Threshold,
+  clip: Size,
+) {
+  require clip < arrangement.size
+
+  spec clear = arrangement[clip]
+
+  require clear.gesture.track is :nose | :voice or every time in clear.start..clear.end {
+    not is_covered_at(clear.gesture, time, arrangement, rows)
+  }
+
+  claim not find_hidden(arrangement, rows, threshold)[clip]
+}
+
+// A sound is only listed as hidden if one of the clips that made it is marked hidden at that step.
+pub proof fn hidden_sound_has_a_hidden_clip(
+  clips: [Clip],
+  rows: [Row],
+  threshold: Threshold,
+  percent: Percent,
+  at: Size,
+) {
+  spec told = changes_at(clips, percent, rows, threshold)
+
+  require percent > 0 and at < told.size and told[at].kind == :hidden
+
+  spec before = blend(clips, percent - 1)
+  claim any sound in spoken(transcribe(before, rows, threshold)) {
+    symbol_of(sound) == told[at].symbol and any clip in 0..clips.size {
+      is_heard_in(before[clip], sound, before, rows)
+        and find_hidden(blend(clips, percent), rows, threshold)[clip]
+    }
+  }
+
+  unfold is_fate_of
 }
