@@ -24,9 +24,6 @@ one, says so and catches up.
 
 ## Questions for the owner
 
-1. **Should "hidden" mean "covered by another gesture"?** It now means "heard in no sound". So a
-   50 ms closure that's half voiced is hidden at a threshold of 30 ms, with nothing over it. And
-   lips on teeth over rounded lips in a *k* are hidden, though deleting them gives *kʷ*.
 2. **Should the threshold stop at 8 ms?** Below that, a sound that travels some 500 ms can be
    mistaken for its like. At 5 ms, a [psp] that slides 600 ms and loses its first *p* lists
    "[s] splits in two". The alternative is to follow each sound by its clips' edges.
@@ -73,9 +70,12 @@ These are proved, for every word, table and threshold, in site/src/rules.
   sound for all of that time (transcript.stet, timing.stet).
 - **A spelling is the word's sounds in order,** with a length mark on each symbol that lasts 200 ms
   or more, a ? for each unknown sound and a space for each pause (transcript.stet).
-- **A clip is marked hidden just when it lasts as long as the threshold and is heard in no sound**
-  (hearing.stet). So one that's wholly under a tighter clip on its track is hidden if it lasts, and
-  one that the row in use asks for isn't, if the mouth holds still for the threshold (masking.stet).
+- **A clip is marked hidden just when it lasts as long as the threshold, is heard in no sound, and
+  is covered for some of its time** (hearing.stet). So the nose, the voice and a clip that nothing
+  covers are never hidden. One that's wholly under a tighter clip on its track is hidden if it
+  lasts, and one that the row in use asks for isn't, if the mouth holds still for the threshold
+  (masking.stet).
+- **A sound is only listed as hidden if a clip that made it is marked hidden** (masking.stet).
 
 **The blend**
 
@@ -114,9 +114,10 @@ are checked at run time, when one is typed or a saved notebook is read.
 - A stretch is an unbroken time with one symbol, or in one blank cell (the same row and column).
   Two blank cells are two sounds, so adding a row can divide an unknown sound.
 - Where no row fits at all, each different combination is its own stretch.
-- A gesture is *hidden* if it lasts as long as the threshold but is heard in no sound. It's *heard*
-  while the mouth makes that sound, unless a tighter gesture covers it or the row in use has "any"
-  for its track. So deleting a hidden clip can still change a sound, by letting a higher row fit.
+- A clip is *covered* while a tighter clip on its track is held, or the row in use has "any" for its
+  track. The nose and the voice never are, and one vowel doesn't cover another. A clip is *heard* in
+  a sound while the mouth makes that sound and the clip isn't covered. Deleting a hidden clip can
+  still change a symbol, by letting a higher row fit.
 - A sound that goes *is hidden* if a clip that made it becomes hidden. Otherwise it *merges* if a
   neighbor carries one of its clips on, and *is lost* if neither does. The voice doesn't count here.
   A *neighbor* is a different sound, with no other sound or pause between. Two like sounds that

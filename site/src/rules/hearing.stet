@@ -1,5 +1,5 @@
-// Works out which gestures can be heard, and which are made without leaving a trace.
-import ./arrangement { Placed, Tick, next_edge, pose_at, ticks_per_ms }
+// Works out which gestures can be heard, and which are masked by others.
+import ./arrangement { Placed, Tick, is_made, next_edge, pose_at, ticks_per_ms }
 import ./gestures { Gesture, Pose }
 import ./stretches { Stretch, reading_at }
 import ./symbols { Part, Reading, Row, find_row, look_up }
@@ -70,6 +70,39 @@ pub spec fn is_covered_at(gesture: Gesture, time: Int, arrangement: [Placed], ro
   }
 }
 
+pub fn is_ever_covered(placed: Placed, arrangement: [Placed], rows: [Row]) -> Bool {
+  proved require arrangement.has(placed)
+  claim result == any time in placed.start..placed.end {
+    is_covered_at(placed.gesture, time, arrangement, rows)
+  }
+
+  prove every time in placed.start..placed.end {
+    is_covered_at(placed.gesture, time, arrangement, rows)
+      == not counts_in(placed.gesture, pose_at(arrangement, time), rows)
+  } by {
+    held_gesture_counts_unless_covered(placed.gesture, time, arrangement, rows)
+  }
+
+  var time: Tick = placed.start
+  while time < placed.end {
+    if not counts_in(placed.gesture, pose_at(arrangement, time), rows) { return true }
+    time = next_edge(arrangement, time)
+  }
+
+  false
+}
+
+pub proof fn held_gesture_counts_unless_covered(
+  gesture: Gesture,
+  time: Int,
+  arrangement: [Placed],
+  rows: [Row],
+) {
+  require is_made(arrangement, gesture, time)
+  claim counts_in(gesture, pose_at(arrangement, time), rows)
+    == not is_covered_at(gesture, time, arrangement, rows)
+}
+
 // Says of each gesture whether it's hidden: held long enough to be a sound, heard in none, and
 // covered for some of its time.
 pub fn find_hidden(arrangement: [Placed], rows: [Row], threshold_ms: Threshold) -> List<Bool> {
@@ -93,5 +126,6 @@ pub fn find_hidden(arrangement: [Placed], rows: [Row], threshold_ms: Threshold) 
   arrangement.map(placed => {
     placed.end - placed.start >= least
       and not sounds.any(sound => is_heard_in(placed, sound, arrangement, rows))
+      and is_ever_covered(placed, arrangement, rows)
   })
 }

@@ -21,6 +21,26 @@ test "a gesture that's merely brief isn't hidden" {
   expect find_hidden([held(:tip_closed, 100, 129)], standard_rows, 30) == [false]
 }
 
+test "an unheard gesture is hidden by the briefest cover, but not by one that only touches it" {
+  halved: List<Placed> = [held(:tip_grooved, 100, 150), held(:voiced, 125, 150)]
+  for (over, is_hidden) in [
+    (held(:tip_closed, 0, 100), false),
+    (held(:tip_closed, 150, 200), false),
+    (held(:tip_lateral, 100, 150), false),
+    (Placed { gesture: :tip_closed, start: 0, end: 10001 }, true),
+    (Placed { gesture: :lips_closed, start: 14999, end: 20000 }, true),
+  ] {
+    expect find_hidden(halved + [over], standard_rows, 30)[0] == is_hidden
+  }
+}
+
+test "a vowel is covered by a row that ignores it, but not by another vowel or an empty table" {
+  halved: List<Placed> = [held(:low_central, 100, 150), held(:voiced, 125, 150)]
+  expect find_hidden(halved + [held(:lips_closed, 0, 110)], standard_rows, 30)[0]
+  expect not find_hidden(halved + [held(:high_front, 0, 110)], standard_rows, 30)[0]
+  expect not find_hidden(halved + [held(:lips_closed, 0, 110)], [], 30)[0]
+}
+
 test "a gesture that's heard between two interruptions of a sound isn't hidden" {
   arrangement = [
     held(:low_central, 105, 145),  // From 120 to 130 ms, nothing but this keeps the a going.

@@ -2,7 +2,9 @@
 import ./arrangement { Placed, Tick, pose_at, ticks_per_ms }
 import ./changes { changes_at, symbol_of }
 import ./faithful { is_fate_of }
-import ./hearing { find_hidden, is_covered_at, is_heard_in }
+import ./hearing {
+  counts_in, find_hidden, held_gesture_counts_unless_covered, is_covered_at, is_heard_in,
+}
 import ./symbols { Part, Row, find_row }
 import ./timing { held_reading_is_shown }
 import ./transcript { Threshold, spoken, transcribe }
@@ -49,6 +51,13 @@ pub proof fn covered_clip_is_hidden(
   require under.end - under.start >= threshold * ticks_per_ms
 
   claim find_hidden(arrangement, rows, threshold)[clip]
+
+  prove is_covered_at(under.gesture, under.start, arrangement, rows)
+  prove every time in under.start..under.end {
+    not counts_in(under.gesture, pose_at(arrangement, time), rows)
+  } by {
+    held_gesture_counts_unless_covered(under.gesture, time, arrangement, rows)
+  }
 }
 
 // The nose and the voice are never hidden, and nor is any other clip that nothing covers.

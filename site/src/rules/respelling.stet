@@ -2,10 +2,10 @@
 // them.
 import ./arrangement { Placed, ticks_per_ms }
 import ./gestures { Pose }
-import ./hearing { find_hidden, is_heard_as, is_heard_in }
+import ./hearing { find_hidden, is_ever_covered, is_heard_as, is_heard_in }
 import ./sameness { are_twins, cuts_agree, divide_alike }
 import ./stretches { Stretch, find_stretches }
-import ./symbols { Row }
+import ./symbols { Row, find_row }
 import ./transcript { Threshold, keep_lasting, transcribe }
 
 pub spec fn line_up(
@@ -116,6 +116,34 @@ pub proof fn same_clips_are_hidden(
     first.any(sound => is_heard_in(placed, sound, arrangement, rows))
       == second.any(sound => is_heard_in(placed, sound, arrangement, other_rows))
   }
+
+  prove every clip in 0..arrangement.size {
+    find_hidden(arrangement, rows, threshold)[clip]
+      == find_hidden(arrangement, other_rows, threshold)[clip]
+  } by {
+    covered_alike(arrangement[clip], arrangement, rows, other_rows)
+    hidden_by_parts(arrangement, rows, threshold, clip)
+    hidden_by_parts(arrangement, other_rows, threshold, clip)
+  }
+}
+
+proof fn hidden_by_parts(arrangement: [Placed], rows: [Row], threshold: Threshold, clip: Size) {
+  require clip < arrangement.size
+
+  spec placed = arrangement[clip]
+  claim find_hidden(arrangement, rows, threshold)[clip]
+    == (placed.end - placed.start >= threshold * ticks_per_ms
+      and is_ever_covered(placed, arrangement, rows)
+      and not transcribe(arrangement, rows, threshold)
+        .any(sound => is_heard_in(placed, sound, arrangement, rows)))
+}
+
+proof fn covered_alike(placed: Placed, arrangement: [Placed], rows: [Row], other_rows: [Row]) {
+  require arrangement.has(placed) and have_same_patterns(rows, other_rows)
+  claim is_ever_covered(placed, arrangement, rows)
+    == is_ever_covered(placed, arrangement, other_rows)
+
+  prove every pose: Pose { find_row(rows, pose) == find_row(other_rows, pose) }
 }
 
 proof fn heard_alike(
