@@ -1,5 +1,5 @@
 import test_tabs { css, open_tab }
-import ./helpers { lengths, sounds }
+import ./helpers { lengths, sounds, stages }
 
 with test_tabs
 
@@ -18,6 +18,25 @@ test "the threshold decides which stretches are sounds, and is remembered" {
   tab.type("Shortest sound", "46")
   tab.reload()
   expect sounds(tab) == "θ u n r e" and tab.count(css(".brief")) == 2
+}
+
+test "the shortest sound is 10 ms, at which a [psp] that slides far only loses its first p" {
+  tab = open_tab("/")
+  tab.press_in("Shortest sound", "home")
+  expect tab.value("Shortest sound") == "10"
+  tab.click("New word")
+  tab.type("Older pronunciation", "psp")
+  tab.click("Lay it out")
+  for at, times in [[600, 610, 0, 9], [610, 620, 10, 20], [620, 630, 20, 30]] {
+    tab.press_in(css("#clip-{at}"), "enter")
+    for index, field in ["Older start", "Older end", "Newer start", "Newer end"] {
+      tab.type(field, "{times[index]}")
+      tab.press("enter")
+    }
+  }
+
+  expect stages(tab) == ["[psp] 0%", "[sp] 1–100%"]
+  expect tab.texts(css(".change")) == ["[p] is lost"]
 }
 
 test "a gesture that's made but not heard is marked" {

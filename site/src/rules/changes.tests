@@ -117,6 +117,20 @@ test "a very brief sound is followed, though it moves further than its length at
   for percent in 0..=100 { expect changes_at(clips, percent, standard_rows, 5) == [] }
 }
 
+test "the briefest sounds aren't mistaken for each other on a long slide" (threshold: Threshold) {
+  from = min(600, 700 - 3 * threshold)
+  clips = [
+    moving(:lips_closed, (from, from + threshold), (0, threshold - 1)),
+    moving(:tip_grooved, (from + threshold, from + 2 * threshold), (threshold, 2 * threshold)),
+    moving(
+      :lips_closed,
+      (from + 2 * threshold, from + 3 * threshold),
+      (2 * threshold, 3 * threshold),
+    ),
+  ]
+  expect story(clips, threshold: threshold) == ["0 psp", "1 sp, p lost"]
+}
+
 test "a pause counts inside a word, but not at its edge" {
   clips = [moving(:tip_grooved, (100, 200), (0, 100)), moving(:lips_closed, (200, 400), (200, 300))]
   expect story(clips) == ["0 spː", "1 sp, p shortens", "30 s p, pause appears"]
