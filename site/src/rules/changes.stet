@@ -162,6 +162,33 @@ pub fn is_same_sound(one: Stretch, other: Stretch) -> Bool {
   one.reading == other.reading and (overlaps or moved <= longest_move)
 }
 
+// Wherever one step carries a sound's edges, it's still taken for itself, and never for another.
+pub proof fn moved_sound_is_recognized(
+  arrangement: [Placed],
+  rows: [Row],
+  threshold: Threshold,
+  at: Size,
+  other: Size,
+  moved: Stretch,
+) {
+  spec sounds = transcribe(arrangement, rows, threshold)
+
+  require at < sounds.size and other < sounds.size and moved.reading == sounds[at].reading
+  require (moved.start - sounds[at].start).abs() <= longest_move
+  require (moved.end - sounds[at].end).abs() <= longest_move
+
+  claim is_same_sound(sounds[other], moved) == (other == at)
+
+  // Two sounds that read alike have a third between them, which is too long for a step to cross.
+  prove if other + 1 < at {
+    sounds[other].end + longest_move < sounds[other + 1].end <= sounds[at].start
+  }
+
+  prove if at + 1 < other {
+    sounds[at].end + longest_move < sounds[at + 1].end <= sounds[other].start
+  }
+}
+
 fn change(sound: Stretch, kind: Kind, into: Stretch? = none) -> Change {
   Change {
     symbol: symbol_of(sound),
