@@ -24,9 +24,6 @@ one, says so and catches up.
 
 ## Questions for the owner
 
-2. **Should the threshold stop at 8 ms?** Below that, a sound that travels some 500 ms can be
-   mistaken for its like. At 5 ms, a [psp] that slides 600 ms and loses its first *p* lists
-   "[s] splits in two". The alternative is to follow each sound by its clips' edges.
 3. **Are steps of 1% fine enough?** A 31 ms voice clip that crosses a 31 ms *p* on a 430 ms slide
    makes a *b* only from 46.3% to 46.7%, so no stage has it. Finding each change's exact point would
    list it, with stages in fractions of a percent.
@@ -90,6 +87,8 @@ These are proved, for every word, table and threshold, in site/src/rules.
   the same one as defined there too. It's only tested that the changes are in the word's order, that
   every change of length is among them, that a sound which splits is then there twice, and which
   neighbor a sound merges into if several would do.
+- **A sound that moves is never mistaken for another,** so long as its edges go no further than one
+  step can carry a clip's (changes.stet).
 - **The map's regions hold every sound of every step,** and each follows one sound (lineages.stet).
   That a sound is in only one region, which isn't needlessly broken, is only tested.
 - **Working out the steps and the changes never panics or hangs** (stages.stet, changes.stet).
@@ -123,8 +122,7 @@ are checked at run time, when one is typed or a saved notebook is read.
   A *neighbor* is a different sound, with no other sound or pause between. Two like sounds that
   join into one also merge.
 - From one step to the next, a sound is *the same* if it reads the same and overlaps its old place,
-  or if neither edge has moved over 7 ms. So at a threshold of 7 ms or less, a sound that travels
-  hundreds of milliseconds in the blend can be mistaken for a close neighbor with the same symbol.
+  or if neither edge has moved over 7 ms.
 - A blend has steps of 1%, so a stage that falls wholly between two steps isn't listed.
 - Two stages in a row can be spelled alike, as when one unknown sound takes the place of another.
 - A clip that's the same in both arrangements moves in both when it's dragged in the older one.
@@ -132,7 +130,8 @@ are checked at run time, when one is typed or a saved notebook is read.
   one arrangement. To leave a clip out of an arrangement, shrink it to nothing.
 - A drafted sound has just the gestures that its row asks for. If a higher row would take those, it
   gets another that the row ignores. A symbol that higher rows wholly cover can't be typed.
-- All the words share one table and one threshold.
+- All the words share one table and one threshold, which runs from 10 to 100 ms. A notebook that
+  was saved with 5 to 9 ms opens at 10.
 
 ## Stet's parts
 

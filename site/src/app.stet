@@ -1,5 +1,6 @@
 import widgets/tabs
 import widgets/toasts
+import ./rules/transcript { least_threshold_ms }
 import ./state/store
 import ./views/blend { BlendBar, StageList }
 import ./views/change_map { ChangeMap }
@@ -57,7 +58,7 @@ view ThresholdField() {
     <input
       id="threshold"
       type="range"
-      min="5"
+      min={least_threshold_ms}
       max="100"
       value={store.threshold}
       on.input={store.set_threshold(value)}

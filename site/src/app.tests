@@ -1,4 +1,4 @@
-import test_tabs { css, open_tab }
+import test_tabs { css, open_blank_tab, open_tab }
 import ./helpers { lengths, sounds, stages }
 
 with test_tabs
@@ -54,6 +54,26 @@ test "a saved threshold that's out of range never reaches the transcription" {
   tab.store(:local, "notebook", saved.replace(`"threshold":25`, `"threshold":0`))
   tab.reload()
   expect tab.value("Shortest sound") == "30" and sounds(tab) == "θ u n d r e"
+}
+
+// This is how the page saved a notebook when the threshold went down to 5 ms.
+fn old_notebook(threshold: Int) -> Text {
+  `{"words":[{"title":"mine","note":"My note.","clips":[`
+    + `{"gesture":"lips_closed","older":{"start":0,"end":10},"newer":{"start":0,"end":9}}]}],`
+    + `"open":0,"rows":[{"patterns":[{"only":"lips_closed"},"anything","anything","anything"],`
+    + `"symbols":["P","b","m","m̥"]}],"threshold":`
+    + "{threshold}}"
+}
+
+test "a notebook that was saved with a threshold under 10 opens whole, at 10" {
+  tab = open_blank_tab()
+  tab.store(:local, "notebook", old_notebook(each(5, 9)))
+  tab.visit("/")
+  expect tab.texts(css(".threshold b")) == ["10 ms"] and tab.value("Shortest sound") == "10"
+  expect tab.is_visible("mine") and tab.is_visible("My note.")
+  expect stages(tab) == ["[P] 0%", "[] 1–100%"]
+  tab.type("Shortest sound", "11")
+  expect tab.stored(:local, "notebook") == old_notebook(11)
 }
 
 test "no run of random steps breaks the page" {

@@ -98,23 +98,23 @@ test "a closure that shrinks away is lost, and one that grows splits its vowel" 
 
 test "a very brief sound keeps its two neighbors apart, though they have one symbol" {
   rest: List<Clip> = [
-    moving(:lips_closed, (100, 105), (100, 105)),
-    moving(:tip_grooved, (105, 200), (105, 200)),
+    moving(:lips_closed, (100, 110), (100, 110)),
+    moving(:tip_grooved, (110, 200), (110, 200)),
   ]
-  expect story(rest + [moving(:tip_grooved, (90, 100), (100, 100))], threshold: 5)
+  expect story(rest + [moving(:tip_grooved, (80, 100), (100, 100))], threshold: 10)
     == ["0 sps", "51 ps, s lost"]
-  expect story(rest + [moving(:tip_grooved, (100, 100), (90, 100))], threshold: 5)
+  expect story(rest + [moving(:tip_grooved, (100, 100), (80, 100))], threshold: 10)
     == ["0 ps", "50 sps, s appears"]
 
   // At 81%, the s before the p gets too brief just as the one after it begins to count.
-  crossing = [moving(:lips_closed, (9, 32), (7, 8)), moving(:tip_grooved, (0, 0), (3, 22))]
-  expect story(crossing, threshold: 5)
+  crossing = [moving(:lips_closed, (18, 64), (14, 16)), moving(:tip_grooved, (0, 0), (6, 44))]
+  expect story(crossing, threshold: 10)
     == ["0 p", "27 sp, s appears", "81 ps, s lost, s appears", "82 s, p lost"]
 }
 
-test "a very brief sound is followed, though it moves further than its length at each step" {
-  clips = [moving(:lips_closed, (0, 5), (695, 700))]
-  for percent in 0..=100 { expect changes_at(clips, percent, standard_rows, 5) == [] }
+test "a very brief sound is followed, though it crosses the whole timeline" {
+  clips = [moving(:lips_closed, (0, 10), (690, 700))]
+  for percent in 0..=100 { expect changes_at(clips, percent, standard_rows, 10) == [] }
 }
 
 test "the briefest sounds aren't mistaken for each other on a long slide" (threshold: Threshold) {
@@ -185,9 +185,9 @@ test "every stage after the first says what changed" (clips: [Clip; 4], threshol
 }
 
 // These are packed into a short time and onto few gestures, so that brief sounds crowd together.
-type Crowded = Int where 0 <= it <= 40
+type Crowded = Int where 0 <= it <= 80
 type Common = Int where 0 <= it <= 2
-type Low = Int where 5 <= it <= 12
+type Low = Int where 10 <= it <= 24
 
 test "only a sound that's there twice has split, or can merge into itself" (
   drawn: [(Common, Crowded, Crowded, Crowded, Crowded); 5],
@@ -200,7 +200,7 @@ test "only a sound that's there twice has split, or can merge into itself" (
   })
 
   // A sound that's held throughout gives the closures something to cut in two.
-  if has_background { clips.push(moving(:tip_grooved, (0, 45), (0, 45))) }
+  if has_background { clips.push(moving(:tip_grooved, (0, 90), (0, 90))) }
   steps = follow_blend(clips, standard_rows, threshold)
   for stage in find_stages(steps)[1..] {
     (earlier, later) = (spoken(steps[stage.first - 1]), spoken(steps[stage.first]))

@@ -15,18 +15,18 @@ test "a sound that's lost doesn't take over the region of its like, beyond a ver
   clips = [
     Clip {
       gesture: Gesture.tip_grooved,
-      older: Span { start: 90, end: 100 },
+      older: Span { start: 80, end: 100 },
       newer: Span { start: 100, end: 100 },
     },
-    Clip.steady(:lips_closed, Span { start: 100, end: 105 }),
-    Clip.steady(:tip_grooved, Span { start: 105, end: 200 }),
+    Clip.steady(:lips_closed, Span { start: 100, end: 110 }),
+    Clip.steady(:tip_grooved, Span { start: 110, end: 200 }),
   ]
-  expect traced(clips, 5) == ["s 0-50", "p 0-100", "s 0-100"]
+  expect traced(clips, 10) == ["s 0-50", "p 0-100", "s 0-100"]
 }
 
 test "a sound that crosses the whole timeline is one lineage, however brief it is" {
-  (older, newer) = (Span { start: 0, end: 5 }, Span { start: 695, end: 700 })
-  expect traced([Clip { gesture: :lips_closed, older, newer }], 5) == ["p 0-100"]
+  (older, newer) = (Span { start: 0, end: 10 }, Span { start: 690, end: 700 })
+  expect traced([Clip { gesture: :lips_closed, older, newer }], 10) == ["p 0-100"]
 }
 
 test "no sound is drawn twice" (clips: [Clip; 4], threshold: Threshold) {

@@ -3,17 +3,26 @@ import json { Json }
 import ./examples { examples }
 import ./standard_table { standard_rows }
 import ./symbols { Row }
-import ./transcript { Threshold }
+import ./transcript { Threshold, least_threshold_ms }
 import ./word { Word }
 
+// Earlier versions of the page saved thresholds as low as 5 ms, and their notebooks still open.
+pub type SavedThreshold = Int where 5 <= it <= 100
+
 // `open` is the position of the word that's on the timeline.
-pub data Notebook { words: List<Word>, open: Size, rows: List<Row>, threshold: Threshold }
+pub data Notebook { words: List<Word>, open: Size, rows: List<Row>, threshold: SavedThreshold }
   where open < words.size
 
 pub Notebook is Json
 
 pub fn Notebook.new() -> Notebook {
   Notebook { words: examples, open: 0, rows: standard_rows, threshold: 30 }
+}
+
+pub fn Notebook.threshold_in_use(self) -> Threshold {
+  claim result == if @threshold < 10 { 10 } else { @threshold }
+
+  max(@threshold, least_threshold_ms)
 }
 
 // Whether two notebooks hold the same work, whichever word each has open.

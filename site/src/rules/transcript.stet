@@ -3,7 +3,8 @@ import ./arrangement { Placed, last_tick, ticks_per_ms }
 import ./stretches { Stretch, append, find_stretches, is_cut_of, reading_at }
 import ./symbols { Reading, Row }
 
-pub type Threshold = Int where 5 <= it <= 100
+pub const least_threshold_ms = 10
+pub type Threshold = Int where least_threshold_ms <= it <= 100
 
 // A sound that lasts this long is written with a length mark.
 pub const long_ms = 200

@@ -24,7 +24,7 @@ pub var edition = 0
 pub live saved = @slot.value
 pub live current = @saved.words[@saved.open]
 pub live rows = @saved.rows
-pub live threshold: Threshold = @saved.threshold
+pub live threshold: Threshold = @saved.threshold_in_use()
 pub live can_undo = @history.can_undo()
 pub live can_redo = @history.can_redo()
 
