@@ -121,8 +121,7 @@ are checked at run time, when one is typed or a saved notebook is read.
   neighbor carries one of its clips on, and *is lost* if neither does. The voice doesn't count here.
   A *neighbor* is a different sound, with no other sound or pause between. Two like sounds that
   join into one also merge.
-- From one step to the next, a sound is *the same* if it reads the same and overlaps its old place,
-  or if neither edge has moved over 7 ms.
+- From one step to the next, a sound is *the same* if it reads the same and overlaps its old place.
 - A blend has steps of 1%, so a stage that falls wholly between two steps isn't listed.
 - Two stages in a row can be spelled alike, as when one unknown sound takes the place of another.
 - A clip that's the same in both arrangements moves in both when it's dragged in the older one.

@@ -1,5 +1,5 @@
 // Says what happened to the sounds between one step of a blend and the next.
-import ./arrangement { Placed, ticks_per_ms }
+import ./arrangement { Placed }
 import ./faithful {
   adds_up, are_alike, has_happened, is_fate_of, is_heir, is_maker, is_next_to, is_origin_of,
   lists_arrivals, lists_departures,
@@ -141,25 +141,12 @@ fn compare(earlier: Step, later: Step, rows: [Row]) -> List<Change> {
   changes + arrivals(later.sounds[matched..], earlier)
 }
 
-// Whether two sounds, from steps that are next to each other, are one sound that has moved. They
-// overlap, unless the sound is so brief that a single step can carry it past its own length.
+// Whether two sounds, from steps that are next to each other, are one sound that has moved.
 pub fn is_same_sound(one: Stretch, other: Stretch) -> Bool {
   spec shares_time = one.start < other.end and other.start < one.end
-  claim if one.reading != other.reading { not result } else if shares_time { result }
+  claim result == (one.reading == other.reading and shares_time)
 
-  // Two that share no time are only taken for one if both are very brief.
-  claim if result and not shares_time { max(one.length(), other.length()) <= 7 * ticks_per_ms }
-
-  // They're one just when a single step could have carried each edge of one to the other's.
-  claim if one.reading == other.reading and not shares_time {
-    result
-      == ((one.start - other.start).abs() <= 7 * ticks_per_ms
-        and (one.end - other.end).abs() <= 7 * ticks_per_ms)
-  }
-
-  overlaps = one.start < other.end and other.start < one.end
-  moved = max((one.start - other.start).abs(), (one.end - other.end).abs())
-  one.reading == other.reading and (overlaps or moved <= longest_move)
+  one.reading == other.reading and one.start < other.end and other.start < one.end
 }
 
 // Wherever one step carries a sound's edges, it's still taken for itself, and never for another.
