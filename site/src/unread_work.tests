@@ -51,3 +51,52 @@ test "the notice of unreadable work stays through edits and reloads, until it's 
   tab.reload()
   expect notice(tab) == "" and tab.stored(:local, "notebook.unread") == spoiled
 }
+
+type Damage = bad_value | cut_short | emptied
+type Step = spoil(Damage) | mend | move_clip | reload | dismiss
+type Steps = List<Step> where it.size <= 8
+
+fn damaged(saved: Str, damage: Damage) -> Text {
+  match damage {
+    :bad_value => with_bad_threshold(saved)
+    :cut_short => " {saved.first_bytes(100)}\r\n"
+    :emptied => ""
+  }
+}
+
+test "whatever is done, the notice offers just the unread work that hasn't been dismissed" (
+  first: Damage,
+  steps: Steps,
+) {
+  set_time_limit(120s)
+  tab = open_tab("/")
+  saved = save_work(tab)
+  var in_place = copy saved, set_aside = List<Text>(), offered = List<Text>()
+  for step in [Step.spoil(first)] + steps {
+    match step {
+      :spoil(_) | :mend => {
+        next = if step is :spoil(damage) { damaged(saved, damage) } else { saved }
+        if next == in_place { continue }
+
+        // Text that's written over by hand is beyond the page's help, unless it has a copy.
+        offered.retain(text => text != next and set_aside.has(text))
+        if next != saved { offered.push(next) }
+        open_on(tab, next)
+        in_place = next
+      }
+      :move_clip => {
+        tab.press_in(css(nose), "left")
+        set_aside.push(in_place)
+        in_place = tab.stored(:local, "notebook") else panic("nothing was saved")
+      }
+      :reload => tab.reload()
+      :dismiss => {
+        if not offered.is_empty() { dismiss(tab) }
+        offered.clear()
+      }
+    }
+
+    expect notice(tab).is_empty() == offered.is_empty()
+    if not offered.is_empty() { expect download(tab).sorted() == offered.sorted() }
+  }
+}
