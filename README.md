@@ -22,6 +22,9 @@ Your work is saved in the browser, and edits can be undone. All of a browser's t
 edit in one empties the others' Undo. A tab that has slept through such an edit refuses its own next
 one, says so and catches up.
 
+If the saved work can't be read, the page opens on the examples with a notice, which has a button
+that downloads what was saved. The notice stays, in every tab, until you dismiss it.
+
 ## Questions for the owner
 
 3. **Are steps of 1% fine enough?** A 31 ms voice clip that crosses a 31 ms *p* on a 430 ms slide
@@ -32,9 +35,6 @@ one, says so and catches up.
 5. **Should each tab have its own open word?** They now follow each other, so two words can't be
    compared side by side.
 6. **Should the work be kept more safely?** A browser that's killed can lose the last minute of it.
-   Stet's `:unsent` storage wouldn't, but an older build of the page couldn't read it there. A
-   notebook that can't be read gives way to the examples with no notice, and is set aside under the
-   key `notebook.unread`. There's no export.
 
 ## The rules that it keeps
 
@@ -97,6 +97,11 @@ These are proved, for every word, table and threshold, in site/src/rules.
 
 - **A new title and note are always put in the notebook,** and only replace the title and note that
   the writer saw. No word or clip is lost, whatever another tab has done meanwhile (notebook.stet).
+- **A saved threshold under 10 ms is used as 10,** and any other as it is (notebook.stet).
+- **When the examples newly stand in for unreadable work, the notice offers it,** even if the same
+  text was dismissed before. Dismissing covers just the texts that it's given, which are known by
+  their SHA-256 digests (notice.stet). Finding that work in the browser, keeping the notice through
+  edits and reloads, and the download are only tested.
 
 The proofs stop at those functions' answers. That the page gives them the right word, table and
 threshold is only tested, as is all that it draws, edits, undoes and saves. So are the standard
@@ -131,6 +136,11 @@ are checked at run time, when one is typed or a saved notebook is read.
   gets another that the row ignores. A symbol that higher rows wholly cover can't be typed.
 - All the words share one table and one threshold, which runs from 10 to 100 ms. A notebook that
   was saved with 5 to 9 ms opens at 10.
+- Unreadable work stays where it is until the next save, which sets it aside under the key
+  `notebook.unread`, or `notebook.unread.2` and so on. The page never deletes those copies. The
+  notice downloads each one that hasn't been dismissed, including any from before there was a notice.
+- A tab that's open when the saved work becomes unreadable keeps the work that it has, and its
+  notice only says that some saved work couldn't be read.
 
 ## Stet's parts
 

@@ -9,12 +9,14 @@ import ./views/masthead { Masthead, run_shortcut }
 import ./views/side_view { Readout, SideView }
 import ./views/symbol_table { SymbolTable }
 import ./views/timeline { Timeline }
+import ./views/unread_notice { UnreadNotice }
 import ./views/words { Headline, WordButtons, WordTabs }
 
 view Page() {
   <div class="page" on.keydown={run_shortcut(event)}>
     <Masthead/>
     <main>
+      <UnreadNotice/>
       <div class="words"><WordTabs/><WordButtons/></div>
       <tabs.Panel id="words">
         <Headline/>

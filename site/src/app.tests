@@ -71,7 +71,7 @@ test "a notebook that was saved with a threshold under 10 opens whole, at 10" {
   tab.visit("/")
   expect tab.texts(css(".threshold b")) == ["10 ms"] and tab.value("Shortest sound") == "10"
   expect tab.is_visible("mine") and tab.is_visible("My note.")
-  expect stages(tab) == ["[P] 0%", "[] 1–100%"]
+  expect stages(tab) == ["[P] 0%", "[] 1–100%"] and tab.count(css(".unread-work")) == 0
   tab.type("Shortest sound", "11")
   expect tab.stored(:local, "notebook") == old_notebook(11)
 }

@@ -1,5 +1,6 @@
 // Saved work that can't be read never gives way to the examples without a word.
-import test_tabs { BrowserTab, css, open_tab }
+import random
+import test_tabs { BrowserTab, css, open_blank_tab, open_tab }
 import ./helpers { label }
 
 with test_tabs
@@ -54,7 +55,15 @@ test "the notice of unreadable work stays through edits and reloads, until it's 
 
 type Damage = bad_value | cut_short | emptied
 type Step = spoil(Damage) | mend | move_clip | reload | dismiss
-type Steps = List<Step> where it.size <= 8
+
+// Each run needs a browser, so a few long ones are drawn from fixed seeds.
+fn draw_steps(seed: u64) -> List<Step> {
+  kinds: List<Step> = [:mend, :move_clip, :move_clip, :reload, :dismiss, :dismiss]
+  choices = kinds + Damage.all.map(damage => Step.spoil(damage))
+  var source = random.new(seed), steps = List<Step>()
+  for _ in 0..20 { steps.push(choices[source.below(choices.size)]) }
+  steps
+}
 
 fn damaged(saved: Str, damage: Damage) -> Text {
   match damage {
@@ -64,15 +73,12 @@ fn damaged(saved: Str, damage: Damage) -> Text {
   }
 }
 
-test "whatever is done, the notice offers just the unread work that hasn't been dismissed" (
-  first: Damage,
-  steps: Steps,
-) {
+test "whatever is done, the notice offers just the unread work that hasn't been dismissed" {
   set_time_limit(120s)
   tab = open_tab("/")
   saved = save_work(tab)
   var in_place = copy saved, set_aside = List<Text>(), offered = List<Text>()
-  for step in [Step.spoil(first)] + steps {
+  for step in draw_steps(u64(each(0..8))) {
     match step {
       :spoil(_) | :mend => {
         next = if step is :spoil(damage) { damaged(saved, damage) } else { saved }
@@ -99,4 +105,79 @@ test "whatever is done, the notice offers just the unread work that hasn't been 
     expect notice(tab).is_empty() == offered.is_empty()
     if not offered.is_empty() { expect download(tab).sorted() == offered.sorted() }
   }
+}
+
+test "a dismissal lasts with no edit, but not once that text has replaced other work again" {
+  tab = open_tab("/")
+  spoiled = with_bad_threshold(save_work(tab))
+  for _ in 0..2 {
+    open_on(tab, spoiled)
+    expect notice(tab) == examples_notice and download(tab) == [spoiled]
+    tab.press_in(css(nose), "left")
+    expect download(tab) == [spoiled]
+    dismiss(tab)
+  }
+
+  open_on(tab, "null")
+  expect download(tab) == ["null"]
+  dismiss(tab)
+  tab.reload()
+  expect notice(tab) == "" and tab.stored(:local, "notebook") == "null"
+  tab.press_in(css(nose), "left")
+  expect notice(tab) == "" and tab.stored(:local, "notebook.unread") == spoiled
+}
+
+test "work that's unreadable in its turn doesn't push the earlier work out of the notice" {
+  tab = open_tab("/")
+  for text in ["first", "second"] {
+    open_on(tab, text)
+    tab.click("bon")
+  }
+
+  tab.reload()
+  expect download(tab) == ["first", "second"]
+}
+
+test "every tab has the notice, until one of them dismisses it" {
+  one = open_tab("/")
+  one.store(:local, "notebook", "spoiled")
+  expect notice(one) == examples_notice
+  other = open_tab("/")
+  other.click("bon")
+  expect notice(one) == examples_notice and download(one) == ["spoiled"]
+  dismiss(other)
+  one.click("oro")
+  expect notice(one) == "" and notice(other) == ""
+}
+
+test "a tab that still has its work doesn't call it the examples, until a reload makes it so" {
+  tab = open_tab("/")
+  _ = save_work(tab)
+  tab.store(:local, "notebook", "first", is_heard: false)
+  tab.press_in(css(nose), "left")
+  tab.reload()
+  expect notice(tab) == "Some saved work couldn’t be read." and tab.is_visible("mine")
+  tab.store(:local, "notebook", "second")
+  expect download(tab) == ["first", "second"]
+  dismiss(tab)
+  tab.reload()
+  expect notice(tab) == examples_notice and download(tab) == ["second"]
+}
+
+test "the notice and its download need no room in the browser" {
+  tab = open_blank_tab()
+  tab.store(:local, "notebook", "spoiled")
+  tab.set_storage_full(true)
+  tab.visit("/")
+  tab.click("bon")
+  expect notice(tab) == examples_notice and download(tab) == ["spoiled"]
+  dismiss(tab)
+  expect notice(tab) == ""
+
+  // That dismissal couldn't be saved.
+  tab.reload()
+  tab.set_storage_full(false)
+  tab.click("bon")
+  tab.reload()
+  expect notice(tab) == examples_notice and download(tab) == ["spoiled"]
 }

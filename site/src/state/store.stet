@@ -6,8 +6,14 @@ import ../rules/notebook { Notebook }
 import ../rules/symbols { Row }
 import ../rules/transcript { Threshold }
 import ../rules/word { Clip, Word }
+import ./unread
 
-live slot = storage.slot("notebook", Notebook(), on.outside_change: accept_outside_change())
+const slot_key = "notebook"
+
+live slot = storage.slot(slot_key, Notebook(), on.outside_change: accept_outside_change())
+
+// The slot doesn't report another tab's save if it can't read it.
+live other_tabs = storage.watch(slot_key, on.outside_change: catch_up())
 
 var history = History<Notebook>.new(max_steps: 200)
 
@@ -28,17 +34,27 @@ pub live threshold: Threshold = @saved.threshold_in_use()
 pub live can_undo = @history.can_undo()
 pub live can_redo = @history.can_redo()
 
+task look_at_saved_work { catch_up() }
+
+fn catch_up() {
+  @slot.read_again()
+  look_for_unread()
+}
+
+fn look_for_unread() { unread.look(slot_key, @slot.is_unreadable, @slot.found is not none) }
+
 // Every save comes through here. A tab that's been frozen may have missed another's saves, and a
 // notebook that was made from its old copy would erase them.
 fn write(next: Notebook) -> ignorable Bool {
   shown = copy @saved
-  @slot.read_again()
+  catch_up()
   if not @saved.has_same_work(shown) {
     toasts.show("Another tab has changed your work. This one has caught up, so try that again.")
     return false
   }
 
   @slot.set(next)
+  look_for_unread()
   @last_written = next
   true
 }
@@ -110,12 +126,12 @@ pub fn change_rows(change: fn(edit List<Row>), source: Text? = none) {
 
 // What was typed in a dialog can't simply be tried again, so these two catch up first.
 pub fn add_word(word: Word) {
-  @slot.read_again()
+  catch_up()
   replace_all(Notebook { ..@saved, words: @saved.words + [word], open: @saved.words.size })
 }
 
 pub fn describe_word(word: Word, position: Size, title: Str, note: Str) {
-  @slot.read_again()
+  catch_up()
   replace_all(@saved.described(word, position, title, note))
 }
 
