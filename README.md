@@ -25,17 +25,6 @@ one, says so and catches up.
 If the saved work can't be read, the page opens on the examples with a notice, which has a button
 that downloads what was saved. The notice stays, in every tab, until you dismiss it.
 
-## Questions for the owner
-
-3. **Are steps of 1% fine enough?** A 31 ms voice clip that crosses a 31 ms *p* on a 430 ms slide
-   makes a *b* only from 46.3% to 46.7%, so no stage has it. Finding each change's exact point would
-   list it, with stages in fractions of a percent.
-4. **Should a long run of brief stretches part two like sounds?** At a threshold of 100 ms, an *a*
-   with three closures of 90 ms in a row is one [aː], whose length includes them.
-5. **Should each tab have its own open word?** They now follow each other, so two words can't be
-   compared side by side.
-6. **Should the work be kept more safely?** A browser that's killed can lose the last minute of it.
-
 ## The rules that it keeps
 
 These are proved, for every word, table and threshold, in site/src/rules.
@@ -113,6 +102,8 @@ are checked at run time, when one is typed or a saved notebook is read.
 - The timeline is 700 ms long. A sound of 200 ms or more gets a length mark, as in [tː].
   An unknown sound takes none, however long it lasts. A brief interruption inside a sound counts
   toward its length, and a brief stretch at its edge doesn't.
+- A run of brief stretches doesn't part two like sounds, however long it is. At a threshold of
+  100 ms, an *a* with three closures of 90 ms in a row is one [aː].
 - A cell that holds only spaces, of any kind, is blank.
 - On one track the tighter gesture wins, but vowels blend, so *a* with *u* gives *o*.
 - A stretch is an unbroken time with one symbol, or in one blank cell (the same row and column).
@@ -136,6 +127,8 @@ are checked at run time, when one is typed or a saved notebook is read.
   gets another that the row ignores. A symbol that higher rows wholly cover can't be typed.
 - All the words share one table and one threshold, which runs from 10 to 100 ms. A notebook that
   was saved with 5 to 9 ms opens at 10.
+- Tabs share which word is open, so two words can't be compared side by side.
+- A browser that's killed can lose the last minute of work.
 - Unreadable work stays where it is until the next save, which sets it aside under the key
   `notebook.unread`, or `notebook.unread.2` and so on. The page never deletes those copies. The
   notice downloads each one that hasn't been dismissed, including any from before there was a notice.
