@@ -141,3 +141,4 @@ It uses the look, icons, tabs, menus, dialog, toasts, shortcuts, extra/data_tabl
 extra/sortable's `dragging`. It leaves out `Sortable`, which doesn't suit a table's rows, and
 data_table's grid, since cells here take effect as they're typed. It also leaves out range_slider,
 which can't slide a whole range, and panes and zoomable, since the timeline always fits.
+The notice of unreadable work is the look's alert and not a toast, since it has to outlast a reload.

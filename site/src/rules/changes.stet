@@ -171,6 +171,7 @@ pub proof fn moved_sound_is_recognized(
     sounds[other].end + longest_move < sounds[other + 1].end <= sounds[at].start
   }
 
+  // The same goes for a like sound that comes later.
   prove if at + 1 < other {
     sounds[at].end + longest_move < sounds[at + 1].end <= sounds[other].start
   }

@@ -70,6 +70,7 @@ pub spec fn is_covered_at(gesture: Gesture, time: Int, arrangement: [Placed], ro
   }
 }
 
+// A gesture that's being held is covered just when it doesn't count, which is quicker to ask.
 pub fn is_ever_covered(placed: Placed, arrangement: [Placed], rows: [Row]) -> Bool {
   proved require arrangement.has(placed)
   claim result == any time in placed.start..placed.end {

@@ -117,6 +117,7 @@ pub proof fn same_clips_are_hidden(
       == second.any(sound => is_heard_in(placed, sound, arrangement, other_rows))
   }
 
+  // Each clip is as long, as well heard and as covered under one table as under the other.
   prove every clip in 0..arrangement.size {
     find_hidden(arrangement, rows, threshold)[clip]
       == find_hidden(arrangement, other_rows, threshold)[clip]
@@ -138,6 +139,7 @@ proof fn hidden_by_parts(arrangement: [Placed], rows: [Row], threshold: Threshol
         .any(sound => is_heard_in(placed, sound, arrangement, rows)))
 }
 
+// Covering depends on a table's patterns, and not on its symbols.
 proof fn covered_alike(placed: Placed, arrangement: [Placed], rows: [Row], other_rows: [Row]) {
   require arrangement.has(placed) and have_same_patterns(rows, other_rows)
   claim is_ever_covered(placed, arrangement, rows)

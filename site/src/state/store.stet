@@ -41,7 +41,9 @@ fn catch_up() {
   look_for_unread()
 }
 
-fn look_for_unread() { unread.look(slot_key, @slot.is_unreadable, @slot.found is not none) }
+fn look_for_unread() {
+  unread.look(slot_key, @slot.is_unreadable, @slot.found is not none)
+}
 
 // Every save comes through here. A tab that's been frozen may have missed another's saves, and a
 // notebook that was made from its old copy would erase them.
