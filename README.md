@@ -8,14 +8,22 @@ It's a web page with no server, written in Stet, whose pages are experimental. S
 
 ## Using it
 
-- **Pick a word.** The eight examples' timings illustrate their changes, and aren't measurements.
+- **Pick a word.** The nine examples' timings illustrate their changes, and aren't measurements.
 - **Start your own with New word.** Type its older pronunciation, in up to seven of the table's
   symbols, to draft its clips, or leave that blank for an empty timeline. The menu beside it edits
   a word's title and note, deletes the word, or adds a fresh example.
-- **Drag a clip** to slide it, or an end to stretch it, in the Older or the Newer arrangement. The
-  arrow keys slide it too, and stretch it with Shift. A track's + adds a clip at the playhead.
+- **Give it a history.** A word has two to six named arrangements, in order, and starts with Older
+  and Newer. Add one to copy the arrangement that you're at, or to pin down the step of a blend that
+  you're at. You can rename or delete the one that you're at.
+- **Drag a clip** to slide it, or an end to stretch it, at any arrangement. The arrow keys slide it
+  too, and stretch it with Shift. It also moves in the arrangements that follow, up to the first
+  where its times differed when the move began. Typed times and Match previous change just one.
+- **Add a clip** at the playhead with a track's +. It's in that arrangement and all later ones, and
+  in earlier ones it has no length.
 - **Scrub** along the ruler or the sounds to watch the mouth.
-- **Blend** from Older to Newer to find the stages at which sounds appear, merge or are hidden.
+- **Blend** through the chain to find the stages at which sounds appear, merge or are hidden. Each
+  two neighboring arrangements make a *change*, which runs from 0% to 100% and has its own stages.
+  Dashed outlines are a clip's places at the two ends of the change in view.
 - **Edit the table** of symbols. The highest row that fits the mouth is the one that's used.
 
 Your work is saved in the browser, and edits can be undone. All of a browser's tabs share it, and an
@@ -120,9 +128,20 @@ are checked at run time, when one is typed or a saved notebook is read.
 - From one step to the next, a sound is *the same* if it reads the same and overlaps its old place.
 - A blend has steps of 1%, so a stage that falls wholly between two steps isn't listed.
 - Two stages in a row can be spelled alike, as when one unknown sound takes the place of another.
-- A clip that's the same in both arrangements moves in both when it's dragged in the older one.
-  A run of arrow keys counts as one drag, until the focus leaves the clip. Typed times change just
-  one arrangement. To leave a clip out of an arrangement, shrink it to nothing.
+- A run of arrow keys counts as one drag, until the focus leaves the clip or you go to another
+  arrangement. To leave a clip out of an arrangement, shrink it to nothing.
+- An arrangement's name is trimmed, has 1 to 20 characters, and is unlike the word's others. A letter
+  with its accents is one character, however it was typed. Case counts, so *a* and *A* differ.
+- An arrangement between two changes is one step of the slider, which reads as 100% of the change
+  that led to it. Both stages that meet there are marked.
+- An arrangement that's added partway through a blend is rounded to whole milliseconds, halves up.
+  So a sound that had only just reached the threshold there may fall short of it.
+- You keep your place in the chain when you open another word, or delete an arrangement. If the
+  chain is too short for that, you're at its end.
+- If another tab changes a word while you're naming one of its arrangements, the name is refused.
+- A stage's label over the slider is left out if it doesn't fit whole.
+- A word that was saved before there were chains opens with Older and Newer. After the next save, a
+  copy of the page from before then can't read the notebook, and treats it as unreadable work.
 - A drafted sound has just the gestures that its row asks for. If a higher row would take those, it
   gets another that the row ignores. A symbol that higher rows wholly cover can't be typed.
 - All the words share one table and one threshold, which runs from 10 to 100 ms. A notebook that
