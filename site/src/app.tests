@@ -1,5 +1,9 @@
+import json
 import test_tabs { css, open_blank_tab, open_tab }
 import ./helpers { lengths, sounds, stages }
+import ./rules/gestures { Gesture }
+import ./rules/notebook { Notebook }
+import ./rules/word { Clip, Ms, Span }
 
 with test_tabs
 
@@ -73,7 +77,43 @@ test "a notebook that was saved with a threshold under 10 opens whole, at 10" {
   expect tab.is_visible("mine") and tab.is_visible("My note.")
   expect stages(tab) == ["[P] 0%", "[] 1–100%"] and tab.count(css(".unread-work")) == 0
   tab.type("Shortest sound", "11")
-  expect tab.stored(:local, "notebook") == old_notebook(11)
+  expect json.try_decode<Notebook>(tab.stored(:local, "notebook") else "")
+    == json.decode_saved<Notebook>(old_notebook(11))
+}
+
+// The page saved this when a word had just two arrangements. It has the eight examples of that
+// time, a word amla whose nose shuts earlier in Newer, a B in place of b, and a threshold of 45.
+const before_chains: Str = embed "samples/notebook-before-chains.json"
+
+test "a notebook from before there were chains opens whole, and stays so once it's saved again" {
+  tab = open_blank_tab()
+  tab.store(:local, "notebook", before_chains)
+  tab.visit("/")
+  for _ in 0..2 {
+    expect tab.texts(css("[role=tab]"))
+      == ["thunder", "impar", "bon", "empty", "otto", "oro", "vida", "film", "amla"]
+    expect tab.value("Shortest sound") == "45" and tab.count(css(".unread-work")) == 0
+    expect stages(tab) == ["[amla] 0–89%", "[amBla] 90–100%"]
+    for word in ["bon", "amla"] { tab.click(word) }
+    tab.reload()
+  }
+
+  words = json.decode_saved<Notebook>(tab.stored(:local, "notebook") else "").words
+  old_words = json.parse(before_chains)
+  for at, word in words {
+    was = old_words.at("words").item(at)
+    expect word.arrangements == ["Older", "Newer"] and word.note == was.at("note").text()
+    var clips = List<Clip>()
+    for clip in was.at("clips").items() {
+      spans = ["older", "newer"].map(era => {
+        Span { start: Ms(clip.at(era).at("start").int()), end: Ms(clip.at(era).at("end").int()) }
+      })
+
+      clips.push(Clip { gesture: clip.at("gesture").decode<Gesture>(), spans })
+    }
+
+    expect word.clips == clips
+  }
 }
 
 test "no run of random steps breaks the page" {

@@ -2,7 +2,7 @@ import ./changes { Kind, changes_at }
 import ./lineages { find_lineages }
 import ./stages { follow_blend }
 import ./standard_table { standard_rows }
-import ./word { Clip, Percent }
+import ./word { Slide, Percent }
 
 // The standard table, with a symbol of its own in each cell that was blank.
 fn full_rows() -> List<Row> {
@@ -19,20 +19,20 @@ fn full_rows() -> List<Row> {
 }
 
 // The map's regions, each as its first step and its times from then on.
-fn regions(clips: [Clip], rows: [Row], threshold: Threshold) -> List<(Int, List<(Tick, Tick)>)> {
+fn regions(clips: [Slide], rows: [Row], threshold: Threshold) -> List<(Int, List<(Tick, Tick)>)> {
   find_lineages(follow_blend(clips, rows, threshold))
     .map(lineage => (lineage.first, lineage.places.map(place => (place.start, place.end))))
 }
 
 // Changes of length are left out, since only a symbol takes a length mark.
-fn kinds(clips: [Clip], percent: Percent, rows: [Row], threshold: Threshold) -> List<Kind> {
+fn kinds(clips: [Slide], percent: Percent, rows: [Row], threshold: Threshold) -> List<Kind> {
   changes_at(clips, percent, rows, threshold)
     .map(change => change.kind)
     .filter(kind => kind is not :lengthens | :shortens)
 }
 
 test "blank cells give the same map and the same changes as filled ones" (
-  clips: [Clip; 5],
+  clips: [Slide; 5],
   threshold: Threshold,
 ) {
   (filled, traced) = (full_rows(), regions(clips, standard_rows, threshold))

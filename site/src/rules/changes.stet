@@ -8,7 +8,7 @@ import ./hearing { find_hidden, is_heard_in }
 import ./stretches { Stretch }
 import ./symbols { Row }
 import ./transcript { Threshold, are_in_order, is_long, spoken, transcribe }
-import ./word { Clip, Percent, blend, longest_move }
+import ./word { Slide, Percent, blend, longest_move }
 
 pub table Kind | label: Str {
   appears      | "appears"
@@ -31,7 +31,7 @@ pub type Step {
   claim are_in_order(@sounds) and every sound in @sounds { sound.start < sound.end }
   claim @hidden.size == @arrangement.size
 
-pub fn Step.new(clips: [Clip], percent: Percent, rows: [Row], threshold: Threshold) -> Step {
+pub fn Step.new(clips: [Slide], percent: Percent, rows: [Row], threshold: Threshold) -> Step {
   claim result.arrangement == blend(clips, percent)
   claim result.sounds == spoken(transcribe(result.arrangement, rows, threshold))
   claim result.hidden == find_hidden(result.arrangement, rows, threshold)
@@ -73,7 +73,7 @@ fn Step.neighbors(self, sound: Stretch) -> List<Stretch> {
 
 // The changes that arrive at this percentage, in their order in the word.
 pub fn changes_at(
-  clips: [Clip],
+  clips: [Slide],
   percent: Percent,
   rows: [Row],
   threshold: Threshold,

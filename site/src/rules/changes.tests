@@ -5,7 +5,7 @@ import ./standard_table { standard_rows }
 import ./word { Ms, Span }
 
 // Each stage, as the percentage where it begins, its spelling and its changes.
-fn story(clips: [Clip], threshold: Threshold = 30) -> List<Text> {
+fn story(clips: [Slide], threshold: Threshold = 30) -> List<Text> {
   find_stages(follow_blend(clips, standard_rows, threshold)).map(stage => {
     told = changes_at(clips, stage.first, standard_rows, threshold).map(it => {
       ", {it.symbol else "pause"} {it.kind.name}{it.into.map(heir => " {heir}") else ""}"
@@ -15,12 +15,12 @@ fn story(clips: [Clip], threshold: Threshold = 30) -> List<Text> {
   })
 }
 
-fn clips_of(title: Str) -> List<Clip> { examples.filter(word => word.title == title)[0].clips }
+fn clips_of(title: Str) -> List<Slide> { examples.filter(word => word.title == title)[0].slides(0) }
 
 fn example(title: Str) -> List<Text> { story(clips_of(title)) }
 
 // Each gesture that's ever hidden, with the first step at which it is, and for how many.
-fn hidden_steps(clips: [Clip], threshold: Threshold = 30) -> List<Text> {
+fn hidden_steps(clips: [Slide], threshold: Threshold = 30) -> List<Text> {
   marks = List.filled_by(101, percent => Step(clips, percent, standard_rows, threshold).hidden)
   var found = List<Text>()
   for at, clip in clips {
@@ -31,8 +31,8 @@ fn hidden_steps(clips: [Clip], threshold: Threshold = 30) -> List<Text> {
   found
 }
 
-fn moving(gesture: Gesture, older: (Ms, Ms), newer: (Ms, Ms)) -> Clip {
-  Clip {
+fn moving(gesture: Gesture, older: (Ms, Ms), newer: (Ms, Ms)) -> Slide {
+  Slide {
     gesture,
     older: Span { start: older.0, end: older.1 },
     newer: Span { start: newer.0, end: newer.1 },
@@ -86,7 +86,7 @@ test "sounds merge" {
 }
 
 test "a closure that shrinks away is lost, and one that grows splits its vowel" {
-  vowel: List<Clip> = [
+  vowel: List<Slide> = [
     moving(:low_central, (100, 290), (100, 290)),
     moving(:voiced, (100, 290), (100, 290)),
   ]
@@ -97,7 +97,7 @@ test "a closure that shrinks away is lost, and one that grows splits its vowel" 
 }
 
 test "a very brief sound keeps its two neighbors apart, though they have one symbol" {
-  rest: List<Clip> = [
+  rest: List<Slide> = [
     moving(:lips_closed, (100, 110), (100, 110)),
     moving(:tip_grooved, (110, 200), (110, 200)),
   ]
@@ -137,7 +137,7 @@ test "a pause counts inside a word, but not at its edge" {
 }
 
 test "two pauses merge once the sound between them is lost" {
-  ends: List<Clip> = [
+  ends: List<Slide> = [
     moving(:tip_grooved, (0, 100), (0, 100)),
     moving(:tip_grooved, (400, 500), (400, 500)),
   ]
@@ -154,7 +154,7 @@ test "a sound that's lost just as its like appears elsewhere begins a stage" {
 }
 
 test "a sound doesn't merge into one that's on the far side of another" {
-  held: List<Clip> = [
+  held: List<Slide> = [
     moving(:low_central, (100, 500), (100, 500)),
     moving(:voiced, (100, 500), (100, 500)),
     moving(:lips_closed, (260, 340), (260, 340)),
@@ -177,7 +177,7 @@ test "a lone sound doesn't merge into itself when another piece of its clip take
   expect story(clips, threshold: 11) == ["0 ps", "85 ps, s lost, s appears"]
 }
 
-test "every stage after the first says what changed" (clips: [Clip; 4], threshold: Threshold) {
+test "every stage after the first says what changed" (clips: [Slide; 4], threshold: Threshold) {
   stages = find_stages(follow_blend(clips, standard_rows, threshold))
   for stage in stages[1..] {
     expect not changes_at(clips, stage.first, standard_rows, threshold).is_empty()

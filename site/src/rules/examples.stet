@@ -1,18 +1,20 @@
 // Well-known sound changes. Their timings are chosen to illustrate, and aren't measurements.
 import ./gestures { Gesture }
+import ./names { first_names }
 import ./word { Clip, Ms, Span, Word }
 
 pub const examples: List<Word> = [thunder, impar, bon, empty, otto, oro, vida, film]
 
 fn clip(gesture: Gesture, start: Ms, end: Ms, to: (Ms, Ms)? = none) -> Clip {
   (newer_start, newer_end) = to else (start, end)
-  Clip { gesture, older: Span { start, end }, newer: Span { start: newer_start, end: newer_end } }
+  Clip { gesture, spans: [Span { start, end }, Span { start: newer_start, end: newer_end }] }
 }
 
 const thunder = Word {
   title: "thunder",
   note: "Old English þunre had no d. Slide the nose earlier, so that it shuts while the tongue "
     + "tip is still up, and the end of the n turns into one.",
+  arrangements: first_names,
   clips: [
     clip(:lips_rounded, 130, 330),
     clip(:tip_on_teeth, 60, 170),
@@ -29,6 +31,7 @@ const impar = Word {
   title: "impar",
   note: "Latin in + pār, “unequal”. The lips close early for the p and cover the n. The tongue "
     + "tip still makes its closure, but nobody can hear it.",
+  arrangements: first_names,
   clips: [
     clip(:lips_closed, 280, 380, to: (170, 380)),
     clip(:tip_closed, 170, 280),
@@ -45,6 +48,7 @@ const bon = Word {
   title: "bon",
   note: "In French bon, the nose opens ever earlier while the tongue tip gives up its closure. "
     + "All that’s left of the n is a nasal vowel.",
+  arrangements: first_names,
   clips: [
     clip(:lips_closed, 200, 300),
     clip(:lips_rounded, 300, 410, to: (300, 490)),
@@ -59,6 +63,7 @@ const empty = Word {
   title: "empty",
   note: "Middle English emti. The nose and the voice switch off for the t before the lips have "
     + "parted, which leaves a p behind.",
+  arrangements: first_names,
   clips: [
     clip(:lips_closed, 220, 350),
     clip(:tip_closed, 350, 450),
@@ -74,6 +79,7 @@ const otto = Word {
   title: "otto",
   note: "Latin octō, “eight”, became Italian otto. The tongue tip closes earlier and earlier, "
     + "until the k is made entirely behind it.",
+  arrangements: first_names,
   clips: [
     clip(:lips_rounded, 80, 220),
     clip(:lips_rounded, 410, 600),
@@ -90,6 +96,7 @@ const oro = Word {
   title: "oro",
   note: "Latin aurum, “gold”, became Spanish oro. When a and u are made at the same time, the "
     + "tongue settles between them.",
+  arrangements: first_names,
   clips: [
     clip(:lips_rounded, 230, 320, to: (130, 320)),
     clip(:lips_rounded, 390, 570),
@@ -105,6 +112,7 @@ const vida = Word {
   title: "vida",
   note: "Late Latin vita, “life”, became Old Spanish vida. The voice carries on from one vowel "
     + "to the next, straight through the t.",
+  arrangements: first_names,
   clips: [
     clip(:lip_on_teeth, 100, 200),
     clip(:tip_closed, 340, 440),
@@ -119,6 +127,7 @@ const film = Word {
   title: "film",
   note: "In Irish English, film has two syllables. The m comes late, and for a moment the voice"
     + " sounds through an open mouth.",
+  arrangements: first_names,
   clips: [
     clip(:lip_on_teeth, 90, 190),
     clip(:lips_closed, 400, 530, to: (460, 590)),

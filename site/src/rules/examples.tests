@@ -3,7 +3,7 @@ import ./transcript { spell, transcribe }
 import ./word { Percent, blend }
 
 fn said_at(percent: Percent) -> List<Text> {
-  examples.map(word => spell(transcribe(blend(word.clips, percent), standard_rows, 30)))
+  examples.map(word => spell(transcribe(blend(word.slides(0), percent), standard_rows, 30)))
 }
 
 test "each example goes from its older pronunciation to its newer" {

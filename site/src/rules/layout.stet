@@ -3,6 +3,7 @@
 import unicode
 import ./arrangement { timeline_ms }
 import ./gestures { Gesture, Pose }
+import ./names { first_names }
 import ./symbols { Airflow, Part, Row, look_up }
 import ./word { Clip, Span }
 
@@ -63,13 +64,17 @@ fn clips_for(sounds: [Recipe]) -> List<Clip> {
     start = (timeline_ms - sounds.size * sound_ms) / 2 + at * sound_ms
     end = start + sound_ms
     for gesture in sound.made {
-      match clips.find_where(clip => clip.gesture == gesture and clip.older.end == start) {
-        some(held) =>
-          clips[held] = Clip.steady(gesture, Span { start: clips[held].older.start, end })
-        none => clips.push(Clip.steady(gesture, Span { start, end }))
+      match clips.find_where(clip => clip.gesture == gesture and clip.spans[0].end == start) {
+        some(held) => clips[held] = steady(gesture, Span { start: clips[held].spans[0].start, end })
+        none => clips.push(steady(gesture, Span { start, end }))
       }
     }
   }
 
   clips
+}
+
+// A draft is the same in each of a new word's arrangements.
+fn steady(gesture: Gesture, span: Span) -> Clip {
+  Clip { gesture, spans: List.filled(first_names.size, span) }
 }

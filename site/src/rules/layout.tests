@@ -7,7 +7,7 @@ test "every symbol in the standard table reads back, and so does the longest wor
   cells = standard_rows.flat_map(row => Airflow.all.map(airflow => "{row.symbol(airflow)}"))
   for typed in cells + ["kʷĩntazo"] {
     expect lay_out(typed, standard_rows) is :ready(clips)
-      and spell(transcribe(blend(clips, 0), standard_rows, 30)) == typed
+      and spell(transcribe(blend(clips.map(clip => clip.slide(0)), 0), standard_rows, 30)) == typed
   }
 }
 
@@ -36,7 +36,7 @@ test "in any table, a symbol that can be heard can be typed, and a draft reads a
 
   for typed in ["P0", "B0", "P1", "M1", "p", "d", "ŋ", "s", "l", "a", "u", "ə"] {
     if lay_out(typed, rows) is :ready(clips) {
-      expect spell(transcribe(blend(clips, 0), rows, 30)) == typed
+      expect spell(transcribe(blend(clips.map(clip => clip.slide(0)), 0), rows, 30)) == typed
     }
   }
 }

@@ -8,7 +8,7 @@ import ./hearing {
 import ./symbols { Part, Row, find_row }
 import ./timing { held_reading_is_shown }
 import ./transcript { Threshold, spoken, transcribe }
-import ./word { Clip, Percent, blend }
+import ./word { Slide, Percent, blend }
 
 // If a row that asks for a clip's gesture is in use for the threshold, the clip isn't hidden.
 pub proof fn clip_that_makes_a_sound_is_heard(
@@ -80,7 +80,7 @@ pub proof fn clip_in_the_clear_is_not_hidden(
 
 // A sound is only listed as hidden if one of the clips that made it is marked hidden at that step.
 pub proof fn hidden_sound_has_a_hidden_clip(
-  clips: [Clip],
+  clips: [Slide],
   rows: [Row],
   threshold: Threshold,
   percent: Percent,

@@ -13,7 +13,7 @@ pub type SavedThreshold = Int where 5 <= it <= 100
 pub data Notebook { words: List<Word>, open: Size, rows: List<Row>, threshold: SavedThreshold }
   where open < words.size
 
-pub Notebook is Json
+pub Notebook is Json { is_saved = true }
 
 pub fn Notebook.new() -> Notebook {
   Notebook { words: examples, open: 0, rows: standard_rows, threshold: 30 }

@@ -4,10 +4,10 @@ import ./faithful { are_alike }
 import ./stretches { Stretch }
 import ./symbols { Row }
 import ./transcript { Threshold, is_long, spell, spoken, transcribe, written }
-import ./word { Clip, Percent, blend }
+import ./word { Slide, Percent, blend }
 
 // The sounds at each whole percentage of the blend.
-pub fn follow_blend(clips: [Clip], rows: [Row], threshold: Threshold) -> List<List<Stretch>> {
+pub fn follow_blend(clips: [Slide], rows: [Row], threshold: Threshold) -> List<List<Stretch>> {
   claim never panics
   claim terminates
   claim result.size == 101
@@ -80,7 +80,7 @@ pub fn find_stages(steps: [List<Stretch>]) -> List<Stage> {
 
 // A stage that the page lists has the spelling of each of its steps, and unless it's the first, it
 // says what changed.
-pub proof fn stage_tells_its_change(clips: [Clip], rows: [Row], threshold: Threshold, at: Size) {
+pub proof fn stage_tells_its_change(clips: [Slide], rows: [Row], threshold: Threshold, at: Size) {
   spec stages = find_stages(follow_blend(clips, rows, threshold))
 
   require at < stages.size
@@ -96,7 +96,7 @@ pub proof fn stage_tells_its_change(clips: [Clip], rows: [Row], threshold: Thres
 
 // The page only lists the changes at a stage's first step, so there must be none at its others.
 pub proof fn no_change_goes_unlisted(
-  clips: [Clip],
+  clips: [Slide],
   rows: [Row],
   threshold: Threshold,
   at: Size,

@@ -1,17 +1,13 @@
-// A word is a set of clips, each of which has an older and a newer place on the timeline.
+// A word is a set of clips, each of which has a place on the timeline in every arrangement.
 import json { Json }
 import ./arrangement { Placed, Tick, ticks_per_ms, timeline_ms }
 import ./gestures { Gesture }
+import ./names { Names, first_names }
 
 pub type Ms = Int where 0 <= it <= timeline_ms, "Use a whole number from 0 to 700."
 
-// How far a blend has gone from the older arrangement toward the newer.
+// How far a blend has gone from one arrangement toward the next.
 pub type Percent = Int where 0 <= it <= 100
-
-pub table Era | label: Str | percent: Percent {
-  older       | "Older"    | 0
-  newer       | "Newer"    | 100
-}
 
 // A span with no length is how a clip is left out of one arrangement. It's the point that the clip
 // grows from, or shrinks to, in a blend.
@@ -48,54 +44,63 @@ pub fn Span.moved(self, grip: Grip, distance: Int) -> Span {
   }
 }
 
-pub data Clip { gesture: Gesture, older: Span, newer: Span }
+// `spans` has the clip's times in each of its word's arrangements, in order.
+pub data Clip { gesture: Gesture, spans: List<Span> }
 
-// A clip that takes no part in the change.
-pub fn Clip.steady(gesture: Gesture, span: Span) -> Clip {
-  Clip { gesture, older: span, newer: span }
-}
-
-// A new clip is centered on `time`. One that's added to the older arrangement is inherited by the
-// newer, and one that's added to the newer grows out of nothing.
-pub fn Clip.new(gesture: Gesture, time: Ms, era: Era) -> Clip {
+// A new clip is centered on `time`, in one of a word's `count` arrangements. The later ones inherit
+// it, and it grows out of nothing from the earlier ones.
+pub fn Clip.new(gesture: Gesture, time: Ms, arrangement: Size, count: Size) -> Clip {
   span = Span { start: 0, end: 100 }.moved(:whole, time - time % step_ms - 50)
   middle = Span { start: span.start + 50, end: span.start + 50 }
-  Clip { gesture, older: if era == :older { span } else { middle }, newer: span }
+  Clip { gesture, spans: List.filled_by(count, at => if at < arrangement { middle } else { span }) }
 }
 
-pub fn Clip.is_steady(self) -> Bool { @older == @newer }
+pub fn Clip.with_span(take self, arrangement: Size, span: Span) -> Clip {
+  require arrangement < @spans.size
 
-pub fn Clip.span(self, era: Era) -> Span {
-  if era == :older { @older } else { @newer }
+  @spans[arrangement] = span
+  self
 }
 
-pub fn Clip.with_span(self, era: Era, span: Span) -> Clip {
-  if era == :older { Clip { ..self, older: span } } else { Clip { ..self, newer: span } }
+// The last arrangement that inherits a move from this one, which is itself if none does. So laying
+// out a word doesn't make a sound change by accident.
+pub fn Clip.last_heir(self, arrangement: Size) -> Size {
+  require arrangement < @spans.size
+
+  var last = arrangement
+  while last + 1 < @spans.size and @spans[last + 1] == @spans[arrangement] { last += 1 }
+  last
 }
 
-// The newer arrangement inherits from the older. So a steady clip that's moved in the older one
-// stays steady, and laying out a word doesn't make a sound change by accident.
-pub fn Clip.moved(self, era: Era, grip: Grip, distance: Int) -> Clip {
-  claim result.gesture == @gesture
-  claim if era == :newer {
-    result.newer == @newer.moved(grip, distance) and result.older == @older
-  }
+// Moves the clip in one arrangement, and in those that inherit from it. If this is part of a longer
+// move, `last` is the last heir that it had when that began.
+pub fn Clip.moved(self, arrangement: Size, grip: Grip, distance: Int, last: Size? = none) -> Clip {
+  require arrangement < @spans.size
 
-  claim if era == :older {
-    result.older == @older.moved(grip, distance)
-      and result.newer == if @older == @newer { result.older } else { @newer }
-  }
-
-  span = @span(era).moved(grip, distance)
-  if era == :older and @is_steady() { Clip.steady(@gesture, span) } else { @with_span(era, span) }
+  span = @spans[arrangement].moved(grip, distance)
+  reach = min(@last_heir(arrangement), last else @spans.size)
+  spans =
+    List.filled_by(@spans.size, at => if arrangement <= at <= reach { span } else { @spans[at] })
+  Clip { ..self, spans }
 }
 
-pub fn Clip.placed(self, percent: Percent) -> Placed {
+// A clip's part in one change, which goes from an older arrangement to the next.
+pub data Slide { gesture: Gesture, older: Span, newer: Span }
+
+// A change has the number of the arrangement that it leaves.
+pub fn Clip.slide(self, change: Size) -> Slide {
+  require change + 1 < @spans.size
+
+  Slide { gesture: @gesture, older: @spans[change], newer: @spans[change + 1] }
+}
+
+pub fn Slide.is_steady(self) -> Bool { @older == @newer }
+
+pub fn Slide.placed(self, percent: Percent) -> Placed {
   claim result.gesture == @gesture and result.start <= result.end
-  claim every era: Era {
-    if percent == era.percent {
-      result.start == @span(era).start * ticks_per_ms
-        and result.end == @span(era).end * ticks_per_ms
+  claim every (at, span) in [(0, @older), (100, @newer)] {
+    if percent == at {
+      result.start == span.start * ticks_per_ms and result.end == span.end * ticks_per_ms
     }
   }
 
@@ -121,7 +126,7 @@ fn between(older: Ms, newer: Ms, percent: Percent) -> Tick {
 pub const longest_move = timeline_ms
 
 // A blend never takes an edge beyond either of its two places, or back the way that it came.
-pub proof fn blend_keeps_its_course(clip: Clip, earlier: Percent, later: Percent) {
+pub proof fn blend_keeps_its_course(clip: Slide, earlier: Percent, later: Percent) {
   require earlier <= later
 
   spec (from, to) = (clip.placed(earlier), clip.placed(later))
@@ -134,7 +139,7 @@ spec fn is_on_course(older: Ms, from: Tick, to: Tick, newer: Ms) -> Bool {
   first <= from <= to <= last or first >= from >= to >= last
 }
 
-pub proof fn blend_never_jumps(clip: Clip, percent: Percent) {
+pub proof fn blend_never_jumps(clip: Slide, percent: Percent) {
   require percent > 0
 
   spec (from, to) = (clip.placed(percent - 1), clip.placed(percent))
@@ -142,12 +147,32 @@ pub proof fn blend_never_jumps(clip: Clip, percent: Percent) {
 }
 
 // Each clip keeps its position in the list, which is how the page knows which one is hidden.
-pub fn blend(clips: [Clip], percent: Percent) -> List<Placed> {
+pub fn blend(clips: [Slide], percent: Percent) -> List<Placed> {
   claim result.size == clips.size
   claim every at in 0..clips.size { result[at] == clips[at].placed(percent) }
 
   clips.map(clip => clip.placed(percent))
 }
 
-pub data Word { title: Text, note: Text, clips: List<Clip> }
-pub Word is Json
+pub data Word { title: Text, note: Text, arrangements: Names, clips: List<Clip> }
+  where clips.all(clip => clip.spans.size == arrangements.size)
+
+pub Word is Json {
+  version = 2
+  fn upgrade(take old: WordV1) -> Word {
+    clips = old.clips.map(clip => Clip { gesture: clip.gesture, spans: [clip.older, clip.newer] })
+    Word { title: old.title, note: old.note, arrangements: first_names, clips }
+  }
+}
+
+// This is how a word was saved when each had just an older and a newer arrangement.
+data WordV1 { title: Text, note: Text, clips: List<ClipV1> }
+data ClipV1 { gesture: Gesture, older: Span, newer: Span }
+pub WordV1 is Json
+
+// The word's clips, as they move in one of its changes.
+pub fn Word.slides(self, change: Size) -> List<Slide> {
+  require change + 1 < @arrangements.size
+
+  @clips.map(clip => clip.slide(change))
+}

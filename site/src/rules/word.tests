@@ -12,13 +12,28 @@ test "an end can't pass the other end" {
 }
 
 test "a blend isn't rounded to milliseconds" {
-  clip = Clip { gesture: :voiced, older: middle, newer: Span { start: 155, end: 301 } }
+  clip = Slide { gesture: :voiced, older: middle, newer: Span { start: 155, end: 301 } }
   expect clip.placed(33) == Placed { gesture: :voiced, start: 18_515, end: 30_033 }
 }
 
+fn voice(spans: [Span]) -> Clip { Clip { gesture: :voiced, spans } }
+
+const later = Span { start: 210, end: 310 }
+
 test "a steady clip that's moved in the older arrangement takes the newer along" {
-  (steady, later) = (Clip.steady(:voiced, middle), Span { start: 210, end: 310 })
-  expect steady.moved(:older, :whole, 10) == Clip.steady(:voiced, later)
-  expect steady.moved(:newer, :whole, 10) == Clip { ..steady, newer: later }
-  expect Clip { ..steady, newer: later }.moved(:older, :whole, -10).newer == later
+  steady = voice([middle, middle])
+  expect steady.moved(0, :whole, 10) == voice([later, later])
+  expect steady.moved(1, :whole, 10) == voice([middle, later])
+  expect voice([middle, later]).moved(0, :whole, -10).spans[1] == later
+}
+
+test "a move stops before the first arrangement that differs, though one beyond it is the same" {
+  short = Span { start: 200, end: 250 }
+  expect voice([middle, middle, middle, short, middle]).moved(1, :whole, 10)
+    == voice([middle, later, later, short, middle])
+}
+
+test "a move doesn't pick up an arrangement that it has passed through" {
+  expect voice([middle, middle, middle]).moved(0, :whole, 10, last: 1)
+    == voice([later, later, middle])
 }

@@ -1,17 +1,19 @@
 // The clip that's chosen, and the one that's being dragged.
-import ../rules/word { Clip, Era, Grip }
+import ../rules/word { Grip, Word }
 import ./store
 
 // A drag isn't saved until it's dropped, so one that's interrupted leaves nothing behind.
-data Drag { edition: Int, position: Size, era: Era, grip: Grip, distance: Int = 0 }
+data Drag { edition: Int, position: Size, arrangement: Size, grip: Grip, distance: Int = 0 }
 data Choice { edition: Int, position: Size }
 
 var drag: Drag? = none
 var choice: Choice? = none
 
-// The clip that the keys are moving, if its older and newer places began apart. A run of keys is
-// one move, like a drag, so it can take one place through the other without picking that up.
-var parted: Choice? = none
+// A run of keys is one move, like a drag, so it can take a clip through its place in a later
+// arrangement without picking that up. `last` is the last arrangement that the run moves.
+data Run { clip: Choice, arrangement: Size, last: Size }
+
+var run: Run? = none
 
 pub live chosen: Size? = if @choice is some(it) and it.edition == store.edition {
   it.position
@@ -21,22 +23,22 @@ pub live chosen: Size? = if @choice is some(it) and it.edition == store.edition 
 
 live held: Drag? = if @drag is some(it) and it.edition == store.edition { it } else { none }
 
-// The open word's clips, as they would be if the drag ended now.
-pub live clips = with_drag(store.current.clips, @held)
+// The open word, as it would be if the drag ended now.
+pub live word = with_drag(store.current, @held)
 
-fn with_drag(take clips: List<Clip>, drag: Drag?) -> List<Clip> {
-  if drag is some(it) and it.position < clips.size {
-    clips[it.position] = clips[it.position].moved(it.era, it.grip, it.distance)
+fn with_drag(take dragged: Word, drag: Drag?) -> Word {
+  if drag is some(it) and dragged.clips.get(it.position) is some(clip) {
+    dragged.clips[it.position] = clip.moved(it.arrangement, it.grip, it.distance)
   }
 
-  clips
+  dragged
 }
 
 pub fn choose(position: Size) { @choice = Choice { edition: store.edition, position } }
 
-pub fn lift(position: Size, era: Era, grip: Grip) {
+pub fn lift(position: Size, arrangement: Size, grip: Grip) {
   end_keys()
-  @drag = Drag { edition: store.edition, position, era, grip }
+  @drag = Drag { edition: store.edition, position, arrangement, grip }
 }
 
 pub fn drag_by(distance: Int) {
@@ -44,23 +46,24 @@ pub fn drag_by(distance: Int) {
 }
 
 pub fn drop() {
-  if @held is some(it) { store.set_clip(it.position, @clips[it.position]) }
+  if @held is some(it) { store.set_clip(it.position, @word.clips[it.position]) }
   cancel_drag()
 }
 
 pub fn cancel_drag() { @drag = none }
 
-pub fn nudge(position: Size, era: Era, grip: Grip, distance: Int) {
+pub fn nudge(position: Size, arrangement: Size, grip: Grip, distance: Int) {
   cancel_drag()
-  (clip, nudged) = (@clips[position], Choice { edition: store.edition, position })
-  if not clip.is_steady() { @parted = nudged }
-  moved = if @parted == nudged {
-    clip.with_span(era, clip.span(era).moved(grip, distance))
+  (clip, nudged) = (@word.clips[position], Choice { edition: store.edition, position })
+  last = if @run is some(it) and it.clip == nudged and it.arrangement == arrangement {
+    it.last
   } else {
-    clip.moved(era, grip, distance)
+    clip.last_heir(arrangement)
   }
 
-  store.set_clip(position, moved, source: "keys {position} {era.name}")
+  @run = Run { clip: nudged, arrangement, last }
+  moved = clip.moved(arrangement, grip, distance, last: last)
+  store.set_clip(position, moved, source: "keys {position} {arrangement}")
 }
 
-pub fn end_keys() { @parted = none }
+pub fn end_keys() { @run = none }

@@ -4,7 +4,7 @@ import ../rules/arrangement { Tick, pose_at, ticks_per_ms }
 import ../rules/hearing { find_hidden }
 import ../rules/stages { find_stages, follow_blend }
 import ../rules/stretches { find_stretches }
-import ../rules/word { Era, Ms, Percent, blend }
+import ../rules/word { Ms, Percent, blend }
 import ./editor
 import ./store
 
@@ -12,7 +12,7 @@ import ./store
 pub var percent: Percent = 100
 pub var time_ms: Ms = 388
 
-pub live clips = editor.clips
+pub live clips = editor.word.slides(0)
 pub live steps = follow_blend(@clips, store.rows, store.threshold)
 pub live history = find_stages(@steps)
 
@@ -43,10 +43,10 @@ pub action play_change() {
 pub fn scrub_to(time_ms: Ms) { @time_ms = time_ms }
 
 // A blend is worked out from its two ends, so only those can be edited.
-pub fn editable_era() -> Era? {
-  era = Era.all.first_where(it => it.percent == @percent)
-  if era is none { explain_blend() }
-  era
+pub fn editable_arrangement() -> Size? {
+  if @percent % 100 == 0 { return @percent / 100 }
+  explain_blend()
+  none
 }
 
 // This waits for its notice to go, so that a key that's held down doesn't pile them up.

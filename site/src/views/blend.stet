@@ -2,7 +2,7 @@
 import icons { Icon }
 import ../rules/changes { Change, changes_at }
 import ../rules/stages { Stage }
-import ../rules/word { Era }
+import ../rules/word { Percent }
 import ../state/scene
 import ../state/store
 
@@ -10,7 +10,7 @@ pub view BlendBar() {
   live is_playing = scene.play_change.running
 
   <div class="blend">
-    <EraButton era={:older}/>
+    <ArrangementButton at={0}/>
     <div class="slider">
       <div class="band" aria-hidden="true">
         for stage in scene.history {
@@ -32,7 +32,7 @@ pub view BlendBar() {
         on.input={scene.blend_to(value)}
       />
     </div>
-    <EraButton era={:newer}/>
+    <ArrangementButton at={1}/>
     <span class="percent number">"{scene.percent}%"</span>
     <button
       class="primary play"
@@ -47,13 +47,13 @@ pub view BlendBar() {
   </div>
 }
 
-view EraButton(era: Era) {
+view ArrangementButton(at: Size) {
   <button
     class="era"
-    aria-pressed={scene.percent == era.percent}
-    on.click={scene.blend_to(era.percent)}
+    aria-pressed={scene.percent == Percent(at * 100)}
+    on.click={scene.blend_to(Percent(at * 100))}
   >
-    {era.label}
+    {store.current.arrangements[at]}
   </button>
 }
 

@@ -29,7 +29,7 @@ pub view ClipBar(at: Size, placed: Placed, level: Int) {
 
   fn lift(grip: Grip) {
     editor.choose(at)
-    if scene.editable_era() is some(era) { editor.lift(at, era, grip) }
+    if scene.editable_arrangement() is some(arrangement) { editor.lift(at, arrangement, grip) }
   }
 
   fn follow() {
@@ -75,8 +75,8 @@ fn move_by_key(at: Size, event: KeyEvent) {
 
   event.prevent_default()
   editor.choose(at)
-  if scene.editable_era() is some(era) {
-    editor.nudge(at, era, if event.shift { :end } else { :whole }, distance)
+  if scene.editable_arrangement() is some(arrangement) {
+    editor.nudge(at, arrangement, if event.shift { :end } else { :whole }, distance)
   }
 }
 

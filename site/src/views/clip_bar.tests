@@ -96,7 +96,7 @@ test "a run of keys in Older moves the newer place only if the two began the sam
   tab = open_tab("/")
   tab.click(css(nose))
   for second in moves {
-    tab.click("Match older")
+    tab.click("Match previous for Newer")
     tab.click("Newer")
     tab.press_in(css(nose), first)
     newer = newer_times(tab)
@@ -104,16 +104,16 @@ test "a run of keys in Older moves the newer place only if the two began the sam
     // The first of these brings the two places together.
     tab.click("Older")
     tab.press_in(css(nose), first)
-    expect tab.is_disabled("Match older")
+    expect tab.is_disabled("Match previous for Newer")
     tab.press(second)
     expect newer_times(tab) == newer
   }
 
   // A run that begins with them together keeps them together.
-  tab.click("Match older")
+  tab.click("Match previous for Newer")
   matched = newer_times(tab)
   for _ in 0..2 { tab.press_in(css(nose), first) }
-  expect tab.is_disabled("Match older") and newer_times(tab) != matched
+  expect tab.is_disabled("Match previous for Newer") and newer_times(tab) != matched
 }
 
 test "a clip can't be moved partway through the blend" {

@@ -9,7 +9,11 @@
   font-size: 0.82rem;
 }
 
-.gesture, .span, .buttons { display: flex; align-items: center; gap: 0.35rem; }
-.gesture { color: var(--track-ink); font-size: inherit; font-weight: 600; white-space: nowrap; }
+.gesture { display: flex; align-items: center; gap: 0.35rem; color: var(--track-ink); font-size: inherit; font-weight: 600; white-space: nowrap; }
+.delete { margin-inline-start: auto; }
+
+.spans { display: grid; grid-template-columns: repeat(auto-fill, minmax(min(22rem, 100%), 1fr)); gap: 0.35rem 1rem; width: 100%; }
+.span { display: grid; grid-template-columns: minmax(0, 1fr) auto auto auto 7.25rem; align-items: center; gap: 0.35rem; }
 .span input { width: 3.4rem; text-align: end; }
-.buttons { margin-inline-start: auto; }
+.span button { padding-inline: 0; }
+.name { line-height: 1.15; overflow-wrap: anywhere; }

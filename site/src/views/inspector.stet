@@ -1,17 +1,17 @@
-// The exact times of the chosen clip, in both arrangements.
+// The exact times of the chosen clip, in every arrangement.
 import icons { Icon }
-import ../rules/word { Clip, Era, Span }
+import ../rules/word { Clip, Span }
 import ../state/editor
 import ../state/store
 import ./clip_bar { remove }
 
 pub view Inspector() {
   <div class="inspector">
-    if editor.chosen is some(at) and editor.clips.get(at) is some(clip) {
+    if editor.chosen is some(at) and editor.word.clips.get(at) is some(clip) {
       <ClipFields key={at} at={at} clip={clip}/>
     } else {
       <p class="hint">
-        "Drag a clip to slide it, or an end to stretch it. A dashed outline is its place in the other arrangement."
+        "Drag a clip to slide it, or an end to stretch it. Dashed outlines are its places at the two ends of this change."
       </p>
     }
   </div>
@@ -30,43 +30,48 @@ view ClipFields(at: Size, clip: Clip) {
       }
     </select>
   </label>
-  for era in Era.all {
-    <SpanFields
-      era={era}
-      span={clip.span(era)}
-      on.set={store.set_clip(at, clip.with_span(era, value))}
-    />
-  }
-  <div class="buttons">
-    <button
-      class="ghost small"
-      disabled={clip.is_steady()}
-      on.click={store.set_clip(at, Clip.steady(clip.gesture, clip.older))}
-    >
-      "Match older"
-    </button>
-    <button class="ghost icon small" aria-label="Delete clip" on.click={remove(at)}>
-      <Icon name={icons.trash_2}/>
-    </button>
+  <button class="ghost icon small delete" aria-label="Delete clip" on.click={remove(at)}>
+    <Icon name={icons.trash_2}/>
+  </button>
+  <div class="spans">
+    for arrangement, name in store.current.arrangements key arrangement {
+      span = clip.spans.get(arrangement) else continue
+      <SpanFields
+        name={name}
+        span={span}
+        previous={clip.spans.get(arrangement - 1)}
+        on.set={store.set_clip(at, clip.with_span(arrangement, value))}
+      />
+    }
   </div>
 }
 
 // An end that's typed beyond the other one pushes it along.
-view SpanFields(era: Era, span: Span, on.set: Span) {
+view SpanFields(name: Str, span: Span, previous: Span?, on.set: Span) {
   <div class="span">
-    {era.label}
+    <span class="name">{name}</span>
     <input
-      aria-label="{era.label} start"
+      aria-label="{name} start"
       inputmode="numeric"
       value={span.start}
       on.change={on.set(Span { start: value, end: max(value, span.end) })}
     />
     "–"
     <input
-      aria-label="{era.label} end"
+      aria-label="{name} end"
       inputmode="numeric"
       value={span.end}
       on.change={on.set(Span { start: min(value, span.start), end: value })}
     />
+    if previous is some(earlier) {
+      <button
+        class="ghost small"
+        aria-label="Match previous for {name}"
+        disabled={earlier == span}
+        on.click={on.set(earlier)}
+      >
+        "Match previous"
+      </button>
+    }
   </div>
 }

@@ -12,7 +12,7 @@ test "typed times change one arrangement, and the newer can be matched to the ol
   tab.type("Older end", "350")
   tab.press("enter")
   expect headline(tab) == "[θundre] → [θundre]" and label(tab, nose) == "Nose open, 265 to 365 ms"
-  tab.click("Match older")
+  tab.click("Match previous for Newer")
   expect label(tab, nose) == "Nose open, 310 to 350 ms"
 }
 

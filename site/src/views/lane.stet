@@ -1,14 +1,14 @@
 // One track's clips.
 import ../rules/arrangement { Placed }
 import ../rules/gestures { Track }
-import ../rules/word { Clip, Era }
+import ../rules/word { Clip, Percent }
 import ../state/scene
 import ../state/store
 import ./clip_bar { ClipBar }
 import ./scale { across }
 
 // Gives each of a track's clips a level in the lane, by its position in the word. Clips that could
-// overlap anywhere in the blend get different levels, so that each can be seen and grabbed.
+// overlap anywhere in the chain get different levels, so that each can be seen and grabbed.
 fn find_levels(clips: [Clip], track: Track) -> Map<Int, Int> {
   var levels = Map<Int, Int>()
   for at, clip in clips {
@@ -29,7 +29,11 @@ fn may_overlap(one: Clip, other: Clip) -> Bool {
 }
 
 fn stays_before(one: Clip, other: Clip) -> Bool {
-  Era.all.all(era => one.span(era).end <= other.span(era).start)
+  for at, span in one.spans {
+    if span.end > other.spans[at].start { return false }
+  }
+
+  true
 }
 
 pub view Lane(track: Track) {
@@ -44,9 +48,9 @@ pub view Lane(track: Track) {
   >
     for at, level in @levels key at {
       clip = scene.clips.get(at) else continue
-      for era in Era.all {
-        if not clip.is_steady() and era.percent != scene.percent {
-          <Outline placed={clip.placed(era.percent)} level={level}/>
+      for end in [Percent(0), 100] {
+        if not clip.is_steady() and end != scene.percent {
+          <Outline placed={clip.placed(end)} level={level}/>
         }
       }
       <ClipBar at={at} placed={clip.placed(scene.percent)} level={level}/>

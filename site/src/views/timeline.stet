@@ -37,8 +37,8 @@ view AddMenu(track: Track) {
 }
 
 fn add_at_playhead(gesture: Gesture) {
-  era = scene.editable_era() else return
-  if store.add_clip(Clip(gesture, scene.time_ms, era)) {
+  arrangement = scene.editable_arrangement() else return
+  if store.add_clip(Clip(gesture, scene.time_ms, arrangement, store.current.arrangements.size)) {
     editor.choose(store.current.clips.size - 1)
   }
 }

@@ -2,6 +2,7 @@
 // nothing.
 import widgets/dialog { AlertDialog }
 import ../rules/layout { lay_out, most_sounds }
+import ../rules/names { first_names }
 import ../rules/word { Word }
 import ../state/scene
 import ../state/store
@@ -18,7 +19,7 @@ pub view NewWordDialog(on.close) {
 
   fn create() {
     :ready(clips) = @draft else return
-    store.add_word(Word { title: title_from(@typed), note: "", clips })
+    store.add_word(Word { title: title_from(@typed), note: "", arrangements: first_names, clips })
     scene.blend_to(if clips.is_empty() { 0 } else { 100 })
     on.close()
   }
