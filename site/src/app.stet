@@ -2,7 +2,7 @@ import widgets/tabs
 import widgets/toasts
 import ./rules/transcript { least_threshold_ms }
 import ./state/store
-import ./views/blend { BlendBar, StageList }
+import ./views/blend { BlendBar, StageList, Whereabouts }
 import ./views/change_map { ChangeMap }
 import ./views/inspector { Inspector }
 import ./views/masthead { Masthead, run_shortcut }
@@ -42,6 +42,7 @@ view Desk() {
     <section class="panel">
       <h2>"The whole change"</h2>
       <ChangeMap/>
+      <Whereabouts/>
       <p class="hint">
         "Each line across is one step of the blend. Press anywhere to go to that moment."
       </p>

@@ -25,3 +25,17 @@ pub fn move_nose(tab: BrowserTab, start: Int, end: Int) {
     tab.press("enter")
   }
 }
+
+// Each change's heading, and then its stages with what happened at each.
+pub fn history(tab: BrowserTab) -> List<Text> {
+  tab.texts(css(".group h3, .stage b, .stage .range, .stage .change"))
+}
+
+pub fn whereabouts(tab: BrowserTab) -> Text { tab.texts(css(".blend .whereabouts")).join("") }
+
+// The chosen clip's times in each arrangement.
+pub fn times(tab: BrowserTab) -> Text {
+  tab.texts(css(".span .name"))
+    .map(name => "{tab.value("{name} start")}–{tab.value("{name} end")}")
+    .join(" ")
+}

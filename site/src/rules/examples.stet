@@ -3,11 +3,15 @@ import ./gestures { Gesture }
 import ./names { first_names }
 import ./word { Clip, Ms, Span, Word }
 
-pub const examples: List<Word> = [thunder, impar, bon, empty, otto, oro, vida, film]
+pub const examples: List<Word> = [thunder, impar, bon, empty, otto, oro, vida, film, cambra]
 
 fn clip(gesture: Gesture, start: Ms, end: Ms, to: (Ms, Ms)? = none) -> Clip {
   (newer_start, newer_end) = to else (start, end)
   Clip { gesture, spans: [Span { start, end }, Span { start: newer_start, end: newer_end }] }
+}
+
+fn chained(gesture: Gesture, times: [(Ms, Ms)]) -> Clip {
+  Clip { gesture, spans: times.map(((start, end)) => Span { start, end }) }
 }
 
 const thunder = Word {
@@ -135,5 +139,23 @@ const film = Word {
     clip(:high_front, 160, 330),
     clip(:nose_open, 400, 530, to: (460, 590)),
     clip(:voiced, 190, 530, to: (190, 590)),
+  ],
+}
+
+const cambra = Word {
+  title: "cambra",
+  note: "Latin camera, “room”, became Catalan cambra. The order matters: only once the e had gone "
+    + "did the m meet the r, where a nose that shuts early leaves a b. If both changes ran at once, "
+    + "the b would come while the e was still there.",
+  arrangements: ["Latin", "Early Romance", "Catalan"],
+  clips: [
+    chained(:back_closed, [(40, 130), (40, 130), (40, 130)]),
+    chained(:low_central, [(100, 230), (100, 230), (100, 230)]),
+    chained(:lips_closed, [(220, 320), (220, 340), (220, 340)]),
+    chained(:mid_front, [(300, 400), (340, 340), (340, 340)]),
+    chained(:tip_trilled, [(400, 490), (340, 430), (340, 430)]),
+    chained(:low_central, [(460, 620), (400, 560), (400, 560)]),
+    chained(:nose_open, [(220, 320), (220, 340), (220, 290)]),
+    chained(:voiced, [(130, 620), (130, 560), (130, 560)]),
   ],
 }

@@ -176,3 +176,10 @@ pub fn Word.slides(self, change: Size) -> List<Slide> {
 
   @clips.map(clip => clip.slide(change))
 }
+
+// The names of the two arrangements that a change runs between.
+pub fn Word.ends_of(self, change: Size) -> (Text, Text) {
+  require change + 1 < @arrangements.size
+
+  (@arrangements[change], @arrangements[change + 1])
+}

@@ -1,23 +1,31 @@
-// Where the researcher is looking, in time and in the blend, and what can be heard there.
+// Where the researcher is looking, in time and in the chain of changes, and what can be heard
+// there.
 import widgets/toasts
 import ../rules/arrangement { Tick, pose_at, ticks_per_ms }
+import ../rules/chain { Place, arrangement_at, follow_chain, join_steps, last_step }
 import ../rules/hearing { find_hidden }
-import ../rules/stages { find_stages, follow_blend }
 import ../rules/stretches { find_stretches }
-import ../rules/word { Ms, Percent, blend }
+import ../rules/word { Ms, blend }
 import ./editor
 import ./store
 
 // The page opens on the d that the first example gains.
-pub var percent: Percent = 100
+var wanted_step: Size = 100
 pub var time_ms: Ms = 388
 
-pub live clips = editor.word.slides(0)
-pub live steps = follow_blend(@clips, store.rows, store.threshold)
-pub live history = find_stages(@steps)
+// A word that's opened, or that loses an arrangement, may end before the step that was in view.
+pub live end = last_step(store.current)
+pub live step: Size = min(@wanted_step, @end)
+pub live place = Place.of(@step)
+pub live arrangement = arrangement_at(@step)
 
-pub live blended = blend(@clips, @percent)
-pub live sounds = @steps[@percent]
+pub live links = follow_chain(editor.word, store.rows, store.threshold)
+pub live steps = join_steps(@links)
+
+// The clips, as they move in the change that's in view.
+pub live slides = editor.word.slides(@place.change)
+pub live blended = blend(@slides, @place.percent)
+pub live sounds = @steps[@step]
 pub live hidden = find_hidden(@blended, store.rows, store.threshold)
 
 pub live brief_stretches = find_stretches(@blended, store.rows)
@@ -26,17 +34,19 @@ pub live brief_stretches = find_stretches(@blended, store.rows)
 pub live tick: Tick = @time_ms * ticks_per_ms
 pub live pose = pose_at(@blended, @tick)
 
-pub fn blend_to(percent: Percent) {
+pub fn blend_to(step: Size) {
   play_change.stop()
-  @percent = percent
+  @wanted_step = step
 }
 
 pub action play_change() {
   restart if running
 
-  for step in 0..=100 {
-    @percent = step
+  @wanted_step = 0
+  loop {
     await sleep(40ms)
+    if @step == @end { return }
+    @wanted_step = @step + 1
   }
 }
 
@@ -44,15 +54,15 @@ pub fn scrub_to(time_ms: Ms) { @time_ms = time_ms }
 
 // A blend is worked out from its two ends, so only those can be edited.
 pub fn editable_arrangement() -> Size? {
-  if @percent % 100 == 0 { return @percent / 100 }
-  explain_blend()
-  none
+  if @arrangement is none { explain_blend() }
+  @arrangement
 }
 
 // This waits for its notice to go, so that a key that's held down doesn't pile them up.
 action explain_blend() {
   skip if running
 
-  toasts.show("This is a blend. Choose Older or Newer to change its clips.", duration: 4s)
+  (older, newer) = store.current.ends_of(@place.change)
+  toasts.show("This is a blend. Choose {older} or {newer} to change its clips.", duration: 4s)
   await sleep(4s)
 }

@@ -1,12 +1,23 @@
-.blend { display: flex; flex-wrap: wrap; align-items: center; gap: 0.25rem 0.6rem; }
-.era[aria-pressed="true"] { background: var(--primary-text); color: var(--card); }
-.percent { width: 2.4rem; color: var(--muted-foreground); font-size: 0.85rem; }
+.blend { display: flex; flex-wrap: wrap; align-items: center; gap: 0.4rem; }
 .play { min-width: 10rem; }
+.whereabouts { margin: 0 0.25rem; min-width: 0; color: var(--muted-foreground); font-size: 0.85rem; overflow-wrap: anywhere; }
+.percent { color: var(--foreground); white-space: nowrap; }
 
-.slider { display: grid; flex: 1; min-width: 10rem; }
-.slider input { width: 100%; margin: 0; }
+/* The buttons are numbered like the slider's marks, where there's no room for long names. */
+.arrangements { display: flex; flex: 1 1 auto; flex-wrap: wrap; gap: 0.3rem; min-width: 0; counter-reset: arrangement; }
+.era { max-width: 100%; white-space: normal; overflow-wrap: anywhere; counter-increment: arrangement; }
+.era::before { content: counter(arrangement); font-size: 0.75rem; opacity: 0.8; }
+.era[aria-pressed="true"] { background: var(--primary-text); color: var(--card); }
 
-.band { display: flex; gap: 2px; min-width: 0; margin: 0 8px -6px; }
+.slider { display: grid; grid-template-columns: minmax(0, 1fr); width: 100%; margin-top: 0.3rem; }
+.slider input { width: 100%; max-width: none; margin: 0; }
+
+.marks { display: flex; justify-content: space-between; margin: -6px 8px 0; pointer-events: none; }
+.marks span { display: grid; justify-content: center; justify-items: center; width: 0; color: var(--muted-foreground); font-size: 0.75rem; line-height: 1.2; }
+.marks span::before { content: ""; width: 1px; height: 6px; background: currentColor; }
+
+.band { display: flex; margin: 0 8px -6px; }
+.band div { display: flex; flex: 1; gap: 2px; min-width: 0; }
 .band span {
   flex-basis: 0;
   min-width: 0;
@@ -23,6 +34,8 @@
 }
 .band .current { background: color-mix(in oklab, var(--primary-text) 16%, var(--card)); color: var(--foreground); }
 
+.group { display: grid; grid-template-columns: minmax(0, 1fr); gap: 0.3rem; overflow-wrap: anywhere; }
+.group h3 { margin: 0; font-family: inherit; font-size: 0.9rem; }
 .stages { display: grid; gap: 0.35rem; margin: 0; padding: 2px; list-style: none; }
 
 .stage {

@@ -1,8 +1,8 @@
-// The controls that go from the older arrangement to the newer, and the stages on the way.
+// The controls that go through the chain of changes, and the stages on the way.
 import icons { Icon }
+import ../rules/chain { Link, step_of }
 import ../rules/changes { Change, changes_at }
 import ../rules/stages { Stage }
-import ../rules/word { Percent }
 import ../state/scene
 import ../state/store
 
@@ -10,33 +10,22 @@ pub view BlendBar() {
   live is_playing = scene.play_change.running
 
   <div class="blend">
-    <ArrangementButton at={0}/>
-    <div class="slider">
-      <div class="band" aria-hidden="true">
-        for stage in scene.history {
-          <span
-            class="ipa"
-            class.current={stage.has(scene.percent)}
-            style.flex-grow={stage.last + 1 - stage.first}
-          >
-            {stage.spelling}
-          </span>
-        }
-      </div>
-      <input
-        type="range"
-        aria-label="Blend"
-        min="0"
-        max="100"
-        value={scene.percent}
-        on.input={scene.blend_to(value)}
-      />
+    <div class="arrangements" role="group" aria-label="Arrangements">
+      for at, name in store.current.arrangements key at {
+        <button
+          class="era"
+          aria-label={name}
+          aria-pressed={scene.arrangement == at}
+          on.click={scene.blend_to(step_of(at))}
+        >
+          {name}
+        </button>
+      }
     </div>
-    <ArrangementButton at={1}/>
-    <span class="percent number">"{scene.percent}%"</span>
+    <Slider/>
     <button
       class="primary play"
-      on.click={if @is_playing { scene.blend_to(scene.percent) } else { scene.play_change() }}
+      on.click={if @is_playing { scene.blend_to(scene.step) } else { scene.play_change() }}
     >
       if @is_playing {
         <Icon name={icons.pause}/>"Pause"
@@ -44,47 +33,111 @@ pub view BlendBar() {
         <Icon name={icons.play}/>"Play the change"
       }
     </button>
+    // A long chain has more steps than a small slider has pixels.
+    <button
+      class="icon"
+      aria-label="Back 1%"
+      aria-disabled={scene.step == 0}
+      on.click={if scene.step > 0 { scene.blend_to(scene.step - 1) }}
+    >
+      <Icon name={icons.chevron_left}/>
+    </button>
+    <button
+      class="icon"
+      aria-label="Forward 1%"
+      aria-disabled={scene.step == scene.end}
+      on.click={if scene.step < scene.end { scene.blend_to(scene.step + 1) }}
+    >
+      <Icon name={icons.chevron_right}/>
+    </button>
+    <Whereabouts/>
   </div>
 }
 
-view ArrangementButton(at: Size) {
-  <button
-    class="era"
-    aria-pressed={scene.percent == Percent(at * 100)}
-    on.click={scene.blend_to(Percent(at * 100))}
-  >
-    {store.current.arrangements[at]}
-  </button>
+view Slider() {
+  <div class="slider">
+    <div class="band" aria-hidden="true">
+      for change, link in scene.links key change {
+        <div>
+          for stage in link.stages {
+            <span
+              class="ipa"
+              class.current={is_current(stage, change)}
+              style.flex-grow={stage.last + 1 - stage.first}
+            >
+              {stage.spelling}
+            </span>
+          }
+        </div>
+      }
+    </div>
+    <input
+      type="range"
+      aria-label="Blend"
+      aria-valuetext="{heading(scene.place.change)}, {scene.place.percent}%"
+      min="0"
+      max={scene.end}
+      value={scene.step}
+      on.input={scene.blend_to(value)}
+    />
+    <div class="marks" aria-hidden="true">
+      for at in 0..=scene.links.size { <span>"{at + 1}"</span> }
+    </div>
+  </div>
 }
+
+pub view Whereabouts() {
+  <p class="whereabouts">
+    "{heading(scene.place.change)} " <b class="percent number">"{scene.place.percent}%"</b>
+  </p>
+}
+
+fn heading(change: Size) -> Text {
+  (older, newer) = store.current.ends_of(change)
+  "{older} → {newer}"
+}
+
+// At an arrangement between two changes, that's true of a stage in each.
+fn is_current(stage: Stage, change: Size) -> Bool { stage.has(scene.step - step_of(change)) }
 
 pub view StageList() {
-  <ol class="stages">
-    for at, stage in scene.history key at {
-      <li><StageButton stage={stage}/></li>
-    }
-  </ol>
-  if scene.history.size == 1 {
-    <p class="hint">
-      "No sound changes yet. Slide a clip in the newer arrangement, or lower the shortest sound."
-    </p>
-  }
+  for change, link in scene.links key change { <StageGroup change={change} link={link}/> }
 }
 
-view StageButton(stage: Stage) {
-  live arrived = changes_at(scene.clips, stage.first, store.rows, store.threshold)
+view StageGroup(change: Size, link: Link) {
+  <div class="group" role="group" aria-label={heading(change)}>
+    <h3>{heading(change)}</h3>
+    <ol class="stages">
+      for at, stage in link.stages key at {
+        <li><StageButton change={change} link={link} stage={stage}/></li>
+      }
+    </ol>
+    if link.stages.size == 1 {
+      newer = store.current.ends_of(change).1
+      <p class="hint">
+        "No sound changes yet. Slide a clip in {newer}, or lower the shortest sound."
+      </p>
+    }
+  </div>
+}
+
+view StageButton(change: Size, link: Link, stage: Stage) {
+  live arrived = changes_at(link.slides, stage.first, store.rows, store.threshold)
 
   <button
     class="plain stage"
-    aria-current={stage.has(scene.percent)}
-    on.click={scene.blend_to(stage.first)}
+    aria-current={is_current(stage, change)}
+    on.click={scene.blend_to(step_of(change) + stage.first)}
   >
     <b class="ipa">"[{stage.spelling}]"</b>
     <span class="range number">
       if stage.first == stage.last { "{stage.first}%" } else { "{stage.first}–{stage.last}%" }
     </span>
     <span class="changes">
-      if stage.first == 0 { <span class="muted">"the older arrangement"</span> }
-      for at, change in @arrived key at { <ChangeTag change={change}/> }
+      if stage.first == 0 {
+        <span class="muted">"the {store.current.ends_of(change).0} arrangement"</span>
+      }
+      for at, told in @arrived key at { <ChangeTag change={told}/> }
     </span>
   </button>
 }

@@ -1,8 +1,9 @@
-// The whole change in one picture. Time runs across, and the blend runs down.
+// The whole chain in one picture. Time runs across, and the blend runs down.
 import ../rules/arrangement { pose_at }
+import ../rules/chain { Place, step_of }
 import ../rules/lineages { Lineage, find_lineages }
 import ../rules/symbols { Airflow }
-import ../rules/word { Percent, blend }
+import ../rules/word { blend }
 import ../state/scene
 import ../state/store
 import ./scale { across, main_track, time_under }
@@ -11,19 +12,24 @@ import ./scrubber { Scrubber }
 pub view ChangeMap() {
   live traced = find_lineages(scene.steps)
 
-  <div class="frame">
-    <div class="axis" aria-hidden="true"><span>"Older"</span><i></i><span>"Newer"</span></div>
+  <div class="frame" style.--changes={scene.links.size}>
+    <div class="axis" aria-hidden="true">
+      for at, name in store.current.arrangements key at {
+        <span style.top="{down(step_of(at))}%">{name}</span>
+      }
+    </div>
     <Scrubber
       class="map"
       role="img"
       aria-label="The sounds at every step of the blend"
       on.scrub={go_to(value)}
     >
-      <svg viewBox="0 0 100 101" preserveAspectRatio="none">
+      <svg viewBox="0 0 100 {scene.steps.size}" preserveAspectRatio="none">
         for at, lineage in @traced key at { <Region lineage={lineage}/> }
       </svg>
+      for at in 1..scene.links.size { <div class="divider" style.top="{down(step_of(at))}%"></div> }
       for at, lineage in @traced key at { <RegionLabel lineage={lineage}/> }
-      <div class="level" style.top="{down(scene.percent)}%">
+      <div class="level" style.top="{down(scene.step)}%">
         <i style.left="{across(scene.tick)}%"></i>
       </div>
     </Scrubber>
@@ -32,14 +38,16 @@ pub view ChangeMap() {
 
 fn go_to(event: PointerEvent) {
   scene.scrub_to(time_under(event))
-  scene.blend_to((event.y / event.height * 101.0).to_int_clamped(0, 100))
+  scene.blend_to((event.y / event.height * F64(scene.steps.size)).to_int_clamped(0, scene.end))
 }
 
 // The middle of a step, as a percentage of the picture's height.
-fn down(step: Int) -> F64 { (F64(step) + 0.5) / 1.01 }
+fn down(step: Int) -> F64 { (F64(step) + 0.5) * 100.0 / F64(scene.steps.size) }
 
 view Region(lineage: Lineage) {
-  live pose = pose_at(blend(scene.clips, Percent(lineage.first)), lineage.places[0].start)
+  live first = Place.of(lineage.first)
+  live pose =
+    pose_at(blend(scene.links[@first.change].slides, @first.percent), lineage.places[0].start)
 
   <polygon
     class="track-{main_track(@pose, store.rows).name} airflow-{Airflow.of(@pose).name}"
@@ -60,9 +68,17 @@ fn border(lineage: Lineage) -> Text {
   (starts + ends.reversed()).join(" ")
 }
 
+// A label is centered in one change's part of its region, so that no divider runs through it.
+fn label_position(lineage: Lineage) -> Int {
+  change = Place.of(lineage.first + lineage.places.size / 2).change
+  from = max(step_of(change) - lineage.first, 0)
+  to = min(step_of(change + 1) + 1 - lineage.first, lineage.places.size)
+  (from + to) / 2
+}
+
 view RegionLabel(lineage: Lineage) {
-  live halfway = lineage.places.size / 2
-  live place = lineage.places[lineage.places.size / 2]
+  live halfway = label_position(lineage)
+  live place = lineage.places[@halfway]
 
   <b
     class="ipa"

@@ -2,6 +2,7 @@
 import icons { Icon }
 import widgets/menus
 import widgets/tabs
+import ../rules/chain { step_of }
 import ../rules/examples { examples }
 import ../rules/transcript { spell }
 import ../state/scene
@@ -25,11 +26,15 @@ pub view WordTabs() {
 pub view Headline() {
   <div class="headline">
     <h2 class="ipa">
-      "[{spell(scene.steps[0])}]" <span>" → "</span> "[{spell(scene.steps[100])}]"
+      for at in 0..=scene.links.size {
+        if at > 0 { <span>" → "</span> }
+        "[{spell(scene.steps[step_of(at)])}]"
+      }
     </h2>
     <p>
       if store.current.note.is_empty() {
-        "Lay out the word in Older. Then choose Newer, and slide a clip."
+        (older, newer) = store.current.ends_of(0)
+        "Lay out the word in {older}. Then choose {newer}, and slide a clip."
       } else {
         {store.current.note}
       }

@@ -28,7 +28,7 @@ test "a word can be renamed, deleted and brought back" {
   tab.click("Save")
   tab.click("More")
   tab.click("Delete word")
-  expect headline(tab) == "[vita] → [vida]" and not tab.is_visible("fillum")
+  expect headline(tab) == "[kamera] → [kamra] → [kambra]" and not tab.is_visible("fillum")
   tab.click("Undo")
   expect headline(tab) == "[film] → [filəm]" and tab.is_visible("fillum")
 }
