@@ -39,3 +39,17 @@ pub fn times(tab: BrowserTab) -> Text {
     .map(name => "{tab.value("{name} start")}–{tab.value("{name} end")}")
     .join(" ")
 }
+
+pub fn arrangements(tab: BrowserTab) -> Text { tab.texts(css(".era")).join(", ") }
+
+pub fn add_named(tab: BrowserTab, name: Str) {
+  tab.click("Add arrangement")
+  tab.type("Name", name)
+  tab.click("Add")
+}
+
+pub fn rename_to(tab: BrowserTab, name: Str) {
+  tab.click("Rename arrangement")
+  tab.type("Name", name)
+  tab.click("Save")
+}

@@ -1,7 +1,7 @@
 // What's made in one tab has to survive whatever is done in another.
 import json
 import test_tabs { BrowserTab, css, open_tab }
-import ./helpers { headline, label }
+import ./helpers { add_named, headline, label, rename_to }
 import ./rules/notebook { Notebook }
 import ./rules/word { Word }
 
@@ -54,6 +54,9 @@ type Act =
   | new_word
   | describe
   | delete_word
+  | add_arrangement
+  | rename_arrangement
+  | delete_arrangement
 
 fn perform(tab: BrowserTab, act: Act) {
   match act {
@@ -71,6 +74,12 @@ fn perform(tab: BrowserTab, act: Act) {
       tab.click("Save")
     }
     :delete_word => click_each(tab, ["More", "Delete word"])
+    :add_arrangement => add_named(tab, "Added")
+    :rename_arrangement => rename_to(tab, "Renamed")
+    :delete_arrangement => {
+      if not tab.is_visible("Latin") { tab.click("cambra") }
+      tab.click("Delete arrangement")
+    }
   }
 }
 
@@ -95,6 +104,9 @@ test "nothing that a sleeping tab does erases the work that it missed" {
   act = Act.all[each(0..Act.all.size)]
   tab = open_tab("/")
   make_history(tab)
+
+  // Opening a word is a save too, so the tab has to be in a long one before it sleeps.
+  if act == :delete_arrangement { tab.click("cambra") }
   rename_unheard(tab)
   perform(tab, act)
   tab.reload()
@@ -103,6 +115,8 @@ test "nothing that a sleeping tab does erases the work that it missed" {
   // What was typed in a dialog is kept too.
   expect tab.is_visible("untitled") == (act == :new_word)
   expect tab.is_visible("My note.") == (act == :describe)
+  expect tab.is_visible("Added") == (act == :add_arrangement)
+  expect tab.is_visible("Renamed") == (act == :rename_arrangement)
 }
 
 test "a note that's being written stays with its word when another tab opens a different one" {

@@ -1,6 +1,7 @@
 // Everything that a researcher has made. It's what is saved and undone.
 import json { Json }
 import ./examples { examples }
+import ./names { Refusal }
 import ./standard_table { standard_rows }
 import ./symbols { Row }
 import ./transcript { Threshold, least_threshold_ms }
@@ -70,4 +71,13 @@ pub fn Notebook.described(self, word: Word, position: Size, title: Str, note: St
   words[open].title = title
   words[open].note = note
   Notebook { ..self, words, open }
+}
+
+// Puts `next` in the place of `seen`, from which it was made, and opens it. If another tab has
+// moved or edited that word since, this would erase its work or change some other word.
+pub fn Notebook.replacing(self, seen: Word, position: Size, next: Word) -> Notebook {
+  if @words.get(position) != seen { fail Refusal.word_changed }
+  var words = copy @words
+  words[position] = next
+  Notebook { ..self, words, open: position }
 }

@@ -53,16 +53,19 @@ pub action play_change() {
 pub fn scrub_to(time_ms: Ms) { @time_ms = time_ms }
 
 // A blend is worked out from its two ends, so only those can be edited.
-pub fn editable_arrangement() -> Size? {
-  if @arrangement is none { explain_blend() }
+pub fn editable_arrangement(purpose: Str = "change its clips") -> Size? {
+  if @arrangement is none {
+    (older, newer) = store.current.ends_of(@place.change)
+    explain("This is a blend. Choose {older} or {newer} to {purpose}.")
+  }
+
   @arrangement
 }
 
 // This waits for its notice to go, so that a key that's held down doesn't pile them up.
-action explain_blend() {
-  skip if running
+pub action explain(reason: Text) {
+  skip if running for reason
 
-  (older, newer) = store.current.ends_of(@place.change)
-  toasts.show("This is a blend. Choose {older} or {newer} to change its clips.", duration: 4s)
+  toasts.show(reason, duration: 4s)
   await sleep(4s)
 }

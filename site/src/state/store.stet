@@ -2,6 +2,7 @@
 import storage
 import extra/undo { History }
 import widgets/toasts
+import ../rules/arranging { delete_arrangement }
 import ../rules/notebook { Notebook }
 import ../rules/symbols { Row }
 import ../rules/transcript { Threshold }
@@ -114,6 +115,11 @@ pub fn remove_clip(position: Size) {
   begin_edition()
 }
 
+pub fn remove_arrangement(at: Size) {
+  next = delete_arrangement(@current, at)
+  change_word(word => word = next)
+}
+
 fn change_word(change: fn(edit Word), source: Text? = none) -> ignorable Bool {
   var next = copy @saved
   change(edit next.words[@saved.open])
@@ -126,7 +132,7 @@ pub fn change_rows(change: fn(edit List<Row>), source: Text? = none) {
   save(next, source: source)
 }
 
-// What was typed in a dialog can't simply be tried again, so these two catch up first.
+// What was typed in a dialog can't simply be tried again, so these three catch up first.
 pub fn add_word(word: Word) {
   catch_up()
   replace_all(Notebook { ..@saved, words: @saved.words + [word], open: @saved.words.size })
@@ -135,6 +141,12 @@ pub fn add_word(word: Word) {
 pub fn describe_word(word: Word, position: Size, title: Str, note: Str) {
   catch_up()
   replace_all(@saved.described(word, position, title, note))
+}
+
+pub fn replace_word(seen: Word, position: Size, next: Word) {
+  catch_up()
+  replaced = @saved.replacing(seen, position, next)
+  if position == @saved.open { save(replaced) } else { replace_all(replaced) }
 }
 
 pub fn remove_word() {

@@ -3,12 +3,6 @@
 .whereabouts { margin: 0 0.25rem; min-width: 0; color: var(--muted-foreground); font-size: 0.85rem; overflow-wrap: anywhere; }
 .percent { color: var(--foreground); white-space: nowrap; }
 
-/* The buttons are numbered like the slider's marks, where there's no room for long names. */
-.arrangements { display: flex; flex: 1 1 auto; flex-wrap: wrap; gap: 0.3rem; min-width: 0; counter-reset: arrangement; }
-.era { max-width: 100%; white-space: normal; overflow-wrap: anywhere; counter-increment: arrangement; }
-.era::before { content: counter(arrangement); font-size: 0.75rem; opacity: 0.8; }
-.era[aria-pressed="true"] { background: var(--primary-text); color: var(--card); }
-
 .slider { display: grid; grid-template-columns: minmax(0, 1fr); width: 100%; margin-top: 0.3rem; }
 .slider input { width: 100%; max-width: none; margin: 0; }
 

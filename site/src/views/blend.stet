@@ -5,23 +5,13 @@ import ../rules/changes { Change, changes_at }
 import ../rules/stages { Stage }
 import ../state/scene
 import ../state/store
+import ./arrangements { Arrangements }
 
 pub view BlendBar() {
   live is_playing = scene.play_change.running
 
   <div class="blend">
-    <div class="arrangements" role="group" aria-label="Arrangements">
-      for at, name in store.current.arrangements key at {
-        <button
-          class="era"
-          aria-label={name}
-          aria-pressed={scene.arrangement == at}
-          on.click={scene.blend_to(step_of(at))}
-        >
-          {name}
-        </button>
-      }
-    </div>
+    <Arrangements/>
     <Slider/>
     <button
       class="primary play"

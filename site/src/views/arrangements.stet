@@ -1,0 +1,107 @@
+// A button for each of the word's arrangements, and those that add, rename and delete one.
+import icons { Icon }
+import widgets/dialog { AlertDialog }
+import ../rules/arranging { add_arrangement, added_position, rename_arrangement }
+import ../rules/chain { step_of }
+import ../rules/names { Refusal, most_arrangements }
+import ../state/editor
+import ../state/scene
+import ../state/store
+
+type Naming = add(step: Size) | rename(at: Size)
+
+pub view Arrangements() {
+  var naming: Naming? = none
+
+  // The change stops playing, so that the page behind the dialog shows what's being named.
+  fn ask(next: Naming) {
+    scene.blend_to(scene.step)
+    @naming = next
+  }
+
+  fn start_adding() {
+    if store.current.arrangements.size < most_arrangements { return ask(:add(scene.step)) }
+    scene.explain(Refusal.too_many.reason)
+  }
+
+  <div class="bar">
+    <div class="arrangements" role="group" aria-label="Arrangements">
+      for at, name in store.current.arrangements key at {
+        <button
+          class="era"
+          aria-label={name}
+          aria-pressed={scene.arrangement == at}
+          on.click={scene.blend_to(step_of(at))}
+        >
+          {name}
+        </button>
+      }
+    </div>
+    <div class="row tools">
+      <button class="ghost small" on.click={start_adding()}>
+        <Icon name={icons.plus}/>"Add arrangement"
+      </button>
+      <button
+        class="ghost small"
+        aria-label="Rename arrangement"
+        on.click={
+          if scene.editable_arrangement(purpose: "rename it") is some(at) { ask(:rename(at)) }
+        }
+      >
+        "Rename"
+      </button>
+      <button class="ghost small" aria-label="Delete arrangement" on.click={delete()}>
+        "Delete"
+      </button>
+    </div>
+  </div>
+  if @naming is some(naming) { <NameDialog naming={naming} on.close={@naming = none}/> }
+}
+
+fn delete() {
+  at = scene.editable_arrangement(purpose: "delete it") else return
+  editor.cancel_drag()
+  store.remove_arrangement(at) catch refusal { scene.explain(refusal.reason) }
+}
+
+view NameDialog(naming: Naming, on.close) {
+  // These stay as they were when the dialog opened, whichever word another tab goes on to.
+  var word = store.current
+  var position = store.saved.open
+  var typed: Text = if naming is :rename(at) { store.current.arrangements[at] } else { "" }
+  var refused: Refusal? = none
+
+  live title = if naming is :add(_) { "Add an arrangement" } else { "Rename the arrangement" }
+
+  fn save() {
+    (next, named) = match naming {
+      :add(step) => (add_arrangement(@word, step, @typed), added_position(step))
+      :rename(at) => (rename_arrangement(@word, at, @typed), at)
+    }
+
+    store.replace_word(@word, @position, next)
+    scene.blend_to(step_of(named))
+    on.close()
+  }
+
+  <AlertDialog aria-label={@title} on.close={on.close()}>
+    <form on.submit={save() catch refusal { @refused = refusal }}>
+      <h2>{@title}</h2>
+      if naming is :add(_) {
+        <p class="hint">"It starts with the clips where they are now."</p>
+      }
+      <label>
+        "Name" <input autofocus autocomplete="off" value={edit @typed} on.input={@refused = none}/>
+      </label>
+      <p class="refusal danger" role="alert">
+        if @refused is some(refusal) { {refusal.reason} }
+      </p>
+      <footer>
+        <button type="button" on.click={on.close()}>"Cancel"</button>
+        <button class="primary">
+          if naming is :add(_) { "Add" } else { "Save" }
+        </button>
+      </footer>
+    </form>
+  </AlertDialog>
+}
