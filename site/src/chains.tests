@@ -1,6 +1,6 @@
 // How the whole page reads and edits a word that goes through several changes.
 import test_tabs { BrowserTab, css, open_tab, wait }
-import ./helpers { headline, history, label, sounds, times, whereabouts }
+import ./helpers { add_named, headline, history, label, rename_to, sounds, times, whereabouts }
 
 with test_tabs
 
@@ -158,4 +158,31 @@ test "cambra is offered as a fresh example" {
   for target in ["More", "Add a fresh example"] { tab.click(target) }
   tab.click(css("[role=menuitem]", text: "cambra"))
   expect headline(tab) == "[kamera] → [kamra] → [kambra]" and tab.count(css("[role=tab]")) == 10
+}
+
+test "six arrangements with the widest names fit the page, on a phone too" {
+  set_time_limit(120s)
+  tab = open_tab("/")
+  names = ["A", "B", "C", "D", "E", "F"].map(letter => "{"W".repeat(19)}{letter}")
+  for (era, name) in [("Older", names[0]), ("Newer", names[1])] {
+    tab.click(era)
+    rename_to(tab, name)
+  }
+
+  for name in names[2..] { add_named(tab, name) }
+  tab.click(css(nose))
+  for width in [320, 390, 1280] {
+    tab.resize(width, 800)
+    for part in ["html", ".blend", ".inspector", ".axis", ".panel:has(.stages)"] {
+      expect not tab.overflows_horizontally(css(part))
+    }
+
+    expect tab.bounding_box(css(".span:last-child .name")).width > 70.0
+
+    // The names beside the map keep clear of each other.
+    for at in 1..6 {
+      above = tab.bounding_box(css(".axis span:nth-child({at})"))
+      expect above.y + above.height <= tab.bounding_box(css(".axis span:nth-child({at + 1})")).y
+    }
+  }
 }

@@ -55,7 +55,7 @@ view Slider() {
               class.current={is_current(stage, change)}
               style.flex-grow={stage.last + 1 - stage.first}
             >
-              {stage.spelling}
+              <i>{stage.spelling}</i>
             </span>
           }
         </div>

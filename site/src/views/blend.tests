@@ -1,4 +1,4 @@
-import test_tabs { css, open_tab, wait }
+import test_tabs { BrowserTab, css, open_tab, wait }
 import ../helpers { label, lengths, move_nose, sounds, stages }
 
 with test_tabs
@@ -120,4 +120,33 @@ test "every stage shows without scrolling the list, however many there are" {
       }
     }
   }
+}
+
+// The labels that show over the slider, none of which may be cut.
+fn band_labels(tab: BrowserTab) -> List<Text> {
+  var shown = List<Text>()
+  for at, spelling in tab.texts(css(".band i")) {
+    stage = ".band span:nth-child({at + 1})"
+    (room, box) = (tab.bounding_box(css(stage)), tab.bounding_box(css("{stage} i")))
+    if box.y >= room.y + room.height { continue }
+    expect box.y == room.y and room.x <= box.x and box.x + box.width <= room.x + room.width
+    shown.push(spelling)
+  }
+
+  shown
+}
+
+test "a stage's label over the slider is shown whole, or left out" {
+  tab = open_tab("/")
+  tab.click("bon")
+  expect band_labels(tab) == ["bon", "boõn", "boõ", "bõ"]
+  tab.click("thunder")
+  tab.type("Shortest sound", "45")
+  expect band_labels(tab) == ["θunre"]
+  tab.type("Shortest sound", "30")
+  move_nose(tab, 0, 50)
+  tab.resize(390, 800)
+  expect band_labels(tab).size < tab.count(css(".band i"))
+  tab.click("bon")
+  expect band_labels(tab).has("boõn")
 }

@@ -17,3 +17,8 @@
 .span input { width: 3.4rem; text-align: end; }
 .span button { padding-inline: 0; }
 .name { line-height: 1.15; overflow-wrap: anywhere; }
+
+@media (max-width: 24rem) {
+  .span { grid-template-columns: auto auto auto 7.25rem; justify-content: start; }
+  .name { grid-column: 1 / -1; }
+}
