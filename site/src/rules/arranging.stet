@@ -1,7 +1,8 @@
 // Adds, renames and deletes a word's arrangements.
+import unicode
 import ./arrangement { Tick, ticks_per_ms }
 import ./chain { Place, last_step }
-import ./names { Refusal, fewest_arrangements, most_arrangements, name_from }
+import ./names { Refusal, fewest_arrangements, most_arrangements, name_from, tidy }
 import ./word { Clip, Ms, Span, Word }
 
 // The position of an arrangement that's added at this step: just after the last one that's reached.
@@ -10,6 +11,21 @@ pub fn added_position(step: Size) -> Size { step / 100 + 1 }
 // The new arrangement has the clips where they are at `step`.
 pub fn add_arrangement(word: Word, step: Size, typed: Str) -> Word {
   require step <= last_step(word)
+  claim succeeds
+    == (word.arrangements.size < 6
+      and is_good_length(typed)
+      and not word.arrangements.has(tidy(typed)))
+
+  spec added = step / 100 + 1
+  claim if succeeds {
+    is_left_by(word, result, added) and result.arrangements[added] == tidy(typed)
+  }
+
+  claim if succeeds {
+    every position, clip in word.clips {
+      is_pinned(result.clips[position].spans[added], clip, step)
+    }
+  }
 
   if word.arrangements.size == most_arrangements { fail Refusal.too_many }
   name = name_from(typed)
@@ -24,6 +40,18 @@ pub fn add_arrangement(word: Word, step: Size, typed: Str) -> Word {
 
 pub fn rename_arrangement(word: Word, at: Size, typed: Str) -> Word {
   require at < word.arrangements.size
+  claim succeeds
+    == (is_good_length(typed)
+      and every other, name in word.arrangements { other == at or name != tidy(typed) })
+  claim if succeeds {
+    result.title == word.title
+      and result.note == word.note
+      and result.clips == word.clips
+      and result.arrangements.size == word.arrangements.size
+      and every other, name in word.arrangements {
+        result.arrangements[other] == if other == at { tidy(typed) } else { name }
+      }
+  }
 
   name = name_from(typed)
   others = without(word.arrangements, at)
@@ -33,11 +61,43 @@ pub fn rename_arrangement(word: Word, at: Size, typed: Str) -> Word {
 
 pub fn delete_arrangement(word: Word, at: Size) -> Word {
   require at < word.arrangements.size
+  claim never panics
+  claim succeeds == (word.arrangements.size > 2)
+  claim if succeeds { is_left_by(result, word, at) }
 
   if word.arrangements.size == fewest_arrangements { fail Refusal.too_few }
   clips = word.clips.map(clip => Clip { ..clip, spans: without(clip.spans, at) })
   Word { ..word, arrangements: without(word.arrangements, at), clips }
 }
+
+spec fn is_good_length(typed: Str) -> Bool { 1 <= unicode.grapheme_count(tidy(typed)) <= 20 }
+
+// Whether `rest` is all of `whole`, in order and unaltered, but for one arrangement.
+spec fn is_left_by(rest: Word, whole: Word, gone: Int) -> Bool {
+  rest.title == whole.title
+    and rest.note == whole.note
+    and rest.arrangements.size + 1 == whole.arrangements.size
+    and rest.clips.size == whole.clips.size
+    and every at, name in rest.arrangements {
+      name == whole.arrangements[if at < gone { at } else { at + 1 }]
+    }
+    and every position, clip in rest.clips {
+      clip.gesture == whole.clips[position].gesture and every at, span in clip.spans {
+        span == whole.clips[position].spans[if at < gone { at } else { at + 1 }]
+      }
+    }
+}
+
+// Whether a span is the clip's at this step: a copy at an arrangement, and else the rounded blend.
+spec fn is_pinned(span: Span, clip: Clip, step: Size) -> Bool {
+  (older, percent) = (clip.spans[step / 100], step % 100)
+  if percent == 0 { return span == older }
+  newer = clip.spans[step / 100 + 1]
+  is_rounded(span.start, older.start * 100 + (newer.start - older.start) * percent)
+    and is_rounded(span.end, older.end * 100 + (newer.end - older.end) * percent)
+}
+
+spec fn is_rounded(ms: Int, hundredths: Int) -> Bool { -50 <= hundredths - ms * 100 < 50 }
 
 fn span_at(clip: Clip, place: Place) -> Span {
   placed = clip.slide(place.change).placed(place.percent)

@@ -76,6 +76,17 @@ pub fn Notebook.described(self, word: Word, position: Size, title: Str, note: St
 // Puts `next` in the place of `seen`, from which it was made, and opens it. If another tab has
 // moved or edited that word since, this would erase its work or change some other word.
 pub fn Notebook.replacing(self, seen: Word, position: Size, next: Word) -> Notebook {
+  claim succeeds == (@words.get(position) == seen)
+  claim if succeeds {
+    result.open == position
+      and result.rows == @rows
+      and result.threshold == @threshold
+      and result.words.size == @words.size
+      and every at, word in @words {
+        result.words[at] == if at == position { next } else { word }
+      }
+  }
+
   if @words.get(position) != seen { fail Refusal.word_changed }
   var words = copy @words
   words[position] = next

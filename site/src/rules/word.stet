@@ -50,22 +50,43 @@ pub data Clip { gesture: Gesture, spans: List<Span> }
 // A new clip is centered on `time`, in one of a word's `count` arrangements. The later ones inherit
 // it, and it grows out of nothing from the earlier ones.
 pub fn Clip.new(gesture: Gesture, time: Ms, arrangement: Size, count: Size) -> Clip {
+  require arrangement < count
+  claim result.gesture == gesture and result.spans.size == count
+
+  spec added = result.spans[arrangement]
+  claim added.length() == 100 and added.start <= time <= added.end
+  claim every at, span in result.spans {
+    if at < arrangement {
+      span.start == span.end and 2 * span.start == added.start + added.end
+    } else {
+      span == added
+    }
+  }
+
   span = Span { start: 0, end: 100 }.moved(:whole, time - time % step_ms - 50)
   middle = Span { start: span.start + 50, end: span.start + 50 }
   Clip { gesture, spans: List.filled_by(count, at => if at < arrangement { middle } else { span }) }
 }
 
-pub fn Clip.with_span(take self, arrangement: Size, span: Span) -> Clip {
+pub fn Clip.with_span(self, arrangement: Size, span: Span) -> Clip {
   require arrangement < @spans.size
+  claim result.gesture == @gesture and result.spans.size == @spans.size
+  claim every at, was in @spans {
+    result.spans[at] == if at == arrangement { span } else { was }
+  }
 
-  @spans[arrangement] = span
-  self
+  var spans = copy @spans
+  spans[arrangement] = span
+  Clip { ..self, spans }
 }
 
 // The last arrangement that inherits a move from this one, which is itself if none does. So laying
 // out a word doesn't make a sound change by accident.
 pub fn Clip.last_heir(self, arrangement: Size) -> Size {
   require arrangement < @spans.size
+  claim arrangement <= result < @spans.size
+  claim every at in arrangement..=result { @spans[at] == @spans[arrangement] }
+  claim @spans.get(result + 1) != @spans[arrangement]
 
   var last = arrangement
   while last + 1 < @spans.size and @spans[last + 1] == @spans[arrangement] { last += 1 }
@@ -76,6 +97,21 @@ pub fn Clip.last_heir(self, arrangement: Size) -> Size {
 // move, `last` is the last heir that it had when that began.
 pub fn Clip.moved(self, arrangement: Size, grip: Grip, distance: Int, last: Size? = none) -> Clip {
   require arrangement < @spans.size
+  require last is none or (last is some(given) and given >= arrangement)
+  claim result.gesture == @gesture and result.spans.size == @spans.size
+  claim result.spans[arrangement] == @spans[arrangement].moved(grip, distance)
+
+  // History that comes before the move is never altered.
+  claim every at in 0..arrangement { result.spans[at] == @spans[at] }
+
+  // A later arrangement follows just if the clip had the same times all the way there.
+  claim every at in arrangement..@spans.size {
+    if at <= (last else at) and every on in arrangement..=at { @spans[on] == @spans[arrangement] } {
+      result.spans[at] == result.spans[arrangement]
+    } else {
+      result.spans[at] == @spans[at]
+    }
+  }
 
   span = @spans[arrangement].moved(grip, distance)
   reach = min(@last_heir(arrangement), last else @spans.size)
@@ -159,9 +195,16 @@ pub data Word { title: Text, note: Text, arrangements: Names, clips: List<Clip> 
 
 pub Word is Json {
   version = 2
-  fn upgrade(take old: WordV1) -> Word {
-    clips = old.clips.map(clip => Clip { gesture: clip.gesture, spans: [clip.older, clip.newer] })
-    Word { title: old.title, note: old.note, arrangements: first_names, clips }
+  fn upgrade(take saved: WordV1) -> Word {
+    claim result.title == saved.title and result.note == saved.note
+    claim result.arrangements == ["Older", "Newer"] and result.clips.size == saved.clips.size
+    claim every at, clip in saved.clips {
+      result.clips[at].gesture == clip.gesture
+        and result.clips[at].spans == [clip.older, clip.newer]
+    }
+
+    clips = saved.clips.map(clip => Clip { gesture: clip.gesture, spans: [clip.older, clip.newer] })
+    Word { title: saved.title, note: saved.note, arrangements: first_names, clips }
   }
 }
 
@@ -173,6 +216,12 @@ pub WordV1 is Json
 // The word's clips, as they move in one of its changes.
 pub fn Word.slides(self, change: Size) -> List<Slide> {
   require change + 1 < @arrangements.size
+  claim result.size == @clips.size
+  claim every at, clip in @clips {
+    result[at].gesture == clip.gesture
+      and result[at].older == clip.spans[change]
+      and result[at].newer == clip.spans[change + 1]
+  }
 
   @clips.map(clip => clip.slide(change))
 }
