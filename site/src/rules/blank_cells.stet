@@ -44,6 +44,7 @@ pub proof fn held_blank_cell_is_shown(
   prove every time in start..end {
     reading_at(arrangement, rows, time) == reading_at(arrangement, rows, start)
   } by {
+    // Any two poses in one blank cell read alike.
     blank_cell_is_one_sound(rows, cell, pose_at(arrangement, start), pose_at(arrangement, time))
   }
 

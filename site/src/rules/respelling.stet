@@ -124,6 +124,8 @@ pub proof fn same_clips_are_hidden(
   } by {
     covered_alike(arrangement[clip], arrangement, rows, other_rows)
     hidden_by_parts(arrangement, rows, threshold, clip)
+
+    // The other table's answer comes from the same parts.
     hidden_by_parts(arrangement, other_rows, threshold, clip)
   }
 }
