@@ -1,6 +1,6 @@
 import json
 import test_tabs { css, open_blank_tab, open_tab }
-import ./helpers { lengths, sounds, stages }
+import ./helpers { headline, lengths, sounds, stages }
 import ./rules/gestures { Gesture }
 import ./rules/notebook { Notebook }
 import ./rules/word { Clip, Ms, Span }
@@ -114,6 +114,9 @@ test "a notebook from before there were chains opens whole, and stays so once it
 
     expect word.clips == clips
   }
+
+  for target in ["More", "Add a fresh example", "cambra"] { tab.click(target) }
+  expect headline(tab) == "[kamera] → [kamra] → [kambra]"
 }
 
 test "no run of random steps breaks the page" {

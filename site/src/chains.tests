@@ -186,3 +186,23 @@ test "six arrangements with the widest names fit the page, on a phone too" {
     }
   }
 }
+
+test "a saved chain that breaks the rules gets the notice of unreadable work" {
+  tab = open_cambra()
+  saved = tab.stored(:local, "notebook") else panic("nothing was saved")
+  for names in [`"Latin","Catalan"`, `"Latin","Latin","Catalan"`, `"Latin","","Catalan"`] {
+    tab.store(:local, "notebook", saved.replace(`"Latin","Early Romance","Catalan"`, names))
+    tab.reload()
+    expect tab.count(css(".unread-work")) == 1 and headline(tab) == "[θunre] → [θundre]"
+  }
+}
+
+test "no run of random steps breaks the page, from the end of the longest chain" {
+  set_time_limit(120s)
+  tab = open_cambra()
+  tab.click("Catalan")
+  for name in ["Fourth", "Fifth", "Sixth"] { add_named(tab, name) }
+  tab.click(css(nose))
+  tab.run_random_steps(40)
+  expect tab.count(css(".stage")) > 0
+}
