@@ -23,6 +23,7 @@ It's a web page with no server, written in Stet, whose pages are experimental. S
 - **Scrub** along the ruler or the sounds to watch the mouth.
 - **Blend** through the chain to find the stages at which sounds appear, merge or are hidden. Each
   two neighboring arrangements make a *change*, which runs from 0% to 100% and has its own stages.
+  The arrows beside Play go 1% at a time, and the slider's marks are numbered like the buttons.
   Dashed outlines are a clip's places at the two ends of the change in view.
 - **Edit the table** of symbols. The highest row that fits the mouth is the one that's used.
 
@@ -90,8 +91,25 @@ These are proved, for every word, table and threshold, in site/src/rules.
   That a sound is in only one region, which isn't needlessly broken, is only tested.
 - **Working out the steps and the changes never panics or hangs** (stages.stet, changes.stet).
 
+**The chain**
+
+- **Each change has exactly the stages of a word with just its two arrangements,** and begins with
+  the sounds that the one before ended on. Every percentage of every change is a step of the chain,
+  with that blend's sounds (chain.stet).
+- **Adding, renaming or deleting an arrangement alters no other.** An added one is a copy, or the
+  blend rounded with halves up. Each is refused just when there would be over six or under two, or
+  the name is blank, too long or taken (arranging.stet). How a name is trimmed, and which reason a
+  refusal gives, are only tested.
+- **Moving a clip never alters an earlier arrangement,** and takes along just the later ones before
+  the first where its times differ. Setting its times changes one arrangement, and a new clip has no
+  length in the earlier ones (word.stet). That a run of keys remembers how it began is only tested.
+
 **The notebook**
 
+- **A word that was saved before there were chains keeps its title, its note and its clips' times,**
+  as Older and Newer (word.stet). Reading it from the browser is only tested.
+- **An added or renamed arrangement only goes into the word that the writer saw,** and no other
+  word is changed (notebook.stet).
 - **A new title and note are always put in the notebook,** and only replace the title and note that
   the writer saw. No word or clip is lost, whatever another tab has done meanwhile (notebook.stet).
 - **A saved threshold under 10 ms is used as 10,** and any other as it is (notebook.stet).
@@ -103,7 +121,8 @@ These are proved, for every word, table and threshold, in site/src/rules.
 The proofs stop at those functions' answers. That the page gives them the right word, table and
 threshold is only tested, as is all that it draws, edits, undoes and saves. So are the standard
 table, the examples, and drafting clips from typed symbols. The ranges of times and of the threshold
-are checked at run time, when one is typed or a saved notebook is read.
+are checked at run time, when one is typed or a saved notebook is read. So are a saved word's names,
+and that each of its clips has times in every arrangement.
 
 ## Choices that the brief left open
 
@@ -138,7 +157,7 @@ are checked at run time, when one is typed or a saved notebook is read.
   So a sound that had only just reached the threshold there may fall short of it.
 - You keep your place in the chain when you open another word, or delete an arrangement. If the
   chain is too short for that, you're at its end.
-- If another tab changes a word while you're naming one of its arrangements, the name is refused.
+- If another tab edits or moves a word while you're naming one of its arrangements, that's refused.
 - A stage's label over the slider is left out if it doesn't fit whole.
 - A word that was saved before there were chains opens with Older and Newer. After the next save, a
   copy of the page from before then can't read the notebook, and treats it as unreadable work.
@@ -160,4 +179,6 @@ It uses the look, icons, tabs, menus, dialog, toasts, shortcuts, extra/data_tabl
 extra/sortable's `dragging`. It leaves out `Sortable`, which doesn't suit a table's rows, and
 data_table's grid, since cells here take effect as they're typed. It also leaves out range_slider,
 which can't slide a whole range, and panes and zoomable, since the timeline always fits.
+The arrangements' buttons aren't tabs, since none is chosen partway through a blend. A clip's times
+are a form and not a data table, since they too are typed in place and are never sorted.
 The notice of unreadable work is the look's alert and not a toast, since it has to outlast a reload.
