@@ -116,7 +116,7 @@ test "a notebook from before there were chains opens whole, and stays so once it
   }
 
   for target in ["More", "Add a fresh example", "cambra"] { tab.click(target) }
-  expect headline(tab) == "[kamera] → [kamra] → [kambra]"
+  expect headline(tab) == "[kamera] → [kamra] → [kamBra]"
 }
 
 test "no run of random steps breaks the page" {
