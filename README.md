@@ -25,6 +25,9 @@ It's a web page with no server, written in Stet, whose pages are experimental. S
   two neighboring arrangements make a *change*, which runs from 0% to 100% and has its own stages.
   The arrows beside Play go 1% at a time, and the slider's marks are numbered like the buttons.
   Dashed outlines are a clip's places at the two ends of the change in view.
+- **Correct a symbol** by double-clicking its sound, or with the button by the mouth for the sound at
+  the playhead. Enter accepts, and Escape cancels. This rewrites the table's cells that the sound is
+  read from, so no clip moves, and any other sound from those cells follows, in every word.
 - **Edit the table** of symbols. The highest row that fits the mouth is the one that's used.
 
 Your work is saved in the browser, and edits can be undone. All of a browser's tabs share it, and an
@@ -154,10 +157,22 @@ and that each of its clips has times in every arrangement.
 - An arrangement between two changes is one step of the slider, which reads as 100% of the change
   that led to it. Both stages that meet there are marked.
 - An arrangement that's added partway through a blend is rounded to whole milliseconds, halves up.
-  So a sound that had only just reached the threshold there may fall short of it.
+  If that would change its spelling, it's taken from the nearest step of the same stage where it
+  doesn't, the later one on a tie. **A stage may have no such step,** as when a sound only just
+  reaches the threshold all through it. Then the step that you chose is rounded, and the spelling
+  changes.
 - You keep your place in the chain when you open another word, or delete an arrangement. If the
   chain is too short for that, you're at its end.
 - If another tab edits or moves a word while you're naming one of its arrangements, that's refused.
+- A corrected symbol is trimmed and has 1 to 8 characters, counted as a name's are. It's otherwise
+  kept as you typed it.
+- A correction covers the sound's whole region of the map, so it also rewrites a cell that the sound
+  only uses at another step. Other cells that have the same symbol keep it. A sound that's given its
+  neighbor's symbol joins that neighbor, as it would if you edited the table.
+- The sound at the playhead is the one that the strip shows there. So a brief interruption counts as
+  the sound around it, and a brief stretch between two sounds has nothing to correct.
+- Opening a correction's field pauses the change. The field closes, with nothing saved, if you press
+  outside it, or if its word, its step or its sound stops being the one in view.
 - A stage's label over the slider is left out if it doesn't fit whole.
 - A word that was saved before there were chains opens with Older and Newer. After the next save, a
   copy of the page from before then can't read the notebook, and treats it as unreadable work.
