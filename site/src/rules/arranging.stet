@@ -1,15 +1,25 @@
 // Adds, renames and deletes a word's arrangements.
 import unicode
-import ./arrangement { Tick, ticks_per_ms }
+import ./arrangement { Placed, Tick, ticks_per_ms }
 import ./chain { Place, last_step }
 import ./names { Refusal, fewest_arrangements, most_arrangements, name_from, tidy }
-import ./word { Clip, Ms, Span, Word }
+import ./stages { Stage, find_stages, follow_blend }
+import ./symbols { Row }
+import ./transcript { Threshold, spell, transcribe }
+import ./word { Clip, Ms, Percent, Slide, Span, Word, blend }
 
 // The position of an arrangement that's added at this step: just after the last one that's reached.
 pub fn added_position(step: Size) -> Size { step / 100 + 1 }
 
-// The new arrangement has the clips where they are at `step`.
-pub fn add_arrangement(word: Word, step: Size, typed: Str) -> Word {
+// The new arrangement has the clips where they are at `step`, or at the nearest step of its stage
+// whose spelling outlasts the rounding.
+pub fn add_arrangement(
+  word: Word,
+  step: Size,
+  typed: Str,
+  rows: [Row],
+  threshold: Threshold,
+) -> Word {
   require step <= last_step(word)
   claim succeeds
     == (word.arrangements.size < 6
@@ -21,9 +31,12 @@ pub fn add_arrangement(word: Word, step: Size, typed: Str) -> Word {
     is_left_by(word, result, added) and result.arrangements[added] == tidy(typed)
   }
 
+  spec change = Place.of(step).change
+  spec chosen = Place.of(step).percent
+  spec pinned = change * 100 + percent_to_pin(word.slides(change), chosen, rows, threshold)
   claim if succeeds {
     every position, clip in word.clips {
-      is_pinned(result.clips[position].spans[added], clip, step)
+      is_pinned(result.clips[position].spans[added], clip, pinned)
     }
   }
 
@@ -31,8 +44,10 @@ pub fn add_arrangement(word: Word, step: Size, typed: Str) -> Word {
   name = name_from(typed)
   if word.arrangements.has(name) { fail Refusal.taken }
   at = added_position(step)
+  place = Place.of(step)
+  percent = percent_to_pin(word.slides(place.change), place.percent, rows, threshold)
   clips = word.clips.map(clip => {
-    Clip { ..clip, spans: inserted(clip.spans, at, span_at(clip, Place.of(step))) }
+    Clip { ..clip, spans: inserted(clip.spans, at, span_at(clip.slide(place.change), percent)) }
   })
 
   Word { ..word, arrangements: inserted(word.arrangements, at, name), clips }
@@ -99,8 +114,39 @@ spec fn is_pinned(span: Span, clip: Clip, step: Size) -> Bool {
 
 spec fn is_rounded(ms: Int, hundredths: Int) -> Bool { -50 <= hundredths - ms * 100 < 50 }
 
-fn span_at(clip: Clip, place: Place) -> Span {
-  placed = clip.slide(place.change).placed(place.percent)
+// The step of `chosen`'s stage that's nearest to it, of those that keep their spelling when they're
+// rounded. The later one wins a tie. If there's none, it's `chosen` itself.
+fn percent_to_pin(clips: [Slide], chosen: Percent, rows: [Row], threshold: Threshold) -> Percent {
+  stage = find_stages(follow_blend(clips, rows, threshold)).first_where(it => it.has(chosen))
+    else panic("every step is in a stage")
+
+  for distance in 0..=100 {
+    (later, earlier) = (chosen + distance, chosen - distance)
+    if stage.has(later) and is_kept(stage, clips, later, rows, threshold) { return later }
+    if stage.has(earlier) and is_kept(stage, clips, earlier, rows, threshold) { return earlier }
+  }
+
+  chosen
+}
+
+// Whether the blend has the stage's spelling at this percentage, once it's rounded.
+fn is_kept(
+  stage: Stage,
+  clips: [Slide],
+  percent: Percent,
+  rows: [Row],
+  threshold: Threshold,
+) -> Bool {
+  rounded = clips.map(clip => {
+    span = span_at(clip, percent)
+    Placed { gesture: clip.gesture, start: span.start * ticks_per_ms, end: span.end * ticks_per_ms }
+  })
+
+  spell(transcribe(rounded, rows, threshold)) == stage.spelling
+}
+
+fn span_at(clip: Slide, percent: Percent) -> Span {
+  placed = clip.placed(percent)
   Span { start: nearest_ms(placed.start), end: nearest_ms(placed.end) }
 }
 

@@ -3,6 +3,7 @@ import storage
 import extra/undo { History }
 import widgets/toasts
 import ../rules/arranging { delete_arrangement }
+import ../rules/names { Refusal }
 import ../rules/notebook { Notebook }
 import ../rules/symbols { Row }
 import ../rules/transcript { Threshold }
@@ -143,9 +144,10 @@ pub fn describe_word(word: Word, position: Size, title: Str, note: Str) {
   replace_all(@saved.described(word, position, title, note))
 }
 
-pub fn replace_word(seen: Word, position: Size, next: Word) {
+// The next word is made after catching up, since it may depend on the table and the threshold.
+pub fn replace_word(seen: Word, position: Size, make_next: fn() -> Word fails Refusal) {
   catch_up()
-  replaced = @saved.replacing(seen, position, next)
+  replaced = @saved.replacing(seen, position, make_next())
   if position == @saved.open { save(replaced) } else { replace_all(replaced) }
 }
 

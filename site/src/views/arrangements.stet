@@ -74,12 +74,16 @@ view NameDialog(naming: Naming, on.close) {
   live title = if naming is :add(_) { "Add an arrangement" } else { "Rename the arrangement" }
 
   fn save() {
-    (next, named) = match naming {
-      :add(step) => (add_arrangement(@word, step, @typed), added_position(step))
-      :rename(at) => (rename_arrangement(@word, at, @typed), at)
+    store.replace_word(@word, @position, () => match naming {
+      :add(step) => add_arrangement(@word, step, @typed, store.rows, store.threshold)
+      :rename(at) => rename_arrangement(@word, at, @typed)
+    })
+
+    named = match naming {
+      :add(step) => added_position(step)
+      :rename(at) => at
     }
 
-    store.replace_word(@word, @position, next)
     scene.blend_to(step_of(named))
     on.close()
   }
@@ -88,7 +92,9 @@ view NameDialog(naming: Naming, on.close) {
     <form on.submit={save() catch refusal { @refused = refusal }}>
       <h2>{@title}</h2>
       if naming is :add(_) {
-        <p class="hint">"It starts with the clips where they are now."</p>
+        <p class="hint">
+          "It starts with the clips where they are now, or close by if rounding them would change the spelling."
+        </p>
       }
       <label>
         "Name" <input autofocus autocomplete="off" value={edit @typed} on.input={@refused = none}/>

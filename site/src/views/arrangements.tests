@@ -40,6 +40,39 @@ test "a step of a blend is pinned down as an arrangement, which is then shown" {
   expect arrangements(tab) == "Older, Newer" and tab.is_disabled("Undo")
 }
 
+test "an arrangement that's added at a stage's first step has that stage's spelling" {
+  tab = open_at("otto", "Older")
+  tab.click(css(".track-tip .clip"))
+  tab.click(css(".stage", showing: "[otːo]"))
+  expect whereabouts(tab) == "Older → Newer 73%"
+  add_named(tab, "Middle")
+  expect times(tab) == "330–450 249–450 220–450" and headline(tab) == "[okto] → [otːo] → [otːo]"
+}
+
+test "each side of a stage's edge keeps its own spelling" {
+  tab = open_at("impar", "Older")
+  for (step, lips, spelling) in [("73", "199–380", "impar"), ("72", "201–380", "inmpar")] {
+    tab.click(css(".track-lips .clip"))
+    tab.type("Blend", step)
+    add_named(tab, "Middle")
+    expect times(tab) == "280–380 {lips} 170–380"
+    expect headline(tab) == "[inpar] → [{spelling}] → [impar]"
+    tab.click("Undo")
+  }
+}
+
+test "the rounding goes by a threshold that another tab has set, even if this one slept through it" {
+  tab = open_at("otto", "Older")
+  tab.click(css(".track-tip .clip"))
+  tab.type("Blend", "64")
+  saved = tab.stored(:local, "notebook") else panic("nothing was saved")
+  tab.store(:local, "notebook", saved.replace(`"threshold":30`, `"threshold":40`), is_heard: false)
+
+  // The k lasts 39.6 ms at 64%, which would be rounded to 40.
+  add_named(tab, "Middle")
+  expect headline(tab) == "[okto] → [oto] → [otːo]"
+}
+
 test "a later arrangement makes a change of its own, and outlasts a reload" {
   tab = open_at("vida", "Newer")
   before = history(tab).join(" ")
