@@ -3,8 +3,10 @@ import storage
 import extra/undo { History }
 import widgets/toasts
 import ../rules/arranging { delete_arrangement }
+import ../rules/correcting { correct }
 import ../rules/names { Refusal }
 import ../rules/notebook { Notebook }
+import ../rules/stretches { Stretch }
 import ../rules/symbols { Row }
 import ../rules/transcript { Threshold }
 import ../rules/word { Clip, Word }
@@ -131,6 +133,11 @@ pub fn change_rows(change: fn(edit List<Row>), source: Text? = none) {
   var next = copy @saved
   change(edit next.rows)
   save(next, source: source)
+}
+
+// Returns false if the correction wasn't saved.
+pub fn correct_sound(step: Size, sound: Stretch, typed: Str) -> Bool {
+  save(correct(@saved, step, sound, typed))
 }
 
 // What was typed in a dialog can't simply be tried again, so these three catch up first.

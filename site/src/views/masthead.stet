@@ -1,6 +1,7 @@
 // The page's title, its commands and their keys.
 import icons { Icon }
 import widgets/shortcuts { Command }
+import ../state/correction
 import ../state/editor
 import ../state/store
 
@@ -14,7 +15,11 @@ const commands: List<Command<Action>> = [
 var listener = shortcuts.Listener()
 
 pub fn run_shortcut(event: KeyEvent) {
-  if event.key == "Escape" { editor.cancel_drag() }
+  if event.key == "Escape" {
+    editor.cancel_drag()
+    correction.finish()
+  }
+
   match @listener.press(event, commands) else return {
     :undo => store.step_back()
     :redo => store.step_forward()

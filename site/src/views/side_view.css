@@ -36,3 +36,6 @@ text { fill: var(--foreground); font-size: 13px; font-style: italic; opacity: 0.
 
 .naming { display: flex; flex-direction: row; align-items: center; gap: 0.4rem; margin-top: 0.3rem; }
 .naming input { width: 3.5rem; text-align: center; }
+
+/* The button's room is kept in silence, so that scrubbing doesn't shift the page. */
+.correct { min-height: 2.25rem; }

@@ -1,8 +1,11 @@
 // The side view of the mouth at the playhead, and what it's saying.
+import icons { Icon }
 import ../mouth/outlines
 import ../mouth/shape { shape_at }
+import ../rules/correcting { sound_at }
 import ../rules/gestures { Pose, Track }
 import ../rules/symbols { look_up, name_pose }
+import ../state/correction
 import ../state/scene
 import ../state/store
 import ./scale { whole_ms }
@@ -80,6 +83,24 @@ pub view Readout() {
         <NamingForm key={@made.join(" ")}/>
       }
     </div>
+  </div>
+  <CorrectButton/>
+}
+
+view CorrectButton() {
+  <div class="correct">
+    if sound_at(scene.sounds, scene.tick) is some(sound) {
+      <button
+        id="correct"
+        class="small"
+        on.click={
+          correction.begin(sound, "correct")
+          Window.scroll_into_view("sounds")
+        }
+      >
+        <Icon name={icons.pencil}/>"Correct the symbol"
+      </button>
+    }
   </div>
 }
 

@@ -8,7 +8,7 @@
   touch-action: pan-y;
 }
 
-.sound, .brief { position: absolute; bottom: 0; height: 100%; pointer-events: none; }
+.sound, .brief { position: absolute; bottom: 0; height: 100%; }
 
 .sound {
   display: grid;
@@ -20,4 +20,4 @@
 .sound b { z-index: 1; font-size: clamp(1.1rem, 3vw, 1.75rem); font-weight: 400; line-height: 1.2; }
 .sound small { z-index: 1; color: inherit; font-size: 0.68rem; opacity: 0.8; }
 
-.brief { background: repeating-linear-gradient(135deg, var(--muted-foreground) 0 1px, transparent 1px 5px); opacity: 0.5; }
+.brief { pointer-events: none; background: repeating-linear-gradient(135deg, var(--muted-foreground) 0 1px, transparent 1px 5px); opacity: 0.5; }

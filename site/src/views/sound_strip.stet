@@ -1,19 +1,24 @@
 // The sounds that the gestures make, laid out under them.
-import ../rules/arrangement { pose_at }
+import ../rules/arrangement { pose_at, ticks_per_ms }
+import ../rules/correcting { sound_at }
 import ../rules/stretches { Stretch }
 import ../rules/symbols { Airflow }
 import ../rules/transcript { spell_sound }
+import ../state/correction
 import ../state/scene
 import ../state/store
+import ./correction_field { CorrectionField }
 import ./scale { across, main_track, time_under, whole_ms }
 import ./scrubber { Scrubber }
 
 pub view SoundStrip() {
   <Scrubber
+    id="sounds"
     class="strip"
     role="group"
     aria-label="Sounds"
     on.scrub={scene.scrub_to(time_under(value))}
+    on.dblclick={correct_under(event)}
   >
     for at, sound in scene.sounds key at {
       if sound.reading is not :silence { <Sound sound={sound}/> }
@@ -26,6 +31,13 @@ pub view SoundStrip() {
       ></div>
     }
   </Scrubber>
+  if correction.sound is some(sound) { <CorrectionField key={sound.start} sound={sound}/> }
+}
+
+// The strip holds on to the pointer, so it hears the double-click in place of the sound.
+fn correct_under(event: PointerEvent) {
+  sound = sound_at(scene.sounds, time_under(event) * ticks_per_ms) else return
+  correction.begin(sound, "timeline")
 }
 
 view Sound(sound: Stretch) {
@@ -34,6 +46,7 @@ view Sound(sound: Stretch) {
   <div
     class="sound track-{main_track(@pose, store.rows).name} airflow-{Airflow.of(@pose).name}"
     class.unknown={sound.reading is :unknown(_)}
+    class.correcting={correction.sound == sound}
     style.left="{across(sound.start)}%"
     style.width="{across(sound.length())}%"
   >

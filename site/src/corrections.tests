@@ -1,0 +1,110 @@
+// How the whole page corrects a sound's symbol.
+import test_tabs { BrowserTab, css, open_tab }
+import ./helpers { headline, history, lengths, move_nose, sounds, stages, times, whereabouts }
+
+with test_tabs
+
+const button = "Correct the symbol"
+
+fn open_at(word: Str, arrangement: Str) -> BrowserTab {
+  tab = open_tab("/")
+  tab.click(word)
+  tab.click(arrangement)
+  tab
+}
+
+fn open_field(tab: BrowserTab, shown: Str) { tab.double_click(css(".sound b", text: shown)) }
+
+fn enter(tab: BrowserTab, typed: Str) {
+  tab.type("Symbol", typed)
+  tab.press("enter")
+}
+
+fn has_field(tab: BrowserTab) -> Bool { tab.count(css("#correction input")) == 1 }
+
+test "a corrected vowel reads as it was typed everywhere, and is one edit that's saved" {
+  tab = open_at("bon", "Newer")
+  open_field(tab, "õ")
+  expect tab.value("Symbol") == "õ" and tab.is_focused("Symbol")
+  enter(tab, " ɔ̃ ")
+  expect sounds(tab) == "b ɔ̃" and lengths(tab) == "100 190" and not has_field(tab)
+  expect headline(tab) == "[bon] → [bɔ̃]" and tab.texts(css(".map b")) == ["b", "o", "n", "ɔ̃"]
+  expect stages(tab) == ["[bon] 0–11%", "[boɔ̃n] 12–62%", "[boɔ̃] 63–70%", "[bɔ̃] 71–100%"]
+  expect history(tab).join(" ").contains("12–62% [ɔ̃] appears")
+  tab.click("Undo")
+  expect headline(tab) == "[bon] → [bõ]" and tab.is_disabled("Undo")
+  tab.click("Redo")
+  tab.reload()
+  expect headline(tab) == "[bon] → [bɔ̃]"
+}
+
+test "a long sound is corrected by the keyboard alone, and still gets its length mark" {
+  tab = open_at("otto", "Newer")
+  tab.type("Playhead", "400")
+  tab.press_in(button, "enter")
+  expect tab.value("Symbol") == "t" and tab.is_focused("Symbol")
+
+  // The old symbol is selected, so the first key replaces it.
+  tab.press("d")
+  expect tab.value("Symbol") == "d"
+  enter(tab, "t̪")
+  expect headline(tab) == "[okt̪o] → [ot̪ːo]" and stages(tab).last() == "[ot̪ːo] 73–100%"
+  expect tab.is_focused(button) and not has_field(tab)
+}
+
+test "a sound is corrected partway through a blend, and nothing moves" {
+  tab = open_tab("/")
+  tab.click(css(".track-nose .clip"))
+  tab.type("Blend", "80")
+  open_field(tab, "d")
+  enter(tab, "d̪")
+  expect whereabouts(tab) == "Older → Newer 80%" and times(tab) == "310–410 265–365"
+  expect stages(tab) == ["[θunre] 0–66%", "[θund̪re] 67–100%"]
+}
+
+test "a sound is corrected in a later change" {
+  tab = open_at("cambra", "Catalan")
+  tab.type("Blend", "170")
+  open_field(tab, "b")
+  enter(tab, "β")
+  expect headline(tab) == "[kamera] → [kamra] → [kamβra]" and tab.value("Blend") == "170"
+}
+
+test "an unknown sound starts empty, and another unknown sound stays unknown" {
+  tab = open_tab("/")
+  move_nose(tab, 560, 690)
+  expect headline(tab) == "[θunre] → [θudreẽ?]"
+  open_field(tab, "?")
+  expect tab.value("Symbol") == ""
+  enter(tab, "h̃")
+  expect headline(tab) == "[θunre] → [θudreẽh̃]" and stages(tab).has("[θudn?re] 11–21%")
+}
+
+test "a blank and nine letters are refused with a reason, and Escape cancels" {
+  tab = open_at("film", "Older")
+  open_field(tab, "l")
+  for (typed, reason) in [
+    (" ", "A symbol can’t be blank."),
+    ("abcdefghi", "A symbol can have at most 8 characters."),
+  ] {
+    enter(tab, typed)
+    expect tab.texts(css(".refusal")) == [reason]
+  }
+
+  tab.type("Symbol", "ɫ")
+  expect tab.texts(css(".refusal")).join("") == ""
+  tab.press("escape")
+  expect sounds(tab) == "f i l m" and tab.is_disabled("Undo") and not has_field(tab)
+}
+
+test "silence offers nothing, and nor does a brief stretch between two sounds" {
+  tab = open_at("film", "Older")
+  expect tab.is_visible(button)
+  for (word, ms) in [("film", 690), ("impar", 165)] {
+    tab.click(word)
+    strip = css(".strip")
+    tab.point_at(strip, tab.bounding_box(strip).width * F64(ms) / 700.0, 30.0)
+    tab.double_click(strip)
+    expect not tab.is_visible(button) and not has_field(tab)
+  }
+}
