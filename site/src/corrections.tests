@@ -1,5 +1,5 @@
 // How the whole page corrects a sound's symbol.
-import test_tabs { BrowserTab, css, open_tab }
+import test_tabs { BrowserTab, css, open_blank_tab, open_tab, wait }
 import ./helpers { headline, history, lengths, move_nose, sounds, stages, times, whereabouts }
 
 with test_tabs
@@ -106,5 +106,86 @@ test "silence offers nothing, and nor does a brief stretch between two sounds" {
     tab.point_at(strip, tab.bounding_box(strip).width * F64(ms) / 700.0, 30.0)
     tab.double_click(strip)
     expect not tab.is_visible(button) and not has_field(tab)
+  }
+}
+
+test "opening the field pauses the change, so that its sound stays" {
+  tab = open_tab("/")
+  tab.click("Play the change")
+  wait(1s)
+  tab.click(button)
+  wait(4s)
+  expect tab.value("Symbol") == "n" and not tab.is_visible("Pause")
+  enter(tab, "N")
+  expect headline(tab) == "[θuNre] → [θuNdre]"
+}
+
+test "a press outside the field cancels it, and another sound's field starts afresh" {
+  tab = open_tab("/")
+  open_field(tab, "θ")
+  tab.type("Symbol", "þ")
+  open_field(tab, "e")
+  expect tab.value("Symbol") == "e"
+  tab.type("Symbol", "ɛ")
+  tab.click(css(".headline"))
+  expect sounds(tab) == "θ u n d r e" and tab.is_disabled("Undo") and not has_field(tab)
+}
+
+test "the field closes for good when the keyboard goes to another step" {
+  tab = open_tab("/")
+  open_field(tab, "θ")
+  for key in ["left", "right"] {
+    tab.press_in("Blend", key)
+    expect not has_field(tab)
+  }
+}
+
+test "a correction is shared, and keeps what another tab has put in the table meanwhile" {
+  (one, other) = (open_tab("/"), open_tab("/"))
+  open_field(one, "d")
+  one.type("Symbol", "d̪")
+  other.type("Row 2, Nasal", "N")
+  one.press_in("Symbol", "enter")
+  for tab in [one, other] { expect sounds(tab) == "θ u N d̪ r e" }
+}
+
+test "the field closes if another tab takes its sound away, or opens another word" {
+  (one, other) = (open_tab("/"), open_tab("/"))
+  open_field(one, "d")
+  expect has_field(one)
+  other.type("Shortest sound", "50")
+  expect not has_field(one)
+
+  open_field(one, "θ")
+  other.click("bon")
+  other.click("thunder")
+  expect not has_field(one) and sounds(one) == "θ u n r e"
+}
+
+test "a tab that slept through another's work keeps what was typed, to try again" {
+  tab = open_tab("/")
+  tab.type("Shortest sound", "40")
+  open_field(tab, "d")
+  saved = tab.stored(:local, "notebook") else panic("nothing was saved")
+  tab.store(:local, "notebook", saved.replace(`"θ"`, `"þ"`), is_heard: false)
+  enter(tab, "d̪")
+  expect sounds(tab) == "þ u n d r e" and tab.has_text(css(".toast"), "try that again")
+  tab.press("enter")
+  expect sounds(tab) == "þ u n d̪ r e"
+}
+
+test "on a phone the button brings the sound into view, and the field can be worked by touch" {
+  tab = open_blank_tab()
+  tab.add_touch_screen()
+  tab.resize(320, 480)
+  tab.visit("/")
+  for (typed, answer, expected) in [("x", "Cancel", "d"), ("ɖ", "Accept", "ɖ")] {
+    tab.tap(button)
+    (field, sound) = (tab.bounding_box("Symbol"), tab.bounding_box(css(".sound.correcting")))
+    expect 0.0 <= sound.y <= field.y and field.y + field.height <= sound.y + sound.height <= 480.0
+    expect field.x < sound.x < field.x + field.width
+    tab.type("Symbol", typed)
+    tab.tap(answer)
+    expect sounds(tab) == "θ u n {expected} r e" and not has_field(tab)
   }
 }

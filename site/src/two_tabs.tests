@@ -51,6 +51,7 @@ type Act =
   | add_clip
   | delete_clip
   | edit_cell
+  | correct_symbol
   | new_word
   | describe
   | delete_word
@@ -68,6 +69,11 @@ fn perform(tab: BrowserTab, act: Act) {
     :add_clip => click_each(tab, ["Add to Lips", "Lips closed"])
     :delete_clip => tab.press_in(css(nose), "delete")
     :edit_cell => tab.type("Row 2, Voiced", "D")
+    :correct_symbol => {
+      tab.click("Correct the symbol")
+      tab.type("Symbol", "D")
+      tab.press("enter")
+    }
     :new_word => click_each(tab, ["New word", "Lay it out"])
     :describe => {
       start_note(tab)

@@ -2,6 +2,7 @@
   position: relative;
   height: 62px;
   margin-top: 8px;
+  scroll-margin-block: 4rem;
   border-radius: 7px;
   background: var(--muted);
   cursor: ew-resize;
