@@ -5,7 +5,7 @@ import ./chain { Place, last_step }
 import ./names { Refusal, fewest_arrangements, most_arrangements, name_from, tidy }
 import ./stages { Stage, find_stages, follow_blend }
 import ./symbols { Row }
-import ./transcript { Threshold, spell, transcribe }
+import ./transcript { Threshold, spell, spoken, transcribe, written }
 import ./word { Clip, Ms, Percent, Slide, Span, Word, blend }
 
 // The position of an arrangement that's added at this step: just after the last one that's reached.
@@ -40,6 +40,16 @@ pub fn add_arrangement(
     }
   }
 
+  // It's spelled like the blend that was in view, whenever some step of that stage allows.
+  spec slides = word.slides(change)
+  spec stage = stage_at(slides, chosen, rows, threshold)
+  claim if succeeds and any percent: Percent {
+    stage.has(percent) and keeps_spelling(slides, percent, rows, threshold)
+  } {
+    spelling(blend(result.slides(added - 1), 100), rows, threshold)
+      == spelling(blend(slides, chosen), rows, threshold)
+  }
+
   if word.arrangements.size == most_arrangements { fail Refusal.too_many }
   name = name_from(typed)
   if word.arrangements.has(name) { fail Refusal.taken }
@@ -50,7 +60,11 @@ pub fn add_arrangement(
     Clip { ..clip, spans: inserted(clip.spans, at, span_at(clip.slide(place.change), percent)) }
   })
 
-  Word { ..word, arrangements: inserted(word.arrangements, at, name), clips }
+  longer = Word { ..word, arrangements: inserted(word.arrangements, at, name), clips }
+
+  // The page reads the new arrangement as the very one whose spelling was tried.
+  prove blend(longer.slides(at - 1), 100) == rounded_blend(slides, percent)
+  longer
 }
 
 pub fn rename_arrangement(word: Word, at: Size, typed: Str) -> Word {
@@ -117,32 +131,77 @@ spec fn is_rounded(ms: Int, hundredths: Int) -> Bool { -50 <= hundredths - ms * 
 // The step of `chosen`'s stage that's nearest to it, of those that keep their spelling when they're
 // rounded. The later one wins a tie. If there's none, it's `chosen` itself.
 fn percent_to_pin(clips: [Slide], chosen: Percent, rows: [Row], threshold: Threshold) -> Percent {
-  stage = find_stages(follow_blend(clips, rows, threshold)).first_where(it => it.has(chosen))
-    else panic("every step is in a stage")
+  spec within = stage_at(clips, chosen, rows, threshold)
+  claim within.has(result)
+  claim spelling(blend(clips, result), rows, threshold)
+    == spelling(blend(clips, chosen), rows, threshold)
+  claim keeps_spelling(clips, result, rows, threshold) or result == chosen
+  claim every other: Percent {
+    if within.has(other) and keeps_spelling(clips, other, rows, threshold) {
+      keeps_spelling(clips, result, rows, threshold)
+        and (result - chosen).abs() <= (other - chosen).abs()
+        and if (result - chosen).abs() == (other - chosen).abs() { result >= other }
+    }
+  }
 
+  stage = stage_at(clips, chosen, rows, threshold)
   for distance in 0..=100 {
     (later, earlier) = (chosen + distance, chosen - distance)
-    if stage.has(later) and is_kept(stage, clips, later, rows, threshold) { return later }
-    if stage.has(earlier) and is_kept(stage, clips, earlier, rows, threshold) { return earlier }
+    if stage.has(later) and is_kept(clips, later, rows, threshold) { return later }
+    if stage.has(earlier) and is_kept(clips, earlier, rows, threshold) { return earlier }
   }
 
   chosen
 }
 
-// Whether the blend has the stage's spelling at this percentage, once it's rounded.
-fn is_kept(
-  stage: Stage,
+fn stage_at(clips: [Slide], percent: Percent, rows: [Row], threshold: Threshold) -> Stage {
+  claim never panics
+  claim find_stages(follow_blend(clips, rows, threshold)).has(result)
+  claim 0 <= result.first <= percent <= result.last <= 100
+  claim every other: Percent {
+    if result.has(other) {
+      spelling(blend(clips, other), rows, threshold) == result.spelling
+    }
+  }
+
+  find_stages(follow_blend(clips, rows, threshold)).first_where(stage => stage.has(percent))
+    else panic("every step is in a stage")
+}
+
+// Whether rounding the blend at this percentage leaves its spelling as it is.
+fn is_kept(clips: [Slide], percent: Percent, rows: [Row], threshold: Threshold) -> Bool {
+  claim result == keeps_spelling(clips, percent, rows, threshold)
+
+  spell(transcribe(rounded_blend(clips, percent), rows, threshold))
+    == spell(transcribe(blend(clips, percent), rows, threshold))
+}
+
+spec fn keeps_spelling(
   clips: [Slide],
   percent: Percent,
   rows: [Row],
   threshold: Threshold,
 ) -> Bool {
-  rounded = clips.map(clip => {
+  spelling(rounded_blend(clips, percent), rows, threshold)
+    == spelling(blend(clips, percent), rows, threshold)
+}
+
+spec fn spelling(arrangement: [Placed], rows: [Row], threshold: Threshold) -> [u8] {
+  spoken(transcribe(arrangement, rows, threshold)).flat_map(written)
+}
+
+fn rounded_blend(clips: [Slide], percent: Percent) -> List<Placed> {
+  claim result.size == clips.size
+  claim every at, clip in clips {
+    result[at].gesture == clip.gesture
+      and result[at].start == span_at(clip, percent).start * ticks_per_ms
+      and result[at].end == span_at(clip, percent).end * ticks_per_ms
+  }
+
+  clips.map(clip => {
     span = span_at(clip, percent)
     Placed { gesture: clip.gesture, start: span.start * ticks_per_ms, end: span.end * ticks_per_ms }
   })
-
-  spell(transcribe(rounded, rows, threshold)) == stage.spelling
 }
 
 fn span_at(clip: Slide, percent: Percent) -> Span {

@@ -25,9 +25,7 @@ pub view CorrectionField(sound: Stretch) {
     placement={over_the_sound}
     on.placed={Window.focus("correction-symbol")}
   >
-    <form
-      on.submit={correction.accept(@typed) catch refusal { @refused = refusal }}
-    >
+    <form on.submit={correction.accept(@typed) catch refusal { @refused = refusal }}>
       <button
         type="button"
         class="ghost icon small"
