@@ -2,12 +2,16 @@
 // correction rewrites the cells that the sound is read from.
 import unicode
 import ./arrangement { Placed, Tick, next_edge, pose_at }
-import ./chain { Place, follow_chain, join_steps }
+import ./chain { Place, follow_chain, join_steps, last_step }
 import ./gestures { Pose }
 import ./lineages { Lineage, find_lineages }
 import ./notebook { Notebook }
-import ./stretches { Stretch }
+import ./renaming {
+  is_naming, only_one_reading_changes, renamed_sound_stays_whole, shows, spares_others,
+}
+import ./stretches { Stretch, reading_at }
 import ./symbols { Row, look_up, name_pose }
+import ./transcript { Threshold, transcribe }
 import ./word { Word, blend }
 
 const longest_symbol = 8
@@ -19,24 +23,122 @@ pub table SymbolRefusal | reason: Str {
 
 // The sound that the strip shows at this time. Silence isn't one.
 pub fn sound_at(sounds: [Stretch], time: Tick) -> Stretch? {
+  claim match result {
+    some(found) =>
+      sounds.has(found) and found.start <= time < found.end and found.reading != :silence
+    none => every sound in sounds {
+      sound.reading == :silence or time < sound.start or sound.end <= time
+    }
+  }
+
   sounds.first_where(sound => sound.start <= time < sound.end and sound.reading is not :silence)
 }
 
 // Gives the typed symbol to `sound`, which the open word makes at this step of its chain.
 pub fn correct(notebook: Notebook, step: Size, sound: Stretch, typed: Str) -> Notebook {
+  spec opened = notebook.words[notebook.open]
+  spec threshold = notebook.threshold_in_use()
+
+  require step <= last_step(notebook.words[notebook.open])
+  require sound.reading is not :silence
+  require transcribe(
+    arrangement_of(notebook.words[notebook.open], step),
+    notebook.rows,
+    notebook.threshold_in_use(),
+  ).has(sound)
+
+  spec trimmed = unicode.trim(typed)
+  claim succeeds == (not trimmed.is_blank() and unicode.grapheme_count(trimmed) <= 8)
+
+  // No clip moves.
+  claim if succeeds { result == Notebook { ..notebook, rows: result.rows } }
+
+  // The whole of the sound shows what was typed, at this step and all through its region.
+  claim if succeeds {
+    shows(transcribe(arrangement_of(opened, step), result.rows, threshold), sound, trimmed)
+  }
+
+  claim if succeeds and region_of(opened, step, sound, notebook.rows, threshold) returns followed {
+    every at, place in followed.places {
+      shows(
+        transcribe(arrangement_of(opened, followed.first + at), result.rows, threshold),
+        place,
+        trimmed,
+      )
+    }
+  }
+
+  // Whatever was read differently keeps its symbol, or stays unknown, in any word.
+  claim if succeeds { spares_others(notebook.rows, result.rows, sound.reading) }
+
   symbol = symbol_from(typed)
   word = notebook.words[notebook.open]
-  steps = join_steps(follow_chain(word, notebook.rows, notebook.threshold_in_use()))
+  region = region_of(word, step, sound, notebook.rows, notebook.threshold_in_use())
+  poses = poses_along(region, word, notebook.rows)
+  rows = with_names(notebook.rows, poses, symbol)
+  proof only_one_reading_changes(notebook.rows, rows, poses, symbol, sound.reading)
+  prove every at, place in region.places {
+    shows(transcribe(arrangement_of(word, region.first + at), rows, threshold), place, symbol)
+  } by {
+    renamed_sound_stays_whole(
+      arrangement_of(word, region.first + at),
+      notebook.rows,
+      rows,
+      threshold,
+      place,
+      symbol,
+    )
+  }
+
+  Notebook { ..notebook, rows }
+}
+
+// The sound's region in the map, which has its place at each step where it's made.
+fn region_of(word: Word, step: Size, sound: Stretch, rows: [Row], threshold: Threshold) -> Lineage {
+  require step <= last_step(word) and sound.reading is not :silence
+  require transcribe(arrangement_of(word, step), rows, threshold).has(sound)
+  claim never panics
+  claim find_lineages(join_steps(follow_chain(word, rows, threshold))).has(result)
+  claim result.places.get(step - result.first) == sound
+  claim 0 <= result.first and result.first + result.places.size <= last_step(word) + 1
+  claim every at, place in result.places {
+    place.reading == sound.reading
+      and transcribe(arrangement_of(word, result.first + at), rows, threshold).has(place)
+  }
+
+  steps = join_steps(follow_chain(word, rows, threshold))
+  prove every at, sounds in steps {
+    sounds == transcribe(arrangement_of(word, at), rows, threshold)
+  }
+
   region = find_lineages(steps).first_where(it => it.places.get(step - it.first) == sound)
     else panic("every sound has a region in the map")
 
-  var rows = copy notebook.rows
-  for pose in poses_along(region, word, notebook.rows) { name_pose(edit rows, pose, symbol) }
-  Notebook { ..notebook, rows }
+  prove every at in 0..region.places.size { region.places[at].reading == region.places[0].reading }
+  region
+}
+
+fn with_names(rows: [Row], poses: [Pose], symbol: Str) -> List<Row> {
+  require not poses.has(Pose {}) and not symbol.is_blank()
+  proved require symbol.trim() == symbol
+  claim is_naming(rows, result, poses, symbol)
+
+  var named: List<Row> = rows
+  for at, pose in poses {
+    invariant is_naming(rows, named, poses[..at], symbol)
+
+    name_pose(edit named, pose, symbol)
+  }
+
+  named
 }
 
 // A letter with its accents counts as one character.
 fn symbol_from(typed: Str) -> Text {
+  claim succeeds
+    == (not unicode.trim(typed).is_blank() and unicode.grapheme_count(unicode.trim(typed)) <= 8)
+  claim if succeeds { result == unicode.trim(typed) and result.trim() == result }
+
   symbol = unicode.trim(typed)
   if symbol.is_blank() { fail SymbolRefusal.blank }
   if unicode.grapheme_count(symbol) > longest_symbol { fail SymbolRefusal.too_long }
@@ -46,6 +148,15 @@ fn symbol_from(typed: Str) -> Text {
 // Several cells can have one symbol, so a sound may go from one to another, in time or in the
 // blend.
 fn poses_along(region: Lineage, word: Word, rows: [Row]) -> List<Pose> {
+  require 0 <= region.first and region.first + region.places.size <= last_step(word) + 1
+  claim every pose in result {
+    any sound in region.places { look_up(rows, pose) == sound.reading }
+  }
+
+  claim every at, sound in region.places {
+    has_poses_of(result, sound, arrangement_of(word, region.first + at), rows)
+  }
+
   var poses = List<Pose>()
   for at, sound in region.places {
     poses += poses_in(sound, arrangement_of(word, region.first + at), rows)
@@ -55,12 +166,17 @@ fn poses_along(region: Lineage, word: Word, rows: [Row]) -> List<Pose> {
 }
 
 fn arrangement_of(word: Word, step: Size) -> List<Placed> {
+  require step <= last_step(word)
+
   place = Place.of(step)
   blend(word.slides(place.change), place.percent)
 }
 
 // A brief interruption is no part of the sound around it.
 fn poses_in(sound: Stretch, arrangement: [Placed], rows: [Row]) -> List<Pose> {
+  claim every pose in result { look_up(rows, pose) == sound.reading }
+  claim has_poses_of(result, sound, arrangement, rows)
+
   var poses = List<Pose>()
   var time: Tick = sound.start
   while time < sound.end {
@@ -70,4 +186,12 @@ fn poses_in(sound: Stretch, arrangement: [Placed], rows: [Row]) -> List<Pose> {
   }
 
   poses
+}
+
+spec fn has_poses_of(poses: [Pose], sound: Stretch, arrangement: [Placed], rows: [Row]) -> Bool {
+  every time in sound.start..sound.end {
+    if reading_at(arrangement, rows, time) == sound.reading {
+      poses.has(pose_at(arrangement, time))
+    }
+  }
 }

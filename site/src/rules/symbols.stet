@@ -152,6 +152,21 @@ fn exactly(held: Gesture?) -> Pattern {
   if held is some(gesture) { :only(gesture) } else { :at_rest }
 }
 
+// Whether two poses are looked up in one cell. A pose that no row fits has one to itself.
+pub spec fn share_a_cell(rows: [Row], one: Pose, other: Pose) -> Bool {
+  one == other
+    or (one != Pose {}
+      and other != Pose {}
+      and find_row(rows, one) is some(row)
+      and find_row(rows, other) == row
+      and Airflow.of(one) == Airflow.of(other))
+}
+
+// An unknown sound's gap can change when a row is added, though it reads no differently.
+pub spec fn read_alike(one: Reading, other: Reading) -> Bool {
+  one == other or (one is :unknown(_) and other is :unknown(_))
+}
+
 // Fills in the cell that a pose is looked up in, and adds a row for it if none fits.
 pub fn name_pose(edit rows: List<Row>, pose: Pose, symbol: Str) {
   claim if pose != Pose {} and not symbol.trim().is_blank() {
@@ -162,6 +177,23 @@ pub fn name_pose(edit rows: List<Row>, pose: Pose, symbol: Str) {
   claim every other: Pose {
     if look_up(old rows, pose) is :unknown(_) and look_up(old rows, other) is :symbol(_) {
       look_up(rows, other) == look_up(old rows, other)
+    }
+  }
+
+  // Just that one cell is rewritten, and no pose goes from one cell to another.
+  claim every other: Pose {
+    if pose != Pose {} and not symbol.trim().is_blank() {
+      if share_a_cell(old rows, pose, other) {
+        look_up(rows, other) is :symbol(shown) and shown == symbol.trim()
+      } else {
+        read_alike(look_up(rows, other), look_up(old rows, other))
+      }
+    }
+  }
+
+  claim every one: Pose {
+    every other: Pose {
+      share_a_cell(rows, one, other) == share_a_cell(old rows, one, other)
     }
   }
 

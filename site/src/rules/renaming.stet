@@ -1,0 +1,162 @@
+// Proves what becomes of the sounds when some of the table's cells are given a new symbol.
+import ./arrangement { Placed, Tick, pose_at, ticks_per_ms }
+import ./gestures { Pose }
+import ./stretches { Stretch, reading_at }
+import ./symbols { Reading, Row, look_up, read_alike, share_a_cell }
+import ./timing { held_reading_is_shown }
+import ./transcript { Threshold, transcribe }
+
+pub spec fn is_symbol(reading: Reading, symbol: Str) -> Bool {
+  reading is :symbol(shown) and shown == symbol
+}
+
+// Whether one of `sounds` has this symbol for all of the time that `was` took up.
+pub spec fn shows(sounds: [Stretch], was: Stretch, symbol: Str) -> Bool {
+  any sound in sounds {
+    is_symbol(sound.reading, symbol) and sound.start <= was.start and was.end <= sound.end
+  }
+}
+
+// Whether `named` is `rows` with this symbol in the cells of these poses, and in no others.
+pub spec fn is_naming(rows: [Row], named: [Row], poses: [Pose], symbol: Str) -> Bool {
+  every one: Pose {
+    every other: Pose {
+      share_a_cell(named, one, other) == share_a_cell(rows, one, other)
+    }
+  }
+    and every other: Pose {
+      if any pose in poses { share_a_cell(rows, pose, other) } {
+        is_symbol(look_up(named, other), symbol)
+      } else {
+        read_alike(look_up(named, other), look_up(rows, other))
+      }
+    }
+}
+
+// Whether the poses that had any other reading still read as they did, and are told apart as
+// before.
+pub spec fn spares_others(rows: [Row], named: [Row], changed: Reading) -> Bool {
+  every one: Pose {
+    look_up(rows, one) == changed or read_alike(look_up(named, one), look_up(rows, one))
+  }
+    and every one: Pose {
+      every other: Pose {
+        if look_up(rows, one) != changed and look_up(rows, other) != changed {
+          (look_up(named, one) == look_up(named, other))
+            == (look_up(rows, one) == look_up(rows, other))
+        }
+      }
+    }
+}
+
+pub proof fn only_one_reading_changes(
+  rows: [Row],
+  named: [Row],
+  poses: [Pose],
+  symbol: Str,
+  changed: Reading,
+) {
+  require is_naming(rows, named, poses, symbol)
+  require every pose in poses { look_up(rows, pose) == changed }
+  claim spares_others(rows, named, changed)
+  claim every pose in poses { is_symbol(look_up(named, pose), symbol) }
+
+  prove every one: Pose {
+    every other: Pose { is_read_by_cell(rows, one, other) }
+  } by {
+    cell_decides(rows, one, other)
+  }
+
+  prove every one: Pose {
+    every other: Pose { is_read_by_cell(named, one, other) }
+  } by {
+    cell_decides(named, one, other)
+  }
+
+  prove every one: Pose {
+    look_up(rows, one) == changed or read_alike(look_up(named, one), look_up(rows, one))
+  }
+}
+
+// Poses in one cell read the same, and an unknown reading is had by no others.
+spec fn is_read_by_cell(rows: [Row], one: Pose, other: Pose) -> Bool {
+  if share_a_cell(rows, one, other) {
+    look_up(rows, one) == look_up(rows, other)
+  } else {
+    look_up(rows, one) is not :unknown(_) or look_up(rows, one) != look_up(rows, other)
+  }
+}
+
+proof fn cell_decides(rows: [Row], one: Pose, other: Pose) {
+  claim is_read_by_cell(rows, one, other)
+}
+
+// A sound whose every pose has the new symbol is still one sound, whatever briefly interrupts it.
+pub proof fn renamed_sound_stays_whole(
+  arrangement: [Placed],
+  rows: [Row],
+  named: [Row],
+  threshold: Threshold,
+  was: Stretch,
+  symbol: Str,
+) {
+  require transcribe(arrangement, rows, threshold).has(was)
+  require spares_others(rows, named, was.reading)
+  require every time in was.start..was.end {
+    if reading_at(arrangement, rows, time) == was.reading {
+      is_symbol(reading_at(arrangement, named, time), symbol)
+    }
+  }
+
+  claim shows(transcribe(arrangement, named, threshold), was, symbol)
+
+  least = threshold * ticks_per_ms
+  sounds = transcribe(arrangement, named, threshold)
+  held_reading_is_shown(arrangement, named, threshold, was.start, was.start + least)
+  held_reading_is_shown(arrangement, named, threshold, was.end - least, was.end)
+  first = sounds.find_where(
+    it => is_symbol(it.reading, symbol) and it.start <= was.start and was.start + least <= it.end
+  ) else never
+  last = sounds.find_where(
+    it => is_symbol(it.reading, symbol) and it.start <= was.end - least and was.end <= it.end
+  ) else never
+
+  // A sound that came between its two ends would have lasted under the old table too.
+  if first < last {
+    between = sounds[first + 1]
+    prove first + 1 < last and was.start <= between.start and between.end <= was.end
+    prove every time in between.start..between.start + least {
+      reading_at(arrangement, rows, time) != was.reading
+    }
+
+    prove every time in between.start..between.start + least {
+      reading_at(arrangement, rows, time) == reading_at(arrangement, rows, between.start)
+    }
+
+    held_reading_is_shown(arrangement, rows, threshold, between.start, between.start + least)
+  }
+}
+
+// A sound that had a different symbol still has it, in any word and at any step.
+pub proof fn other_sound_keeps_its_symbol(
+  arrangement: [Placed],
+  rows: [Row],
+  named: [Row],
+  threshold: Threshold,
+  changed: Reading,
+  was: Stretch,
+) {
+  require spares_others(rows, named, changed)
+  require transcribe(arrangement, rows, threshold).has(was) and was.reading != changed
+  claim any sound in transcribe(arrangement, named, threshold) {
+    read_alike(sound.reading, was.reading) and sound.start <= was.start < sound.end
+  }
+
+  held_reading_is_shown(
+    arrangement,
+    named,
+    threshold,
+    was.start,
+    was.start + threshold * ticks_per_ms,
+  )
+}
