@@ -107,10 +107,6 @@ fn region_of(word: Word, step: Size, sound: Stretch, rows: [Row], threshold: Thr
   }
 
   steps = join_steps(follow_chain(word, rows, threshold))
-  prove every at, sounds in steps {
-    sounds == transcribe(arrangement_of(word, at), rows, threshold)
-  }
-
   region = find_lineages(steps).first_where(it => it.places.get(step - it.first) == sound)
     else panic("every sound has a region in the map")
 

@@ -70,6 +70,7 @@ pub proof fn only_one_reading_changes(
   prove every one: Pose {
     every other: Pose { is_read_by_cell(named, one, other) }
   } by {
+    // The cells decide under the new table too.
     cell_decides(named, one, other)
   }
 
