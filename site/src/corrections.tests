@@ -189,3 +189,19 @@ test "on a phone the button brings the sound into view, and the field can be wor
     expect sounds(tab) == "θ u n {expected} r e" and not has_field(tab)
   }
 }
+
+test "a drag that's under way is dropped unsaved, so a sound that only it made isn't offered" {
+  tab = open_tab("/")
+  lane = css(".lane.track-nose")
+  tab.point_at(lane, tab.bounding_box(lane).width * 0.45, 22.0)
+  tab.pointer_down()
+  for share in [0.5, 0.55] {
+    tab.point_at(lane, tab.bounding_box(lane).width * share, 22.0)
+  }
+
+  expect sounds(tab) == "θ u d n r e"
+  tab.press_in(button, "enter")
+  expect sounds(tab) == "θ u n d r e" and not has_field(tab)
+  tab.pointer_up()
+  expect tab.is_disabled("Undo")
+}

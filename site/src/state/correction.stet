@@ -1,6 +1,7 @@
 // The sound whose symbol is being typed over.
 import ../rules/stretches { Stretch }
 import ../rules/word { Word }
+import ./editor
 import ./scene
 import ./store
 
@@ -24,7 +25,9 @@ task forget_what_has_gone {
 }
 
 pub fn begin(chosen: Stretch, return_to: Str) {
+  // The sound has to hold still, and be one that the saved word makes.
   scene.blend_to(scene.step)
+  editor.cancel_drag()
   @target = Target { word: store.current, step: scene.step, sound: chosen, return_to }
 }
 
