@@ -205,3 +205,12 @@ test "a drag that's under way is dropped unsaved, so a sound that only it made i
   tab.pointer_up()
   expect tab.is_disabled("Undo")
 }
+
+test "the widest symbol doesn't push the mouth's readout off a phone" {
+  tab = open_tab("/")
+  tab.resize(320, 700)
+  tab.click(button)
+  enter(tab, "WWWWWWWW")
+  expect tab.texts(css(".readout b")) == ["WWWWWWWW"]
+  expect not tab.overflows_horizontally(css("html"))
+}
