@@ -40,6 +40,9 @@ pub fn add_arrangement(
     }
   }
 
+  // At an arrangement there's nothing to round, so it's that one that's copied.
+  claim if succeeds and step % 100 == 0 { pinned == step }
+
   // It's spelled like the blend that was in view, whenever some step of that stage allows.
   spec slides = word.slides(change)
   spec stage = stage_at(slides, chosen, rows, threshold)
@@ -133,6 +136,7 @@ spec fn is_rounded(ms: Int, hundredths: Int) -> Bool { -50 <= hundredths - ms * 
 fn percent_to_pin(clips: [Slide], chosen: Percent, rows: [Row], threshold: Threshold) -> Percent {
   spec within = stage_at(clips, chosen, rows, threshold)
   claim within.has(result)
+  claim if chosen == 0 or chosen == 100 { result == chosen }
   claim spelling(blend(clips, result), rows, threshold)
     == spelling(blend(clips, chosen), rows, threshold)
   claim keeps_spelling(clips, result, rows, threshold) or result == chosen
@@ -143,6 +147,9 @@ fn percent_to_pin(clips: [Slide], chosen: Percent, rows: [Row], threshold: Thres
         and if (result - chosen).abs() == (other - chosen).abs() { result >= other }
     }
   }
+
+  // The ends of a change are in whole milliseconds already.
+  prove if chosen == 0 or chosen == 100 { rounded_blend(clips, chosen) == blend(clips, chosen) }
 
   stage = stage_at(clips, chosen, rows, threshold)
   for distance in 0..=100 {
