@@ -59,6 +59,15 @@ These are proved, for every word, table and threshold, in site/src/rules.
   written.** There are as many sounds, at the same times, and the same clips are hidden
   (blank_cells.stet). That the map and the described changes agree too is only tested.
 
+**Correcting a symbol**
+
+- **The whole of the sound that you chose then shows what you typed,** as one sound, at that step
+  and at every step of its region in the map. Nothing but the table changes, so every clip is where
+  it was. It's refused just when it's blank or over 8 characters once trimmed (correcting.stet).
+- **A sound that had a different symbol keeps it,** in every word, and a different unknown sound
+  stays unknown (renaming.stet). That a cell which only had the same symbol is left alone is only
+  tested, as is which reason a refusal gives.
+
 **Sounds**
 
 - **A stretch shorter than the threshold is never a separate sound.** Each sound is held unbroken
@@ -103,6 +112,9 @@ These are proved, for every word, table and threshold, in site/src/rules.
   blend rounded with halves up. Each is refused just when there would be over six or under two, or
   the name is blank, too long or taken (arranging.stet). How a name is trimmed, and which reason a
   refusal gives, are only tested.
+- **An arrangement that's added partway has the spelling of the step that you chose,** whenever some
+  step of that stage keeps it when rounded. It's taken from the nearest such step, the later one on
+  a tie, and from the chosen step if there's none (arranging.stet).
 - **Moving a clip never alters an earlier arrangement,** and takes along just the later ones before
   the first where its times differ. Setting its times changes one arrangement, and a new clip has no
   length in the earlier ones (word.stet). That a run of keys remembers how it began is only tested.
@@ -121,8 +133,8 @@ These are proved, for every word, table and threshold, in site/src/rules.
   their SHA-256 digests (notice.stet). Finding that work in the browser, keeping the notice through
   edits and reloads, and the download are only tested.
 
-The proofs stop at those functions' answers. That the page gives them the right word, table and
-threshold is only tested, as is all that it draws, edits, undoes and saves. So are the standard
+The proofs stop at those functions' answers. That the page gives them the right word, sound, table
+and threshold is only tested, as is all that it draws, edits, undoes and saves. So are the standard
 table, the examples, and drafting clips from typed symbols. The ranges of times and of the threshold
 are checked at run time, when one is typed or a saved notebook is read. So are a saved word's names,
 and that each of its clips has times in every arrangement.
@@ -171,8 +183,9 @@ and that each of its clips has times in every arrangement.
   neighbor's symbol joins that neighbor, as it would if you edited the table.
 - The sound at the playhead is the one that the strip shows there. So a brief interruption counts as
   the sound around it, and a brief stretch between two sounds has nothing to correct.
-- Opening a correction's field pauses the change. The field closes, with nothing saved, if you press
-  outside it, or if its word, its step or its sound stops being the one in view.
+- Opening a correction's field pauses the change, and cancels any drag. The field closes, with
+  nothing saved, if you press outside it, or if its word, its step or its sound stops being the one
+  in view. It stays open while you fetch a symbol from another window.
 - A stage's label over the slider is left out if it doesn't fit whole.
 - A word that was saved before there were chains opens with Older and Newer. After the next save, a
   copy of the page from before then can't read the notebook, and treats it as unreadable work.
@@ -190,10 +203,13 @@ and that each of its clips has times in every arrangement.
 
 ## Stet's parts
 
-It uses the look, icons, tabs, menus, dialog, toasts, shortcuts, extra/data_table, extra/undo and
-extra/sortable's `dragging`. It leaves out `Sortable`, which doesn't suit a table's rows, and
+It uses the look, icons, tabs, menus, dialog, floating, toasts, shortcuts, extra/data_table,
+extra/undo and extra/sortable's `dragging`.
+It leaves out `Sortable`, which doesn't suit a table's rows, and
 data_table's grid, since cells here take effect as they're typed. It also leaves out range_slider,
 which can't slide a whole range, and panes and zoomable, since the timeline always fits.
 The arrangements' buttons aren't tabs, since none is chosen partway through a blend. A clip's times
 are a form and not a data table, since they too are typed in place and are never sorted.
+A correction's field is a floating panel and not a dialog or a popover, since it lies on its sound
+and has two ways to open.
 The notice of unreadable work is the look's alert and not a toast, since it has to outlast a reload.
