@@ -39,105 +39,111 @@ that downloads what was saved. The notice stays, in every tab, until you dismiss
 
 ## The rules that it keeps
 
-These are proved, for every word, table and threshold, in site/src/rules.
+These are proved, for every word, table and threshold, in site/src/rules. The *threshold* is the
+page's "Shortest sound", a *stretch* is an unbroken time with one symbol, and a *step* is 1% of a
+change. The next section defines *covered*, *heard*, *merges*, *lost* and *the same sound*.
+
+Two limits apply to all of them:
+
+- **The proofs cover the rules, and not the page that calls them.** It's only tested that the page
+  gives them the right word, sound, table and threshold. So is all that it draws, edits, undoes,
+  saves and shares between tabs, and so are the standard table, the examples and drafting a word.
+  Times, the threshold and a word's arrangements are checked when they're typed or read back.
+- **Two symbols are the same only if they're typed the same way.** A ready-made õ and an o with a
+  combining tilde look alike, but count as different symbols.
 
 **From gestures to a symbol**
 
 - **The same gestures give the same sounds,** whatever the order of the clips, and even if one is
   repeated or cut in two (sameness.stet).
-- **The mouth's pose comes from just the clips that are being held.** On the lips, the tip and the
-  back the tightest wins, and vowels blend. It's silent only when no clip is held (gestures.stet,
-  arrangement.stet).
-- **A combination that's missing from the table is unknown.** A row fits when each of its four
-  patterns allows its part of the mouth, and the nose and voice choose the column. A symbol always
-  comes from the highest row that fits, and no row or a blank cell gives unknown (symbols.stet).
-- **Naming an unknown sound gives it that symbol,** and changes no sound that had one
+- **What the mouth does at a moment comes from just the clips at that moment.** On the lips, the tip
+  and the back the tightest wins, and vowels blend. It's silent only where there's no clip
+  (gestures.stet, arrangement.stet).
+- **A combination that's missing from the table is unknown.** The highest row that fits the lips and
+  tongue is always used, and the nose and voice choose the column. If that cell is blank, or no row
+  fits, the sound is unknown (symbols.stet).
+- **Naming an unknown sound gives it that symbol,** and every known sound keeps its own
   (symbols.stet).
-- **A blank cell that's held for at least the threshold is shown as unknown,** as one sound for all
-  of that time. Two different blank cells never read as the same sound (blank_cells.stet).
+- **Staying in a blank cell for at least the threshold gives one unknown sound,** for all of that
+  time. Two different blank cells are never taken for one sound (blank_cells.stet).
 - **Filling a blank cell with a symbol that no other cell has changes only how that sound is
   written.** There are as many sounds, at the same times, and the same clips are hidden
-  (blank_cells.stet). That the map and the described changes agree too is only tested.
+  (blank_cells.stet). That the map and the listed changes agree too is only tested.
 
 **Correcting a symbol**
 
 - **The whole of the sound that you chose then shows what you typed,** as one sound, at that step
-  and at every step of its region in the map. Nothing but the table changes, so every clip is where
-  it was. It's refused just when it's blank or over 8 characters once trimmed (correcting.stet).
+  and all through its region of the map. Only the table changes, so no clip moves. What you type is
+  refused just when it's blank or over 8 characters once trimmed (correcting.stet).
 - **A sound that had a different symbol keeps it,** in every word, and a different unknown sound
-  stays unknown (renaming.stet). That a cell which only had the same symbol is left alone is only
-  tested, as is which reason a refusal gives.
+  stays unknown (renaming.stet). That other cells with the same symbol are left alone is only tested.
+
+  A correction can still change how many sounds a word has, since it can make two brief stretches
+  into one that counts, or the reverse. So in another word an [aː] can be divided, or an [h] that
+  was read from two cells can disappear.
 
 **Sounds**
 
-- **A stretch shorter than the threshold is never a separate sound.** Each sound is held unbroken
-  for at least the threshold from its start, and again up to its end. A brief interruption never
-  makes two sounds of one (transcript.stet).
-- **Sounds are in order and never overlap,** and whatever is held for the threshold is shown, as one
-  sound for all of that time (transcript.stet, timing.stet).
+- **A stretch shorter than the threshold is never a separate sound.** Each sound begins and ends
+  with at least the threshold of unbroken time, and a brief interruption never makes two sounds of
+  one (transcript.stet).
+- **Every stretch that lasts for the threshold is shown,** all within one sound. Sounds are in order
+  and never overlap (transcript.stet, timing.stet).
 - **A spelling is the word's sounds in order,** with a length mark on each symbol that lasts 200 ms
   or more, a ? for each unknown sound and a space for each pause (transcript.stet).
 - **A clip is marked hidden just when it lasts as long as the threshold, is heard in no sound, and
-  is covered for some of its time** (hearing.stet). So the nose, the voice and a clip that nothing
-  covers are never hidden. One that's wholly under a tighter clip on its track is hidden if it
-  lasts, and one that the row in use asks for isn't, if the mouth holds still for the threshold
-  (masking.stet).
+  is covered for some of its time** (hearing.stet). So the nose and the voice are never hidden. A
+  long enough clip that's wholly under a tighter one on its track always is. A clip isn't hidden if
+  the row in use asks for it while the mouth holds still for the threshold (masking.stet).
 - **A sound is only listed as hidden if a clip that made it is marked hidden** (masking.stet).
 
 **The blend**
 
 - **A blended clip's edges go evenly** from their older places to their newer, and never overshoot
-  or turn back. Sliding a clip keeps its length, and a moved clip or edge goes as far as it's asked
-  to, if there's room (word.stet). Turning the pointer's movement into a distance is only tested.
-- **Stages cover each step from 0% to 100% once,** in order. Each has the spelling of all its steps,
-  and a new one begins just where there's a change to list (stages.stet).
-- **The listed changes are true, and leave out no sound that comes or goes between two steps.** For
-  each symbol, they add up to the difference from the step before. A sound that goes is hidden,
-  merges or is lost as defined below (changes.stet, faithful.stet). All of this takes two sounds for
-  the same one as defined there too. It's only tested that the changes are in the word's order, that
-  every change of length is among them, that a sound which splits is then there twice, and which
-  neighbor a sound merges into if several would do.
-- **A sound that moves is never mistaken for another,** so long as its edges go no further than one
-  step can carry a clip's (changes.stet).
-- **The map's regions hold every sound of every step,** and each follows one sound (lineages.stet).
-  That a sound is in only one region, which isn't needlessly broken, is only tested.
-- **Working out the steps and the changes never panics or hangs** (stages.stet, changes.stet).
+  or turn back (word.stet).
+- **Each step from 0% to 100% is in just one stage,** and has that stage's spelling. The stages are
+  in order, and a new one begins just where there's a change to list (stages.stet).
+- **The listed changes are true, and leave out no sound that comes or goes from one step to the
+  next** (changes.stet, faithful.stet). A sound that comes and goes again between two steps isn't
+  seen. Four things are only tested: that the changes are in the word's order, that every change of
+  length is listed, that a sound which splits is then there twice, and which neighbor a sound merges
+  into if several would do.
+- **A sound that moves is never mistaken for another,** if its edges move at most 7 ms in a step,
+  which is as far as a clip can go (changes.stet).
+- **Every sound of every step is in a region of the map,** and each region follows one sound
+  (lineages.stet). It's only tested that no sound is in two, and that none is needlessly broken up.
+- **Working out the steps and the changes never crashes or hangs** (stages.stet, changes.stet).
 
 **The chain**
 
-- **Each change has exactly the stages of a word with just its two arrangements,** and begins with
-  the sounds that the one before ended on. Every percentage of every change is a step of the chain,
-  with that blend's sounds (chain.stet).
-- **Adding, renaming or deleting an arrangement alters no other.** An added one is a copy, or the
-  blend rounded with halves up. Each is refused just when there would be over six or under two, or
-  the name is blank, too long or taken (arranging.stet). How a name is trimmed, and which reason a
-  refusal gives, are only tested.
-- **An arrangement that's added partway has the spelling of the step that you chose,** whenever some
-  step of that stage keeps it when rounded. It's taken from the nearest such step, the later one on
-  a tie, and from the chosen step if there's none (arranging.stet).
-- **Moving a clip never alters an earlier arrangement,** and takes along just the later ones before
-  the first where its times differ. Setting its times changes one arrangement, and a new clip has no
-  length in the earlier ones (word.stet). That a run of keys remembers how it began is only tested.
+- **Each change has the same stages as a word with just its two arrangements,** and begins with the
+  sounds that the one before ended on. The chain skips no step of any change (chain.stet).
+- **Adding, renaming or deleting an arrangement alters no other.** An added one is a copy, or else
+  the blend rounded to whole milliseconds, halves up. You're refused just when there would be over
+  six or under two, or the name is blank, too long or taken (arranging.stet). How a name is trimmed
+  is only tested.
+- **An arrangement that's added partway has the spelling of the step that you chose,** if any step
+  of that stage keeps that spelling when rounded. It's taken from the nearest such step, the later
+  one on a tie. If there's none, your own step is rounded and the spelling changes (arranging.stet).
+- **A clip or its edge moves as far as it's asked to,** if there's room, and sliding a clip keeps its
+  length (word.stet).
+- **Moving a clip never alters an earlier arrangement.** It moves in the later ones too, up to the
+  first where its times differ. Typed times change just one, and a new clip has no length in the
+  earlier ones (word.stet). That a run of arrow keys counts as one move is only tested.
 
-**The notebook**
+**Your saved work**
 
 - **A word that was saved before there were chains keeps its title, its note and its clips' times,**
-  as Older and Newer (word.stet). Reading it from the browser is only tested.
-- **An added or renamed arrangement only goes into the word that the writer saw,** and no other
-  word is changed (notebook.stet).
-- **A new title and note are always put in the notebook,** and only replace the title and note that
-  the writer saw. No word or clip is lost, whatever another tab has done meanwhile (notebook.stet).
+  as Older and Newer (word.stet).
+- **Adding or renaming an arrangement changes no other word,** and is refused if the word is no
+  longer as it was when you began (notebook.stet).
+- **A new title and note are always given to some word, and that loses no word or clip.** They go to
+  the word that you were describing, unless another tab has edited, moved or deleted it meanwhile.
+  Then they can go to a different word that has the same old title and note (notebook.stet).
 - **A saved threshold under 10 ms is used as 10,** and any other as it is (notebook.stet).
-- **When the examples newly stand in for unreadable work, the notice offers it,** even if the same
-  text was dismissed before. Dismissing covers just the texts that it's given, which are known by
-  their SHA-256 digests (notice.stet). Finding that work in the browser, keeping the notice through
-  edits and reloads, and the download are only tested.
-
-The proofs stop at those functions' answers. That the page gives them the right word, sound, table
-and threshold is only tested, as is all that it draws, edits, undoes and saves. So are the standard
-table, the examples, and drafting clips from typed symbols. The ranges of times and of the threshold
-are checked at run time, when one is typed or a saved notebook is read. So are a saved word's names,
-and that each of its clips has times in every arrangement.
+- **When saved work becomes unreadable and the examples take its place, the notice offers it,** even
+  if you dismissed the same text on an earlier occasion. Dismiss covers only the work that was on
+  offer (notice.stet). Finding that work, keeping the notice and the download are only tested.
 
 ## Choices that the brief left open
 
