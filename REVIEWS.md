@@ -82,3 +82,82 @@ Each starts from the page as it first opens.
 - **Should the table and "Add to the table" take the same symbols as a correction?** They cut a
   pasted ⁿd̪̤͡z̪̤ʷʱ short without a word, though it has five characters and a correction takes it whole.
   A cell also keeps a no-break space after its symbol, so *bon* can read [bo n], as if with a pause.
+
+## 2027-01-09, a second review, of commit b7ae8f1
+
+**What I tried,** all on the built page in Chromium, with real key, mouse and emulated touch events.
+I looked where the first review didn't: Ctrl+Z from each kind of control, swipes and two fingers,
+double-clicks and held keys, the mouth's picture, blocked storage, unreadable work in full storage,
+going Back to the page, and killing the browser. I also reloaded after odd symbols (a NUL, half a
+surrogate pair, a byte order mark), and tried 1,500 words, where an arrow key takes about 60 ms.
+About 1,000 random actions in one or two tabs, some in the middle of a drag, raised no error. After
+each run the tabs agreed and a reload changed nothing, and in one tab, undoing and redoing it all
+gave the same notebooks. I found no wrong transcription. I didn't try other browsers or a real phone.
+The code hasn't changed since the first review, and I didn't retry its bugs.
+
+### Bugs, worst first
+
+Each starts from the page as it first opens. The numbers go on from the first review's.
+
+7. **Ctrl+Z in a text field can put a symbol in a row of the table that never had it.**
+   - Input: in row 5 (f, v, ɱ), erase the ɱ with Backspace. Delete row 5. Click any other cell, such
+     as row 1, Voiced, and press Ctrl+Z.
+   - Right: the deleted row comes back, as it does with the Undo button, or else nothing happens.
+     Undoing should never make a table that there never was.
+   - Seen: the row stays deleted, and the θ and ð row gets ɱ as its Nasal. That's saved as a new
+     edit, for every word. Doing the same with row 12's h makes the next row's h into `hh`. It also
+     happens after a row is moved: type n in row 6, Nasal, erase it, lower the row, click a cell and
+     press Ctrl+Z, and the s and z row gets the n. The Undo button takes it back, if it's noticed.
+
+8. **Ctrl+Z in a correction or a time takes back an older edit of the table, out of sight, and what's
+   typed next goes into that cell.**
+   - Input: in a window 800 px high, type d̪ over row 2, Voiced. Open *otto*, and slide its tongue tip
+     with the left arrow. Double-click the first [o], and press Ctrl+Z. Type ɔ, and press Enter.
+   - Right: Ctrl+Z does nothing, or undoes the slide, which was the last edit. The d̪ stays, and ɔ can
+     only go to the [o], whose field is open.
+   - Seen: the slide stays, and the d̪ goes back to d. The field stays open, but the focus is now in
+     that cell, which is far below the window, and the page doesn't scroll. So the ɔ replaces the d.
+     *otto* looks unchanged, and *thunder* is saved as [θunɔre]. One Ctrl+Z too many in a clip's
+     "Newer end" loses the d̪ in the same way.
+
+9. **On a phone, scrolling the page moves the playhead and the blend, so the next command acts on
+   another sound.**
+   - Input: at 390 × 800, with the playhead on *thunder*'s [d], scroll down toward the table with a
+     straight upward swipe that starts on the map, over the [u]. Tap "Add a row for the playhead".
+   - Right: the page only scrolls, and the row is for the [d]. The map fills most of the page's
+     width, and lies between the timeline and that button.
+   - Seen: the page scrolls, and also goes from 100% and 388 ms to 29% and 175 ms. The row that's
+     saved is for [u]. A swipe that starts on the Sounds strip, over the [e], likewise makes "Correct
+     the symbol" open on [e]. One that starts on "Shortest sound" saved 85 ms, which gives [θure].
+
+10. **A second finger's clip is moved by the first finger, and the first clip's move is lost.**
+    - Input: on a touch screen 820 px wide, in *thunder*, drag the nose 50 ms earlier and keep holding
+      it. With another finger, drag the closed tongue tip 50 ms later. Let the first finger shift by
+      a pixel, and lift both.
+    - Right: the nose is at 215–315, and the tip is at 340–460, or still at 290–410 if a second
+      finger is ignored.
+    - Seen: the nose is back at 265–365, and the tip is at 240–360, which is the opposite way to its
+      drag. That's saved, and Newer reads [θunəre].
+
+11. **The open word's tab isn't brought into view.**
+    - Input: at 390 × 800, lay out the new word `amla`. Then reload.
+    - Right: its tab shows, since that's the only place where the open word's title is given.
+    - Seen: both times the row shows *thunder*, *impar*, *bon* and part of *empty*, with none marked.
+      At 1300 px it happened from the 23rd word on.
+
+### For the owner to decide
+
+- **Should deleting a clip, or changing its gesture, rewrite the earlier arrangements?** Adding and
+  moving one never do. In *cambra* at Catalan, delete the nose, and Latin becomes [kabera]. In *otto*
+  at Newer, change the tip to grooved, and Older becomes [okso]. Deleting also works partway through
+  a blend, where moving is refused. README.md describes neither command.
+- **Should "Your changes couldn't be saved" come back?** With storage full, dismiss it once, and then
+  lay out another word and edit it. Neither can be saved, and nothing on the page says so.
+- **Should a double-click count twice?** On an arrangement's Delete it takes two from a chain of four,
+  and on a row's it takes two rows. Each needs its own Undo. On a correction's Accept for
+  *thunder*'s [d], it opens a new correction on the [r].
+- **Should New word take the page's own spellings?** It refuses `otːo`, which is how the page spells
+  *otto*, and also the IPA's ɡ (U+0261), since the table has a plain g.
+- **Should there be a way to keep a copy of the work?** README.md says that a killed browser can lose
+  the last minute. A word that was laid out about a second before the kill was gone, and one from
+  eight seconds before was kept. The page only offers a download once the work is unreadable.
