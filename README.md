@@ -30,7 +30,11 @@ It's a web page with no server, written in Stet, whose pages are experimental. S
   read from, so no clip moves, and any other sound from those cells follows, in every word.
 - **Edit the table** of symbols. The highest row that fits the mouth is the one that's used.
 
-Your work is saved in the browser, and edits can be undone. All of a browser's tabs share it, and an
+Edits can be undone, with the buttons or with Ctrl+Z and Ctrl+Shift+Z, which do the same in a cell of
+the table. In any other text field, those keys only undo and redo that field's own typing, back to
+when you last typed in another.
+
+Your work is saved in the browser. All of a browser's tabs share it, and an
 edit in one empties the others' Undo. A tab that has slept through such an edit refuses its own next
 one, says so and catches up.
 

@@ -1,4 +1,5 @@
 // The page's title, its commands and their keys.
+import browser
 import icons { Icon }
 import widgets/shortcuts { Command }
 import ../state/correction
@@ -20,10 +21,29 @@ pub fn run_shortcut(event: KeyEvent) {
     correction.finish()
   }
 
+  run_command(event)
+}
+
+// A text field usually keeps these keys to itself. What's typed in a cell is an edit at once, so
+// there they undo and redo edits.
+pub fn run_shortcut_in_cell(event: KeyEvent) {
+  run_command(KeyEvent { ..event, in_text_field: false })
+}
+
+fn run_command(event: KeyEvent) {
   match @listener.press(event, commands) else return {
     :undo => store.step_back()
     :redo => store.step_forward()
   }
+}
+
+// The browser has one history for all of a page's fields, so its own undo can reach one that's out
+// of sight, and take the focus there. A cell may be another row's by then, so it never gets one.
+task confine_browser_undo {
+  document.on_beforeinput(event => {
+    is_own_typing = event.target?.as<HTMLElement>()?.matches(":focus:not(.symbols *)") == true
+    if event.input_type.starts_with("history") and not is_own_typing { event.prevent_default() }
+  })
 }
 
 pub view Masthead() {

@@ -7,6 +7,7 @@ import ../rules/standard_table { standard_rows }
 import ../rules/symbols { Airflow, Part, Pattern, Row, find_row, row_for }
 import ../state/scene
 import ../state/store
+import ./masthead { run_shortcut_in_cell }
 
 // The order of the rows is part of their meaning, so they're known by position and can't be sorted.
 data Line { position: Int }
@@ -122,6 +123,7 @@ view SymbolField(at: Size, row: Row, airflow: Airflow) {
       spellcheck="false"
       value={row.symbols[Int(airflow)]}
       on.input={write(value)}
+      on.keydown={run_shortcut_in_cell(event)}
     />
   }
 }
