@@ -1,5 +1,8 @@
 // What becomes of edits that there's no room to save, and of another tab's work meanwhile.
-import test_tabs { BrowserTab, css, open_tab }
+import json
+import random
+import test_tabs { BrowserTab, css, open_blank_tab, open_tab }
+import ./rules/notebook { Notebook }
 
 with test_tabs
 
@@ -71,4 +74,103 @@ test "each edit that can't be saved says so, and the first that can saves them a
   expect not says(tab, not_saved)
   tab.reload()
   expect added_words(tab) == ["amla", "anra"]
+}
+
+const before_chains: Str = embed "samples/notebook-before-chains.json"
+
+test "work from before chains isn't taken for another tab's, and nor is opening a word" {
+  one = open_blank_tab()
+  one.store(:local, "notebook", before_chains)
+  one.visit("/")
+  other = open_tab("/")
+  one.set_storage_full(true)
+  for typed in ["anra", "asra"] { lay_out(one, typed) }
+  one.set_storage_full(false)
+  other.click("bon")
+  one.type("Shortest sound", "35")
+  expect added_words(other) == ["anra", "asra"] and not says(one, edits_gone)
+}
+
+test "after a failed save, the notice of unreadable work offers just that work" {
+  tab = open_tab("/")
+  tab.set_storage_full(true)
+  lay_out(tab, "amla")
+  tab.store(:local, "notebook", "spoiled")
+  expect says(tab, "Some saved work couldn’t be read.") and added_words(tab) == ["amla"]
+  tab.store(:local, "notebook", json.encode(Notebook()))
+  expect tab.count(css(".unread-work")) == 0 and added_words(tab) == ["amla"]
+}
+
+fn stored(tab: BrowserTab) -> Notebook {
+  json.try_decode<Notebook>(tab.stored(:local, "notebook") else "") else Notebook()
+}
+
+fn dismiss_messages(tab: BrowserTab) {
+  while tab.count(css(".toast")) > 0 { tab.click(css(".toast:first-child button")) }
+  if says(tab, not_saved) { tab.click("Dismiss") }
+}
+
+// A tab that's frozen doesn't hear what the other does.
+type Step =
+  | move_threshold
+  | undo
+  | open_word
+  | fill_storage
+  | make_room
+  | other_edits(is_heard: Bool)
+  | other_looks(is_heard: Bool)
+
+// Each edit sets a threshold that's never been used, which then stands for that version of the
+// work. `seen` is the saved version that the tab last knew of, and `earlier` those it may undo to.
+data Versions { saved: Int = 30, seen: Int = 30, shown: Int = 30, earlier: List<Int> = [] }
+
+test "whatever two tabs do, saved work wins, and an edit is only lost with a message" {
+  set_time_limit(120s)
+  var source = random.new(u64(each(0..6))), model = Versions {}, is_full = true
+  likely: List<Step> = [:move_threshold, :move_threshold, :undo, :fill_storage, :open_word]
+  others = [true, false].flat_map(heard => [Step.other_edits(heard), Step.other_looks(heard)])
+  choices = likely + likely + others + [Step.make_room]
+  tab = open_tab("/")
+  tab.set_storage_full(is_full)
+  for fresh in 31..56 {
+    step = choices[source.below(choices.size)]
+    if step == :undo and tab.is_disabled("Undo") { continue }
+    match step {
+      :move_threshold => tab.type("Shortest sound", "{fresh}")
+      :undo => tab.click("Undo")
+      :open_word => tab.press_in(css("[role=tab][aria-selected=true]"), "right")
+      :fill_storage | :make_room => {
+        is_full = step == :fill_storage
+        tab.set_storage_full(is_full)
+        continue
+      }
+      :other_edits(is_heard) | :other_looks(is_heard) => {
+        if step is :other_edits(_) { model.saved = fresh }
+        theirs = Notebook { ..stored(tab), open: fresh % 9, threshold: model.saved }
+        tab.store(:local, "notebook", json.encode(theirs), is_heard: is_heard)
+        if not is_heard { continue }
+      }
+    }
+
+    shown = tab.value("Shortest sound").to_int() else panic("a slider has a number")
+    expect says(tab, edits_gone) == (model.saved != model.seen and model.shown != model.seen)
+    if model.saved != model.seen {
+      model = Versions { saved: model.saved, seen: model.saved, shown: model.saved }
+      expect tab.is_disabled("Undo") and not says(tab, not_saved)
+    } else if step is :move_threshold | :undo | :open_word {
+      if step == :undo { expect model.earlier.has(shown) }
+      model.earlier.push(model.shown)
+      model.shown = match step {
+        :move_threshold => fresh
+        :undo => shown
+        else => model.shown
+      }
+
+      if not is_full { (model.saved, model.seen) = (model.shown, model.shown) }
+      if model.shown != model.saved or not is_full { expect says(tab, not_saved) == is_full }
+    }
+
+    expect shown == model.shown and stored(tab).threshold == model.saved
+    dismiss_messages(tab)
+  }
 }
