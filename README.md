@@ -38,6 +38,10 @@ Your work is saved in the browser. All of a browser's tabs share it, and an
 edit in one empties the others' Undo. A tab that has slept through such an edit refuses its own next
 one, says so and catches up.
 
+If there's no room to save, the page says so at each edit. The tab keeps those edits, and saves them
+with its next one once there's room. But saved work wins: if another tab saves an edit first, this
+one catches up, empties its Undo, and says that its unsaved edits are gone.
+
 If the saved work can't be read, the page opens on the examples with a notice, which has a button
 that downloads what was saved. The notice stays, in every tab, until you dismiss it.
 
@@ -223,3 +227,5 @@ are a form and not a data table, since they too are typed in place and are never
 A correction's field is a floating panel and not a dialog or a popover, since it lies on its sound
 and has two ways to open.
 The notice of unreadable work is the look's alert and not a toast, since it has to outlast a reload.
+So is the notice of a failed save, since it has to go when a save works, and the storage slot's own
+doesn't come back once it's dismissed.

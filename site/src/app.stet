@@ -4,6 +4,7 @@ import ./rules/transcript { least_threshold_ms }
 import ./state/store
 import ./views/blend { BlendBar, StageList, Whereabouts }
 import ./views/change_map { ChangeMap }
+import ./views/failed_save { FailedSaveNotice }
 import ./views/inspector { Inspector }
 import ./views/masthead { Masthead, run_shortcut }
 import ./views/side_view { Readout, SideView }
@@ -23,6 +24,7 @@ view Page() {
         <Desk/>
       </tabs.Panel>
     </main>
+    <FailedSaveNotice/>
     <toasts.ToastList/>
   </div>
 }

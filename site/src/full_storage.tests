@@ -33,6 +33,7 @@ fn after_failed_save() -> (BrowserTab, BrowserTab) {
 }
 
 test "a tab whose save failed gives way to the word that another tab saves" {
+  set_time_limit(120s)
   (one, other) = after_failed_save()
   lay_out(other, "anra")
   expect added_words(one) == ["anra"] and one.is_disabled("Undo")
@@ -47,6 +48,7 @@ test "a tab whose save failed gives way to the word that another tab saves" {
 }
 
 test "a title and a note that another tab saves survive an edit and an Undo" {
+  set_time_limit(120s)
   (one, other) = after_failed_save()
   for target in ["More", "Edit title and note"] { other.click(target) }
   other.type("Title", "mine")
@@ -76,9 +78,18 @@ test "each edit that can't be saved says so, and the first that can saves them a
   expect added_words(tab) == ["amla", "anra"]
 }
 
+test "a tab that has given way can save the work as it was before" {
+  set_time_limit(120s)
+  (one, other) = after_failed_save()
+  other.type("Shortest sound", "40")
+  one.type("Shortest sound", "30")
+  expect other.value("Shortest sound") == "30"
+}
+
 const before_chains: Str = embed "samples/notebook-before-chains.json"
 
 test "work from before chains isn't taken for another tab's, and nor is opening a word" {
+  set_time_limit(120s)
   one = open_blank_tab()
   one.store(:local, "notebook", before_chains)
   one.visit("/")

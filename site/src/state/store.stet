@@ -1,4 +1,5 @@
 // The notebook, which is kept in the browser, and the history of changes to it.
+import json
 import storage
 import extra/undo { History }
 import widgets/toasts
@@ -14,9 +15,22 @@ import ./unread
 
 const slot_key = "notebook"
 
-live slot = storage.slot(slot_key, Notebook(), on.outside_change: accept_outside_change())
+// Its own notice would only come at the first of several failed saves.
+live slot = storage.slot(
+  slot_key,
+  Notebook(),
+  shows_notice: false,
+  on.outside_change: accept_outside_change(),
+)
 
-// The slot doesn't report another tab's save if it can't read it.
+// A slot whose save has failed reads nothing more until one works, so this stands in for it.
+// `shown` is this tab's notebook, and `stored` is the browser's, as this tab last saw it.
+data StandIn { shown: Notebook, stored: Notebook }
+
+var stand_in: StandIn? = none
+pub var warns_of_failed_save = false
+
+// The slot doesn't report another tab's save if it can't read it, or after its own has failed.
 live other_tabs = storage.watch(slot_key, on.outside_change: catch_up())
 
 var history = History<Notebook>.new(max_steps: 200)
@@ -31,7 +45,7 @@ var last_source: Text? = none
 // After that, a clip's position may no longer mean the same clip.
 pub var edition = 0
 
-pub live saved = @slot.value
+pub live saved = if @stand_in is some(it) { it.shown } else { @slot.value }
 pub live current = @saved.words[@saved.open]
 pub live rows = @saved.rows
 pub live threshold: Threshold = @saved.threshold_in_use()
@@ -42,12 +56,45 @@ task look_at_saved_work { catch_up() }
 
 fn catch_up() {
   @slot.read_again()
+  if @stand_in is some(last) and read_stored() is some(stored) and stored != last.stored {
+    give_way(last, stored)
+  }
+
   look_for_unread()
 }
 
+fn read_stored() -> Notebook? { json.try_decode<Notebook>(try Storage.get(:local, slot_key)) }
+
 fn look_for_unread() {
-  unread.look(slot_key, @slot.is_unreadable, @slot.found is not none)
+  is_unreadable = if @stand_in is none {
+    @slot.is_unreadable
+  } else {
+    Storage.get(:local, slot_key) is not none and read_stored() is none
+  }
+
+  unread.look(slot_key, is_unreadable, @slot.found is not none)
 }
+
+// Saved work wins over edits that this tab couldn't save, but just opening a word is no work.
+fn give_way(last: StandIn, stored: Notebook) {
+  has_unsaved_edits = not last.shown.has_same_work(last.stored)
+  if has_unsaved_edits and stored.has_same_work(last.stored) {
+    @stand_in = StandIn { ..last, stored }
+    return
+  }
+
+  // This has to wait to be read, since the researcher is in the other tab.
+  if has_unsaved_edits and not stored.has_same_work(last.shown) {
+    message = "Another tab has saved its work, so this tab’s unsaved edits are gone."
+    toasts.show(message, kind: :warning, duration: 0s)
+  }
+
+  @stand_in = StandIn { shown: stored, stored }
+  dismiss_warning()
+  accept_outside_change()
+}
+
+pub fn dismiss_warning() { @warns_of_failed_save = false }
 
 // Every save comes through here. A tab that's been frozen may have missed another's saves, and a
 // notebook that was made from its old copy would erase them.
@@ -59,9 +106,12 @@ fn write(next: Notebook) -> ignorable Bool {
     return false
   }
 
+  stored = copy (@stand_in?.stored else @saved)
   @slot.set(next)
-  look_for_unread()
+  @stand_in = if @slot.has_failed { StandIn { shown: next, stored } } else { none }
+  @warns_of_failed_save = @slot.has_failed
   @last_written = next
+  look_for_unread()
   true
 }
 
