@@ -52,3 +52,20 @@ test "an o with a combining tilde is the table's own õ, however it gets there" 
   expect stages(tab) == ["[b\u{f5}n] 0–62%", "[b\u{f5}] 63–100%"]
   expect history(tab).last() == "[n] merges into [\u{f5}]"
 }
+
+// Marks in either order, a character that stands for another, and a syllable in its parts.
+const equivalents: List<(Text, Text)> = [
+  ("e\u{303}\u{329}", "\u{1ebd}\u{329}"),
+  ("n\u{325}\u{329}\u{301}", "n\u{301}\u{325}\u{329}"),
+  ("\u{212b}", "A\u{30a}"),
+  ("\u{d55c}", "\u{1112}\u{1161}\u{11ab}"),
+]
+
+test "two ways of typing a symbol make one sound, whichever way each gets into the table" {
+  set_time_limit(120s)
+  way = Way.all[each(0..Way.all.size)]
+  (typed, other) = equivalents[each(0..equivalents.size)]
+  tab = respell_bon(way, typed)
+  tab.type("Row 22, Nasal", other)
+  expect tab.texts(css(".stage .range")) == ["0–62%", "63–100%"] and tab.count(css(".sound")) == 3
+}

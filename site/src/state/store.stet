@@ -1,6 +1,7 @@
 // The notebook, which is kept in the browser, and the history of changes to it.
 import json
 import storage
+import unicode
 import extra/undo { History }
 import widgets/toasts
 import ../rules/arranging { delete_arrangement }
@@ -51,6 +52,12 @@ pub live rows = @saved.rows
 pub live threshold: Threshold = @saved.threshold_in_use()
 pub live can_undo = @history.can_undo()
 pub live can_redo = @history.can_redo()
+
+// Symbols are compared byte by byte, so however one gets into the table, it has to be in the one
+// form that all the ways of typing it share.
+tested claim every row in @rows {
+  every symbol in row.symbols { symbol == unicode.nfc(symbol) }
+}
 
 task look_at_saved_work { catch_up() }
 
