@@ -57,8 +57,8 @@ Two limits apply to all of them:
   gives them the right word, sound, table and threshold. So is all that it draws, edits, undoes,
   saves and shares between tabs, and so are the standard table, the examples and drafting a word.
   Times, the threshold and a word's arrangements are checked when they're typed or read back.
-- **Two symbols are the same only if they're typed the same way.** A ready-made õ and an o with a
-  combining tilde look alike, but count as different symbols.
+- **The proofs compare symbols byte by byte.** So each is put in one form as it's typed or read
+  back. It's only tested that every way into the table does that.
 
 **From gestures to a symbol**
 
@@ -77,6 +77,11 @@ Two limits apply to all of them:
 - **Filling a blank cell with a symbol that no other cell has changes only how that sound is
   written.** There are as many sounds, at the same times, and the same clips are hidden
   (blank_cells.stet). That the map and the listed changes agree too is only tested.
+
+**Typing a symbol**
+
+- **Two ways of typing a symbol give the same symbol,** if Unicode counts them as canonically
+  equivalent, as it does a ready-made õ and an o with a combining tilde (typing.stet).
 
 **Correcting a symbol**
 
@@ -190,8 +195,8 @@ Two limits apply to all of them:
 - You keep your place in the chain when you open another word, or delete an arrangement. If the
   chain is too short for that, you're at its end.
 - If another tab edits or moves a word while you're naming one of its arrangements, that's refused.
-- A corrected symbol is trimmed and has 1 to 8 characters, counted as a name's are. It's otherwise
-  kept as you typed it.
+- A corrected symbol is trimmed and has 1 to 8 characters, counted as a name's are. It's kept in
+  Unicode's form NFC.
 - A correction covers the sound's whole region of the map, so it also rewrites a cell that the sound
   only uses at another step. Other cells that have the same symbol keep it. A sound that's given its
   neighbor's symbol joins that neighbor, as it would if you edited the table.

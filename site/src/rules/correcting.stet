@@ -12,14 +12,8 @@ import ./renaming {
 import ./stretches { Stretch, reading_at }
 import ./symbols { Row, look_up, name_pose }
 import ./transcript { Threshold, transcribe }
+import ./typing { symbol_from, tidy_symbol }
 import ./word { Word, blend }
-
-const longest_symbol = 8
-
-pub table SymbolRefusal | reason: Str {
-  blank                 | "A symbol can’t be blank."
-  too_long              | "A symbol can have at most 8 characters."
-}
 
 // The sound that the strip shows at this time. Silence isn't one.
 pub fn sound_at(sounds: [Stretch], time: Tick) -> Stretch? {
@@ -47,15 +41,15 @@ pub fn correct(notebook: Notebook, step: Size, sound: Stretch, typed: Str) -> No
     notebook.threshold_in_use(),
   ).has(sound)
 
-  spec trimmed = unicode.trim(typed)
-  claim succeeds == (not trimmed.is_blank() and unicode.grapheme_count(trimmed) <= 8)
+  spec tidied = tidy_symbol(typed)
+  claim succeeds == (not tidied.is_blank() and unicode.grapheme_count(tidied) <= 8)
 
   // No clip moves.
   claim if succeeds { result == Notebook { ..notebook, rows: result.rows } }
 
   // The whole of the sound shows what was typed, at this step and all through its region.
   claim if succeeds {
-    shows(transcribe(arrangement_of(opened, step), result.rows, threshold), sound, trimmed)
+    shows(transcribe(arrangement_of(opened, step), result.rows, threshold), sound, tidied)
   }
 
   claim if succeeds and region_of(opened, step, sound, notebook.rows, threshold) returns followed {
@@ -63,7 +57,7 @@ pub fn correct(notebook: Notebook, step: Size, sound: Stretch, typed: Str) -> No
       shows(
         transcribe(arrangement_of(opened, followed.first + at), result.rows, threshold),
         place,
-        trimmed,
+        tidied,
       )
     }
   }
@@ -127,18 +121,6 @@ fn with_names(rows: [Row], poses: [Pose], symbol: Str) -> List<Row> {
   }
 
   named
-}
-
-// A letter with its accents counts as one character.
-fn symbol_from(typed: Str) -> Text {
-  claim succeeds
-    == (not unicode.trim(typed).is_blank() and unicode.grapheme_count(unicode.trim(typed)) <= 8)
-  claim if succeeds { result == unicode.trim(typed) and result.trim() == result }
-
-  symbol = unicode.trim(typed)
-  if symbol.is_blank() { fail SymbolRefusal.blank }
-  if unicode.grapheme_count(symbol) > longest_symbol { fail SymbolRefusal.too_long }
-  symbol
 }
 
 // Several cells can have one symbol, so a sound may go from one to another, in time or in the

@@ -2,6 +2,7 @@ import ./gestures { Gesture }
 import ./names { first_names }
 import ./standard_table { standard_rows }
 import ./transcript { spell }
+import ./typing { SymbolRefusal }
 import ./word { Clip, Ms, Percent, Span }
 
 fn clip(gesture: Gesture, start: Ms, end: Ms, to: (Ms, Ms)? = none) -> Clip {

@@ -5,6 +5,7 @@ import ./names { Refusal }
 import ./standard_table { standard_rows }
 import ./symbols { Row }
 import ./transcript { Threshold, least_threshold_ms }
+import ./typing { tidy_symbol }
 import ./word { Word }
 
 // Earlier versions of the page saved thresholds as low as 5 ms, and their notebooks still open.
@@ -18,6 +19,16 @@ pub Notebook is Json { is_saved = true }
 
 pub fn Notebook.new() -> Notebook {
   Notebook { words: examples, open: 0, rows: standard_rows, threshold: 30 }
+}
+
+// Earlier versions of the page saved symbols just as they were typed.
+pub fn Notebook.read(text: Str) -> Notebook? {
+  var notebook = try json.try_decode<Notebook>(text)
+  for edit row in notebook.rows {
+    for edit symbol in row.symbols { symbol = tidy_symbol(symbol) }
+  }
+
+  notebook
 }
 
 pub fn Notebook.threshold_in_use(self) -> Threshold {

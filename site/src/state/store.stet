@@ -1,5 +1,4 @@
 // The notebook, which is kept in the browser, and the history of changes to it.
-import json
 import storage
 import unicode
 import extra/undo { History }
@@ -20,6 +19,7 @@ const slot_key = "notebook"
 live slot = storage.slot(
   slot_key,
   Notebook(),
+  from_text: Notebook.read,
   shows_notice: false,
   on.outside_change: accept_outside_change(),
 )
@@ -70,7 +70,7 @@ fn catch_up() {
   look_for_unread()
 }
 
-fn read_stored() -> Notebook? { json.try_decode<Notebook>(try Storage.get(:local, slot_key)) }
+fn read_stored() -> Notebook? { Notebook.read(try Storage.get(:local, slot_key)) }
 
 fn look_for_unread() {
   is_unreadable = if @stand_in is none {

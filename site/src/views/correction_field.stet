@@ -2,8 +2,8 @@
 import browser
 import icons { Icon }
 import widgets/floating
-import ../rules/correcting { SymbolRefusal }
 import ../rules/stretches { Stretch }
+import ../rules/typing { SymbolRefusal }
 import ../state/correction
 
 // The gap is the strip's height, so the box starts at the top of the sound and lies over it.

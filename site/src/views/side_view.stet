@@ -5,6 +5,7 @@ import ../mouth/shape { shape_at }
 import ../rules/correcting { sound_at }
 import ../rules/gestures { Pose, Track }
 import ../rules/symbols { look_up, name_pose }
+import ../rules/typing { tidy_symbol }
 import ../state/correction
 import ../state/scene
 import ../state/store
@@ -108,7 +109,7 @@ view NamingForm() {
   var symbol = ""
 
   fn add() {
-    (pose, typed) = (scene.pose, @symbol)
+    (pose, typed) = (scene.pose, tidy_symbol(@symbol))
     store.change_rows(rows => name_pose(edit rows, pose, typed))
   }
 

@@ -1,6 +1,7 @@
 // The editable table of symbols.
 import fields
 import icons { Icon }
+import unicode
 import extra/data_table
 import ../rules/gestures { Gesture, Pose }
 import ../rules/standard_table { standard_rows }
@@ -122,7 +123,7 @@ view SymbolField(at: Size, row: Row, airflow: Airflow) {
       autocapitalize="off"
       spellcheck="false"
       value={row.symbols[Int(airflow)]}
-      on.input={write(value)}
+      on.input={write(unicode.nfc(value))}
       on.keydown={run_shortcut_in_cell(event)}
     />
   }
