@@ -1,7 +1,7 @@
 // The ways in which a symbol gets into the table, and what they make of what's typed.
 import json
 import test_tabs { BrowserTab, css, open_blank_tab, open_tab }
-import ./helpers { history, sounds, stages }
+import ./helpers { headline, history, move_nose, sounds, stages }
 import ./rules/notebook { Notebook }
 import ./rules/symbols { Airflow }
 
@@ -68,4 +68,80 @@ test "two ways of typing a symbol make one sound, whichever way each gets into t
   tab = respell_bon(way, typed)
   tab.type("Row 22, Nasal", other)
   expect tab.texts(css(".stage .range")) == ["0–62%", "63–100%"] and tab.count(css(".sound")) == 3
+}
+
+const has_length_mark = "A symbol can’t hold ː, which is added to each long sound."
+const has_question_mark = "A symbol can’t hold ?, which stands for an unknown sound."
+const has_space = "A symbol can’t hold a space, which stands for a pause."
+const too_long = "A symbol can have at most 8 characters."
+
+fn reasons(tab: BrowserTab) -> Text { tab.texts(css(".refusal, .toast")).join("") }
+
+test "a correction can't hold a length mark, a question mark or a space" {
+  tab = open_tab("/")
+  tab.click("otto")
+  tab.double_click(css(".sound b", text: "tː"))
+  for (typed, reason) in [("t̪ː", has_length_mark), ("?", has_question_mark), ("t s", has_space)] {
+    tab.type("Symbol", typed)
+    tab.press("enter")
+    expect reasons(tab) == reason and tab.is_disabled("Undo")
+  }
+}
+
+test "a cell refuses a length mark, and keeps its symbol" {
+  tab = open_tab("/")
+  tab.click("otto")
+  tab.press_in("Row 2, Voiceless", "end")
+  tab.press("ː")
+  expect reasons(tab) == has_length_mark and tab.value("Row 2, Voiceless") == "t"
+  expect headline(tab) == "[okto] → [otːo]" and tab.is_disabled("Undo")
+}
+
+test "a space that's typed in a cell isn't dropped before it turns out to be inside" {
+  tab = open_tab("/")
+  tab.type("Row 2, Voiceless", "t s")
+  expect reasons(tab) == has_space and tab.value("Row 2, Voiceless") == "t"
+}
+
+test "a length mark that was saved in a cell stays until that cell is edited" {
+  tab = open_with_saved_cell(2, :voiceless, "tː")
+  tab.click("otto")
+  tab.click("Row 2, Voiceless")
+  tab.type("Row 2, Voiced", "D")
+  tab.reload()
+  expect tab.value("Row 2, Voiceless") == "tː" and headline(tab) == "[oktːo] → [otːːo]"
+  tab.press_in("Row 2, Voiceless", "end")
+  tab.press("backspace")
+  expect headline(tab) == "[okto] → [otːo]"
+  tab.click("Undo")
+  expect tab.value("Row 2, Voiceless") == "tː"
+}
+
+test "an unknown sound can't be named ?" {
+  tab = open_tab("/")
+  move_nose(tab, 560, 690)
+  tab.type("Playhead", "660")
+  saved = tab.stored(:local, "notebook")
+  tab.type("Symbol for this sound", "?")
+  tab.click("Add to the table")
+  expect reasons(tab) == has_question_mark and tab.stored(:local, "notebook") == saved
+}
+
+fn paste_over(tab: BrowserTab, field: Str, text: Str) {
+  tab.press_in(field, "ctrl+a")
+  tab.paste(field, text)
+}
+
+test "a cell takes a pasted symbol whole or not at all, and trims any space" {
+  tab = open_tab("/")
+  for pasted in ["ⁿd̪̤͡z̪̤ʷʱ", "abcdefghi"] {
+    paste_over(tab, "Row 2, Voiced", pasted)
+    expect headline(tab) == "[θunre] → [θunⁿd̪̤͡z̪̤ʷʱre]"
+    expect tab.value("Row 2, Voiced") == "ⁿd̪̤͡z̪̤ʷʱ"
+  }
+
+  expect reasons(tab) == too_long
+  tab.type("Row 22, Voiced", "o\u{a0}")
+  tab.click("bon")
+  expect headline(tab) == "[bon] → [bõ]" and tab.value("Row 22, Voiced") == "o"
 }
