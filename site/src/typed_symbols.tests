@@ -1,6 +1,6 @@
 // The ways in which a symbol gets into the table, and what they make of what's typed.
 import json
-import test_tabs { BrowserTab, css, open_blank_tab, open_tab }
+import test_tabs { BrowserTab, css, open_blank_tab, open_tab, wait }
 import ./helpers { headline, history, move_nose, sounds, stages }
 import ./rules/notebook { Notebook }
 import ./rules/symbols { Airflow }
@@ -144,4 +144,42 @@ test "a cell takes a pasted symbol whole or not at all, and trims any space" {
   tab.type("Row 22, Voiced", "o\u{a0}")
   tab.click("bon")
   expect headline(tab) == "[bon] → [bõ]" and tab.value("Row 22, Voiced") == "o"
+}
+
+// What's pasted, and the symbol that it gives or the reason for its refusal.
+const answers: List<(Text, Text)> = [
+  ("\u{3000}ɖ\u{200b} ", "ɖ"),
+  ("ʔˑ", "ʔˑ"),
+  ("ɔ̃".repeat(8), "ɔ̃".repeat(8)),
+  ("𝼊".repeat(8), "𝼊".repeat(8)),
+  ("ɔ̃".repeat(9), too_long),
+  ("ːt", has_length_mark),
+  ("t?s", has_question_mark),
+  ("t\u{a0}s", has_space),
+  ("t\u{200b}s", has_space),
+]
+
+test "a correction, a cell and “Add to the table” give the same answer to the same text" {
+  set_time_limit(120s)
+  way = [Way.correction, :cell, :naming][each(0..3)]
+  tab = open_with_saved_cell(2, :voiced, "")
+  for (pasted, answer) in answers {
+    if way == :correction { tab.click("Correct the symbol") }
+    field = match way {
+      :correction => "Symbol"
+      :naming => "Symbol for this sound"
+      else => "Row 2, Voiced"
+    }
+
+    paste_over(tab, field, pasted)
+    tab.press("enter")
+    if tab.is_enabled("Undo") {
+      expect sounds(tab) == "θ u n {answer} r e" and reasons(tab) == ""
+      tab.click("Undo")
+    } else {
+      expect reasons(tab) == answer and tab.value("Row 2, Voiced") == ""
+      tab.press("escape")
+      wait(5s)
+    }
+  }
 }

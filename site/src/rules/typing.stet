@@ -24,11 +24,18 @@ pub proof fn equivalents_are_one_symbol(one: Str, other: Str) {
   unicode.utf8_round_trips_text(unicode.nfc(other))
 }
 
+// Whether some of a symbol could be taken for the length mark, the unknown sound or the pause that
+// a spelling has of its own.
+pub spec fn imitates_a_mark(symbol: Str) -> Bool {
+  symbol.contains("ː") or symbol.contains("?") or any c in symbol.chars { c.is_space() }
+}
+
 // A letter with its accents counts as one character.
 pub fn symbol_from(typed: Str) -> Text {
   spec tidied = tidy_symbol(typed)
   claim succeeds == (not tidied.is_blank() and unicode.grapheme_count(tidied) <= 8)
   claim if succeeds { result == tidied and result.trim() == result }
+  claim if succeeds { not imitates_a_mark(result) }
 
   symbol = tidy_symbol(typed)
   if symbol.is_blank() { fail SymbolRefusal.blank }

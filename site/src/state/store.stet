@@ -10,6 +10,7 @@ import ../rules/notebook { Notebook }
 import ../rules/stretches { Stretch }
 import ../rules/symbols { Row }
 import ../rules/transcript { Threshold }
+import ../rules/typing { imitates_a_mark }
 import ../rules/word { Clip, Word }
 import ./unread
 
@@ -123,6 +124,13 @@ fn write(next: Notebook) -> ignorable Bool {
 }
 
 fn save(next: Notebook, source: Text? = none) -> ignorable Bool {
+  // Old work may hold such a symbol, but no edit brings in a new one.
+  tested claim every row in next.rows {
+    every symbol in row.symbols {
+      not imitates_a_mark(symbol) or (old @rows).any(it => it.symbols.has(symbol))
+    }
+  }
+
   if next == @saved { return true }
   before = copy @saved
   if not write(next) { return false }
