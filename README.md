@@ -82,12 +82,16 @@ Two limits apply to all of them:
 
 - **Two ways of typing a symbol give the same symbol,** if Unicode counts them as canonically
   equivalent, as it does a ready-made õ and an o with a combining tilde (typing.stet).
+- **A typed symbol never holds ː, ? or a space,** which are the page's own length mark, unknown sound
+  and pause. It's refused just when, once trimmed, it holds one of those, is blank or has over 8
+  characters, though a cell may be blank. Otherwise it's taken whole (typing.stet). How it's
+  trimmed is only tested, and so is that a cell and "Add to the table" go by this rule.
 
 **Correcting a symbol**
 
 - **The whole of the sound that you chose then shows what you typed,** as one sound, at that step
   and all through its region of the map. Only the table changes, so no clip moves. What you type is
-  refused just when it's blank or over 8 characters once trimmed (correcting.stet).
+  refused just when the rule above refuses it (correcting.stet).
 - **A sound that had a different symbol keeps it,** in every word, and a different unknown sound
   stays unknown (renaming.stet). That other cells with the same symbol are left alone is only tested.
 
@@ -195,8 +199,13 @@ Two limits apply to all of them:
 - You keep your place in the chain when you open another word, or delete an arrangement. If the
   chain is too short for that, you're at its end.
 - If another tab edits or moves a word while you're naming one of its arrangements, that's refused.
-- A corrected symbol is trimmed and has 1 to 8 characters, counted as a name's are. It's kept in
-  Unicode's form NFC.
+- A symbol's characters are counted as a name's are, and it's kept in Unicode's form NFC. A *space*
+  in it is any whitespace, a zero-width space or word joiner, a Korean filler or a blank Braille
+  cell. Characters that only resemble ː or ?, such as a colon, ˑ and ʔ, are allowed.
+- A cell takes each key as it's typed. If it refuses one, it says why and goes back to its last
+  accepted symbol, so typing `t s` leaves t.
+- Saved symbols are trimmed and put in NFC as they're read. One that would now be refused stays
+  until its cell is edited, and Undo or "Add a row for the playhead" can bring it back or copy it.
 - A correction covers the sound's whole region of the map, so it also rewrites a cell that the sound
   only uses at another step. Other cells that have the same symbol keep it. A sound that's given its
   neighbor's symbol joins that neighbor, as it would if you edited the table.

@@ -75,7 +75,9 @@ const has_question_mark = "A symbol can’t hold ?, which stands for an unknown 
 const has_space = "A symbol can’t hold a space, which stands for a pause."
 const too_long = "A symbol can have at most 8 characters."
 
-fn reasons(tab: BrowserTab) -> Text { tab.texts(css(".refusal, .toast")).join("") }
+fn reasons(tab: BrowserTab) -> Text {
+  tab.texts(css(".refusal, .toast")).join("").replace(" ×", "")
+}
 
 test "a correction can't hold a length mark, a question mark or a space" {
   tab = open_tab("/")

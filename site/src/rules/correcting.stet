@@ -1,6 +1,5 @@
 // Corrects a sound's symbol. The transcription comes only from the gestures and the table, so a
 // correction rewrites the cells that the sound is read from.
-import unicode
 import ./arrangement { Placed, Tick, next_edge, pose_at }
 import ./chain { Place, follow_chain, join_steps, last_step }
 import ./gestures { Pose }
@@ -12,7 +11,7 @@ import ./renaming {
 import ./stretches { Stretch, reading_at }
 import ./symbols { Row, look_up, name_pose }
 import ./transcript { Threshold, transcribe }
-import ./typing { symbol_from, tidy_symbol }
+import ./typing { is_acceptable, symbol_from, tidy_symbol }
 import ./word { Word, blend }
 
 // The sound that the strip shows at this time. Silence isn't one.
@@ -42,7 +41,7 @@ pub fn correct(notebook: Notebook, step: Size, sound: Stretch, typed: Str) -> No
   ).has(sound)
 
   spec tidied = tidy_symbol(typed)
-  claim succeeds == (not tidied.is_blank() and unicode.grapheme_count(tidied) <= 8)
+  claim succeeds == is_acceptable(tidied)
 
   // No clip moves.
   claim if succeeds { result == Notebook { ..notebook, rows: result.rows } }

@@ -124,19 +124,23 @@ fn write(next: Notebook) -> ignorable Bool {
 }
 
 fn save(next: Notebook, source: Text? = none) -> ignorable Bool {
-  // Old work may hold such a symbol, but no edit brings in a new one.
-  tested claim every row in next.rows {
-    every symbol in row.symbols {
-      not imitates_a_mark(symbol) or (old @rows).any(it => it.symbols.has(symbol))
-    }
-  }
-
   if next == @saved { return true }
   before = copy @saved
   if not write(next) { return false }
+  record_edit(before, source)
+  true
+}
+
+fn record_edit(before: Notebook, source: Text?) {
+  // Old work may hold a symbol that imitates a mark, but no edit brings in a new one.
+  tested claim every row in @rows {
+    every symbol in row.symbols {
+      not imitates_a_mark(symbol) or any was in before.rows { was.symbols.has(symbol) }
+    }
+  }
+
   if source is none or source != @last_source { @history.record(before) }
   @last_source = source
-  true
 }
 
 fn begin_edition() {

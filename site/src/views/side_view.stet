@@ -5,7 +5,7 @@ import ../mouth/shape { shape_at }
 import ../rules/correcting { sound_at }
 import ../rules/gestures { Pose, Track }
 import ../rules/symbols { look_up, name_pose }
-import ../rules/typing { tidy_symbol }
+import ../rules/typing { SymbolRefusal, symbol_from }
 import ../state/correction
 import ../state/scene
 import ../state/store
@@ -106,21 +106,27 @@ view CorrectButton() {
 }
 
 view NamingForm() {
-  var symbol = ""
+  var typed = ""
+  var refused: SymbolRefusal? = none
 
   fn add() {
-    (pose, typed) = (scene.pose, tidy_symbol(@symbol))
-    store.change_rows(rows => name_pose(edit rows, pose, typed))
+    (pose, symbol) = (scene.pose, symbol_from(@typed))
+    store.change_rows(rows => name_pose(edit rows, pose, symbol))
   }
 
-  <form class="naming" on.submit={add()}>
+  <form class="naming" on.submit={add() catch refusal { @refused = refusal }}>
     <input
       class="ipa"
       aria-label="Symbol for this sound"
-      maxlength="8"
+      aria-invalid={@refused is not none}
+      aria-describedby="naming-refusal"
       autocapitalize="off"
-      value={edit @symbol}
+      value={edit @typed}
+      on.input={@refused = none}
     />
-    <button class="small" disabled={@symbol.is_blank()}>"Add to the table"</button>
+    <button class="small" disabled={@typed.is_blank()}>"Add to the table"</button>
   </form>
+  <p id="naming-refusal" class="refusal danger" role="alert">
+    if @refused is some(refusal) { {refusal.reason} }
+  </p>
 }

@@ -1,11 +1,11 @@
 // The editable table of symbols.
 import fields
 import icons { Icon }
-import unicode
 import extra/data_table
 import ../rules/gestures { Gesture, Pose }
 import ../rules/standard_table { standard_rows }
 import ../rules/symbols { Airflow, Part, Pattern, Row, find_row, row_for }
+import ../rules/typing { cell_from, tidy_symbol }
 import ../state/scene
 import ../state/store
 import ./masthead { run_shortcut_in_cell }
@@ -104,7 +104,17 @@ view PatternField(at: Size, part: Part, pattern: Pattern) {
 }
 
 view SymbolField(at: Size, row: Row, airflow: Airflow) {
-  fn write(symbol: Str) {
+  // The field shows the symbol as it's being typed. If it trimmed a space at once, "t s" would
+  // become "ts" without a word.
+  var typing: Text? = none
+
+  live saved = row.symbols[Int(airflow)]
+  live shown = if @typing is some(it) and tidy_symbol(it) == @saved { it } else { @saved }
+
+  fn write(typed: Str) {
+    @typing = none
+    symbol = cell_from(typed) catch refusal { return scene.explain(refusal.reason) }
+    @typing = typed
     store.change_rows(
       rows => rows[at].symbols[Int(airflow)] = symbol,
       source: "cell {at} {airflow.name}",
@@ -119,11 +129,11 @@ view SymbolField(at: Size, row: Row, airflow: Airflow) {
       class.in-use={@row_in_use == at and Airflow.of(scene.pose) == airflow}
       aria-label="Row {at + 1}, {airflow.label}"
       placeholder="?"
-      maxlength="8"
       autocapitalize="off"
       spellcheck="false"
-      value={row.symbols[Int(airflow)]}
-      on.input={write(unicode.nfc(value))}
+      value={@shown}
+      on.input={write(value)}
+      on.blur={@typing = none}
       on.keydown={run_shortcut_in_cell(event)}
     />
   }
