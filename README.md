@@ -20,6 +20,8 @@ It's a web page with no server, written in Stet, whose pages are experimental. S
   where its times differed when the move began. Typed times and Match previous change just one.
 - **Add a clip** at the playhead with a track's +. It's in that arrangement and all later ones, and
   in earlier ones it has no length.
+- **Delete a clip, or change its gesture,** in the fields under the timeline once you've chosen it.
+  Unlike a move, either of those affects every arrangement, including the earlier ones.
 - **Scrub** along the ruler or the sounds to watch the mouth.
 - **Blend** through the chain to find the stages at which sounds appear, merge or are hidden. Each
   two neighboring arrangements make a *change*, which runs from 0% to 100% and has its own stages.

@@ -70,6 +70,15 @@ test "a sound is corrected in a later change" {
   expect headline(tab) == "[kamera] → [kamra] → [kamβra]" and tab.value("Blend") == "170"
 }
 
+test "the field says that a correction reaches every word, as it does" {
+  tab = open_at("cambra", "Latin")
+  tab.double_click(css(".sound b", text: "k"))
+  expect tab.has_text(css("#correction"), "A correction changes the table for every word.")
+  enter(tab, "c")
+  tab.click("otto")
+  expect headline(tab) == "[octo] → [otːo]"
+}
+
 test "an unknown sound starts empty, and another unknown sound stays unknown" {
   tab = open_tab("/")
   move_nose(tab, 560, 690)

@@ -39,7 +39,7 @@ pub view CorrectionField(sound: Stretch) {
         class="ipa"
         aria-label="Symbol"
         aria-invalid={@refused is not none}
-        aria-describedby="correction-refusal"
+        aria-describedby="correction-refusal correction-reach"
         autocomplete="off"
         autocapitalize="off"
         spellcheck="false"
@@ -51,6 +51,7 @@ pub view CorrectionField(sound: Stretch) {
       <p id="correction-refusal" class="refusal danger" role="alert">
         if @refused is some(refusal) { {refusal.reason} }
       </p>
+      <p id="correction-reach" class="hint">"A correction changes the table for every word."</p>
     </form>
   </floating.Panel>
 }
