@@ -1,11 +1,12 @@
 // A touch that scrolls the page leaves everything else as it was.
-import test_tabs { BrowserTab, css, open_blank_tab }
+import random
+import test_tabs { BrowserTab, css, open_blank_tab, wait }
 import ./helpers { whereabouts }
 
 with test_tabs
 
-fn open_phone() -> BrowserTab {
-  tab = open_blank_tab()
+fn open_phone(browser: Str = "phone") -> BrowserTab {
+  tab = open_blank_tab(browser: browser)
   tab.add_touch_screen()
   tab.resize(390, 800)
   tab.visit("/")
@@ -48,4 +49,64 @@ test "an upward swipe from the map, the strip or a slider only scrolls" {
   width = tab.bounding_box("Shortest sound").width
   expect not swipe(tab, "Shortest sound", 40.0, 8.0, width - 40.0, 0.0)
   expect tab.texts(css(".threshold b")) == ["100 ms"]
+}
+
+// Half of the swipes begin on a control that takes drags, and the rest anywhere in a panel. Some
+// are as much sideways as up or down.
+test "wherever a swipe begins, and whatever its slant, if it scrolls it changes nothing" {
+  set_time_limit(120s)
+  var source = random.new(u64(each(0..3))), scrolls = 0
+  tab = open_phone()
+  panels = List.filled_by(5, at => ".desk > :nth-child({at + 1})")
+  for _ in 0..16 {
+    target = css((controls + panels)[source.below(10)])
+    box = tab.bounding_box(target)
+    (x, y) = (box.width * (0.1 + 0.8 * source.float()), box.height * (0.1 + 0.8 * source.float()))
+    (dx, dy) = ([-64.0, -24.0, 0.0, 24.0, 64.0][source.below(5)], [-64.0, 64.0][source.below(2)])
+    before = (tab.screen(), tab.stored(:local, "notebook"))
+    if swipe(tab, target, x, y, dx, dy) {
+      scrolls += 1
+      expect (tab.screen(), tab.stored(:local, "notebook")) == before
+    }
+  }
+
+  expect scrolls >= 6
+}
+
+test "a scroll doesn't stop the change that's playing, or close a correction, though a tap does" {
+  set_time_limit(120s)
+  tab = open_phone()
+  tab.tap("Play the change")
+  for control in [".slider input", ".map"] {
+    expect swipe(tab, css(control), 40.0, 8.0, 0.0, -60.0) and tab.is_visible("Pause")
+  }
+
+  wait(5s)
+  tab.tap("Correct the symbol")
+  tab.type("Symbol", "ɖ")
+  for control in [".slider input", ".strip", ".inspector"] {
+    expect swipe(tab, css(control), 20.0, 8.0, 0.0, -60.0)
+    expect tab.value("Symbol") == "ɖ" and tab.is_focused("Symbol")
+  }
+
+  tab.tap(css(".headline"))
+  expect tab.count(css("#correction")) == 0 and tab.is_disabled("Undo")
+}
+
+test "a tap or a sideways drag does what the mouse does, and the drag does so as it goes" {
+  set_time_limit(120s)
+  control = css(controls[each(0..controls.size)])
+  (touched, pointed) = (open_phone(), open_phone(browser: "other"))
+  box = touched.bounding_box(control)
+  (from, to, y) = ((box.width * 0.7).round(), (box.width * 0.4).round(), (box.height / 2.0).round())
+  touched.finger_down(control, from, y)
+  touched.finger_up()
+  pointed.point_at(control, from, y)
+  pointed.pointer_down()
+  expect touched.screen() == pointed.screen()
+
+  touched.finger_down(control, from, y)
+  touched.finger_move(control, to, y)
+  pointed.point_at(control, to, y)
+  expect touched.screen() == pointed.screen()
 }
