@@ -32,6 +32,9 @@ It's a web page with no server, written in Stet, whose pages are experimental. S
   read from, so no clip moves, and any other sound from those cells follows, in every word.
 - **Edit the table** of symbols. The highest row that fits the mouth is the one that's used.
 
+On a touch screen, a swipe that scrolls the page changes nothing else. So the map, the strip and the
+sliders wait until your finger lifts or goes sideways.
+
 Edits can be undone, with the buttons or with Ctrl+Z and Ctrl+Shift+Z, which do the same in a cell of
 the table. In any other text field, those keys only undo and redo that field's own typing, back to
 when you last typed in another.
@@ -215,7 +218,7 @@ Two limits apply to all of them:
   the sound around it, and a brief stretch between two sounds has nothing to correct.
 - Opening a correction's field pauses the change, and cancels any drag. The field closes, with
   nothing saved, if you press outside it, or if its word, its step or its sound stops being the one
-  in view. It stays open while you fetch a symbol from another window.
+  in view. It stays open while you scroll, or fetch a symbol from another window.
 - A stage's label over the slider is left out if it doesn't fit whole.
 - A word that was saved before there were chains opens with Older and Newer. After the next save, a
   copy of the page from before then can't read the notebook, and treats it as unreadable work.

@@ -3,5 +3,5 @@
 
 .threshold { display: flex; flex-wrap: wrap; align-items: center; }
 .threshold label { min-width: 7.25rem; font-size: 0.82rem; font-weight: 600; }
-.threshold input { width: 10rem; margin-inline-end: 0.75rem; }
+.threshold :global(input) { width: 10rem; margin-inline-end: 0.75rem; }
 .threshold b { color: var(--foreground); }

@@ -7,6 +7,7 @@ import ./views/change_map { ChangeMap }
 import ./views/failed_save { FailedSaveNotice }
 import ./views/inspector { Inspector }
 import ./views/masthead { Masthead, run_shortcut }
+import ./views/range_input { RangeInput }
 import ./views/side_view { Readout, SideView }
 import ./views/symbol_table { SymbolTable }
 import ./views/timeline { Timeline }
@@ -60,13 +61,12 @@ view Desk() {
 view ThresholdField() {
   <div class="threshold">
     <label for="threshold">"Shortest sound"</label>
-    <input
+    <RangeInput
       id="threshold"
-      type="range"
       min={least_threshold_ms}
       max="100"
-      value={store.threshold}
-      on.input={store.set_threshold(value)}
+      position={store.threshold}
+      on.slide={store.set_threshold(value)}
     />
     <p class="hint">
       <b class="number">"{store.threshold} ms"</b>

@@ -17,6 +17,8 @@ fn scrolled(tab: BrowserTab) -> F64 { -tab.bounding_box(css(".page")).y }
 
 // Returns whether the page scrolled.
 fn swipe(tab: BrowserTab, target: Str, x: F64, y: F64, dx: F64, dy: F64) -> Bool {
+  // The finger needs room to move, so it starts in the middle of the window if it can.
+  tab.scroll_by(css("html"), 0.0, tab.bounding_box(target).y + y - 400.0)
   tab.finger_down(target, x, y)
   before = scrolled(tab)
   tab.finger_move(target, x + dx, y + dy)
@@ -84,8 +86,10 @@ test "a scroll doesn't stop the change that's playing, or close a correction, th
   wait(5s)
   tab.tap("Correct the symbol")
   tab.type("Symbol", "ɖ")
-  for control in [".slider input", ".strip", ".inspector"] {
-    expect swipe(tab, css(control), 20.0, 8.0, 0.0, -60.0)
+
+  // The last swipe is more sideways than up, and scrolls all the same.
+  for (control, dx) in [(".slider input", 0.0), (".strip", 0.0), (".inspector", 150.0)] {
+    expect swipe(tab, css(control), 20.0, 8.0, dx, -136.0)
     expect tab.value("Symbol") == "ɖ" and tab.is_focused("Symbol")
   }
 

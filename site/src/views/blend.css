@@ -4,7 +4,7 @@
 .percent { color: var(--foreground); white-space: nowrap; }
 
 .slider { display: grid; grid-template-columns: minmax(0, 1fr); width: 100%; margin-top: 0.3rem; }
-.slider input { position: relative; width: 100%; max-width: none; margin: 0; }
+.slider :global(input) { position: relative; width: 100%; max-width: none; margin: 0; }
 
 .marks { display: flex; justify-content: space-between; margin: -6px 8px 0; pointer-events: none; }
 .marks span { display: grid; justify-content: center; justify-items: center; width: 0; color: var(--muted-foreground); font-size: 0.75rem; line-height: 1.2; }

@@ -6,6 +6,7 @@ import ../rules/stages { Stage }
 import ../state/scene
 import ../state/store
 import ./arrangements { Arrangements }
+import ./range_input { RangeInput }
 
 pub view BlendBar() {
   live is_playing = scene.play_change.running
@@ -61,14 +62,13 @@ view Slider() {
         </div>
       }
     </div>
-    <input
-      type="range"
+    <RangeInput
       aria-label="Blend"
       aria-valuetext="{heading(scene.place.change)}, {scene.place.percent}%"
       min="0"
       max={scene.end}
-      value={scene.step}
-      on.input={scene.blend_to(value)}
+      position={scene.step}
+      on.slide={scene.blend_to(value)}
     />
     <div class="marks" aria-hidden="true">
       for at in 0..=scene.links.size { <span>"{at + 1}"</span> }

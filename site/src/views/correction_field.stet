@@ -5,6 +5,7 @@ import widgets/floating
 import ../rules/stretches { Stretch }
 import ../rules/typing { SymbolRefusal }
 import ../state/correction
+import ../state/touch
 
 // The gap is the strip's height, so the box starts at the top of the sound and lies over it.
 const over_the_sound = floating.Placement { align: :center, gap: -62 }
@@ -15,8 +16,10 @@ pub view CorrectionField(sound: Stretch) {
 
   // Losing the focus doesn't close it, since a symbol often has to be fetched from another window.
   task close_on_press_outside {
-    await Window.wait_for_press_outside("#correction")
-    correction.cancel()
+    loop {
+      await Window.wait_for_press_outside("#correction")
+      if await touch.wait_for_lift() { return correction.cancel() }
+    }
   }
 
   <floating.Panel

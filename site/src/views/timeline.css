@@ -17,7 +17,7 @@
 
 /* An unseen slider gives the playhead its pointer, touch and keys. It overhangs by half a thumb on
    each side, so that it lines up with the lanes. */
-.ruler input {
+.ruler :global(input) {
   position: absolute;
   inset: 0 -8px;
   width: calc(100% + 16px);
@@ -38,4 +38,4 @@
   border-radius: 4px 4px 9px 9px;
   background: inherit;
 }
-.timeline:has(.ruler input:focus-visible) .playhead::before { outline: 2px solid var(--ring); outline-offset: 2px; }
+.timeline:has(.ruler :global(input:focus-visible)) .playhead::before { outline: 2px solid var(--ring); outline-offset: 2px; }

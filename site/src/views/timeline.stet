@@ -8,6 +8,7 @@ import ../state/editor
 import ../state/scene
 import ../state/store
 import ./lane { Lane }
+import ./range_input { RangeInput }
 import ./scale { across }
 import ./sound_strip { SoundStrip }
 
@@ -48,13 +49,12 @@ view Ruler() {
     for ms in 100..timeline_ms by 100 {
       <span aria-hidden="true" style.left="{across(ms * ticks_per_ms)}%">"{ms}"</span>
     }
-    <input
-      type="range"
+    <RangeInput
       aria-label="Playhead"
       min="0"
       max={timeline_ms}
-      value={scene.time_ms}
-      on.input={scene.scrub_to(value)}
+      position={scene.time_ms}
+      on.slide={scene.scrub_to(value)}
     />
   </div>
 }
