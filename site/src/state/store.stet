@@ -30,6 +30,12 @@ live slot = storage.slot(
 data StandIn { shown: Notebook, stored: Notebook }
 
 var stand_in: StandIn? = none
+
+// What's in the browser meanwhile. A large notebook is slow to read, so that's only done when its
+// text has changed.
+var found_text: Text? = none
+live found = if @found_text is some(text) { Notebook.read(text) } else { none }
+
 pub var warns_of_failed_save = false
 
 // The slot doesn't report another tab's save if it can't read it, or after its own has failed.
@@ -64,20 +70,23 @@ task look_at_saved_work { catch_up() }
 
 fn catch_up() {
   @slot.read_again()
-  if @stand_in is some(last) and read_stored() is some(stored) and stored != last.stored {
+  read_past_slot()
+  if @stand_in is some(last) and @found is some(stored) and stored != last.stored {
     give_way(last, stored)
   }
 
   look_for_unread()
 }
 
-fn read_stored() -> Notebook? { Notebook.read(try Storage.get(:local, slot_key)) }
+fn read_past_slot() {
+  @found_text = if @stand_in is none { none } else { Storage.get(:local, slot_key) }
+}
 
 fn look_for_unread() {
   is_unreadable = if @stand_in is none {
     @slot.is_unreadable
   } else {
-    Storage.get(:local, slot_key) is not none and read_stored() is none
+    @found_text is not none and @found is none
   }
 
   unread.look(slot_key, is_unreadable, @slot.found is not none)
@@ -119,6 +128,7 @@ fn write(next: Notebook) -> ignorable Bool {
   @stand_in = if @slot.has_failed { StandIn { shown: next, stored } } else { none }
   @warns_of_failed_save = @slot.has_failed
   @last_written = next
+  read_past_slot()
   look_for_unread()
   true
 }
