@@ -60,7 +60,8 @@ Two limits apply to all of them:
 
 - **The proofs cover the rules, and not the page that calls them.** It's only tested that the page
   gives them the right word, sound, table and threshold. So is all that it draws, edits, undoes,
-  saves and shares between tabs, and so are the standard table, the examples and drafting a word.
+  saves and shares between tabs, and what keys and touches do. So are the standard table, the
+  examples and drafting a word.
   Times, the threshold and a word's arrangements are checked when they're typed or read back.
 - **The proofs compare symbols byte by byte.** So each is put in one form as it's typed or read
   back. It's only tested that every way into the table does that.
@@ -157,6 +158,8 @@ Two limits apply to all of them:
 
 - **A word that was saved before there were chains keeps its title, its note and its clips' times,**
   as Older and Newer (word.stet).
+- **Opening saved work only trims its symbols and puts them in one form.** It opens even if it holds
+  one that would now be refused (notebook.stet).
 - **Adding or renaming an arrangement changes no other word,** and is refused if the word is no
   longer as it was when you began (notebook.stet).
 - **A new title and note are always given to some word, and that loses no word or clip.** They go to
@@ -246,5 +249,5 @@ are a form and not a data table, since they too are typed in place and are never
 A correction's field is a floating panel and not a dialog or a popover, since it lies on its sound
 and has two ways to open.
 The notice of unreadable work is the look's alert and not a toast, since it has to outlast a reload.
-So is the notice of a failed save, since it has to go when a save works, and the storage slot's own
-doesn't come back once it's dismissed.
+The notice of a failed save is an alert too, since it has to go when a save works, and the storage
+slot's own notice doesn't come back once it's dismissed.

@@ -23,6 +23,20 @@ pub fn Notebook.new() -> Notebook {
 
 // Earlier versions of the page saved symbols just as they were typed.
 pub fn Notebook.read(text: Str) -> Notebook? {
+  spec saved = json.try_decode<Notebook>(text)
+  claim (result is none) == (saved is none)
+
+  // Only the form of its symbols changes, so none is lost for being one that's now refused.
+  claim if result is some(opened) and saved is some(was) {
+    opened == Notebook { ..was, rows: opened.rows }
+      and opened.rows.size == was.rows.size
+      and every at, row in opened.rows {
+        row.patterns == was.rows[at].patterns and every column in 0..4 {
+          row.symbols[column] == tidy_symbol(was.rows[at].symbols[column])
+        }
+      }
+  }
+
   var notebook = try json.try_decode<Notebook>(text)
   for edit row in notebook.rows {
     for edit symbol in row.symbols { symbol = tidy_symbol(symbol) }
