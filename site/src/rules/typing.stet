@@ -29,11 +29,11 @@ pub proof fn equivalents_are_one_symbol(one: Str, other: Str) {
   require forms.are_equivalent(:nfc, utf8_chars(one), utf8_chars(other))
   claim tidy_symbol(one) == tidy_symbol(other)
 
+  // Their normal forms have the same characters, and so the same bytes.
   forms.same_form_iff_equivalent(:nfc, one, other)
   forms.form_matches_spec(:nfc, one)
   forms.form_matches_spec(:nfc, other)
   unicode.utf8_round_trips_text(unicode.nfc(one))
-  unicode.utf8_round_trips_text(unicode.nfc(other))
 }
 
 // Whether some of a symbol could be taken for the length mark, the unknown sound or the pause that
