@@ -237,6 +237,21 @@ Two limits apply to all of them:
 - A tab that's open when the saved work becomes unreadable keeps the work that it has, and its
   notice only says that some saved work couldn't be read.
 
+## Known limits
+
+- If another tab edits a word while you're typing its new title and note, they can go to a different
+  word that has the same old title and note.
+- With names in a right-to-left script, a change's arrow points from newer to older.
+- Two separate runs of arrow keys on one clip, or two visits to one cell, are undone as one if no
+  other edit comes between them.
+- New word always takes the longest symbol that fits, so it can refuse a word that's made of the
+  table's symbols. If those include `ts` and `sʰ`, it refuses `at sʰa`.
+- If two fingers drag two clips, the first finger moves the second clip, and its own move is lost.
+- The open word's tab isn't scrolled into view.
+- A long symbol spills over its neighbors in the strip and the map.
+- In New word, Redo's keys can repeat earlier typing after a letter button.
+- There's no way to export your work.
+
 ## Stet's parts
 
 It uses the look, icons, tabs, menus, dialog, floating, toasts, shortcuts, extra/data_table,
