@@ -1,6 +1,9 @@
 import json
-import test_tabs { css, open_blank_tab, open_tab }
-import ./helpers { headline, lengths, sounds, stages }
+import test_tabs { css, open_tab }
+import ./helpers {
+  before_chains, click_each, enter, headline, lay_out_word, lengths, open_with_saved,
+  replace_in_saved, saved_notebook, saved_text, sounds, stages,
+}
 import ./rules/gestures { Gesture }
 import ./rules/notebook { Notebook }
 import ./rules/word { Clip, Ms, Span }
@@ -28,14 +31,11 @@ test "the shortest sound is 10 ms, at which a [psp] that slides far only loses i
   tab = open_tab("/")
   tab.press_in("Shortest sound", "home")
   expect tab.value("Shortest sound") == "10"
-  tab.click("New word")
-  tab.type("Older pronunciation", "psp")
-  tab.click("Lay it out")
+  lay_out_word(tab, "psp")
   for at, times in [[600, 610, 0, 9], [610, 620, 10, 20], [620, 630, 20, 30]] {
     tab.press_in(css("#clip-{at}"), "enter")
     for index, field in ["Older start", "Older end", "Newer start", "Newer end"] {
-      tab.type(field, "{times[index]}")
-      tab.press("enter")
+      enter(tab, field, "{times[index]}")
     }
   }
 
@@ -53,9 +53,7 @@ test "a gesture that's made but not heard is marked" {
 test "a saved threshold that's out of range never reaches the transcription" {
   tab = open_tab("/")
   tab.type("Shortest sound", "25")
-  saved = tab.stored(:local, "notebook") else ""
-  expect saved.contains(`"threshold":25`)
-  tab.store(:local, "notebook", saved.replace(`"threshold":25`, `"threshold":0`))
+  replace_in_saved(tab, `"threshold":25`, `"threshold":0`)
   tab.reload()
   expect tab.value("Shortest sound") == "30" and sounds(tab) == "θ u n d r e"
 }
@@ -70,25 +68,16 @@ fn old_notebook(threshold: Int) -> Text {
 }
 
 test "a notebook that was saved with a threshold under 10 opens whole, at 10" {
-  tab = open_blank_tab()
-  tab.store(:local, "notebook", old_notebook(each(5, 9)))
-  tab.visit("/")
+  tab = open_with_saved(old_notebook(each(5, 9)))
   expect tab.texts(css(".threshold b")) == ["10 ms"] and tab.value("Shortest sound") == "10"
   expect tab.is_visible("mine") and tab.is_visible("My note.")
   expect stages(tab) == ["[P] 0%", "[] 1–100%"] and tab.count(css(".unread-work")) == 0
   tab.type("Shortest sound", "11")
-  expect json.try_decode<Notebook>(tab.stored(:local, "notebook") else "")
-    == json.decode_saved<Notebook>(old_notebook(11))
+  expect saved_notebook(tab) == json.decode_saved<Notebook>(old_notebook(11))
 }
 
-// The page saved this when a word had just two arrangements. It has the eight examples of that
-// time, a word amla whose nose shuts earlier in Newer, a B in place of b, and a threshold of 45.
-const before_chains: Str = embed "samples/notebook-before-chains.json"
-
 test "a notebook from before there were chains opens whole, and stays so once it's saved again" {
-  tab = open_blank_tab()
-  tab.store(:local, "notebook", before_chains)
-  tab.visit("/")
+  tab = open_with_saved(before_chains)
   for _ in 0..2 {
     expect tab.texts(css("[role=tab]"))
       == ["thunder", "impar", "bon", "empty", "otto", "oro", "vida", "film", "amla"]
@@ -98,7 +87,7 @@ test "a notebook from before there were chains opens whole, and stays so once it
     tab.reload()
   }
 
-  words = json.decode_saved<Notebook>(tab.stored(:local, "notebook") else "").words
+  words = json.decode_saved<Notebook>(saved_text(tab)).words
   old_words = json.parse(before_chains)
   for at, word in words {
     was = old_words.at("words").item(at)
@@ -115,7 +104,7 @@ test "a notebook from before there were chains opens whole, and stays so once it
     expect word.clips == clips
   }
 
-  for target in ["More", "Add a fresh example", "cambra"] { tab.click(target) }
+  click_each(tab, ["More", "Add a fresh example", "cambra"])
   expect headline(tab) == "[kamera] → [kamra] → [kamBra]"
 }
 

@@ -1,10 +1,11 @@
 // How the whole page reads and edits a word that goes through several changes.
 import test_tabs { BrowserTab, css, open_tab, wait }
-import ./helpers { add_named, headline, history, label, rename_to, sounds, times, whereabouts }
+import ./helpers {
+  add_named, click_at, click_each, drag_clip, headline, history, label, nose, put_saved, rename_to,
+  saved_text, sounds, times, whereabouts,
+}
 
 with test_tabs
-
-const nose = ".track-nose .clip"
 
 fn open_cambra() -> BrowserTab {
   tab = open_tab("/")
@@ -68,9 +69,7 @@ test "the map follows each sound through the whole chain, and marks the arrangem
   expect points.starts_with("44.29,160 ") and points.contains(" 41.43,201 48.57,201 ")
   (box, divider) = (tab.bounding_box(css(".map")), tab.bounding_box(css(".divider")))
   expect (divider.y - box.y - box.height / 2.0).abs() < 1.0
-  tab.point_at(css(".map"), box.width * 0.46, box.height * 180.5 / 201.0)
-  tab.pointer_down()
-  tab.pointer_up()
+  click_at(tab, css(".map"), box.width * 0.46, box.height * 180.5 / 201.0)
   expect whereabouts(tab) == "Early Romance → Catalan 80%" and tab.texts(css(".readout b")) == ["b"]
 }
 
@@ -122,15 +121,9 @@ test "a run of keys keeps the heirs that it began with, and picks up no more" {
 
 test "a drag is inherited too, and is refused partway through a change" {
   tab = open_cambra()
-  lane = css(".lane.track-lips")
   for (step, expected) in [("150", "220–320 220–340 220–340"), ("100", "220–320 290–410 290–410")] {
     tab.type("Blend", step)
-    tab.point_at(lane, tab.bounding_box(lane).width * 0.4, 22.0)
-    tab.pointer_down()
-    for share in [0.45, 0.5] {
-      tab.point_at(lane, tab.bounding_box(lane).width * share, 22.0)
-    }
-
+    drag_clip(tab, "lips", 280.0, 350.0)
     tab.pointer_up()
     expect times(tab) == expected
   }
@@ -155,7 +148,7 @@ test "an added clip is in the later arrangements, and Match previous changes jus
 
 test "cambra is offered as a fresh example" {
   tab = open_tab("/")
-  for target in ["More", "Add a fresh example"] { tab.click(target) }
+  click_each(tab, ["More", "Add a fresh example"])
   tab.click(css("[role=menuitem]", text: "cambra"))
   expect headline(tab) == "[kamera] → [kamra] → [kambra]" and tab.count(css("[role=tab]")) == 10
 }
@@ -189,9 +182,9 @@ test "six arrangements with the widest names fit the page, on a phone too" {
 
 test "a saved chain that breaks the rules gets the notice of unreadable work" {
   tab = open_cambra()
-  saved = tab.stored(:local, "notebook") else panic("nothing was saved")
+  saved = saved_text(tab)
   for names in [`"Latin","Catalan"`, `"Latin","Latin","Catalan"`, `"Latin","","Catalan"`] {
-    tab.store(:local, "notebook", saved.replace(`"Latin","Early Romance","Catalan"`, names))
+    put_saved(tab, saved.replace(`"Latin","Early Romance","Catalan"`, names))
     tab.reload()
     expect tab.count(css(".unread-work")) == 1 and headline(tab) == "[θunre] → [θundre]"
   }

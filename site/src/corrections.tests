@@ -1,32 +1,21 @@
 // How the whole page corrects a sound's symbol.
-import test_tabs { BrowserTab, css, open_blank_tab, open_tab, wait }
-import ./helpers { headline, history, lengths, move_nose, sounds, stages, times, whereabouts }
+import test_tabs { BrowserTab, css, open_tab, wait }
+import ./helpers {
+  drag_clip, enter, headline, history, lengths, move_nose, nose, open_at, open_correction,
+  open_touch_screen, replace_in_saved, sounds, stages, times, whereabouts,
+}
 
 with test_tabs
 
 const button = "Correct the symbol"
 
-fn open_at(word: Str, arrangement: Str) -> BrowserTab {
-  tab = open_tab("/")
-  tab.click(word)
-  tab.click(arrangement)
-  tab
-}
-
-fn open_field(tab: BrowserTab, shown: Str) { tab.double_click(css(".sound b", text: shown)) }
-
-fn enter(tab: BrowserTab, typed: Str) {
-  tab.type("Symbol", typed)
-  tab.press("enter")
-}
-
 fn has_field(tab: BrowserTab) -> Bool { tab.count(css("#correction input")) == 1 }
 
 test "a corrected vowel reads as it was typed everywhere, and is one edit that's saved" {
   tab = open_at("bon", "Newer")
-  open_field(tab, "õ")
+  open_correction(tab, "õ")
   expect tab.value("Symbol") == "õ" and tab.is_focused("Symbol")
-  enter(tab, " ɔ̃ ")
+  enter(tab, "Symbol", " ɔ̃ ")
   expect sounds(tab) == "b ɔ̃" and lengths(tab) == "100 190" and not has_field(tab)
   expect headline(tab) == "[bon] → [bɔ̃]" and tab.texts(css(".map b")) == ["b", "o", "n", "ɔ̃"]
   expect stages(tab) == ["[bon] 0–11%", "[boɔ̃n] 12–62%", "[boɔ̃] 63–70%", "[bɔ̃] 71–100%"]
@@ -47,17 +36,17 @@ test "a long sound is corrected by the keyboard alone, and still gets its length
   // The old symbol is selected, so the first key replaces it.
   tab.press("d")
   expect tab.value("Symbol") == "d"
-  enter(tab, "t̪")
+  enter(tab, "Symbol", "t̪")
   expect headline(tab) == "[okt̪o] → [ot̪ːo]" and stages(tab).last() == "[ot̪ːo] 73–100%"
   expect tab.is_focused(button) and not has_field(tab)
 }
 
 test "a sound is corrected partway through a blend, and nothing moves" {
   tab = open_tab("/")
-  tab.click(css(".track-nose .clip"))
+  tab.click(css(nose))
   tab.type("Blend", "80")
-  open_field(tab, "d")
-  enter(tab, "d̪")
+  open_correction(tab, "d")
+  enter(tab, "Symbol", "d̪")
   expect whereabouts(tab) == "Older → Newer 80%" and times(tab) == "310–410 265–365"
   expect stages(tab) == ["[θunre] 0–66%", "[θund̪re] 67–100%"]
 }
@@ -65,16 +54,16 @@ test "a sound is corrected partway through a blend, and nothing moves" {
 test "a sound is corrected in a later change" {
   tab = open_at("cambra", "Catalan")
   tab.type("Blend", "170")
-  open_field(tab, "b")
-  enter(tab, "β")
+  open_correction(tab, "b")
+  enter(tab, "Symbol", "β")
   expect headline(tab) == "[kamera] → [kamra] → [kamβra]" and tab.value("Blend") == "170"
 }
 
 test "the field says that a correction reaches every word, as it does" {
   tab = open_at("cambra", "Latin")
-  tab.double_click(css(".sound b", text: "k"))
+  open_correction(tab, "k")
   expect tab.has_text(css("#correction"), "A correction changes the table for every word.")
-  enter(tab, "c")
+  enter(tab, "Symbol", "c")
   tab.click("otto")
   expect headline(tab) == "[octo] → [otːo]"
 }
@@ -83,20 +72,20 @@ test "an unknown sound starts empty, and another unknown sound stays unknown" {
   tab = open_tab("/")
   move_nose(tab, 560, 690)
   expect headline(tab) == "[θunre] → [θudreẽ?]"
-  open_field(tab, "?")
+  open_correction(tab, "?")
   expect tab.value("Symbol") == ""
-  enter(tab, "h̃")
+  enter(tab, "Symbol", "h̃")
   expect headline(tab) == "[θunre] → [θudreẽh̃]" and stages(tab).has("[θudn?re] 11–21%")
 }
 
 test "a blank and nine letters are refused with a reason, and Escape cancels" {
   tab = open_at("film", "Older")
-  open_field(tab, "l")
+  open_correction(tab, "l")
   for (typed, reason) in [
     (" ", "A symbol can’t be blank."),
     ("abcdefghi", "A symbol can have at most 8 characters."),
   ] {
-    enter(tab, typed)
+    enter(tab, "Symbol", typed)
     expect tab.texts(css(".refusal")) == [reason]
   }
 
@@ -125,15 +114,15 @@ test "opening the field pauses the change, so that its sound stays" {
   tab.click(button)
   wait(4s)
   expect tab.value("Symbol") == "n" and not tab.is_visible("Pause")
-  enter(tab, "N")
+  enter(tab, "Symbol", "N")
   expect headline(tab) == "[θuNre] → [θuNdre]"
 }
 
 test "a press outside the field cancels it, and another sound's field starts afresh" {
   tab = open_tab("/")
-  open_field(tab, "θ")
+  open_correction(tab, "θ")
   tab.type("Symbol", "þ")
-  open_field(tab, "e")
+  open_correction(tab, "e")
   expect tab.value("Symbol") == "e"
   tab.type("Symbol", "ɛ")
   tab.click(css(".headline"))
@@ -142,7 +131,7 @@ test "a press outside the field cancels it, and another sound's field starts afr
 
 test "the field closes for good when the keyboard goes to another step" {
   tab = open_tab("/")
-  open_field(tab, "θ")
+  open_correction(tab, "θ")
   for key in ["left", "right"] {
     tab.press_in("Blend", key)
     expect not has_field(tab)
@@ -151,7 +140,7 @@ test "the field closes for good when the keyboard goes to another step" {
 
 test "a correction is shared, and keeps what another tab has put in the table meanwhile" {
   (one, other) = (open_tab("/"), open_tab("/"))
-  open_field(one, "d")
+  open_correction(one, "d")
   one.type("Symbol", "d̪")
   other.type("Row 2, Nasal", "N")
   one.press_in("Symbol", "enter")
@@ -160,12 +149,12 @@ test "a correction is shared, and keeps what another tab has put in the table me
 
 test "the field closes if another tab takes its sound away, or opens another word" {
   (one, other) = (open_tab("/"), open_tab("/"))
-  open_field(one, "d")
+  open_correction(one, "d")
   expect has_field(one)
   other.type("Shortest sound", "50")
   expect not has_field(one)
 
-  open_field(one, "θ")
+  open_correction(one, "θ")
   other.click("bon")
   other.click("thunder")
   expect not has_field(one) and sounds(one) == "θ u n r e"
@@ -174,20 +163,16 @@ test "the field closes if another tab takes its sound away, or opens another wor
 test "a tab that slept through another's work keeps what was typed, to try again" {
   tab = open_tab("/")
   tab.type("Shortest sound", "40")
-  open_field(tab, "d")
-  saved = tab.stored(:local, "notebook") else panic("nothing was saved")
-  tab.store(:local, "notebook", saved.replace(`"θ"`, `"þ"`), is_heard: false)
-  enter(tab, "d̪")
+  open_correction(tab, "d")
+  replace_in_saved(tab, `"θ"`, `"þ"`, is_heard: false)
+  enter(tab, "Symbol", "d̪")
   expect sounds(tab) == "þ u n d r e" and tab.has_text(css(".toast"), "try that again")
   tab.press("enter")
   expect sounds(tab) == "þ u n d̪ r e"
 }
 
 test "on a phone the button brings the sound into view, and the field can be worked by touch" {
-  tab = open_blank_tab()
-  tab.add_touch_screen()
-  tab.resize(320, 480)
-  tab.visit("/")
+  tab = open_touch_screen(size: (320, 480))
   for (typed, answer, expected) in [("x", "Cancel", "d"), ("ɖ", "Accept", "ɖ")] {
     tab.tap(button)
     (field, sound) = (tab.bounding_box("Symbol"), tab.bounding_box(css(".sound.correcting")))
@@ -201,13 +186,7 @@ test "on a phone the button brings the sound into view, and the field can be wor
 
 test "a drag that's under way is dropped unsaved, so a sound that only it made isn't offered" {
   tab = open_tab("/")
-  lane = css(".lane.track-nose")
-  tab.point_at(lane, tab.bounding_box(lane).width * 0.45, 22.0)
-  tab.pointer_down()
-  for share in [0.5, 0.55] {
-    tab.point_at(lane, tab.bounding_box(lane).width * share, 22.0)
-  }
-
+  drag_clip(tab, "nose", 315.0, 385.0)
   expect sounds(tab) == "θ u d n r e"
   tab.press_in(button, "enter")
   expect sounds(tab) == "θ u n d r e" and not has_field(tab)
@@ -219,7 +198,7 @@ test "the widest symbol doesn't push the mouth's readout off a phone" {
   tab = open_tab("/")
   tab.resize(320, 700)
   tab.click(button)
-  enter(tab, "WWWWWWWW")
+  enter(tab, "Symbol", "WWWWWWWW")
   expect tab.texts(css(".readout b")) == ["WWWWWWWW"]
   expect not tab.overflows_horizontally(css("html"))
 }

@@ -1,7 +1,11 @@
 // What becomes of edits that there's no room to save, and of another tab's work meanwhile.
 import json
 import random
-import test_tabs { BrowserTab, css, open_blank_tab, open_tab }
+import test_tabs { BrowserTab, css, open_tab }
+import ./helpers {
+  before_chains, find_saved, lay_out_word, open_description, open_with_saved, put_saved,
+  saved_notebook, says,
+}
 import ./rules/notebook { Notebook }
 
 with test_tabs
@@ -9,16 +13,8 @@ with test_tabs
 const not_saved = "Your changes couldn't be saved"
 const edits_gone = "unsaved edits are gone"
 
-fn says(tab: BrowserTab, words: Str) -> Bool { tab.has_text(css("body"), words) }
-
 // The words that come after the nine examples.
 fn added_words(tab: BrowserTab) -> List<Text> { tab.texts(css("[role=tab]"))[9..] }
-
-fn lay_out(tab: BrowserTab, typed: Str) {
-  tab.click("New word")
-  tab.type("Older pronunciation", typed)
-  tab.click("Lay it out")
-}
 
 // Two tabs on bon, the first of which couldn't save the word amla. There's room again.
 fn after_failed_save() -> (BrowserTab, BrowserTab) {
@@ -26,7 +22,7 @@ fn after_failed_save() -> (BrowserTab, BrowserTab) {
   one.click("bon")
   other = open_tab("/")
   one.set_storage_full(true)
-  lay_out(one, "amla")
+  lay_out_word(one, "amla")
   expect says(one, not_saved) and added_words(one) == ["amla"]
   one.set_storage_full(false)
   (one, other)
@@ -35,7 +31,7 @@ fn after_failed_save() -> (BrowserTab, BrowserTab) {
 test "a tab whose save failed gives way to the word that another tab saves" {
   set_time_limit(120s)
   (one, other) = after_failed_save()
-  lay_out(other, "anra")
+  lay_out_word(other, "anra")
   expect added_words(one) == ["anra"] and one.is_disabled("Undo")
   expect says(one, edits_gone) and not says(one, not_saved)
   one.type("Shortest sound", "40")
@@ -50,7 +46,7 @@ test "a tab whose save failed gives way to the word that another tab saves" {
 test "a title and a note that another tab saves survive an edit and an Undo" {
   set_time_limit(120s)
   (one, other) = after_failed_save()
-  for target in ["More", "Edit title and note"] { other.click(target) }
+  open_description(other)
   other.type("Title", "mine")
   other.type("Note", "My note")
   other.click("Save")
@@ -66,10 +62,10 @@ test "a title and a note that another tab saves survive an edit and an Undo" {
 test "each edit that can't be saved says so, and the first that can saves them all" {
   tab = open_tab("/")
   tab.set_storage_full(true)
-  lay_out(tab, "amla")
+  lay_out_word(tab, "amla")
   tab.click("Dismiss")
   expect not says(tab, not_saved)
-  lay_out(tab, "anra")
+  lay_out_word(tab, "anra")
   expect says(tab, not_saved)
   tab.set_storage_full(false)
   tab.type("Shortest sound", "35")
@@ -86,16 +82,12 @@ test "a tab that has given way can save the work as it was before" {
   expect other.value("Shortest sound") == "30"
 }
 
-const before_chains: Str = embed "samples/notebook-before-chains.json"
-
 test "work from before chains isn't taken for another tab's, and nor is opening a word" {
   set_time_limit(120s)
-  one = open_blank_tab()
-  one.store(:local, "notebook", before_chains)
-  one.visit("/")
+  one = open_with_saved(before_chains)
   other = open_tab("/")
   one.set_storage_full(true)
-  for typed in ["anra", "asra"] { lay_out(one, typed) }
+  for typed in ["anra", "asra"] { lay_out_word(one, typed) }
   one.set_storage_full(false)
   other.click("bon")
   one.type("Shortest sound", "35")
@@ -105,15 +97,15 @@ test "work from before chains isn't taken for another tab's, and nor is opening 
 test "after a failed save, the notice of unreadable work offers just that work" {
   tab = open_tab("/")
   tab.set_storage_full(true)
-  lay_out(tab, "amla")
-  tab.store(:local, "notebook", "spoiled")
+  lay_out_word(tab, "amla")
+  put_saved(tab, "spoiled")
   expect says(tab, "Some saved work couldn’t be read.") and added_words(tab) == ["amla"]
-  tab.store(:local, "notebook", json.encode(Notebook()))
+  put_saved(tab, json.encode(Notebook()))
   expect tab.count(css(".unread-work")) == 0 and added_words(tab) == ["amla"]
 }
 
 fn stored(tab: BrowserTab) -> Notebook {
-  json.try_decode<Notebook>(tab.stored(:local, "notebook") else "") else Notebook()
+  if find_saved(tab) is none { Notebook() } else { saved_notebook(tab) }
 }
 
 fn dismiss_messages(tab: BrowserTab) {
@@ -158,7 +150,7 @@ test "whatever two tabs do, saved work wins, and an edit is only lost with a mes
       :other_edits(is_heard) | :other_looks(is_heard) => {
         if step is :other_edits(_) { model.saved = fresh }
         theirs = Notebook { ..stored(tab), open: fresh % 9, threshold: model.saved }
-        tab.store(:local, "notebook", json.encode(theirs), is_heard: is_heard)
+        put_saved(tab, json.encode(theirs), is_heard: is_heard)
         if not is_heard { continue }
       }
     }

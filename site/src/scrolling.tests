@@ -1,17 +1,11 @@
 // A touch that scrolls the page leaves everything else as it was.
 import random
-import test_tabs { BrowserTab, css, open_blank_tab, wait }
-import ./helpers { whereabouts }
+import test_tabs { BrowserTab, css, wait }
+import ./helpers { find_saved, open_touch_screen, whereabouts }
 
 with test_tabs
 
-fn open_phone(browser: Str = "phone") -> BrowserTab {
-  tab = open_blank_tab(browser: browser)
-  tab.add_touch_screen()
-  tab.resize(390, 800)
-  tab.visit("/")
-  tab
-}
+const phone = (390, 800)
 
 fn scrolled(tab: BrowserTab) -> F64 { -tab.bounding_box(css(".page")).y }
 
@@ -35,7 +29,7 @@ const controls: List<Text> = [".map", ".strip", ".ruler input", ".slider input",
 
 test "an upward swipe from the map, the strip or a slider only scrolls" {
   set_time_limit(120s)
-  tab = open_phone()
+  tab = open_touch_screen(size: phone)
   for control in controls {
     box = tab.bounding_box(css(control))
     expect swipe(tab, css(control), box.width * 0.8, box.height / 2.0, 0.0, -100.0)
@@ -58,17 +52,17 @@ test "an upward swipe from the map, the strip or a slider only scrolls" {
 test "wherever a swipe begins, and whatever its slant, if it scrolls it changes nothing" {
   set_time_limit(120s)
   var source = random.new(u64(each(0..3))), scrolls = 0
-  tab = open_phone()
+  tab = open_touch_screen(size: phone)
   panels = List.filled_by(5, at => ".desk > :nth-child({at + 1})")
   for _ in 0..16 {
     target = css((controls + panels)[source.below(10)])
     box = tab.bounding_box(target)
     (x, y) = (box.width * (0.1 + 0.8 * source.float()), box.height * (0.1 + 0.8 * source.float()))
     (dx, dy) = ([-64.0, -24.0, 0.0, 24.0, 64.0][source.below(5)], [-64.0, 64.0][source.below(2)])
-    before = (tab.screen(), tab.stored(:local, "notebook"))
+    before = (tab.screen(), find_saved(tab))
     if swipe(tab, target, x, y, dx, dy) {
       scrolls += 1
-      expect (tab.screen(), tab.stored(:local, "notebook")) == before
+      expect (tab.screen(), find_saved(tab)) == before
     }
   }
 
@@ -77,7 +71,7 @@ test "wherever a swipe begins, and whatever its slant, if it scrolls it changes 
 
 test "a scroll doesn't stop the change that's playing, or close a correction, though a tap does" {
   set_time_limit(120s)
-  tab = open_phone()
+  tab = open_touch_screen(size: phone)
   tab.tap("Play the change")
   for control in [".slider input", ".map"] {
     expect swipe(tab, css(control), 40.0, 8.0, 0.0, -60.0) and tab.is_visible("Pause")
@@ -100,7 +94,8 @@ test "a scroll doesn't stop the change that's playing, or close a correction, th
 test "a tap or a sideways drag does what the mouse does, and the drag does so as it goes" {
   set_time_limit(120s)
   control = css(controls[each(0..controls.size)])
-  (touched, pointed) = (open_phone(), open_phone(browser: "other"))
+  touched = open_touch_screen(size: phone)
+  pointed = open_touch_screen(size: phone, browser: "other")
   box = touched.bounding_box(control)
   (from, to, y) = ((box.width * 0.7).round(), (box.width * 0.4).round(), (box.height / 2.0).round())
   touched.finger_down(control, from, y)

@@ -1,18 +1,16 @@
 // What's made in one tab has to survive whatever is done in another.
-import json
 import test_tabs { BrowserTab, css, open_tab }
-import ./helpers { add_named, headline, label, rename_to }
-import ./rules/notebook { Notebook }
+import ./helpers {
+  add_named, click_each, enter, headline, label, nose, open_description, rename_to,
+  replace_in_saved, saved_notebook, says,
+}
 import ./rules/word { Word }
 
 with test_tabs
 
-const nose = ".track-nose .clip"
-
 // Renames film to "mine", as another tab would while this one is frozen and hears nothing.
 fn rename_unheard(tab: BrowserTab) {
-  saved = tab.stored(:local, "notebook") else panic("the test has to save something first")
-  tab.store(:local, "notebook", saved.replace(`"title":"film"`, `"title":"mine"`), is_heard: false)
+  replace_in_saved(tab, `"title":"film"`, `"title":"mine"`, is_heard: false)
 }
 
 test "a tab that slept through another's work catches up, and doesn't save over it" {
@@ -34,7 +32,7 @@ test "edits still add up when there's no room to save them" {
   tab.set_storage_full(true)
   for _ in 0..2 { tab.press_in(css(nose), "left") }
   expect label(tab, nose) == "Nose open, 255 to 355 ms"
-  expect tab.has_text(css("body"), "couldn't be saved")
+  expect says(tab, "couldn't be saved")
   tab.set_storage_full(false)
   tab.press_in(css(nose), "left")
   tab.reload()
@@ -71,8 +69,7 @@ fn perform(tab: BrowserTab, act: Act) {
     :edit_cell => tab.type("Row 2, Voiced", "D")
     :correct_symbol => {
       tab.click("Correct the symbol")
-      tab.type("Symbol", "D")
-      tab.press("enter")
+      enter(tab, "Symbol", "D")
     }
     :new_word => click_each(tab, ["New word", "Lay it out"])
     :describe => {
@@ -89,12 +86,8 @@ fn perform(tab: BrowserTab, act: Act) {
   }
 }
 
-fn click_each(tab: BrowserTab, targets: [Str]) {
-  for target in targets { tab.click(target) }
-}
-
 fn start_note(tab: BrowserTab) {
-  click_each(tab, ["More", "Edit title and note"])
+  open_description(tab)
   tab.type("Note", "My note.")
 }
 
@@ -143,20 +136,16 @@ test "a note for a word that another tab deletes brings it back, and spares the 
   expect headline(one) == "[θunre] → [θundre]" and one.is_visible("My note.")
 }
 
-fn saved_words(tab: BrowserTab) -> List<Word> {
-  json.try_decode<Notebook>(tab.stored(:local, "notebook") else "")?.words else panic("none saved")
-}
-
 test "whatever another tab does meanwhile, a new title is saved and nothing else is changed" {
   set_time_limit(120s)
   act = Act.all[each(0..Act.all.size)]
   (one, other) = (open_tab("/"), open_tab("/"))
   make_history(other)
-  thunder = saved_words(one)[0]
-  click_each(one, ["More", "Edit title and note"])
+  thunder = saved_notebook(one).words[0]
+  open_description(one)
   one.type("Title", "þunor")
   perform(other, act)
-  var expected = saved_words(one)
+  var expected = saved_notebook(one).words
   one.click("Save")
 
   // If there's no longer a word with that title and note, it's saved as a word of its own.
@@ -166,7 +155,7 @@ test "whatever another tab does meanwhile, a new title is saved and nothing else
     expected[0].title = "þunor"
   }
 
-  expect saved_words(one) == expected
+  expect saved_notebook(one).words == expected
 }
 
 test "a deleted word can be brought back after another tab has only looked at a word" {

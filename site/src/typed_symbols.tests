@@ -1,7 +1,9 @@
 // The ways in which a symbol gets into the table, and what they make of what's typed.
 import json
-import test_tabs { BrowserTab, css, open_blank_tab, open_tab, wait }
-import ./helpers { headline, history, move_nose, sounds, stages }
+import test_tabs { BrowserTab, css, open_tab, wait }
+import ./helpers {
+  enter, find_saved, headline, history, move_nose, open_correction, open_with_saved, sounds, stages,
+}
 import ./rules/notebook { Notebook }
 import ./rules/symbols { Airflow }
 
@@ -10,10 +12,7 @@ with test_tabs
 fn open_with_saved_cell(row: Size, airflow: Airflow, symbol: Str) -> BrowserTab {
   var notebook = Notebook()
   notebook.rows[row - 1].symbols[Int(airflow)] = symbol
-  tab = open_blank_tab()
-  tab.store(:local, "notebook", json.encode(notebook))
-  tab.visit("/")
-  tab
+  open_with_saved(json.encode(notebook))
 }
 
 type Way = correction | cell | naming | saved_work
@@ -30,15 +29,13 @@ fn respell_bon(way: Way, typed: Str) -> BrowserTab {
   tab.type("Blend", "40")
   match way {
     :correction => {
-      tab.double_click(css(".sound b", text: "o"))
-      tab.type("Symbol", typed)
-      tab.press("enter")
+      open_correction(tab, "o")
+      enter(tab, "Symbol", typed)
     }
     :cell => tab.type("Row 22, Voiced", typed)
     :naming => {
       tab.click(css(".sound b", text: "?"))
-      tab.type("Symbol for this sound", typed)
-      tab.press("enter")
+      enter(tab, "Symbol for this sound", typed)
     }
     :saved_work => {}
   }
@@ -82,10 +79,9 @@ fn reasons(tab: BrowserTab) -> Text {
 test "a correction can't hold a length mark, a question mark or a space" {
   tab = open_tab("/")
   tab.click("otto")
-  tab.double_click(css(".sound b", text: "tː"))
+  open_correction(tab, "tː")
   for (typed, reason) in [("t̪ː", has_length_mark), ("?", has_question_mark), ("t s", has_space)] {
-    tab.type("Symbol", typed)
-    tab.press("enter")
+    enter(tab, "Symbol", typed)
     expect reasons(tab) == reason and tab.is_disabled("Undo")
   }
 }
@@ -123,10 +119,10 @@ test "an unknown sound can't be named ?" {
   tab = open_tab("/")
   move_nose(tab, 560, 690)
   tab.type("Playhead", "660")
-  saved = tab.stored(:local, "notebook")
+  saved = find_saved(tab)
   tab.type("Symbol for this sound", "?")
   tab.click("Add to the table")
-  expect reasons(tab) == has_question_mark and tab.stored(:local, "notebook") == saved
+  expect reasons(tab) == has_question_mark and find_saved(tab) == saved
 }
 
 fn paste_over(tab: BrowserTab, field: Str, text: Str) {

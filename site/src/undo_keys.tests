@@ -1,7 +1,7 @@
 // What Ctrl+Z and Ctrl+Shift+Z do in a text field.
 import random
 import test_tabs { BrowserTab, css, open_tab }
-import ./helpers { headline, times }
+import ./helpers { click_each, find_saved, headline, nose, times }
 
 with test_tabs
 
@@ -43,8 +43,6 @@ test "in a correction or a time, Ctrl+Z leaves an older edit of the table alone"
   expect headline(tab) == "[θunre] → [θund̪re]"
 }
 
-fn saved(tab: BrowserTab) -> Text { tab.stored(:local, "notebook") else "" }
-
 type Step = type_in_cell | erase_cell | delete_row | lower_row | move_clip | undo | redo
 
 fn edit_with(tab: BrowserTab, step: Step, number: Int) {
@@ -56,7 +54,7 @@ fn edit_with(tab: BrowserTab, step: Step, number: Int) {
     }
     :delete_row => tab.click("Delete row {number}")
     :lower_row => tab.click("Lower row {number}")
-    :move_clip => tab.press_in(css(".track-nose .clip"), "left")
+    :move_clip => tab.press_in(css(nose), "left")
     :undo => if tab.is_enabled("Undo") { tab.click("Undo") }
     :redo => if tab.is_enabled("Redo") { tab.click("Redo") }
   }
@@ -76,7 +74,7 @@ test "after any edits, the keys in a cell do just what the buttons do in another
       else => edit_with(keyed, step, number)
     }
 
-    expect saved(keyed) == saved(clicked) and row(keyed, number) == row(clicked, number)
+    expect find_saved(keyed) == find_saved(clicked) and row(keyed, number) == row(clicked, number)
   }
 }
 
@@ -93,7 +91,7 @@ const other_fields: List<(Text, List<Text>)> = [
 
 // Leaves typing in a time and in the table for the browser to undo, and an unknown sound to name.
 fn type_elsewhere(tab: BrowserTab) {
-  tab.click(css(".track-nose .clip"))
+  tab.click(css(nose))
   tab.type("Older end", "420")
   tab.type("Row 1, Voiced", "B")
   tab.type("Row 2, Voiced", " ")
@@ -104,14 +102,14 @@ test "in any other field, the keys undo and redo its own typing, and reach nothi
   (field, clicks) = other_fields[each(0..other_fields.size)]
   tab = open_tab("/")
   type_elsewhere(tab)
-  for target in clicks { tab.click(target) }
-  (work, untouched) = (saved(tab), tab.value(field))
+  click_each(tab, clicks)
+  (work, untouched) = (find_saved(tab), tab.value(field))
   tab.press_in(field, "ctrl+a")
   tab.press("5")
   for (key, expected) in [("ctrl+z", untouched), ("ctrl+shift+z", "5")] {
     for _ in 0..4 {
       tab.press(key)
-      expect tab.value(field) == expected and tab.is_focused(field) and saved(tab) == work
+      expect tab.value(field) == expected and tab.is_focused(field) and find_saved(tab) == work
     }
   }
 }
@@ -121,12 +119,12 @@ test "the keys on a dialog's button, and the browser's Ctrl+Y in a cell, change 
   type_elsewhere(tab)
   tab.press_in("Newer end", "5")
   tab.press("ctrl+z")
-  work = saved(tab)
+  work = find_saved(tab)
   tab.press_in("Row 1, Voiced", "ctrl+y")
   expect tab.is_focused("Row 1, Voiced") and tab.value("Newer end") == "365"
   tab.click("New word")
   for key in ["ctrl+z", "ctrl+z", "ctrl+shift+z"] {
     tab.press_in("Cancel", key)
-    expect tab.is_focused("Cancel") and saved(tab) == work
+    expect tab.is_focused("Cancel") and find_saved(tab) == work
   }
 }

@@ -1,7 +1,7 @@
 // How the whole page treats the sounds that the table lacks. In thunder, the nose makes a nasal
 // trill, whose cell is blank, and the e begins unheard behind the trill at 460 ms.
 import test_tabs { css, open_tab }
-import ./helpers { headline, lengths, move_nose, sounds, stages }
+import ./helpers { enter, headline, lengths, move_nose, sounds, stages }
 
 with test_tabs
 
@@ -92,8 +92,7 @@ test "a stage begins where one unknown sound takes the place of another" {
   tab.click("impar")
   tab.type("Shortest sound", "55")
   tab.click("Lips closed, 170 to 380 ms")
-  tab.type("Newer start", "169")
-  tab.press("enter")
+  enter(tab, "Newer start", "169")
 
   // The lips close 1.11 ms earlier at each step, so at 50% they cover 55.5 ms of the n's 110.
   expect stages(tab) == ["[inpar] 0–49%", "[impar] 50–100%"]

@@ -1,11 +1,10 @@
 // Saved work that can't be read never gives way to the examples without a word.
 import random
 import test_tabs { BrowserTab, css, open_blank_tab, open_tab }
-import ./helpers { label }
+import ./helpers { find_saved, label, nose, put_saved, replace_in_saved, saved_text }
 
 with test_tabs
 
-const nose = ".track-nose .clip"
 const examples_notice = "Your saved work couldn’t be read, so these are the examples."
 
 fn notice(tab: BrowserTab) -> Text { tab.texts(css(".unread-work p")).join("") }
@@ -21,16 +20,14 @@ fn download(tab: BrowserTab) -> List<Text> {
 // Saves a notebook in which film is called "mine", and returns its text.
 fn save_work(tab: BrowserTab) -> Text {
   tab.type("Shortest sound", "25")
-  saved = tab.stored(:local, "notebook") else panic("nothing was saved")
-  mine = saved.replace(`"title":"film"`, `"title":"mine"`)
-  tab.store(:local, "notebook", mine)
-  mine
+  replace_in_saved(tab, `"title":"film"`, `"title":"mine"`)
+  saved_text(tab)
 }
 
 fn with_bad_threshold(saved: Str) -> Text { saved.replace(`"threshold":25`, `"threshold":2500`) }
 
-fn open_on(tab: BrowserTab, saved: Str) {
-  tab.store(:local, "notebook", saved)
+fn reload_with(tab: BrowserTab, saved: Str) {
+  put_saved(tab, saved)
   tab.reload()
 }
 
@@ -38,7 +35,7 @@ test "the notice of unreadable work stays through edits and reloads, until it's 
   tab = open_tab("/")
   expect notice(tab) == ""
   spoiled = with_bad_threshold(save_work(tab))
-  open_on(tab, spoiled)
+  reload_with(tab, spoiled)
   expect notice(tab) == examples_notice and tab.is_visible("film")
   expect download(tab) == [spoiled]
 
@@ -87,13 +84,13 @@ test "whatever is done, the notice offers just the unread work that hasn't been 
         // Text that's written over by hand is beyond the page's help, unless it has a copy.
         offered.retain(text => text != next and set_aside.has(text))
         if next != saved { offered.push(next) }
-        open_on(tab, next)
+        reload_with(tab, next)
         in_place = next
       }
       :move_clip => {
         tab.press_in(css(nose), "left")
         set_aside.push(in_place)
-        in_place = tab.stored(:local, "notebook") else panic("nothing was saved")
+        in_place = saved_text(tab)
       }
       :reload => tab.reload()
       :dismiss => {
@@ -111,18 +108,18 @@ test "a dismissal lasts with no edit, but not once that text has replaced other 
   tab = open_tab("/")
   spoiled = with_bad_threshold(save_work(tab))
   for _ in 0..2 {
-    open_on(tab, spoiled)
+    reload_with(tab, spoiled)
     expect notice(tab) == examples_notice and download(tab) == [spoiled]
     tab.press_in(css(nose), "left")
     expect download(tab) == [spoiled]
     dismiss(tab)
   }
 
-  open_on(tab, "null")
+  reload_with(tab, "null")
   expect download(tab) == ["null"]
   dismiss(tab)
   tab.reload()
-  expect notice(tab) == "" and tab.stored(:local, "notebook") == "null"
+  expect notice(tab) == "" and find_saved(tab) == "null"
   tab.press_in(css(nose), "left")
   expect notice(tab) == "" and tab.stored(:local, "notebook.unread") == spoiled
 }
@@ -130,7 +127,7 @@ test "a dismissal lasts with no edit, but not once that text has replaced other 
 test "work that's unreadable in its turn doesn't push the earlier work out of the notice" {
   tab = open_tab("/")
   for text in ["first", "second"] {
-    open_on(tab, text)
+    reload_with(tab, text)
     tab.click("bon")
   }
 
@@ -140,7 +137,7 @@ test "work that's unreadable in its turn doesn't push the earlier work out of th
 
 test "every tab has the notice, until one of them dismisses it" {
   one = open_tab("/")
-  one.store(:local, "notebook", "spoiled")
+  put_saved(one, "spoiled")
   expect notice(one) == examples_notice
   other = open_tab("/")
   other.click("bon")
@@ -153,11 +150,11 @@ test "every tab has the notice, until one of them dismisses it" {
 test "a tab that still has its work doesn't call it the examples, until a reload makes it so" {
   tab = open_tab("/")
   _ = save_work(tab)
-  tab.store(:local, "notebook", "first", is_heard: false)
+  put_saved(tab, "first", is_heard: false)
   tab.press_in(css(nose), "left")
   tab.reload()
   expect notice(tab) == "Some saved work couldn’t be read." and tab.is_visible("mine")
-  tab.store(:local, "notebook", "second")
+  put_saved(tab, "second")
   expect download(tab) == ["first", "second"]
   dismiss(tab)
   tab.reload()
@@ -166,7 +163,7 @@ test "a tab that still has its work doesn't call it the examples, until a reload
 
 test "the notice and its download need no room in the browser" {
   tab = open_blank_tab()
-  tab.store(:local, "notebook", "spoiled")
+  put_saved(tab, "spoiled")
   tab.set_storage_full(true)
   tab.visit("/")
   tab.click("bon")

@@ -1,18 +1,10 @@
-import test_tabs { BrowserTab, css, open_tab }
+import test_tabs { css, open_tab }
 import ../helpers {
-  add_named, arrangements, headline, history, rename_to, stages, times, whereabouts,
+  add_named, arrangements, enter, headline, history, nose, open_at, rename_to, replace_in_saved,
+  stages, times, whereabouts,
 }
 
 with test_tabs
-
-const nose = ".track-nose .clip"
-
-fn open_at(word: Str, arrangement: Str) -> BrowserTab {
-  tab = open_tab("/")
-  tab.click(word)
-  tab.click(arrangement)
-  tab
-}
 
 test "a deleted arrangement's neighbors blend directly, and one Undo brings it back" {
   tab = open_at("cambra", "Early Romance")
@@ -65,8 +57,7 @@ test "the rounding goes by a threshold that another tab has set, even if this on
   tab = open_at("otto", "Older")
   tab.click(css(".track-tip .clip"))
   tab.type("Blend", "64")
-  saved = tab.stored(:local, "notebook") else panic("nothing was saved")
-  tab.store(:local, "notebook", saved.replace(`"threshold":30`, `"threshold":40`), is_heard: false)
+  replace_in_saved(tab, `"threshold":30`, `"threshold":40`, is_heard: false)
 
   // The k lasts 39.6 ms at 64%, which would be rounded to 40.
   add_named(tab, "Middle")
@@ -80,10 +71,7 @@ test "a later arrangement makes a change of its own, and outlasts a reload" {
   expect history(tab).join(" ") == "{before} Newer → Later [vida] 0–100%"
   expect tab.value("Blend") == "200"
   tab.click(css(".track-tip .clip"))
-  for field in ["Later start", "Later end"] {
-    tab.type(field, "390")
-    tab.press("enter")
-  }
+  for field in ["Later start", "Later end"] { enter(tab, field, "390") }
 
   for _ in 0..2 {
     expect history(tab).join(" ")

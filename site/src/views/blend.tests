@@ -1,5 +1,5 @@
 import test_tabs { BrowserTab, css, open_tab, wait }
-import ../helpers { label, lengths, move_nose, sounds, stages }
+import ../helpers { enter, label, lay_out_word, lengths, move_nose, sounds, stages }
 
 with test_tabs
 
@@ -14,14 +14,9 @@ test "the stages are listed with their ranges and their changes" {
 
 test "a pause is described in words" {
   tab = open_tab("/")
-  tab.click("New word")
-  tab.type("Older pronunciation", "spk")
-  tab.click("Lay it out")
+  lay_out_word(tab, "spk")
   tab.click("Lips closed, 300 to 400 ms")
-  for (field, ms) in [("Newer start", "350"), ("Newer end", "350")] {
-    tab.type(field, ms)
-    tab.press("enter")
-  }
+  for (field, ms) in [("Newer start", "350"), ("Newer end", "350")] { enter(tab, field, ms) }
 
   expect tab.texts(css(".stage b")) == ["[spk]", "[s p k]", "[s k]"]
   expect tab.texts(css(".change"))

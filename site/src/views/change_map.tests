@@ -1,4 +1,5 @@
 import test_tabs { css, open_tab }
+import ../helpers { click_at }
 
 with test_tabs
 
@@ -21,9 +22,7 @@ test "two sounds with one symbol have a region each" {
 test "pressing the map moves the blend and the playhead, and hovering doesn't" {
   tab = open_tab("/")
   box = tab.bounding_box(css(".map"))
-  tab.point_at(css(".map"), box.width * 0.3, box.height * 0.5)
-  tab.pointer_down()
-  tab.pointer_up()
+  click_at(tab, css(".map"), box.width * 0.3, box.height * 0.5)
   tab.point_at(css(".map"), 5.0, 5.0)
   expect tab.value("Blend") == "50" and tab.texts(css(".readout b")) == ["u"]
 }

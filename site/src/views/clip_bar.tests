@@ -1,25 +1,11 @@
 import test_tabs { BrowserTab, css, open_tab }
-import ../helpers { headline, label, sounds }
+import ../helpers { drag_clip, headline, label, nose, sounds }
 
 with test_tabs
 
-const nose = ".track-nose .clip"
-
-fn point_at_ms(tab: BrowserTab, ms: F64) {
-  lane = css(".lane.track-nose")
-  tab.point_at(lane, tab.bounding_box(lane).width * ms / 700.0, 22.0)
-}
-
-fn hold_and_move(tab: BrowserTab, from_ms: F64, to_ms: F64) {
-  point_at_ms(tab, from_ms)
-  tab.pointer_down()
-  point_at_ms(tab, (from_ms + to_ms) / 2.0)
-  point_at_ms(tab, to_ms)
-}
-
 test "sliding the nose back takes the d away at once, and is one step to undo" {
   tab = open_tab("/")
-  hold_and_move(tab, 300.0, 345.0)
+  drag_clip(tab, "nose", 300.0, 345.0)
   expect sounds(tab) == "θ u n r e"
   tab.pointer_up()
   expect label(tab, nose) == "Nose open, 310 to 410 ms" and headline(tab) == "[θunre] → [θunre]"
@@ -32,9 +18,9 @@ test "sliding the nose back takes the d away at once, and is one step to undo" {
 
 test "a clip is stretched by either end, and is drawn where its times say" {
   tab = open_tab("/")
-  hold_and_move(tab, 361.0, 416.0)
+  drag_clip(tab, "nose", 361.0, 416.0)
   tab.pointer_up()
-  hold_and_move(tab, 269.0, 214.0)
+  drag_clip(tab, "nose", 269.0, 214.0)
   tab.pointer_up()
   expect label(tab, nose) == "Nose open, 210 to 420 ms"
   (lane, bar) = (tab.bounding_box(css(".lane.track-nose")), tab.bounding_box(css(nose)))
@@ -44,7 +30,7 @@ test "a clip is stretched by either end, and is drawn where its times say" {
 
 test "Escape abandons a drag" {
   tab = open_tab("/")
-  hold_and_move(tab, 300.0, 500.0)
+  drag_clip(tab, "nose", 300.0, 500.0)
   tab.press("escape")
   tab.pointer_up()
   expect label(tab, nose) == "Nose open, 265 to 365 ms" and tab.is_disabled("Undo")
@@ -53,7 +39,7 @@ test "Escape abandons a drag" {
 test "undoing in the middle of a drag abandons it too" {
   tab = open_tab("/")
   tab.press_in(css(nose), "left")
-  hold_and_move(tab, 300.0, 500.0)
+  drag_clip(tab, "nose", 300.0, 500.0)
   tab.press("ctrl+z")
   tab.pointer_up()
   expect label(tab, nose) == "Nose open, 265 to 365 ms" and tab.is_enabled("Redo")

@@ -1,16 +1,13 @@
-import test_tabs { BrowserTab, css, open_blank_tab, open_tab }
-import ../helpers { headline, label }
+import test_tabs { BrowserTab, css, open_tab }
+import ../helpers { enter, headline, hold_and_move, label, nose, open_touch_screen }
 
 with test_tabs
-
-const nose = ".track-nose .clip"
 
 test "typed times change one arrangement, and the newer can be matched to the older" {
   tab = open_tab("/")
   tab.click(css(nose))
   expect tab.value("Older start") == "310" and tab.value("Newer end") == "365"
-  tab.type("Older end", "350")
-  tab.press("enter")
+  enter(tab, "Older end", "350")
   expect headline(tab) == "[θundre] → [θundre]" and label(tab, nose) == "Nose open, 265 to 365 ms"
   tab.click("Match previous for Newer")
   expect label(tab, nose) == "Nose open, 310 to 350 ms"
@@ -20,13 +17,11 @@ test "a time that's off the timeline is refused, and one past the other end push
   tab = open_tab("/")
   tab.click(css(nose))
   for mistake in ["701", "-1", "soon", ""] {
-    tab.type("Newer start", mistake)
-    tab.press("enter")
+    enter(tab, "Newer start", mistake)
     expect label(tab, nose) == "Nose open, 265 to 365 ms"
   }
 
-  tab.type("Newer start", "500")
-  tab.press("enter")
+  enter(tab, "Newer start", "500")
   expect label(tab, ".absent") == "Nose open, 500 to 500 ms"
 }
 
@@ -38,13 +33,6 @@ test "a time that's typed just before choosing another clip goes to the first cl
   expect label(tab, nose) == "Nose open, 265 to 400 ms" and tab.value("Newer end") == "630"
 }
 
-fn open_touch_tab() -> BrowserTab {
-  tab = open_blank_tab()
-  tab.add_touch_screen()
-  tab.visit("/")
-  tab
-}
-
 fn drag_by_finger(tab: BrowserTab, clip: Str) {
   tab.finger_down(css(clip), 40.0, 10.0)
   for x in [55.0, 70.0] { tab.finger_move(css(clip), x, 10.0) }
@@ -52,7 +40,7 @@ fn drag_by_finger(tab: BrowserTab, clip: Str) {
 }
 
 test "a time that's typed just before a finger drags another clip is kept" {
-  tab = open_touch_tab()
+  tab = open_touch_screen()
   tab.click(css(nose))
   tab.type("Newer end", "400")
   drag_by_finger(tab, ".track-voice .clip")
@@ -65,7 +53,7 @@ type Way = click | tap | mouse_drag | finger_drag
 test "however a clip is taken up, it gets the focus, and a typed time is saved first" {
   set_time_limit(120s)
   way = Way.all[each(0..4)]
-  tab = open_touch_tab()
+  tab = open_touch_screen()
   for (clip, older_end) in [(".track-voice .clip", "450"), (nose, "460")] {
     tab.click(css(nose))
     tab.type("Older end", older_end)
@@ -73,9 +61,7 @@ test "however a clip is taken up, it gets the focus, and a typed time is saved f
       :click => tab.click(css(clip))
       :tap => tab.tap(css(clip))
       :mouse_drag => {
-        tab.point_at(css(clip), 40.0, 10.0)
-        tab.pointer_down()
-        for x in [55.0, 70.0] { tab.point_at(css(clip), x, 10.0) }
+        hold_and_move(tab, css(clip), 40.0, 70.0, 10.0)
         tab.pointer_up()
       }
       :finger_drag => drag_by_finger(tab, clip)

@@ -1,5 +1,5 @@
 import test_tabs { BrowserTab, css, open_tab }
-import ../helpers { headline }
+import ../helpers { click_at, enter, headline, lay_out_word, nose, open_description }
 
 with test_tabs
 
@@ -13,8 +13,7 @@ test "a typed word is laid out, and its own change can be made" {
   tab.type("Older pronunciation", "amla")
   tab.click("Lay it out")
   tab.click("Nose open, 250 to 350 ms")
-  tab.type("Newer end", "310")
-  tab.press("enter")
+  enter(tab, "Newer end", "310")
   expect headline(tab) == "[amla] → [ambla]"
   expect tab.texts(css(".stage .range")) == ["0–74%", "75–100%"]
 }
@@ -22,8 +21,7 @@ test "a typed word is laid out, and its own change can be made" {
 test "a word can be renamed, deleted and brought back" {
   tab = open_tab("/")
   tab.click("film")
-  tab.click("More")
-  tab.click("Edit title and note")
+  open_description(tab)
   tab.type("Title", "fillum")
   tab.click("Save")
   tab.click("More")
@@ -37,22 +35,15 @@ test "a typed symbol is drafted as itself, though a higher row has its plainest 
   tab = open_tab("/")
   tab.click("Add a row for the playhead")
   tab.type("Row 1, Voiced", "ɖ")
-  tab.click("New word")
-  tab.type("Older pronunciation", "daɖa")
-  tab.click("Lay it out")
+  lay_out_word(tab, "daɖa")
   expect headline(tab) == "[daɖa] → [daɖa]"
 }
 
-fn click_outside_dialog(tab: BrowserTab) {
-  tab.point_at(css("dialog"), -30.0, -30.0)
-  tab.pointer_down()
-  tab.pointer_up()
-}
+fn click_outside_dialog(tab: BrowserTab) { click_at(tab, css("dialog"), -30.0, -30.0) }
 
 test "a stray click outside a dialog keeps what has been typed in it" {
   tab = open_tab("/")
-  tab.click("More")
-  tab.click("Edit title and note")
+  open_description(tab)
   tab.type("Note", "See Campbell, §478.")
   click_outside_dialog(tab)
   expect tab.count(css("dialog")) == 1 and tab.value("Note") == "See Campbell, §478."
@@ -65,7 +56,7 @@ test "a stray click outside a dialog keeps what has been typed in it" {
 
 test "Redo shows the word that it changes" {
   tab = open_tab("/")
-  tab.press_in(css(".track-nose .clip"), "left")
+  tab.press_in(css(nose), "left")
   tab.click("impar")
   tab.click("Undo")
   expect headline(tab) == "[θunre] → [θundre]"
@@ -81,7 +72,7 @@ test "Undo and Redo show the word of each edit, whichever was open" {
   tab = open_tab("/")
   for title in edited {
     tab.click(title)
-    tab.press_in(css(".track-nose .clip"), "left")
+    tab.press_in(css(nose), "left")
     tab.click(visited)
   }
 
