@@ -1,7 +1,6 @@
 import ./chain { follow_chain, join_steps }
 import ./examples { examples }
-import ./gestures { Gesture }
-import ./names { first_names }
+import ./helpers { clip_of, word_of }
 import ./standard_table { standard_rows }
 
 const thunder = examples[0]
@@ -32,14 +31,6 @@ test "one that's added partway is rounded to whole milliseconds, with halves goi
   expect nose_times(added_at(cambra, 199)) == "220-320 220-340 220-291 220-290"
 }
 
-fn sliding(gesture: Gesture, older: (Ms, Ms), newer: (Ms, Ms)) -> Clip {
-  Clip { gesture, spans: [older, newer].map(((start, end)) => Span { start, end }) }
-}
-
-fn word_of(clips: List<Clip>) -> Word {
-  Word { title: "", note: "", arrangements: first_names, clips }
-}
-
 // The first clip's times in an arrangement that's added at this step.
 fn added_times(clips: List<Clip>, step: Size) -> Text {
   span = added_at(word_of(clips), step).clips[0].spans[1]
@@ -48,15 +39,15 @@ fn added_times(clips: List<Clip>, step: Size) -> Text {
 
 test "of two steps that are as near and keep the spelling, the later is taken" {
   // It's too brief until 100%, but from 50% each even step is rounded to 30 ms.
-  lips = sliding(:lips_closed, (100, 129), (250, 280))
+  lips = clip_of(:lips_closed, (100, 129), to: (250, 280))
   expect [59, 60, 61].map(step => added_times([lips], step)) == ["189-218", "192-221", "192-221"]
 }
 
 test "a far step of the same stage is taken, and not a near one of the next" {
   // From 50% it's rounded to 30 ms. The tip's times tell the steps apart.
   clips: List<Clip> = [
-    sliding(:tip_closed, (400, 500), (500, 600)),
-    sliding(:lips_closed, (100, 129), (100, 130)),
+    clip_of(:tip_closed, (400, 500), to: (500, 600)),
+    clip_of(:lips_closed, (100, 129), to: (100, 130)),
   ]
   expect [49, 50, 99].map(step => added_times(clips, step)) == ["449-549", "449-549", "449-549"]
 }
@@ -64,8 +55,8 @@ test "a far step of the same stage is taken, and not a near one of the next" {
 test "if no step of the stage keeps its spelling, the chosen one is rounded" {
   // The stage [t] runs from 60% to 99%, and all through it the lips are rounded up to a [p].
   clips: List<Clip> = [
-    sliding(:tip_closed, (400, 400), (400, 450)),
-    sliding(:lips_closed, (100, 129), (100, 130)),
+    clip_of(:tip_closed, (400, 400), to: (400, 450)),
+    clip_of(:lips_closed, (100, 129), to: (100, 130)),
   ]
   expect [60, 80, 99].map(step => added_times(clips, step)) == ["400-430", "400-440", "400-450"]
 }

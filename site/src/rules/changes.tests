@@ -1,8 +1,9 @@
 import ./examples { examples }
 import ./gestures { Gesture }
+import ./helpers { slide_of }
 import ./stages { find_stages, follow_blend }
 import ./standard_table { standard_rows }
-import ./word { Ms, Span }
+import ./word { Span }
 
 // Each stage, as the percentage where it begins, its spelling and its changes.
 fn story(clips: [Slide], threshold: Threshold = 30) -> List<Text> {
@@ -15,9 +16,11 @@ fn story(clips: [Slide], threshold: Threshold = 30) -> List<Text> {
   })
 }
 
-fn clips_of(title: Str) -> List<Slide> { examples.filter(word => word.title == title)[0].slides(0) }
+fn example_slides(title: Str) -> List<Slide> {
+  examples.filter(word => word.title == title)[0].slides(0)
+}
 
-fn example(title: Str) -> List<Text> { story(clips_of(title)) }
+fn example(title: Str) -> List<Text> { story(example_slides(title)) }
 
 // Each gesture that's ever hidden, with the first step at which it is, and for how many.
 fn hidden_steps(clips: [Slide], threshold: Threshold = 30) -> List<Text> {
@@ -31,14 +34,6 @@ fn hidden_steps(clips: [Slide], threshold: Threshold = 30) -> List<Text> {
   found
 }
 
-fn moving(gesture: Gesture, older: (Ms, Ms), newer: (Ms, Ms)) -> Slide {
-  Slide {
-    gesture,
-    older: Span { start: older.0, end: older.1 },
-    newer: Span { start: newer.0, end: newer.1 },
-  }
-}
-
 // Each percentage here was worked out by hand, from where a stretch crosses 30 ms.
 test "sounds appear" {
   expect example("thunder") == ["0 θunre", "67 θundre, d appears"]
@@ -49,12 +44,12 @@ test "sounds appear" {
 test "sounds become hidden" {
   expect example("impar") == ["0 inpar", "28 inmpar, m appears", "73 impar, n hidden"]
   expect example("otto") == ["0 okto", "73 otːo, k hidden, t lengthens"]
-  expect hidden_steps(clips_of("impar")) == ["tip_closed from 73, for 28"]
-  expect hidden_steps(clips_of("otto")) == ["back_closed from 73, for 28"]
+  expect hidden_steps(example_slides("impar")) == ["tip_closed from 73, for 28"]
+  expect hidden_steps(example_slides("otto")) == ["back_closed from 73, for 28"]
 }
 
 test "a closure that the voice cuts into two brief halves is lost, and isn't hidden" {
-  var vida = clips_of("vida")
+  var vida = example_slides("vida")
   expect story(vida, threshold: 60) == ["0 vita", "41 via, t lost", "60 vida, d appears"]
   expect hidden_steps(vida, threshold: 60) == []
 
@@ -65,13 +60,13 @@ test "a closure that the voice cuts into two brief halves is lost, and isn't hid
 }
 
 test "an unheard closure that's only partly covered is hidden, but the open nose isn't" {
-  impar = clips_of("impar")
+  impar = example_slides("impar")
   expect story(impar, threshold: 100) == ["0 inpa", "10 ipa, n hidden", "91 impa, m appears"]
   expect hidden_steps(impar, threshold: 100) == ["tip_closed from 10, for 91"]
 }
 
 test "a sound whose unheard closure isn't covered merges into the neighbor that keeps its nose" {
-  var bon = clips_of("bon")
+  var bon = example_slides("bon")
   bon[4].newer = Span { start: 250, end: 440 }
   expect story(bon).has("39 boõ, n merges õ")
   expect not Step(bon, 39, standard_rows, 30).hidden.has(true)
@@ -87,92 +82,102 @@ test "sounds merge" {
 
 test "a closure that shrinks away is lost, and one that grows splits its vowel" {
   vowel: List<Slide> = [
-    moving(:low_central, (100, 290), (100, 290)),
-    moving(:voiced, (100, 290), (100, 290)),
+    slide_of(:low_central, (100, 290)),
+    slide_of(:voiced, (100, 290)),
   ]
-  expect story(vowel + [moving(:lips_closed, (170, 230), (200, 200))])
+  expect story(vowel + [slide_of(:lips_closed, (170, 230), to: (200, 200))])
     == ["0 aba", "51 a, b lost, a merges a"]
-  expect story(vowel + [moving(:lips_closed, (200, 200), (170, 230))])
+  expect story(vowel + [slide_of(:lips_closed, (200, 200), to: (170, 230))])
     == ["0 a", "50 aba, b appears, a splits"]
 }
 
 test "a very brief sound keeps its two neighbors apart, though they have one symbol" {
   rest: List<Slide> = [
-    moving(:lips_closed, (100, 110), (100, 110)),
-    moving(:tip_grooved, (110, 200), (110, 200)),
+    slide_of(:lips_closed, (100, 110)),
+    slide_of(:tip_grooved, (110, 200)),
   ]
-  expect story(rest + [moving(:tip_grooved, (80, 100), (100, 100))], threshold: 10)
+  expect story(rest + [slide_of(:tip_grooved, (80, 100), to: (100, 100))], threshold: 10)
     == ["0 sps", "51 ps, s lost"]
-  expect story(rest + [moving(:tip_grooved, (100, 100), (80, 100))], threshold: 10)
+  expect story(rest + [slide_of(:tip_grooved, (100, 100), to: (80, 100))], threshold: 10)
     == ["0 ps", "50 sps, s appears"]
 
   // At 81%, the s before the p gets too brief just as the one after it begins to count.
-  crossing = [moving(:lips_closed, (18, 64), (14, 16)), moving(:tip_grooved, (0, 0), (6, 44))]
+  crossing = [
+    slide_of(:lips_closed, (18, 64), to: (14, 16)),
+    slide_of(:tip_grooved, (0, 0), to: (6, 44)),
+  ]
   expect story(crossing, threshold: 10)
     == ["0 p", "27 sp, s appears", "81 ps, s lost, s appears", "82 s, p lost"]
 }
 
 test "a very brief sound is followed, though it crosses the whole timeline" {
-  clips = [moving(:lips_closed, (0, 10), (690, 700))]
+  clips = [slide_of(:lips_closed, (0, 10), to: (690, 700))]
   for percent in 0..=100 { expect changes_at(clips, percent, standard_rows, 10) == [] }
 }
 
 test "the briefest sounds aren't mistaken for each other on a long slide" (threshold: Threshold) {
   from = min(600, 700 - 3 * threshold)
   clips = [
-    moving(:lips_closed, (from, from + threshold), (0, threshold - 1)),
-    moving(:tip_grooved, (from + threshold, from + 2 * threshold), (threshold, 2 * threshold)),
-    moving(
+    slide_of(:lips_closed, (from, from + threshold), to: (0, threshold - 1)),
+    slide_of(
+      :tip_grooved,
+      (from + threshold, from + 2 * threshold),
+      to: (threshold, 2 * threshold),
+    ),
+    slide_of(
       :lips_closed,
       (from + 2 * threshold, from + 3 * threshold),
-      (2 * threshold, 3 * threshold),
+      to: (2 * threshold, 3 * threshold),
     ),
   ]
   expect story(clips, threshold: threshold) == ["0 psp", "1 sp, p lost"]
 }
 
 test "a pause counts inside a word, but not at its edge" {
-  clips = [moving(:tip_grooved, (100, 200), (0, 100)), moving(:lips_closed, (200, 400), (200, 300))]
+  clips = [
+    slide_of(:tip_grooved, (100, 200), to: (0, 100)),
+    slide_of(:lips_closed, (200, 400), to: (200, 300)),
+  ]
   expect story(clips) == ["0 spː", "1 sp, p shortens", "30 s p, pause appears"]
 }
 
 test "two pauses merge once the sound between them is lost" {
   ends: List<Slide> = [
-    moving(:tip_grooved, (0, 100), (0, 100)),
-    moving(:tip_grooved, (400, 500), (400, 500)),
+    slide_of(:tip_grooved, (0, 100)),
+    slide_of(:tip_grooved, (400, 500)),
   ]
-  expect story(ends + [moving(:lips_closed, (220, 280), (250, 250))])
+  expect story(ends + [slide_of(:lips_closed, (220, 280), to: (250, 250))])
     == ["0 s p s", "51 s s, p lost, pause merges"]
 }
 
 test "a sound that's lost just as its like appears elsewhere begins a stage" {
   clips = [
-    moving(:tip_grooved, (100, 160), (100, 100)),
-    moving(:tip_grooved, (400, 400), (400, 459)),
+    slide_of(:tip_grooved, (100, 160), to: (100, 100)),
+    slide_of(:tip_grooved, (400, 400), to: (400, 459)),
   ]
   expect story(clips) == ["0 s", "51 s, s lost, s appears"]
 }
 
 test "a sound doesn't merge into one that's on the far side of another" {
   held: List<Slide> = [
-    moving(:low_central, (100, 500), (100, 500)),
-    moving(:voiced, (100, 500), (100, 500)),
-    moving(:lips_closed, (260, 340), (260, 340)),
+    slide_of(:low_central, (100, 500)),
+    slide_of(:voiced, (100, 500)),
+    slide_of(:lips_closed, (260, 340)),
   ]
 
   // These are one change and its mirror image. One clip makes both a's, and a b stays between them.
-  expect story(held + [moving(:lips_closed, (420, 500), (340, 500))])
+  expect story(held + [slide_of(:lips_closed, (420, 500), to: (340, 500))])
     == ["0 abab", "63 abː, b lengthens, a lost, b merges b"]
-  expect story(held + [moving(:lips_closed, (100, 180), (100, 260))])
+  expect story(held + [slide_of(:lips_closed, (100, 180), to: (100, 260))])
     == ["0 baba", "63 bːa, b lengthens, a lost, b merges b"]
 }
 
 test "a lone sound doesn't merge into itself when another piece of its clip takes over" {
   // A brief p slides through the s. At 85%, the piece before it counts, and the piece after stops.
   clips = [
-    moving(:lips_closed, (0, 1), (37, 40)),
-    moving(:lips_closed, (0, 32), (0, 18)),
-    moving(:tip_grooved, (0, 45), (0, 45)),
+    slide_of(:lips_closed, (0, 1), to: (37, 40)),
+    slide_of(:lips_closed, (0, 32), to: (0, 18)),
+    slide_of(:tip_grooved, (0, 45)),
   ]
   expect story(clips, threshold: 11) == ["0 ps", "85 ps, s lost, s appears"]
 }
@@ -196,11 +201,11 @@ test "only a sound that's there twice has split, or can merge into itself" (
 ) {
   var clips = drawn.map(((kind, a, b, c, d)) => {
     gesture = [Gesture.lips_closed, :tip_grooved, :voiced][kind]
-    moving(gesture, (min(a, b), max(a, b)), (min(c, d), max(c, d)))
+    slide_of(gesture, (min(a, b), max(a, b)), to: (min(c, d), max(c, d)))
   })
 
   // A sound that's held throughout gives the closures something to cut in two.
-  if has_background { clips.push(moving(:tip_grooved, (0, 90), (0, 90))) }
+  if has_background { clips.push(slide_of(:tip_grooved, (0, 90))) }
   steps = follow_blend(clips, standard_rows, threshold)
   for stage in find_stages(steps)[1..] {
     (earlier, later) = (spoken(steps[stage.first - 1]), spoken(steps[stage.first]))

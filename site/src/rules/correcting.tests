@@ -1,18 +1,12 @@
 import ./gestures { Gesture }
-import ./names { first_names }
+import ./helpers { clip_of, word_of }
 import ./standard_table { standard_rows }
 import ./transcript { spell }
 import ./typing { SymbolRefusal }
 import ./word { Clip, Ms, Percent, Span }
 
-fn clip(gesture: Gesture, start: Ms, end: Ms, to: (Ms, Ms)? = none) -> Clip {
-  (newer_start, newer_end) = to else (start, end)
-  Clip { gesture, spans: [Span { start, end }, Span { start: newer_start, end: newer_end }] }
-}
-
 fn notebook_of(clips: List<Clip>, rows: List<Row> = standard_rows) -> Notebook {
-  word = Word { title: "", note: "", arrangements: first_names, clips }
-  Notebook { words: [word], open: 0, rows, threshold: 30 }
+  Notebook { words: [word_of(clips)], open: 0, rows, threshold: 30 }
 }
 
 fn steps_of(notebook: Notebook) -> List<List<Stretch>> {
@@ -29,11 +23,11 @@ fn spelled(notebook: Notebook, step: Size = 0) -> Text { spell(steps_of(notebook
 // Every vowel without voice is an h, from a cell of its own.
 test "a sound is corrected in each of its cells, and a like sound from another cell is left" {
   notebook = notebook_of([
-    clip(:high_front, 100, 160),
-    clip(:low_central, 160, 170),
-    clip(:mid_front, 170, 220),
-    clip(:tip_closed, 220, 300),
-    clip(:low_back, 300, 400),
+    clip_of(:high_front, (100, 160)),
+    clip_of(:low_central, (160, 170)),
+    clip_of(:mid_front, (170, 220)),
+    clip_of(:tip_closed, (220, 300)),
+    clip_of(:low_back, (300, 400)),
   ])
   expect spelled(notebook) == "hth"
   after = corrected(notebook, 0, 110, "ɦ")
@@ -43,8 +37,8 @@ test "a sound is corrected in each of its cells, and a like sound from another c
 
 test "a sound is corrected at the steps where it's read from another cell" {
   notebook = notebook_of([
-    clip(:high_front, 100, 200, to: (100, 100)),
-    clip(:low_central, 200, 200, to: (100, 200)),
+    clip_of(:high_front, (100, 200), to: (100, 100)),
+    clip_of(:low_central, (200, 200), to: (100, 200)),
   ])
   for sounds in steps_of(corrected(notebook, each(0, 50, 100), 150, "ɦ")) {
     expect spell(sounds) == "ɦ"
@@ -53,9 +47,9 @@ test "a sound is corrected at the steps where it's read from another cell" {
 
 test "a brief interruption keeps its own symbol" {
   notebook = notebook_of([
-    clip(:tip_grooved, 100, 250),
-    clip(:lips_closed, 160, 180),
-    clip(:lips_closed, 250, 350),
+    clip_of(:tip_grooved, (100, 250)),
+    clip_of(:lips_closed, (160, 180)),
+    clip_of(:lips_closed, (250, 350)),
   ])
   expect spelled(corrected(notebook, 0, 170, "s̺")) == "s̺p"
 }
@@ -65,7 +59,7 @@ test "a sound that's given its neighbor's symbol joins it" {
 }
 
 test "a sound that no row fits gets one, and the other unknown sounds stay unknown" {
-  clips: List<Clip> = [clip(:lips_closed, 100, 300), clip(:voiced, 200, 400)]
+  clips: List<Clip> = [clip_of(:lips_closed, (100, 300)), clip_of(:voiced, (200, 400))]
   after = corrected(notebook_of(clips, rows: []), 0, 250, "b")
   expect spelled(after) == "?b?" and after.rows.size == 1
 }

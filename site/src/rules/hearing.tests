@@ -1,8 +1,5 @@
+import ./helpers { held }
 import ./standard_table { standard_rows }
-
-fn held(gesture: Gesture, start_ms: Int, end_ms: Int) -> Placed {
-  Placed { gesture, start: start_ms * 100, end: end_ms * 100 }
-}
 
 test "a closure is hidden once less than the threshold of it is in the clear" {
   tip = held(:tip_closed, 100, 200)

@@ -1,8 +1,8 @@
-import ./gestures { Gesture }
+import ./helpers { slide_of }
 import ./stages { follow_blend }
 import ./standard_table { standard_rows }
 import ./transcript { Threshold }
-import ./word { Slide, Span }
+import ./word { Slide }
 
 // Each lineage, as its symbol and its first and last steps.
 fn traced(clips: [Slide], threshold: Threshold) -> List<Text> {
@@ -11,24 +11,17 @@ fn traced(clips: [Slide], threshold: Threshold) -> List<Text> {
   })
 }
 
-fn steady(gesture: Gesture, span: Span) -> Slide { Slide { gesture, older: span, newer: span } }
-
 test "a sound that's lost doesn't take over the region of its like, beyond a very brief sound" {
   clips = [
-    Slide {
-      gesture: Gesture.tip_grooved,
-      older: Span { start: 80, end: 100 },
-      newer: Span { start: 100, end: 100 },
-    },
-    steady(:lips_closed, Span { start: 100, end: 110 }),
-    steady(:tip_grooved, Span { start: 110, end: 200 }),
+    slide_of(:tip_grooved, (80, 100), to: (100, 100)),
+    slide_of(:lips_closed, (100, 110)),
+    slide_of(:tip_grooved, (110, 200)),
   ]
   expect traced(clips, 10) == ["s 0-50", "p 0-100", "s 0-100"]
 }
 
 test "a sound that crosses the whole timeline is one lineage, however brief it is" {
-  (older, newer) = (Span { start: 0, end: 10 }, Span { start: 690, end: 700 })
-  expect traced([Slide { gesture: :lips_closed, older, newer }], 10) == ["p 0-100"]
+  expect traced([slide_of(:lips_closed, (0, 10), to: (690, 700))], 10) == ["p 0-100"]
 }
 
 test "no sound is drawn twice" (clips: [Slide; 4], threshold: Threshold) {

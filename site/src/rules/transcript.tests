@@ -1,9 +1,6 @@
 import ./gestures { Gesture }
+import ./helpers { held }
 import ./standard_table { standard_rows }
-
-fn held(gesture: Gesture, start_ms: Int, end_ms: Int) -> Placed {
-  Placed { gesture, start: start_ms * 100, end: end_ms * 100 }
-}
 
 fn heard(arrangement: [Placed], threshold: Threshold = 30) -> Text {
   spell(transcribe(arrangement, standard_rows, threshold))

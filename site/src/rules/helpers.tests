@@ -1,0 +1,22 @@
+// What the rules' tests build their words from. All times are in milliseconds.
+import ./arrangement { Placed }
+import ./gestures { Gesture }
+import ./names { first_names }
+import ./word { Clip, Ms, Slide, Span, Word }
+
+pub fn held(gesture: Gesture, start_ms: Int, end_ms: Int) -> Placed {
+  Placed { gesture, start: start_ms * 100, end: end_ms * 100 }
+}
+
+// A clip with two arrangements. Unless it's given newer times, it stays where it is.
+pub fn clip_of(gesture: Gesture, older: (Ms, Ms), to: (Ms, Ms)? = none) -> Clip {
+  Clip { gesture, spans: [older, to else older].map(((start, end)) => Span { start, end }) }
+}
+
+pub fn slide_of(gesture: Gesture, older: (Ms, Ms), to: (Ms, Ms)? = none) -> Slide {
+  clip_of(gesture, older, to: to).slide(0)
+}
+
+pub fn word_of(clips: List<Clip>) -> Word {
+  Word { title: "", note: "", arrangements: first_names, clips }
+}
