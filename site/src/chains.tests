@@ -1,8 +1,8 @@
 // How the whole page reads and edits a word that goes through several changes.
 import test_tabs { BrowserTab, css, open_tab, wait }
 import ./helpers {
-  add_named, click_at, click_each, drag_clip, headline, history, label, nose, put_saved, rename_to,
-  saved_text, sounds, times, whereabouts,
+  add_named, click_at, click_each, drag_clip, headline, history, label, nose, rename_to, sounds,
+  times, whereabouts,
 }
 
 with test_tabs
@@ -177,16 +177,6 @@ test "six arrangements with the widest names fit the page, on a phone too" {
       above = tab.bounding_box(css(".axis span:nth-child({at})"))
       expect above.y + above.height <= tab.bounding_box(css(".axis span:nth-child({at + 1})")).y
     }
-  }
-}
-
-test "a saved chain that breaks the rules gets the notice of unreadable work" {
-  tab = open_cambra()
-  saved = saved_text(tab)
-  for names in [`"Latin","Catalan"`, `"Latin","Latin","Catalan"`, `"Latin","","Catalan"`] {
-    put_saved(tab, saved.replace(`"Latin","Early Romance","Catalan"`, names))
-    tab.reload()
-    expect tab.count(css(".unread-work")) == 1 and headline(tab) == "[θunre] → [θundre]"
   }
 }
 

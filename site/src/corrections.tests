@@ -1,22 +1,20 @@
 // How the whole page corrects a sound's symbol.
-import test_tabs { BrowserTab, css, open_tab, wait }
+import test_tabs { css, open_tab, wait }
 import ./helpers {
-  drag_clip, enter, headline, history, lengths, move_nose, nose, open_at, open_correction,
-  open_touch_screen, replace_in_saved, sounds, stages, times, whereabouts,
+  drag_clip, enter, headline, history, is_correcting, lengths, move_nose, nose, open_at,
+  open_correction, open_touch_screen, sounds, stages, times, whereabouts,
 }
 
 with test_tabs
 
 const button = "Correct the symbol"
 
-fn has_field(tab: BrowserTab) -> Bool { tab.count(css("#correction input")) == 1 }
-
 test "a corrected vowel reads as it was typed everywhere, and is one edit that's saved" {
   tab = open_at("bon", "Newer")
   open_correction(tab, "õ")
   expect tab.value("Symbol") == "õ" and tab.is_focused("Symbol")
   enter(tab, "Symbol", " ɔ̃ ")
-  expect sounds(tab) == "b ɔ̃" and lengths(tab) == "100 190" and not has_field(tab)
+  expect sounds(tab) == "b ɔ̃" and lengths(tab) == "100 190" and not is_correcting(tab)
   expect headline(tab) == "[bon] → [bɔ̃]" and tab.texts(css(".map b")) == ["b", "o", "n", "ɔ̃"]
   expect stages(tab) == ["[bon] 0–11%", "[boɔ̃n] 12–62%", "[boɔ̃] 63–70%", "[bɔ̃] 71–100%"]
   expect history(tab).join(" ").contains("12–62% [ɔ̃] appears")
@@ -38,7 +36,7 @@ test "a long sound is corrected by the keyboard alone, and still gets its length
   expect tab.value("Symbol") == "d"
   enter(tab, "Symbol", "t̪")
   expect headline(tab) == "[okt̪o] → [ot̪ːo]" and stages(tab).last() == "[ot̪ːo] 73–100%"
-  expect tab.is_focused(button) and not has_field(tab)
+  expect tab.is_focused(button) and not is_correcting(tab)
 }
 
 test "a sound is corrected partway through a blend, and nothing moves" {
@@ -92,7 +90,7 @@ test "a blank and nine letters are refused with a reason, and Escape cancels" {
   tab.type("Symbol", "ɫ")
   expect tab.texts(css(".refusal")).join("") == ""
   tab.press("escape")
-  expect sounds(tab) == "f i l m" and tab.is_disabled("Undo") and not has_field(tab)
+  expect sounds(tab) == "f i l m" and tab.is_disabled("Undo") and not is_correcting(tab)
 }
 
 test "silence offers nothing, and nor does a brief stretch between two sounds" {
@@ -103,7 +101,7 @@ test "silence offers nothing, and nor does a brief stretch between two sounds" {
     strip = css(".strip")
     tab.point_at(strip, tab.bounding_box(strip).width * F64(ms) / 700.0, 30.0)
     tab.double_click(strip)
-    expect not tab.is_visible(button) and not has_field(tab)
+    expect not tab.is_visible(button) and not is_correcting(tab)
   }
 }
 
@@ -126,7 +124,7 @@ test "a press outside the field cancels it, and another sound's field starts afr
   expect tab.value("Symbol") == "e"
   tab.type("Symbol", "ɛ")
   tab.click(css(".headline"))
-  expect sounds(tab) == "θ u n d r e" and tab.is_disabled("Undo") and not has_field(tab)
+  expect sounds(tab) == "θ u n d r e" and tab.is_disabled("Undo") and not is_correcting(tab)
 }
 
 test "the field closes for good when the keyboard goes to another step" {
@@ -134,41 +132,8 @@ test "the field closes for good when the keyboard goes to another step" {
   open_correction(tab, "θ")
   for key in ["left", "right"] {
     tab.press_in("Blend", key)
-    expect not has_field(tab)
+    expect not is_correcting(tab)
   }
-}
-
-test "a correction is shared, and keeps what another tab has put in the table meanwhile" {
-  (one, other) = (open_tab("/"), open_tab("/"))
-  open_correction(one, "d")
-  one.type("Symbol", "d̪")
-  other.type("Row 2, Nasal", "N")
-  one.press_in("Symbol", "enter")
-  for tab in [one, other] { expect sounds(tab) == "θ u N d̪ r e" }
-}
-
-test "the field closes if another tab takes its sound away, or opens another word" {
-  (one, other) = (open_tab("/"), open_tab("/"))
-  open_correction(one, "d")
-  expect has_field(one)
-  other.type("Shortest sound", "50")
-  expect not has_field(one)
-
-  open_correction(one, "θ")
-  other.click("bon")
-  other.click("thunder")
-  expect not has_field(one) and sounds(one) == "θ u n r e"
-}
-
-test "a tab that slept through another's work keeps what was typed, to try again" {
-  tab = open_tab("/")
-  tab.type("Shortest sound", "40")
-  open_correction(tab, "d")
-  replace_in_saved(tab, `"θ"`, `"þ"`, is_heard: false)
-  enter(tab, "Symbol", "d̪")
-  expect sounds(tab) == "þ u n d r e" and tab.has_text(css(".toast"), "try that again")
-  tab.press("enter")
-  expect sounds(tab) == "þ u n d̪ r e"
 }
 
 test "on a phone the button brings the sound into view, and the field can be worked by touch" {
@@ -180,7 +145,7 @@ test "on a phone the button brings the sound into view, and the field can be wor
     expect field.x < sound.x < field.x + field.width
     tab.type("Symbol", typed)
     tab.tap(answer)
-    expect sounds(tab) == "θ u n {expected} r e" and not has_field(tab)
+    expect sounds(tab) == "θ u n {expected} r e" and not is_correcting(tab)
   }
 }
 
@@ -189,7 +154,7 @@ test "a drag that's under way is dropped unsaved, so a sound that only it made i
   drag_clip(tab, "nose", 315.0, 385.0)
   expect sounds(tab) == "θ u d n r e"
   tab.press_in(button, "enter")
-  expect sounds(tab) == "θ u n d r e" and not has_field(tab)
+  expect sounds(tab) == "θ u n d r e" and not is_correcting(tab)
   tab.pointer_up()
   expect tab.is_disabled("Undo")
 }

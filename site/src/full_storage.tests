@@ -3,8 +3,8 @@ import json
 import random
 import test_tabs { BrowserTab, css, open_tab }
 import ./helpers {
-  before_chains, find_saved, lay_out_word, open_description, open_with_saved, put_saved,
-  saved_notebook, says,
+  before_chains, find_saved, label, lay_out_word, nose, open_description, open_with_saved,
+  put_saved, saved_notebook, says,
 }
 import ./rules/notebook { Notebook }
 
@@ -57,6 +57,19 @@ test "a title and a note that another tab saves survive an edit and an Undo" {
     tab.reload()
     expect tab.is_visible("mine") and tab.is_visible("My note") and added_words(tab) == []
   }
+}
+
+test "edits still add up when there's no room to save them" {
+  tab = open_tab("/")
+  tab.type("Shortest sound", "25")
+  tab.set_storage_full(true)
+  for _ in 0..2 { tab.press_in(css(nose), "left") }
+  expect label(tab, nose) == "Nose open, 255 to 355 ms"
+  expect says(tab, not_saved)
+  tab.set_storage_full(false)
+  tab.press_in(css(nose), "left")
+  tab.reload()
+  expect label(tab, nose) == "Nose open, 250 to 350 ms"
 }
 
 test "each edit that can't be saved says so, and the first that can saves them all" {

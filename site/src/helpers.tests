@@ -59,6 +59,8 @@ pub fn times(tab: BrowserTab) -> Text {
     .join(" ")
 }
 
+pub fn is_correcting(tab: BrowserTab) -> Bool { tab.count(css("#correction input")) == 1 }
+
 pub fn arrangements(tab: BrowserTab) -> Text { tab.texts(css(".era")).join(", ") }
 
 pub fn click_each(tab: BrowserTab, targets: [Str]) {

@@ -1,12 +1,21 @@
-// What's made in one tab has to survive whatever is done in another.
+// What's made in one tab has to survive whatever is done in another. For two tabs whose storage
+// is full or unreadable, see full_storage.tests and unread_work.tests.
 import test_tabs { BrowserTab, css, open_tab }
 import ./helpers {
-  add_named, click_each, enter, headline, label, nose, open_description, rename_to,
-  replace_in_saved, saved_notebook, says,
+  add_named, arrangements, click_each, enter, headline, is_correcting, label, nose, open_at,
+  open_correction, open_description, rename_to, replace_in_saved, saved_notebook, sounds, times,
+  whereabouts,
 }
 import ./rules/word { Word }
 
 with test_tabs
+
+test "two tabs take turns, and neither can undo the other's work" {
+  (one, other) = (open_tab("/"), open_tab("/"))
+  one.press_in(css(nose), "left")
+  other.press_in(css(nose), "left")
+  expect label(one, nose) == "Nose open, 255 to 355 ms" and one.is_disabled("Undo")
+}
 
 // Renames film to "mine", as another tab would while this one is frozen and hears nothing.
 fn rename_unheard(tab: BrowserTab) {
@@ -24,19 +33,6 @@ test "a tab that slept through another's work catches up, and doesn't save over 
   tab.press_in(css(nose), "left")
   tab.reload()
   expect tab.is_visible("mine") and label(tab, nose) == "Nose open, 260 to 360 ms"
-}
-
-test "edits still add up when there's no room to save them" {
-  tab = open_tab("/")
-  tab.type("Shortest sound", "25")
-  tab.set_storage_full(true)
-  for _ in 0..2 { tab.press_in(css(nose), "left") }
-  expect label(tab, nose) == "Nose open, 255 to 355 ms"
-  expect says(tab, "couldn't be saved")
-  tab.set_storage_full(false)
-  tab.press_in(css(nose), "left")
-  tab.reload()
-  expect label(tab, nose) == "Nose open, 250 to 350 ms"
 }
 
 // Each way in which the page saves the notebook.
@@ -177,4 +173,77 @@ test "a tab loses its Undo just when another has changed something" {
   if act is :undo | :redo { make_history(other) }
   perform(other, act)
   expect one.is_enabled("Undo") == (act == :open_word)
+}
+
+test "the rounding goes by a threshold that another tab has set, even if this one slept through it" {
+  tab = open_at("otto", "Older")
+  tab.click(css(".track-tip .clip"))
+  tab.type("Blend", "64")
+  replace_in_saved(tab, `"threshold":30`, `"threshold":40`, is_heard: false)
+
+  // The k lasts 39.6 ms at 64%, which would be rounded to 40.
+  add_named(tab, "Middle")
+  expect headline(tab) == "[okto] → [oto] → [otːo]"
+}
+
+test "a tab whose arrangement is deleted by another goes to the end of what's left" {
+  (one, other) = (open_at("cambra", "Catalan"), open_at("cambra", "Catalan"))
+  one.click(css(nose))
+  other.click("Delete arrangement")
+  expect whereabouts(one) == "Latin → Early Romance 100%"
+  one.press_in(css(nose), "right")
+  expect times(one) == "220–320 225–345"
+}
+
+test "a name that's being typed stays with its word when another tab opens a different one" {
+  (one, other) = (open_at("cambra", "Catalan"), open_tab("/"))
+  one.click("Add arrangement")
+  one.type("Name", "Today")
+  other.click("bon")
+  one.click("Add")
+  expect arrangements(other) == "Latin, Early Romance, Catalan, Today"
+  expect whereabouts(one) == "Catalan → Today 100%"
+}
+
+test "a name is refused if another tab has changed the word meanwhile" {
+  (one, other) = (open_at("cambra", "Early Romance"), open_at("cambra", "Latin"))
+  one.click("Rename arrangement")
+  one.type("Name", "Vulgar Latin")
+  other.click("Delete arrangement")
+  one.click("Save")
+  expect one.has_text(css(".refusal"), "Another tab has changed this word.")
+  expect arrangements(other) == "Early Romance, Catalan"
+}
+
+test "a correction is shared, and keeps what another tab has put in the table meanwhile" {
+  (one, other) = (open_tab("/"), open_tab("/"))
+  open_correction(one, "d")
+  one.type("Symbol", "d̪")
+  other.type("Row 2, Nasal", "N")
+  one.press_in("Symbol", "enter")
+  for tab in [one, other] { expect sounds(tab) == "θ u N d̪ r e" }
+}
+
+test "a correction's field closes if another tab takes its sound away, or opens another word" {
+  (one, other) = (open_tab("/"), open_tab("/"))
+  open_correction(one, "d")
+  expect is_correcting(one)
+  other.type("Shortest sound", "50")
+  expect not is_correcting(one)
+
+  open_correction(one, "θ")
+  other.click("bon")
+  other.click("thunder")
+  expect not is_correcting(one) and sounds(one) == "θ u n r e"
+}
+
+test "a tab that slept through another's work keeps what was typed, to try again" {
+  tab = open_tab("/")
+  tab.type("Shortest sound", "40")
+  open_correction(tab, "d")
+  replace_in_saved(tab, `"θ"`, `"þ"`, is_heard: false)
+  enter(tab, "Symbol", "d̪")
+  expect sounds(tab) == "þ u n d r e" and tab.has_text(css(".toast"), "try that again")
+  tab.press("enter")
+  expect sounds(tab) == "þ u n d̪ r e"
 }

@@ -1,7 +1,9 @@
 // Saved work that can't be read never gives way to the examples without a word.
 import random
 import test_tabs { BrowserTab, css, open_blank_tab, open_tab }
-import ./helpers { find_saved, label, nose, put_saved, replace_in_saved, saved_text }
+import ./helpers {
+  find_saved, headline, label, nose, put_saved, replace_in_saved, saved_text, sounds,
+}
 
 with test_tabs
 
@@ -177,4 +179,23 @@ test "the notice and its download need no room in the browser" {
   tab.click("bon")
   tab.reload()
   expect notice(tab) == examples_notice and download(tab) == ["spoiled"]
+}
+
+test "a saved threshold that's out of range never reaches the transcription" {
+  tab = open_tab("/")
+  tab.type("Shortest sound", "25")
+  replace_in_saved(tab, `"threshold":25`, `"threshold":0`)
+  tab.reload()
+  expect tab.value("Shortest sound") == "30" and sounds(tab) == "θ u n d r e"
+}
+
+test "a saved chain that breaks the rules gets the notice of unreadable work" {
+  tab = open_tab("/")
+  tab.click("cambra")
+  saved = saved_text(tab)
+  for names in [`"Latin","Catalan"`, `"Latin","Latin","Catalan"`, `"Latin","","Catalan"`] {
+    put_saved(tab, saved.replace(`"Latin","Early Romance","Catalan"`, names))
+    tab.reload()
+    expect tab.count(css(".unread-work")) == 1 and headline(tab) == "[θunre] → [θundre]"
+  }
 }

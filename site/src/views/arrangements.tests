@@ -1,7 +1,7 @@
 import test_tabs { css, open_tab }
 import ../helpers {
-  add_named, arrangements, enter, headline, history, nose, open_at, rename_to, replace_in_saved,
-  stages, times, whereabouts,
+  add_named, arrangements, enter, headline, history, nose, open_at, rename_to, stages, times,
+  whereabouts,
 }
 
 with test_tabs
@@ -51,17 +51,6 @@ test "each side of a stage's edge keeps its own spelling" {
     expect headline(tab) == "[inpar] → [{spelling}] → [impar]"
     tab.click("Undo")
   }
-}
-
-test "the rounding goes by a threshold that another tab has set, even if this one slept through it" {
-  tab = open_at("otto", "Older")
-  tab.click(css(".track-tip .clip"))
-  tab.type("Blend", "64")
-  replace_in_saved(tab, `"threshold":30`, `"threshold":40`, is_heard: false)
-
-  // The k lasts 39.6 ms at 64%, which would be rounded to 40.
-  add_named(tab, "Middle")
-  expect headline(tab) == "[okto] → [oto] → [otːo]"
 }
 
 test "a later arrangement makes a change of its own, and outlasts a reload" {
@@ -128,33 +117,4 @@ test "nothing is renamed or deleted partway through a blend" {
   for button in ["Rename arrangement", "Delete arrangement"] { tab.click(button) }
   expect tab.count(css("dialog")) == 0 and tab.is_disabled("Undo")
   expect tab.count(css(".toast", showing: "Choose Early Romance or Catalan to")) == 2
-}
-
-test "a tab whose arrangement is deleted by another goes to the end of what's left" {
-  (one, other) = (open_at("cambra", "Catalan"), open_at("cambra", "Catalan"))
-  one.click(css(nose))
-  other.click("Delete arrangement")
-  expect whereabouts(one) == "Latin → Early Romance 100%"
-  one.press_in(css(nose), "right")
-  expect times(one) == "220–320 225–345"
-}
-
-test "a name that's being typed stays with its word when another tab opens a different one" {
-  (one, other) = (open_at("cambra", "Catalan"), open_tab("/"))
-  one.click("Add arrangement")
-  one.type("Name", "Today")
-  other.click("bon")
-  one.click("Add")
-  expect arrangements(other) == "Latin, Early Romance, Catalan, Today"
-  expect whereabouts(one) == "Catalan → Today 100%"
-}
-
-test "a name is refused if another tab has changed the word meanwhile" {
-  (one, other) = (open_at("cambra", "Early Romance"), open_at("cambra", "Latin"))
-  one.click("Rename arrangement")
-  one.type("Name", "Vulgar Latin")
-  other.click("Delete arrangement")
-  one.click("Save")
-  expect one.has_text(css(".refusal"), "Another tab has changed this word.")
-  expect arrangements(other) == "Early Romance, Catalan"
 }

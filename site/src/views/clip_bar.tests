@@ -109,10 +109,3 @@ test "a clip can't be moved partway through the blend" {
   tab.press_in(css(nose), "left")
   expect label(tab, nose) == "Nose open, 292 to 392 ms" and tab.count(css(".toast")) == 1
 }
-
-test "two tabs take turns, and neither can undo the other's work" {
-  (one, other) = (open_tab("/"), open_tab("/"))
-  one.press_in(css(nose), "left")
-  other.press_in(css(nose), "left")
-  expect label(one, nose) == "Nose open, 255 to 355 ms" and one.is_disabled("Undo")
-}

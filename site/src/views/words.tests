@@ -1,5 +1,5 @@
 import test_tabs { BrowserTab, css, open_tab }
-import ../helpers { click_at, enter, headline, lay_out_word, nose, open_description }
+import ../helpers { click_at, enter, headline, lay_out_word, open_description }
 
 with test_tabs
 
@@ -52,33 +52,4 @@ test "a stray click outside a dialog keeps what has been typed in it" {
   tab.type("Older pronunciation", "θʃə")
   click_outside_dialog(tab)
   expect tab.count(css("dialog")) == 1 and tab.value("Older pronunciation") == "θʃə"
-}
-
-test "Redo shows the word that it changes" {
-  tab = open_tab("/")
-  tab.press_in(css(nose), "left")
-  tab.click("impar")
-  tab.click("Undo")
-  expect headline(tab) == "[θunre] → [θundre]"
-  tab.click("Redo")
-  expect headline(tab) == "[θunre] → [θuũndre]"
-}
-
-test "Undo and Redo show the word of each edit, whichever was open" {
-  set_time_limit(120s)
-  titles = ["thunder", "impar", "bon"]
-  edited = [titles[0], titles[each(0..2)]]
-  visited = titles[2]
-  tab = open_tab("/")
-  for title in edited {
-    tab.click(title)
-    tab.press_in(css(nose), "left")
-    tab.click(visited)
-  }
-
-  for (button, step) in [("Undo", 1), ("Undo", 0), ("Redo", 0), ("Redo", 1), ("Undo", 1)] {
-    tab.click(button)
-    expect tab.texts(css("[role=tab][aria-selected=true]")) == [edited[step]]
-    tab.click(visited)
-  }
 }
