@@ -2,7 +2,7 @@
 import test_tabs { css, open_tab, wait }
 import ./helpers {
   drag_clip, enter, headline, history, is_correcting, lengths, move_nose, nose, open_at,
-  open_correction, open_touch_screen, sounds, stages, times, whereabouts,
+  open_correction, open_touch_screen, refusal, sounds, stages, times, whereabouts,
 }
 
 with test_tabs
@@ -88,7 +88,7 @@ test "a blank and nine letters are refused with a reason, and Escape cancels" {
   }
 
   tab.type("Symbol", "ɫ")
-  expect tab.texts(css(".refusal")).join("") == ""
+  expect refusal(tab) == ""
   tab.press("escape")
   expect sounds(tab) == "f i l m" and tab.is_disabled("Undo") and not is_correcting(tab)
 }

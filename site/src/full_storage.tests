@@ -3,8 +3,8 @@ import json
 import random
 import test_tabs { BrowserTab, css, open_tab }
 import ./helpers {
-  before_chains, find_saved, label, lay_out_word, nose, open_description, open_with_saved,
-  put_saved, saved_notebook, says,
+  before_chains, enter, find_saved, headline, is_correcting, label, lay_out_word, nose,
+  open_correction, open_description, open_with_saved, put_saved, saved_notebook, says,
 }
 import ./rules/notebook { Notebook }
 
@@ -85,6 +85,23 @@ test "each edit that can't be saved says so, and the first that can saves them a
   expect not says(tab, not_saved)
   tab.reload()
   expect added_words(tab) == ["amla", "anra"]
+}
+
+test "a correction that can't be saved can be undone, and Redo saves it once there's room" {
+  tab = open_tab("/")
+  tab.set_storage_full(true)
+  open_correction(tab, "d")
+  enter(tab, "Symbol", "D")
+  expect not is_correcting(tab) and headline(tab) == "[θunre] → [θunDre]" and says(tab, not_saved)
+  tab.click("Dismiss")
+  expect not says(tab, not_saved)
+  tab.click("Undo")
+  expect headline(tab) == "[θunre] → [θundre]" and says(tab, not_saved)
+  tab.set_storage_full(false)
+  tab.click("Redo")
+  expect not says(tab, not_saved)
+  tab.reload()
+  expect headline(tab) == "[θunre] → [θunDre]"
 }
 
 test "a tab that has given way can save the work as it was before" {

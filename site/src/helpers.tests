@@ -35,6 +35,10 @@ pub fn lengths(tab: BrowserTab) -> Text { tab.texts(css(".sound small")).join(" 
 
 pub fn headline(tab: BrowserTab) -> Text { tab.texts(css(".headline h2")).join("") }
 
+pub fn open_title(tab: BrowserTab) -> Text {
+  tab.texts(css("[role=tab][aria-selected=true]")).join(", ")
+}
+
 pub fn label(tab: BrowserTab, selector: Str) -> Text {
   tab.attribute(css(selector), "aria-label") else ""
 }
@@ -58,6 +62,9 @@ pub fn times(tab: BrowserTab) -> Text {
     .map(name => "{tab.value("{name} start")}–{tab.value("{name} end")}")
     .join(" ")
 }
+
+// The reason that's given beside a field.
+pub fn refusal(tab: BrowserTab) -> Text { tab.texts(css(".refusal")).join("") }
 
 pub fn is_correcting(tab: BrowserTab) -> Bool { tab.count(css("#correction input")) == 1 }
 

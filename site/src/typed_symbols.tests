@@ -2,7 +2,8 @@
 import json
 import test_tabs { BrowserTab, css, open_tab, wait }
 import ./helpers {
-  enter, find_saved, headline, history, move_nose, open_correction, open_with_saved, sounds, stages,
+  arrangements, enter, find_saved, headline, history, move_nose, open_at, open_correction,
+  open_with_saved, rename_to, sounds, stages,
 }
 import ./rules/notebook { Notebook }
 import ./rules/symbols { Airflow }
@@ -84,6 +85,20 @@ test "a correction can't hold a length mark, a question mark or a space" {
     enter(tab, "Symbol", typed)
     expect reasons(tab) == reason and tab.is_disabled("Undo")
   }
+}
+
+test "an arrangement's name may hold what a symbol can't, and a reason goes at the next key" {
+  tab = open_at("thunder", "Older")
+  rename_to(tab, "*tː ?")
+  expect arrangements(tab) == "*tː ?, Newer"
+  tab.click("Newer")
+  open_correction(tab, "d")
+  enter(tab, "Symbol", "*tː ?")
+  expect reasons(tab) == has_length_mark
+  tab.type("Symbol", "t ?")
+  expect reasons(tab) == ""
+  tab.press("enter")
+  expect reasons(tab) == has_question_mark
 }
 
 test "a cell refuses a length mark, and keeps its symbol" {

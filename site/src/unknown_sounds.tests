@@ -1,7 +1,7 @@
 // How the whole page treats the sounds that the table lacks. In thunder, the nose makes a nasal
 // trill, whose cell is blank, and the e begins unheard behind the trill at 460 ms.
 import test_tabs { css, open_tab }
-import ./helpers { enter, headline, lengths, move_nose, sounds, stages }
+import ./helpers { enter, headline, lengths, move_nose, refusal, sounds, stages }
 
 with test_tabs
 
@@ -100,4 +100,23 @@ test "a stage begins where one unknown sound takes the place of another" {
   tab.type("Row 2, Nasal", "")
   expect stages(tab) == ["[i?par] 0–49%", "[i?par] 50–100%"]
   expect tab.texts(css(".change")) == ["[?] is hidden", "[?] appears"]
+}
+
+test "an unknown stretch that's too brief to correct can still be added to the table" {
+  tab = open_tab("/")
+  expect tab.is_visible("Correct the symbol")
+  move_nose(tab, 446, 475)
+  tab.type("Playhead", "460")
+  expect sounds(tab) == "θ u d r e"
+  expect tab.texts(css(".readout .hint"))
+    == ["At 29 ms, this is too brief to count.", "Unknown: it isn’t in the table."]
+  expect tab.is_visible("Add to the table") and not tab.is_visible("Correct the symbol")
+  enter(tab, "Symbol for this sound", "r r")
+  expect refusal(tab) == "A symbol can’t hold a space, which stands for a pause."
+  tab.type("Symbol for this sound", "R")
+  expect refusal(tab) == ""
+  tab.click("Add to the table")
+  expect tab.value("Row 10, Nasal") == "R" and sounds(tab) == "θ u d r e"
+  tab.type("Shortest sound", "29")
+  expect sounds(tab) == "θ u d r R e" and lengths(tab) == "110 120 120 36 29 130"
 }

@@ -1,7 +1,7 @@
-import test_tabs { css, open_tab }
+import test_tabs { css, open_tab, wait }
 import ../helpers {
-  add_named, arrangements, enter, headline, history, nose, open_at, rename_to, stages, times,
-  whereabouts,
+  add_named, arrangements, enter, headline, history, nose, open_at, refusal, rename_to, stages,
+  times, whereabouts,
 }
 
 with test_tabs
@@ -79,7 +79,7 @@ test "a name that's taken, blank or too long is refused, with the reason" {
       ("abcdefghijklmnopqrstu", "A name can have at most 20 characters."),
     ] {
       tab.type("Name", name)
-      expect tab.texts(css(".refusal")).join("") == ""
+      expect refusal(tab) == ""
       tab.press("enter")
       expect tab.texts(css(".refusal")) == [reason]
     }
@@ -117,4 +117,19 @@ test "nothing is renamed or deleted partway through a blend" {
   for button in ["Rename arrangement", "Delete arrangement"] { tab.click(button) }
   expect tab.count(css("dialog")) == 0 and tab.is_disabled("Undo")
   expect tab.count(css(".toast", showing: "Choose Early Romance or Catalan to")) == 2
+}
+
+test "asking for an arrangement pauses the change, and Escape adds none" {
+  tab = open_tab("/")
+  tab.click("Play the change")
+  wait(1s)
+  tab.click("Add arrangement")
+  reached = whereabouts(tab)
+  expect not reached.ends_with(" 0%") and not reached.ends_with(" 100%")
+  wait(1s)
+  expect tab.count(css("dialog")) == 1 and whereabouts(tab) == reached
+  tab.press("escape")
+  wait(1s)
+  expect tab.count(css("dialog")) == 0 and whereabouts(tab) == reached
+  expect arrangements(tab) == "Older, Newer" and tab.is_disabled("Undo")
 }

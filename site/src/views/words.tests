@@ -1,5 +1,8 @@
 import test_tabs { BrowserTab, css, open_tab }
-import ../helpers { click_at, enter, headline, lay_out_word, open_description }
+import ../helpers {
+  click_at, click_each, enter, headline, lay_out_word, lengths, open_description, open_title,
+  whereabouts,
+}
 
 with test_tabs
 
@@ -52,4 +55,32 @@ test "a stray click outside a dialog keeps what has been typed in it" {
   tab.type("Older pronunciation", "θʃə")
   click_outside_dialog(tab)
   expect tab.count(css("dialog")) == 1 and tab.value("Older pronunciation") == "θʃə"
+}
+
+test "deleting a word opens its neighbor, and the last one can't be deleted" {
+  tab = open_tab("/")
+  click_each(tab, ["cambra", "More", "Delete word"])
+  expect open_title(tab) == "film"
+  for _ in 0..7 { click_each(tab, ["More", "Delete word"]) }
+  tab.click("More")
+  expect tab.texts(css("[role=tab]")) == ["thunder"] and tab.is_disabled("Delete word")
+  tab.press("escape")
+  tab.click("Undo")
+  expect tab.texts(css("[role=tab]")) == ["thunder", "impar"] and open_title(tab) == "impar"
+}
+
+test "a word that's typed with the letter buttons opens at 100%, and a blank one at 0%" {
+  tab = open_tab("/")
+  tab.type("Blend", "40")
+  tab.click("New word")
+  tab.type("Older pronunciation", "a ")
+  click_each(tab, [css(".letters button", text: "ŋ"), css(".letters button", text: "ə")])
+  expect tab.is_focused("Older pronunciation")
+  tab.click("Lay it out")
+  expect open_title(tab) == "a ŋə" and headline(tab) == "[aŋə] → [aŋə]"
+  expect lengths(tab) == "100 100 100" and whereabouts(tab) == "Older → Newer 100%"
+  expect tab.is_visible("Lay out the word in Older. Then choose Newer, and slide a clip.")
+  lay_out_word(tab, "")
+  expect open_title(tab) == "untitled" and headline(tab) == "[] → []"
+  expect whereabouts(tab) == "Older → Newer 0%"
 }
