@@ -67,7 +67,7 @@ fn delete() {
 view NameDialog(naming: Naming, on.close) {
   // These stay as they were when the dialog opened, whichever word another tab goes on to.
   var word = store.current
-  var position = store.saved.open
+  var position = store.notebook.open
   var typed: Text = if naming is :rename(at) { store.current.arrangements[at] } else { "" }
   var refused: Refusal? = none
 

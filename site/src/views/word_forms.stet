@@ -70,7 +70,7 @@ pub view NewWordDialog(on.close) {
 pub view DescribeDialog(on.close) {
   // These stay as they were when the dialog opened, whichever word another tab goes on to.
   var word = store.current
-  var position = store.saved.open
+  var position = store.notebook.open
   var title = store.current.title
   var note = store.current.note
 

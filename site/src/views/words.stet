@@ -10,16 +10,16 @@ import ../state/store
 import ./word_forms { DescribeDialog, NewWordDialog }
 
 pub view WordTabs() {
-  live positions = List.filled_by(store.saved.words.size, at => Int(at))
+  live positions = List.filled_by(store.notebook.words.size, at => Int(at))
 
   <tabs.Tabs
     id="words"
     aria-label="Words"
     items={@positions}
-    selected={Int(store.saved.open)}
+    selected={Int(store.notebook.open)}
     on.select={store.open_word(value)}
   >
-    view label(at) { {store.saved.words.get(at)?.title else ""} }
+    view label(at) { {store.notebook.words.get(at)?.title else ""} }
   </tabs.Tabs>
 }
 
@@ -53,7 +53,7 @@ pub view WordButtons() {
     <menus.Menu class="ghost icon small" aria-label="More">
       view label() { <Icon name={icons.ellipsis}/> }
       <menus.MenuItem on.click={@is_describing = true}>"Edit title and note"</menus.MenuItem>
-      <menus.MenuItem disabled={store.saved.words.size == 1} on.click={store.remove_word()}>
+      <menus.MenuItem disabled={store.notebook.words.size == 1} on.click={store.remove_word()}>
         "Delete word"
       </menus.MenuItem>
       <menus.Submenu>
