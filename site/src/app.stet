@@ -1,6 +1,7 @@
 import widgets/tabs
 import widgets/toasts
 import ./rules/transcript { least_threshold_ms }
+import ./state/edits
 import ./state/store
 import ./views/blend { BlendBar, StageList, Whereabouts }
 import ./views/change_map { ChangeMap }
@@ -66,7 +67,7 @@ view ThresholdField() {
       min={least_threshold_ms}
       max="100"
       position={store.threshold}
-      on.slide={store.set_threshold(value)}
+      on.slide={edits.set_threshold(value)}
     />
     <p class="hint">
       <b class="number">"{store.threshold} ms"</b>

@@ -57,7 +57,7 @@ pub fn Notebook.has_same_work(self, other: Notebook) -> Bool {
 }
 
 // Opens the word that's been edited or added since `before`, if there is one.
-pub fn Notebook.opened_at_change(self, before: Notebook) -> Notebook {
+pub fn Notebook.opened_at_edit(self, before: Notebook) -> Notebook {
   if @words.size < before.words.size { return self }
   for at, word in @words {
     if before.words.get(at) != word { return Notebook { ..self, open: at } }

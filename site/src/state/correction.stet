@@ -2,6 +2,7 @@
 import ../rules/stretches { Stretch }
 import ../rules/word { Word }
 import ./editor
+import ./edits
 import ./scene
 import ./store
 
@@ -33,7 +34,7 @@ pub fn begin(chosen: Stretch, return_to: Str) {
 
 pub fn accept(typed: Str) {
   chosen = @sound else return
-  if store.correct_sound(scene.step, chosen, typed) { finish() }
+  if edits.correct_sound(scene.step, chosen, typed) { finish() }
 }
 
 pub fn finish() {

@@ -1,5 +1,7 @@
 // The clip that's chosen, and the one that's being dragged.
 import ../rules/word { Grip, Word }
+import ./edits
+import ./history
 import ./store
 
 // A drag isn't saved until it's dropped, so one that's interrupted leaves nothing behind.
@@ -15,13 +17,13 @@ data Run { clip: Choice, arrangement: Size, last: Size }
 
 var run: Run? = none
 
-pub live chosen: Size? = if @choice is some(it) and it.edition == store.edition {
+pub live chosen: Size? = if @choice is some(it) and it.edition == history.edition {
   it.position
 } else {
   none
 }
 
-live held: Drag? = if @drag is some(it) and it.edition == store.edition { it } else { none }
+live held: Drag? = if @drag is some(it) and it.edition == history.edition { it } else { none }
 
 // The open word, as it would be if the drag ended now.
 pub live word = with_drag(store.current, @held)
@@ -34,11 +36,11 @@ fn with_drag(take dragged: Word, drag: Drag?) -> Word {
   dragged
 }
 
-pub fn choose(position: Size) { @choice = Choice { edition: store.edition, position } }
+pub fn choose(position: Size) { @choice = Choice { edition: history.edition, position } }
 
 pub fn lift(position: Size, arrangement: Size, grip: Grip) {
   end_keys()
-  @drag = Drag { edition: store.edition, position, arrangement, grip }
+  @drag = Drag { edition: history.edition, position, arrangement, grip }
 }
 
 pub fn drag_by(distance: Int) {
@@ -46,7 +48,7 @@ pub fn drag_by(distance: Int) {
 }
 
 pub fn drop() {
-  if @held is some(it) { store.set_clip(it.position, @word.clips[it.position]) }
+  if @held is some(it) { edits.set_clip(it.position, @word.clips[it.position]) }
   cancel_drag()
 }
 
@@ -54,7 +56,7 @@ pub fn cancel_drag() { @drag = none }
 
 pub fn nudge(position: Size, arrangement: Size, grip: Grip, distance: Int) {
   cancel_drag()
-  (clip, nudged) = (@word.clips[position], Choice { edition: store.edition, position })
+  (clip, nudged) = (@word.clips[position], Choice { edition: history.edition, position })
   last = if @run is some(it) and it.clip == nudged and it.arrangement == arrangement {
     it.last
   } else {
@@ -63,7 +65,7 @@ pub fn nudge(position: Size, arrangement: Size, grip: Grip, distance: Int) {
 
   @run = Run { clip: nudged, arrangement, last }
   moved = clip.moved(arrangement, grip, distance, last: last)
-  store.set_clip(position, moved, source: "keys {position} {arrangement}")
+  edits.set_clip(position, moved, source: "keys {position} {arrangement}")
 }
 
 pub fn end_keys() { @run = none }

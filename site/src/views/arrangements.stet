@@ -1,10 +1,11 @@
 // A button for each of the word's arrangements, and those that add, rename and delete one.
 import icons { Icon }
 import widgets/dialog { AlertDialog }
-import ../rules/arranging { add_arrangement, added_position, rename_arrangement }
+import ../rules/arranging { added_position }
 import ../rules/chain { step_of }
 import ../rules/names { Refusal, most_arrangements }
 import ../state/editor
+import ../state/edits
 import ../state/scene
 import ../state/store
 
@@ -61,7 +62,7 @@ pub view Arrangements() {
 fn delete() {
   at = scene.editable_arrangement(purpose: "delete it") else return
   editor.cancel_drag()
-  store.remove_arrangement(at) catch refusal { scene.explain(refusal.reason) }
+  edits.remove_arrangement(at) catch refusal { scene.explain(refusal.reason) }
 }
 
 view NameDialog(naming: Naming, on.close) {
@@ -74,17 +75,17 @@ view NameDialog(naming: Naming, on.close) {
   live title = if naming is :add(_) { "Add an arrangement" } else { "Rename the arrangement" }
 
   fn save() {
-    store.replace_word(@word, @position, () => match naming {
-      :add(step) => add_arrangement(@word, step, @typed, store.rows, store.threshold)
-      :rename(at) => rename_arrangement(@word, at, @typed)
-    })
-
-    named = match naming {
-      :add(step) => added_position(step)
-      :rename(at) => at
+    match naming {
+      :add(step) => {
+        edits.add_arrangement(@word, @position, step, @typed)
+        scene.blend_to(step_of(added_position(step)))
+      }
+      :rename(at) => {
+        edits.rename_arrangement(@word, @position, at, @typed)
+        scene.blend_to(step_of(at))
+      }
     }
 
-    scene.blend_to(step_of(named))
     on.close()
   }
 

@@ -4,8 +4,8 @@ import extra/sortable/dragging
 import ../rules/arrangement { Placed, timeline_ms }
 import ../rules/word { Grip, step_ms }
 import ../state/editor
+import ../state/edits
 import ../state/scene
-import ../state/store
 import ./scale { across, whole_ms }
 
 pub view ClipBar(at: Size, placed: Placed, level: Int) {
@@ -84,5 +84,5 @@ fn move_by_key(at: Size, event: KeyEvent) {
 // that too.
 pub fn remove(at: Size) {
   Window.focus("timeline")
-  store.remove_clip(at)
+  edits.remove_clip(at)
 }

@@ -2,6 +2,7 @@
 import icons { Icon }
 import ../rules/word { Clip, Span }
 import ../state/editor
+import ../state/edits
 import ../state/store
 import ./clip_bar { remove }
 
@@ -23,7 +24,7 @@ view ClipFields(at: Size, clip: Clip) {
     <select
       aria-label="Gesture"
       value={clip.gesture}
-      on.change={store.set_clip(at, Clip { ..clip, gesture: value })}
+      on.change={edits.set_clip(at, Clip { ..clip, gesture: value })}
     >
       for gesture in clip.gesture.track.gestures() {
         <option value={gesture.name}>{gesture.label}</option>
@@ -40,7 +41,7 @@ view ClipFields(at: Size, clip: Clip) {
         name={name}
         span={span}
         previous={clip.spans.get(arrangement - 1)}
-        on.set={store.set_clip(at, clip.with_span(arrangement, value))}
+        on.set={edits.set_clip(at, clip.with_span(arrangement, value))}
       />
     }
   </div>

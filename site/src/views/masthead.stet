@@ -4,7 +4,8 @@ import icons { Icon }
 import widgets/shortcuts { Command }
 import ../state/correction
 import ../state/editor
-import ../state/store
+import ../state/edits
+import ../state/history
 
 type Action = undo | redo
 
@@ -32,8 +33,8 @@ pub fn run_shortcut_in_cell(event: KeyEvent) {
 
 fn run_command(event: KeyEvent) {
   match @listener.press(event, commands) else return {
-    :undo => store.step_back()
-    :redo => store.step_forward()
+    :undo => edits.undo()
+    :redo => edits.redo()
   }
 }
 
@@ -50,10 +51,10 @@ pub view Masthead() {
   <header class="masthead">
     <h1><Icon name={icons.speech}/>"Overlapping Speech Gestures"</h1>
     <div class="row">
-      <button class="ghost small" disabled={not store.can_undo} on.click={store.step_back()}>
+      <button class="ghost small" disabled={not history.can_undo} on.click={edits.undo()}>
         <Icon name={icons.undo_2}/>"Undo"
       </button>
-      <button class="ghost small" disabled={not store.can_redo} on.click={store.step_forward()}>
+      <button class="ghost small" disabled={not history.can_redo} on.click={edits.redo()}>
         <Icon name={icons.redo_2}/>"Redo"
       </button>
     </div>

@@ -7,6 +7,7 @@ import ../rules/gestures { Pose, Track }
 import ../rules/symbols { look_up, name_pose }
 import ../rules/typing { SymbolRefusal, symbol_from }
 import ../state/correction
+import ../state/edits
 import ../state/scene
 import ../state/store
 import ./scale { whole_ms }
@@ -111,7 +112,7 @@ view NamingForm() {
 
   fn add() {
     (pose, symbol) = (scene.pose, symbol_from(@typed))
-    store.change_rows(rows => name_pose(edit rows, pose, symbol))
+    edits.alter_rows(rows => name_pose(edit rows, pose, symbol))
   }
 
   <form class="naming" on.submit={add() catch refusal { @refused = refusal }}>

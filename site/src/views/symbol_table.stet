@@ -6,6 +6,7 @@ import ../rules/gestures { Gesture, Pose }
 import ../rules/standard_table { standard_rows }
 import ../rules/symbols { Airflow, Part, Pattern, Row, find_row, row_for }
 import ../rules/typing { cell_from, tidy_symbol }
+import ../state/edits
 import ../state/scene
 import ../state/store
 import ./masthead { run_shortcut_in_cell }
@@ -29,7 +30,7 @@ pub view SymbolTable() {
 
   fn add_row() {
     added = row_for(store.rows, scene.pose)
-    store.change_rows(rows => rows.insert(0, added))
+    edits.alter_rows(rows => rows.insert(0, added))
     @grid.show(@grid.shown_query)
   }
 
@@ -46,7 +47,7 @@ pub view SymbolTable() {
     <button
       class="ghost small"
       disabled={store.rows == standard_rows}
-      on.click={store.change_rows(rows => rows = standard_rows)}
+      on.click={edits.alter_rows(rows => rows = standard_rows)}
     >
       "Restore the table"
     </button>
@@ -93,7 +94,7 @@ view PatternField(at: Size, part: Part, pattern: Pattern) {
     class.particular={pattern != :anything}
     aria-label="Row {at + 1}, {part.track.label}"
     value={pattern_name(pattern)}
-    on.change={store.change_rows(rows => rows[at].patterns[Int(part)] = named_pattern(value))}
+    on.change={edits.alter_rows(rows => rows[at].patterns[Int(part)] = named_pattern(value))}
   >
     <option value="anything">"any"</option>
     <option value="at_rest">"at rest"</option>
@@ -115,7 +116,7 @@ view SymbolField(at: Size, row: Row, airflow: Airflow) {
     @typing = none
     symbol = cell_from(typed) catch refusal { return scene.explain(refusal.reason) }
     @typing = typed
-    store.change_rows(
+    edits.alter_rows(
       rows => rows[at].symbols[Int(airflow)] = symbol,
       source: "cell {at} {airflow.name}",
     )
@@ -162,7 +163,7 @@ view RowButtons(at: Size) {
     <button
       class="ghost icon small"
       aria-label="Delete row {at + 1}"
-      on.click={store.change_rows(rows => { _ = rows.remove(at) })}
+      on.click={edits.alter_rows(rows => { _ = rows.remove(at) })}
     >
       <Icon name={icons.trash_2}/>
     </button>
@@ -172,6 +173,6 @@ view RowButtons(at: Size) {
 // The focus goes with the row, so that pressing Enter again moves it further. That's why the
 // buttons at the ends aren't `disabled`, which would keep the focus out.
 fn move_row(from: Size, to: Size) {
-  store.change_rows(rows => rows.swap(from, to))
+  edits.alter_rows(rows => rows.swap(from, to))
   Window.focus(if to < from { "raise-{to}" } else { "lower-{to}" })
 }

@@ -5,6 +5,7 @@ import ../rules/arrangement { ticks_per_ms, timeline_ms }
 import ../rules/gestures { Gesture, Track }
 import ../rules/word { Clip }
 import ../state/editor
+import ../state/edits
 import ../state/scene
 import ../state/store
 import ./lane { Lane }
@@ -39,7 +40,7 @@ view AddMenu(track: Track) {
 
 fn add_at_playhead(gesture: Gesture) {
   arrangement = scene.editable_arrangement() else return
-  if store.add_clip(Clip(gesture, scene.time_ms, arrangement, store.current.arrangements.size)) {
+  if edits.add_clip(Clip(gesture, scene.time_ms, arrangement, store.current.arrangements.size)) {
     editor.choose(store.current.clips.size - 1)
   }
 }

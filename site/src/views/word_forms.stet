@@ -4,6 +4,7 @@ import widgets/dialog { AlertDialog }
 import ../rules/layout { lay_out, most_sounds }
 import ../rules/names { first_names }
 import ../rules/word { Word }
+import ../state/edits
 import ../state/scene
 import ../state/store
 
@@ -19,7 +20,7 @@ pub view NewWordDialog(on.close) {
 
   fn create() {
     :ready(clips) = @draft else return
-    store.add_word(Word { title: title_from(@typed), note: "", arrangements: first_names, clips })
+    edits.add_word(Word { title: title_from(@typed), note: "", arrangements: first_names, clips })
     scene.blend_to(if clips.is_empty() { 0 } else { 100 })
     on.close()
   }
@@ -77,7 +78,7 @@ pub view DescribeDialog(on.close) {
   <AlertDialog aria-label="Describe the word" on.close={on.close()}>
     <form
       on.submit={
-        store.describe_word(@word, @position, title_from(@title), @note.trim())
+        edits.describe_word(@word, @position, title_from(@title), @note.trim())
         on.close()
       }
     >

@@ -5,6 +5,7 @@ import widgets/tabs
 import ../rules/chain { step_of }
 import ../rules/examples { examples }
 import ../rules/transcript { spell }
+import ../state/edits
 import ../state/scene
 import ../state/store
 import ./word_forms { DescribeDialog, NewWordDialog }
@@ -17,7 +18,7 @@ pub view WordTabs() {
     aria-label="Words"
     items={@positions}
     selected={Int(store.notebook.open)}
-    on.select={store.open_word(value)}
+    on.select={edits.open_word(value)}
   >
     view label(at) { {store.notebook.words.get(at)?.title else ""} }
   </tabs.Tabs>
@@ -53,13 +54,13 @@ pub view WordButtons() {
     <menus.Menu class="ghost icon small" aria-label="More">
       view label() { <Icon name={icons.ellipsis}/> }
       <menus.MenuItem on.click={@is_describing = true}>"Edit title and note"</menus.MenuItem>
-      <menus.MenuItem disabled={store.notebook.words.size == 1} on.click={store.remove_word()}>
+      <menus.MenuItem disabled={store.notebook.words.size == 1} on.click={edits.remove_word()}>
         "Delete word"
       </menus.MenuItem>
       <menus.Submenu>
         view label() { "Add a fresh example" }
         for example in examples key example.title {
-          <menus.MenuItem on.click={store.add_word(example)}>{example.title}</menus.MenuItem>
+          <menus.MenuItem on.click={edits.add_word(example)}>{example.title}</menus.MenuItem>
         }
       </menus.Submenu>
     </menus.Menu>
