@@ -127,15 +127,15 @@ Two limits apply to all of them:
 - **Each step from 0% to 100% is in just one stage,** and has that stage's spelling. The stages are
   in order, and a new one begins just where there's a change to list (stages.stet).
 - **The listed changes are true, and leave out no sound that comes or goes from one step to the
-  next** (changes.stet, faithful.stet). A sound that comes and goes again between two steps isn't
+  next** (events.stet, faithful.stet). A sound that comes and goes again between two steps isn't
   seen. Four things are only tested: that the changes are in the word's order, that every change of
   length is listed, that a sound which splits is then there twice, and which neighbor a sound merges
   into if several would do.
 - **A sound that moves is never mistaken for another,** if its edges move at most 7 ms in a step,
-  which is as far as a clip can go (changes.stet).
+  which is as far as a clip can go (events.stet).
 - **Every sound of every step is in a region of the map,** and each region follows one sound
   (lineages.stet). It's only tested that no sound is in two, and that none is needlessly broken up.
-- **Working out the steps and the changes never crashes or hangs** (stages.stet, changes.stet).
+- **Working out the steps and the changes never crashes or hangs** (stages.stet, events.stet).
 
 **The chain**
 

@@ -33,7 +33,7 @@ test "the shortest sound is 10 ms, at which a [psp] that slides far only loses i
   }
 
   expect stages(tab) == ["[psp] 0%", "[sp] 1–100%"]
-  expect tab.texts(css(".change")) == ["[p] is lost"]
+  expect tab.texts(css(".event")) == ["[p] is lost"]
 }
 
 test "a gesture that's made but not heard is marked" {

@@ -144,7 +144,7 @@ fn dismiss_messages(tab: BrowserTab) {
 }
 
 // A tab that's frozen doesn't hear what the other does.
-type Step =
+type Act =
   | move_threshold
   | undo
   | open_word
@@ -160,25 +160,25 @@ data Versions { saved: Int = 30, seen: Int = 30, shown: Int = 30, earlier: List<
 test "whatever two tabs do, saved work wins, and an edit is only lost with a message" {
   set_time_limit(120s)
   var source = random.new(u64(each(0..6))), model = Versions {}, is_full = true
-  likely: List<Step> = [:move_threshold, :move_threshold, :undo, :fill_storage, :open_word]
-  others = [true, false].flat_map(heard => [Step.other_edits(heard), Step.other_looks(heard)])
-  choices = likely + likely + others + [Step.make_room]
+  likely: List<Act> = [:move_threshold, :move_threshold, :undo, :fill_storage, :open_word]
+  others = [true, false].flat_map(heard => [Act.other_edits(heard), Act.other_looks(heard)])
+  choices = likely + likely + others + [Act.make_room]
   tab = open_tab("/")
   tab.set_storage_full(is_full)
   for fresh in 31..56 {
-    step = choices[source.below(choices.size)]
-    if step == :undo and tab.is_disabled("Undo") { continue }
-    match step {
+    act = choices[source.below(choices.size)]
+    if act == :undo and tab.is_disabled("Undo") { continue }
+    match act {
       :move_threshold => tab.type("Shortest sound", "{fresh}")
       :undo => tab.click("Undo")
       :open_word => tab.press_in(css("[role=tab][aria-selected=true]"), "right")
       :fill_storage | :make_room => {
-        is_full = step == :fill_storage
+        is_full = act == :fill_storage
         tab.set_storage_full(is_full)
         continue
       }
       :other_edits(is_heard) | :other_looks(is_heard) => {
-        if step is :other_edits(_) { model.saved = fresh }
+        if act is :other_edits(_) { model.saved = fresh }
         theirs = Notebook { ..stored(tab), open: fresh % 9, threshold: model.saved }
         put_saved(tab, json.encode(theirs), is_heard: is_heard)
         if not is_heard { continue }
@@ -190,10 +190,10 @@ test "whatever two tabs do, saved work wins, and an edit is only lost with a mes
     if model.saved != model.seen {
       model = Versions { saved: model.saved, seen: model.saved, shown: model.saved }
       expect tab.is_disabled("Undo") and not says(tab, not_saved)
-    } else if step is :move_threshold | :undo | :open_word {
-      if step == :undo { expect model.earlier.has(shown) }
+    } else if act is :move_threshold | :undo | :open_word {
+      if act == :undo { expect model.earlier.has(shown) }
       model.earlier.push(model.shown)
-      model.shown = match step {
+      model.shown = match act {
         :move_threshold => fresh
         :undo => shown
         else => model.shown

@@ -51,7 +51,7 @@ pub fn stages(tab: BrowserTab) -> List<Text> {
 
 // Each change's heading, and then its stages with what happened at each.
 pub fn history(tab: BrowserTab) -> List<Text> {
-  tab.texts(css(".group h3, .stage b, .stage .range, .stage .change"))
+  tab.texts(css(".group h3, .stage b, .stage .range, .stage .event"))
 }
 
 pub fn whereabouts(tab: BrowserTab) -> Text { tab.texts(css(".blend .whereabouts")).join("") }

@@ -43,10 +43,10 @@ test "in a correction or a time, Ctrl+Z leaves an older edit of the table alone"
   expect headline(tab) == "[θunre] → [θund̪re]"
 }
 
-type Step = type_in_cell | erase_cell | delete_row | lower_row | move_clip | undo | redo
+type Act = type_in_cell | erase_cell | delete_row | lower_row | move_clip | undo | redo
 
-fn edit_with(tab: BrowserTab, step: Step, number: Int) {
-  match step {
+fn edit_with(tab: BrowserTab, act: Act, number: Int) {
+  match act {
     :type_in_cell => tab.type("Row {number}, Voiced", "x{number}")
     :erase_cell => {
       tab.press_in("Row {number}, Nasal", "ctrl+a")
@@ -64,14 +64,14 @@ test "after any edits, the keys in a cell do just what the buttons do in another
   set_time_limit(120s)
   var source = random.new(u64(each(0..3)))
   (keyed, clicked) = (open_tab("/"), open_tab("/", browser: "other"))
-  choices: List<Step> = Step.all + [Step.undo, Step.undo, Step.redo]
+  choices: List<Act> = Act.all + [Act.undo, Act.undo, Act.redo]
   for _ in 0..20 {
-    (step, number) = (choices[source.below(choices.size)], 1 + source.below(3))
-    edit_with(clicked, step, number)
-    match step {
+    (act, number) = (choices[source.below(choices.size)], 1 + source.below(3))
+    edit_with(clicked, act, number)
+    match act {
       :undo => keyed.press_in("Row {number}, Voiced", "ctrl+z")
       :redo => keyed.press_in("Row {number}, Voiced", "ctrl+shift+z")
-      else => edit_with(keyed, step, number)
+      else => edit_with(keyed, act, number)
     }
 
     expect find_saved(keyed) == find_saved(clicked) and row(keyed, number) == row(clicked, number)

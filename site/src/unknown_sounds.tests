@@ -99,7 +99,7 @@ test "a stage begins where one unknown sound takes the place of another" {
   tab.type("Row 1, Nasal", "")
   tab.type("Row 2, Nasal", "")
   expect stages(tab) == ["[i?par] 0–49%", "[i?par] 50–100%"]
-  expect tab.texts(css(".change")) == ["[?] is hidden", "[?] appears"]
+  expect tab.texts(css(".event")) == ["[?] is hidden", "[?] appears"]
 }
 
 test "an unknown stretch that's too brief to correct can still be added to the table" {

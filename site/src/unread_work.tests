@@ -53,15 +53,15 @@ test "the notice of unreadable work stays through edits and reloads, until it's 
 }
 
 type Damage = bad_value | cut_short | emptied
-type Step = spoil(Damage) | mend | move_clip | reload | dismiss
+type Act = spoil(Damage) | mend | move_clip | reload | dismiss
 
 // Each run needs a browser, so a few long ones are drawn from fixed seeds.
-fn draw_steps(seed: u64) -> List<Step> {
-  kinds: List<Step> = [:mend, :move_clip, :move_clip, :reload, :dismiss, :dismiss]
-  choices = kinds + Damage.all.map(damage => Step.spoil(damage))
-  var source = random.new(seed), steps = List<Step>()
-  for _ in 0..20 { steps.push(choices[source.below(choices.size)]) }
-  steps
+fn draw_acts(seed: u64) -> List<Act> {
+  kinds: List<Act> = [:mend, :move_clip, :move_clip, :reload, :dismiss, :dismiss]
+  choices = kinds + Damage.all.map(damage => Act.spoil(damage))
+  var source = random.new(seed), acts = List<Act>()
+  for _ in 0..20 { acts.push(choices[source.below(choices.size)]) }
+  acts
 }
 
 fn damaged(saved: Str, damage: Damage) -> Text {
@@ -77,10 +77,10 @@ test "whatever is done, the notice offers just the unread work that hasn't been 
   tab = open_tab("/")
   saved = save_work(tab)
   var in_place = copy saved, set_aside = List<Text>(), offered = List<Text>()
-  for step in draw_steps(u64(each(0..8))) {
-    match step {
+  for act in draw_acts(u64(each(0..8))) {
+    match act {
       :spoil(_) | :mend => {
-        next = if step is :spoil(damage) { damaged(saved, damage) } else { saved }
+        next = if act is :spoil(damage) { damaged(saved, damage) } else { saved }
         if next == in_place { continue }
 
         // Text that's written over by hand is beyond the page's help, unless it has a copy.

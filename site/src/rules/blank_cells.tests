@@ -1,8 +1,8 @@
-import ./changes { Kind, changes_at }
+import ./events { Kind, events_at }
 import ./lineages { find_lineages }
 import ./stages { follow_blend }
 import ./standard_table { standard_rows }
-import ./word { Slide, Percent }
+import ./word { Percent, Slide }
 
 // The standard table, with a symbol of its own in each cell that was blank.
 fn full_rows() -> List<Row> {
@@ -24,14 +24,14 @@ fn regions(clips: [Slide], rows: [Row], threshold: Threshold) -> List<(Int, List
     .map(lineage => (lineage.first, lineage.places.map(place => (place.start, place.end))))
 }
 
-// Changes of length are left out, since only a symbol takes a length mark.
+// Lengthening and shortening are left out, since only a symbol takes a length mark.
 fn kinds(clips: [Slide], percent: Percent, rows: [Row], threshold: Threshold) -> List<Kind> {
-  changes_at(clips, percent, rows, threshold)
-    .map(change => change.kind)
+  events_at(clips, percent, rows, threshold)
+    .map(event => event.kind)
     .filter(kind => kind is not :lengthens | :shortens)
 }
 
-test "blank cells give the same map and the same changes as filled ones" (
+test "blank cells give the same map and the same events as filled ones" (
   clips: [Slide; 5],
   threshold: Threshold,
 ) {

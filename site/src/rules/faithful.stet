@@ -1,6 +1,6 @@
-// What it means for a list of changes to be a faithful account of one step of a blend.
+// What it means for a list of events to be a faithful account of one step of a blend.
 // `was` has the sounds before that step, and `now` has those after it.
-import ./changes { Change, Step, is_same_sound, symbol_of }
+import ./events { Snapshot, SoundEvent, is_same_sound, symbol_of }
 import ./hearing { is_heard_in }
 import ./stretches { Stretch }
 import ./symbols { Row }
@@ -17,51 +17,56 @@ spec fn is_among(sound: Stretch, others: [Stretch]) -> Bool {
   any other in others { is_same_sound(sound, other) }
 }
 
-pub spec fn lists_departures(changes: [Change], was: [Stretch], now: [Stretch]) -> Bool {
+pub spec fn lists_departures(events: [SoundEvent], was: [Stretch], now: [Stretch]) -> Bool {
   every sound in was {
-    is_among(sound, now) or any told in changes {
+    is_among(sound, now) or any told in events {
       told.symbol == symbol_of(sound) and told.kind is :merges | :hidden | :lost
     }
   }
 }
 
-pub spec fn lists_arrivals(changes: [Change], now: [Stretch], was: [Stretch]) -> Bool {
+pub spec fn lists_arrivals(events: [SoundEvent], now: [Stretch], was: [Stretch]) -> Bool {
   every sound in now {
     is_among(sound, was)
-      or any told in changes { told.symbol == symbol_of(sound) and told.kind == :appears }
+      or any told in events { told.symbol == symbol_of(sound) and told.kind == :appears }
   }
 }
 
-pub spec fn adds_up(changes: [Change], was: [Stretch], now: [Stretch]) -> Bool {
+pub spec fn adds_up(events: [SoundEvent], was: [Stretch], now: [Stretch]) -> Bool {
   every symbol: Text? {
     now.count(sound => symbol_of(sound) == symbol)
       == was.count(sound => symbol_of(sound) == symbol)
-        + changes.count(told => told.symbol == symbol and told.kind is :appears | :splits)
-        - changes.count(told => told.symbol == symbol and told.kind is :merges | :hidden | :lost)
+        + events.count(told => told.symbol == symbol and told.kind is :appears | :splits)
+        - events.count(told => told.symbol == symbol and told.kind is :merges | :hidden | :lost)
   }
 }
 
-pub spec fn has_happened(told: Change, earlier: Step, later: Step, rows: [Row]) -> Bool {
+pub spec fn has_happened(
+  told: SoundEvent,
+  earlier: Snapshot,
+  later: Snapshot,
+  rows: [Row],
+) -> Bool {
   match told.kind {
     :appears | :splits => any sound in later.sounds { is_origin_of(told, sound, earlier.sounds) }
     :merges | :hidden | :lost => any sound in earlier.sounds {
       is_fate_of(told, sound, earlier, later, rows)
     }
     :lengthens | :shortens => any sound in earlier.sounds {
-      is_length_change_of(told, sound, later.sounds)
+      is_length_event_of(told, sound, later.sounds)
     }
   }
 }
 
-pub spec fn is_origin_of(told: Change, sound: Stretch, was: [Stretch]) -> Bool {
-  told == Change {
+pub spec fn is_origin_of(told: SoundEvent, sound: Stretch, was: [Stretch]) -> Bool {
+  told == SoundEvent {
     symbol: symbol_of(sound),
     kind: if is_among(sound, was) { :splits } else { :appears },
   }
 }
 
-spec fn is_length_change_of(told: Change, sound: Stretch, now: [Stretch]) -> Bool {
-  told == Change {
+spec fn is_length_event_of(told: SoundEvent, sound: Stretch, now: [Stretch]) -> Bool {
+  told == SoundEvent {
     symbol: symbol_of(sound),
     kind: if is_long(sound) { :shortens } else { :lengthens },
   }
@@ -73,40 +78,40 @@ spec fn is_length_change_of(told: Change, sound: Stretch, now: [Stretch]) -> Boo
 // A sound that's gone has joined its own kind, or been hidden, or passed to a neighbor. It's only
 // called lost if none of those is so.
 pub spec fn is_fate_of(
-  told: Change,
+  told: SoundEvent,
   sound: Stretch,
-  earlier: Step,
-  later: Step,
+  earlier: Snapshot,
+  later: Snapshot,
   rows: [Row],
 ) -> Bool {
   opaque
 
   symbol = symbol_of(sound)
   if is_among(sound, later.sounds) {
-    return told == Change { symbol, kind: :merges, into: symbol }
+    return told == SoundEvent { symbol, kind: :merges, into: symbol }
   }
 
   if is_newly_hidden(sound, earlier, later, rows) {
-    return told == Change { symbol, kind: :hidden }
+    return told == SoundEvent { symbol, kind: :hidden }
   }
 
-  if told == Change { symbol, kind: :lost } {
+  if told == SoundEvent { symbol, kind: :lost } {
     return every other in later.sounds { not is_heir(other, sound, earlier, later, rows) }
   }
 
   any other in later.sounds {
     is_heir(other, sound, earlier, later, rows)
-      and told == Change { symbol, kind: :merges, into: symbol_of(other) }
+      and told == SoundEvent { symbol, kind: :merges, into: symbol_of(other) }
   }
 }
 
-pub spec fn is_maker(clip: Int, sound: Stretch, step: Step, rows: [Row]) -> Bool {
-  0 <= clip < step.arrangement.size
-    and step.arrangement[clip].gesture != :voiced
-    and is_heard_in(step.arrangement[clip], sound, step.arrangement, rows)
+pub spec fn is_maker(clip: Int, sound: Stretch, snapshot: Snapshot, rows: [Row]) -> Bool {
+  0 <= clip < snapshot.arrangement.size
+    and snapshot.arrangement[clip].gesture != :voiced
+    and is_heard_in(snapshot.arrangement[clip], sound, snapshot.arrangement, rows)
 }
 
-spec fn is_newly_hidden(sound: Stretch, earlier: Step, later: Step, rows: [Row]) -> Bool {
+spec fn is_newly_hidden(sound: Stretch, earlier: Snapshot, later: Snapshot, rows: [Row]) -> Bool {
   any clip in 0..later.hidden.size {
     is_maker(clip, sound, earlier, rows) and later.hidden[clip] and not earlier.hidden[clip]
   }
@@ -117,8 +122,8 @@ spec fn is_newly_hidden(sound: Stretch, earlier: Step, later: Step, rows: [Row])
 pub spec fn is_heir(
   other: Stretch,
   sound: Stretch,
-  earlier: Step,
-  later: Step,
+  earlier: Snapshot,
+  later: Snapshot,
   rows: [Row],
 ) -> Bool {
   other.reading != sound.reading

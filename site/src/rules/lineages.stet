@@ -1,5 +1,5 @@
 // Follows each sound through the steps of a blend, for as long as it lasts.
-import ./changes { is_same_sound }
+import ./events { is_same_sound }
 import ./stretches { Stretch }
 
 // `places` has the sound's place on the timeline at each step, starting with step `first`.

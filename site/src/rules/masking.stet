@@ -1,6 +1,6 @@
 // Proves that the plainest cases of masking come out as a phonetician would expect.
 import ./arrangement { Placed, Tick, pose_at, ticks_per_ms }
-import ./changes { changes_at, symbol_of }
+import ./events { events_at, symbol_of }
 import ./faithful { is_fate_of }
 import ./hearing {
   counts_in, find_hidden, held_gesture_counts_unless_covered, is_covered_at, is_heard_in,
@@ -8,7 +8,7 @@ import ./hearing {
 import ./symbols { Part, Row, find_row }
 import ./timing { held_reading_is_shown }
 import ./transcript { Threshold, spoken, transcribe }
-import ./word { Slide, Percent, blend }
+import ./word { Percent, Slide, blend }
 
 // If a row that asks for a clip's gesture is in use for the threshold, the clip isn't hidden.
 pub proof fn clip_that_makes_a_sound_is_heard(
@@ -86,7 +86,7 @@ pub proof fn hidden_sound_has_a_hidden_clip(
   percent: Percent,
   at: Size,
 ) {
-  spec told = changes_at(clips, percent, rows, threshold)
+  spec told = events_at(clips, percent, rows, threshold)
 
   require percent > 0 and at < told.size and told[at].kind == :hidden
 

@@ -1,10 +1,10 @@
 // Follows a blend from the older arrangement to the newer, and divides it into stages.
-import ./changes { changes_at, is_same_sound }
+import ./events { events_at, is_same_sound }
 import ./faithful { are_alike }
 import ./stretches { Stretch }
 import ./symbols { Row }
 import ./transcript { Threshold, is_long, spell, spoken, transcribe, written }
-import ./word { Slide, Percent, blend }
+import ./word { Percent, Slide, blend }
 
 // The sounds at each whole percentage of the blend.
 pub fn follow_blend(clips: [Slide], rows: [Row], threshold: Threshold) -> List<List<Stretch>> {
@@ -24,7 +24,7 @@ pub data Stage { key first: Int, last: Int, spelling: Text }
 pub fn Stage.has(self, percent: Int) -> Bool { @first <= percent <= @last }
 
 // Spellings can't settle this, since one sound may take the place of another that's written alike.
-fn brings_change(steps: [List<Stretch>], step: Int) -> Bool {
+fn brings_event(steps: [List<Stretch>], step: Int) -> Bool {
   require 0 < step < steps.size
   claim result == not are_alike(spoken(steps[step - 1]), spoken(steps[step]))
 
@@ -38,7 +38,7 @@ fn brings_change(steps: [List<Stretch>], step: Int) -> Bool {
 }
 
 // Whether the stages cover every step once and in order, show its spelling, and begin at just the
-// steps that bring a change.
+// steps that bring an event.
 spec fn are_stages_of(stages: [Stage], steps: [List<Stretch>], count: Int) -> Bool {
   (if stages.is_empty() {
     count == 0
@@ -51,7 +51,7 @@ spec fn are_stages_of(stages: [Stage], steps: [List<Stretch>], count: Int) -> Bo
         and count <= steps.size
         and every step in stage.first..=stage.last {
           stage.spelling == spoken(steps[step]).flat_map(written)
-            and (step == 0 or brings_change(steps, step) == (step == stage.first))
+            and (step == 0 or brings_event(steps, step) == (step == stage.first))
         }
     }
 }
@@ -67,7 +67,7 @@ pub fn find_stages(steps: [List<Stretch>]) -> List<Stage> {
     // The stages so far are right for the steps so far.
     invariant are_stages_of(stages, steps, step)
 
-    if step == 0 or brings_change(steps, step) {
+    if step == 0 or brings_event(steps, step) {
       stages.push(Stage { first: step, last: step, spelling: spell(sounds) })
     } else {
       proof alike_are_written_alike(spoken(steps[step - 1]), spoken(sounds))
@@ -79,8 +79,8 @@ pub fn find_stages(steps: [List<Stretch>]) -> List<Stage> {
 }
 
 // A stage that the page lists has the spelling of each of its steps, and unless it's the first, it
-// says what changed.
-pub proof fn stage_tells_its_change(clips: [Slide], rows: [Row], threshold: Threshold, at: Size) {
+// lists some event.
+pub proof fn stage_tells_its_events(clips: [Slide], rows: [Row], threshold: Threshold, at: Size) {
   spec stages = find_stages(follow_blend(clips, rows, threshold))
 
   require at < stages.size
@@ -90,12 +90,12 @@ pub proof fn stage_tells_its_change(clips: [Slide], rows: [Row], threshold: Thre
       == spoken(transcribe(blend(clips, percent), rows, threshold)).flat_map(written)
   }
 
-  spec told = changes_at(clips, stages[at].first, rows, threshold)
+  spec told = events_at(clips, stages[at].first, rows, threshold)
   claim told.is_empty() == (at == 0)
 }
 
-// The page only lists the changes at a stage's first step, so there must be none at its others.
-pub proof fn no_change_goes_unlisted(
+// The page only lists the events at a stage's first step, so there must be none at its others.
+pub proof fn no_event_goes_unlisted(
   clips: [Slide],
   rows: [Row],
   threshold: Threshold,
@@ -106,7 +106,7 @@ pub proof fn no_change_goes_unlisted(
 
   require at < stages.size and stages[at].first < percent <= stages[at].last
 
-  claim changes_at(clips, percent, rows, threshold).is_empty()
+  claim events_at(clips, percent, rows, threshold).is_empty()
 }
 
 proof fn alike_are_written_alike(was: [Stretch], now: [Stretch]) {

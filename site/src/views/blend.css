@@ -52,8 +52,8 @@
 .stage b { font-size: 1.4rem; font-weight: 400; line-height: 1.25; overflow-wrap: anywhere; }
 .range { color: var(--muted-foreground); font-size: 0.8rem; }
 
-.changes { display: flex; flex-wrap: wrap; grid-column: 1 / -1; gap: 0.25rem; font-size: 0.85rem; }
-.change { --tone: #8a8580; padding: 0 0.5rem; border-radius: 1rem; background: color-mix(in oklab, var(--tone) 24%, var(--card)); }
+.events { display: flex; flex-wrap: wrap; grid-column: 1 / -1; gap: 0.25rem; font-size: 0.85rem; }
+.event { --tone: #8a8580; padding: 0 0.5rem; border-radius: 1rem; background: color-mix(in oklab, var(--tone) 24%, var(--card)); }
 .kind-appears, .kind-splits { --tone: #2fa35c; }
 .kind-merges { --tone: #4688e0; }
 .kind-hidden { --tone: #9a6bd6; }

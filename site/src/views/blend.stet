@@ -1,7 +1,7 @@
 // The controls that go through the chain of changes, and the stages on the way.
 import icons { Icon }
 import ../rules/chain { Link, step_of }
-import ../rules/changes { Change, changes_at }
+import ../rules/events { SoundEvent, events_at }
 import ../rules/stages { Stage }
 import ../state/scene
 import ../state/store
@@ -112,7 +112,7 @@ view StageGroup(change: Size, link: Link) {
 }
 
 view StageButton(change: Size, link: Link, stage: Stage) {
-  live arrived = changes_at(link.slides, stage.first, store.rows, store.threshold)
+  live arrived = events_at(link.slides, stage.first, store.rows, store.threshold)
 
   <button
     class="plain stage"
@@ -123,19 +123,19 @@ view StageButton(change: Size, link: Link, stage: Stage) {
     <span class="range number">
       if stage.first == stage.last { "{stage.first}%" } else { "{stage.first}–{stage.last}%" }
     </span>
-    <span class="changes">
+    <span class="events">
       if stage.first == 0 {
         <span class="muted">"the {store.current.ends_of(change).0} arrangement"</span>
       }
-      for at, told in @arrived key at { <ChangeTag change={told}/> }
+      for at, told in @arrived key at { <EventTag told={told}/> }
     </span>
   </button>
 }
 
-view ChangeTag(change: Change) {
-  <span class="change kind-{change.kind.name}">
-    if change.symbol is some(symbol) { "[{symbol}] " } else { "a pause " }
-    {change.kind.label}
-    if change.into is some(heir) { " into [{heir}]" }
+view EventTag(told: SoundEvent) {
+  <span class="event kind-{told.kind.name}">
+    if told.symbol is some(symbol) { "[{symbol}] " } else { "a pause " }
+    {told.kind.label}
+    if told.into is some(heir) { " into [{heir}]" }
   </span>
 }

@@ -3,13 +3,13 @@ import ../helpers { enter, label, lay_out_word, lengths, move_nose, sounds, stag
 
 with test_tabs
 
-test "the stages are listed with their ranges and their changes" {
+test "the stages are listed with their ranges and their events" {
   tab = open_tab("/")
   tab.click("bon")
   expect tab.texts(css(".headline h2")) == ["[bon] → [bõ]"]
   expect tab.texts(css(".stage b")) == ["[bon]", "[boõn]", "[boõ]", "[bõ]"]
   expect tab.texts(css(".stage .range")) == ["0–11%", "12–62%", "63–70%", "71–100%"]
-  expect tab.texts(css(".change")) == ["[õ] appears", "[n] merges into [õ]", "[o] merges into [õ]"]
+  expect tab.texts(css(".event")) == ["[õ] appears", "[n] merges into [õ]", "[o] merges into [õ]"]
 }
 
 test "a pause is described in words" {
@@ -19,7 +19,7 @@ test "a pause is described in words" {
   for (field, ms) in [("Newer start", "350"), ("Newer end", "350")] { enter(tab, field, ms) }
 
   expect tab.texts(css(".stage b")) == ["[spk]", "[s p k]", "[s k]"]
-  expect tab.texts(css(".change"))
+  expect tab.texts(css(".event"))
     == ["a pause appears", "a pause appears", "[p] is lost", "a pause merges"]
 }
 
@@ -41,7 +41,7 @@ test "the threshold moves the stages" {
   expect tab.has_text(css("main"), "No sound changes yet.")
 }
 
-test "the changes and the hidden clips follow the threshold and the table too" {
+test "the events and the hidden clips follow the threshold and the table too" {
   tab = open_tab("/")
   tab.click("impar")
   tab.type("Shortest sound", "50")
@@ -49,7 +49,7 @@ test "the changes and the hidden clips follow the threshold and the table too" {
 
   // The lips close 1.1 ms earlier at each step, over an n that lasts 110 ms.
   expect stages(tab) == ["[inpar] 0–45%", "[inMpar] 46–54%", "[iMpar] 55–100%"]
-  expect tab.texts(css(".change")) == ["[M] appears", "[n] is hidden"]
+  expect tab.texts(css(".event")) == ["[M] appears", "[n] is hidden"]
   tab.type("Blend", "54")
   expect tab.count(css(".unheard")) == 0
   tab.type("Blend", "55")
@@ -66,14 +66,14 @@ test "a gesture with nothing over it is neither marked nor listed as hidden" {
   tab.type("Shortest sound", "60")
   tab.type("Blend", "41")
   expect stages(tab) == ["[vita] 0–40%", "[via] 41–59%", "[vida] 60–100%"]
-  expect tab.texts(css(".change")) == ["[t] is lost", "[d] appears"]
+  expect tab.texts(css(".event")) == ["[t] is lost", "[d] appears"]
   expect tab.count(css(".unheard")) == 0
 
   // Neither impar's tip nor its nose is heard here, but only the tip is covered.
   tab.click("impar")
   tab.type("Shortest sound", "100")
   tab.type("Blend", "10")
-  expect tab.texts(css(".change")) == ["[n] is hidden", "[m] appears"]
+  expect tab.texts(css(".event")) == ["[n] is hidden", "[m] appears"]
   expect tab.texts(css(".unheard")) == ["closed · hidden"]
   expect label(tab, ".unheard") == "Tongue tip closed, 170 to 280 ms, hidden"
 }

@@ -9,7 +9,7 @@ test "editing the cell that's in use changes the transcription, and blanking it 
   tab.type("Row 2, Voiced", "d̪")
   expect headline(tab) == "[θunre] → [θund̪re]"
   tab.type("Row 2, Voiced", " ")
-  expect sounds(tab) == "θ u n ? r e" and tab.texts(css(".change")) == ["[?] appears"]
+  expect sounds(tab) == "θ u n ? r e" and tab.texts(css(".event")) == ["[?] appears"]
   tab.click("Undo")
   expect sounds(tab) == "θ u n d r e" and tab.value("Row 2, Voiced") == "d"
 }

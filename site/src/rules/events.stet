@@ -1,4 +1,4 @@
-// Says what happened to the sounds between one step of a blend and the next.
+// Lists the events between one step of a blend and the next, such as "[d] appears".
 import ./arrangement { Placed }
 import ./faithful {
   adds_up, are_alike, has_happened, is_fate_of, is_heir, is_maker, is_next_to, is_origin_of,
@@ -21,9 +21,10 @@ pub table Kind | label: Str {
 }
 
 // `into` is the neighbor that a sound merges into. A pause has no symbol.
-pub data Change { symbol: Text?, kind: Kind, into: Text? = none }
+pub data SoundEvent { symbol: Text?, kind: Kind, into: Text? = none }
 
-pub type Step {
+// What's made and heard at one step.
+pub type Snapshot {
   pub readonly arrangement: List<Placed>,
   pub readonly sounds: List<Stretch>,
   pub readonly hidden: List<Bool>,
@@ -31,18 +32,23 @@ pub type Step {
   claim are_in_order(@sounds) and every sound in @sounds { sound.start < sound.end }
   claim @hidden.size == @arrangement.size
 
-pub fn Step.new(clips: [Slide], percent: Percent, rows: [Row], threshold: Threshold) -> Step {
+pub fn Snapshot.new(
+  clips: [Slide],
+  percent: Percent,
+  rows: [Row],
+  threshold: Threshold,
+) -> Snapshot {
   claim result.arrangement == blend(clips, percent)
   claim result.sounds == spoken(transcribe(result.arrangement, rows, threshold))
   claim result.hidden == find_hidden(result.arrangement, rows, threshold)
 
   arrangement = blend(clips, percent)
   sounds: List<Stretch> = spoken(transcribe(arrangement, rows, threshold))
-  Step { hidden: find_hidden(arrangement, rows, threshold), arrangement, sounds }
+  Snapshot { hidden: find_hidden(arrangement, rows, threshold), arrangement, sounds }
 }
 
 // The positions of the clips that make a sound. The voice is left out, since most sounds share it.
-fn Step.makers(self, sound: Stretch, rows: [Row]) -> List<Int> {
+fn Snapshot.makers(self, sound: Stretch, rows: [Row]) -> List<Int> {
   claim every at in result { is_maker(at, sound, self, rows) }
   claim every at in 0..@arrangement.size {
     if is_maker(at, sound, self, rows) { result.has(at) }
@@ -59,7 +65,7 @@ fn Step.makers(self, sound: Stretch, rows: [Row]) -> List<Int> {
 }
 
 // The sounds that no other separates from where a sound from another step was.
-fn Step.neighbors(self, sound: Stretch) -> List<Stretch> {
+fn Snapshot.neighbors(self, sound: Stretch) -> List<Stretch> {
   claim every other in result { @sounds.has(other) and is_next_to(other, sound, @sounds) }
   claim every other in @sounds {
     if is_next_to(other, sound, @sounds) { result.has(other) }
@@ -71,30 +77,34 @@ fn Step.neighbors(self, sound: Stretch) -> List<Stretch> {
   })
 }
 
-// The changes that arrive at this percentage, in their order in the word.
-pub fn changes_at(
+// The events that arrive at this percentage, in their order in the word.
+pub fn events_at(
   clips: [Slide],
   percent: Percent,
   rows: [Row],
   threshold: Threshold,
-) -> List<Change> {
+) -> List<SoundEvent> {
   claim never panics
   claim terminates
   claim if percent == 0 {
     result.is_empty()
   } else {
     result == compare(
-      Step(clips, percent - 1, rows, threshold),
-      Step(clips, percent, rows, threshold),
+      Snapshot(clips, percent - 1, rows, threshold),
+      Snapshot(clips, percent, rows, threshold),
       rows,
     )
   }
 
   if percent == 0 { return [] }
-  compare(Step(clips, percent - 1, rows, threshold), Step(clips, percent, rows, threshold), rows)
+  compare(
+    Snapshot(clips, percent - 1, rows, threshold),
+    Snapshot(clips, percent, rows, threshold),
+    rows,
+  )
 }
 
-fn compare(earlier: Step, later: Step, rows: [Row]) -> List<Change> {
+fn compare(earlier: Snapshot, later: Snapshot, rows: [Row]) -> List<SoundEvent> {
   proved require earlier.arrangement.size == later.arrangement.size
 
   spec was = earlier.sounds
@@ -112,24 +122,24 @@ fn compare(earlier: Step, later: Step, rows: [Row]) -> List<Change> {
   // For each symbol, the arrivals and departures add up to the difference between the steps.
   claim adds_up(result, was, now)
 
-  var changes = List<Change>(), matched = 0
+  var events = List<SoundEvent>(), matched = 0
   for at, sound in earlier.sounds {
     invariant 0 <= matched <= now.size
-    invariant if changes.is_empty() { are_alike(was[..at], now[..matched]) }
-    invariant if are_alike(was, now) { changes.is_empty() and matched == at }
-    invariant lists_departures(changes, was[..at], now)
-      and lists_arrivals(changes, now[..matched], was)
-    invariant every told in changes { has_happened(told, earlier, later, rows) }
-    invariant adds_up(changes, was[..at], now[..matched])
+    invariant if events.is_empty() { are_alike(was[..at], now[..matched]) }
+    invariant if are_alike(was, now) { events.is_empty() and matched == at }
+    invariant lists_departures(events, was[..at], now)
+      and lists_arrivals(events, now[..matched], was)
+    invariant every told in events { has_happened(told, earlier, later, rows) }
+    invariant adds_up(events, was[..at], now[..matched])
 
     skipped = later.sounds[matched..].find_where(other => is_same_sound(sound, other)) else {
-      changes.push(departure(sound, earlier, later, rows))
+      events.push(departure(sound, earlier, later, rows))
       continue
     }
 
-    changes += arrivals(later.sounds[matched..matched + skipped], earlier)
+    events += arrivals(later.sounds[matched..matched + skipped], earlier)
     if is_long(sound) != is_long(later.sounds[matched + skipped]) {
-      changes.push(change(sound, if is_long(sound) { :shortens } else { :lengthens }))
+      events.push(event_of(sound, if is_long(sound) { :shortens } else { :lengthens }))
     }
 
     prove now[..matched + skipped + 1]
@@ -138,7 +148,7 @@ fn compare(earlier: Step, later: Step, rows: [Row]) -> List<Change> {
     matched += skipped + 1
   }
 
-  changes + arrivals(later.sounds[matched..], earlier)
+  events + arrivals(later.sounds[matched..], earlier)
 }
 
 // Whether two sounds, from steps that are next to each other, are one sound that has moved.
@@ -177,8 +187,8 @@ pub proof fn moved_sound_is_recognized(
   }
 }
 
-fn change(sound: Stretch, kind: Kind, into: Stretch? = none) -> Change {
-  Change {
+fn event_of(sound: Stretch, kind: Kind, into: Stretch? = none) -> SoundEvent {
+  SoundEvent {
     symbol: symbol_of(sound),
     kind,
     into: if into is some(heir) { symbol_of(heir) } else { none },
@@ -195,35 +205,38 @@ pub fn symbol_of(sound: Stretch) -> Text? {
   if sound.reading is :silence { none } else { sound.reading.text() }
 }
 
-fn arrivals(sounds: [Stretch], earlier: Step) -> List<Change> {
+fn arrivals(sounds: [Stretch], earlier: Snapshot) -> List<SoundEvent> {
   claim result.size == sounds.size and adds_up(result, [], sounds)
   claim every at in 0..sounds.size { is_origin_of(result[at], sounds[at], earlier.sounds) }
 
   sounds.map(sound => {
     was_there = earlier.sounds.any(other => is_same_sound(sound, other))
-    change(sound, if was_there { :splits } else { :appears })
+    event_of(sound, if was_there { :splits } else { :appears })
   })
 }
 
 // A sound that's gone is hidden if one of its gestures is still made but no longer heard. It has
 // merged if a neighbor carries its gestures on. Otherwise it's simply lost.
-fn departure(sound: Stretch, earlier: Step, later: Step, rows: [Row]) -> Change {
+fn departure(sound: Stretch, earlier: Snapshot, later: Snapshot, rows: [Row]) -> SoundEvent {
   proved require earlier.arrangement.size == later.arrangement.size
   claim result.symbol == symbol_of(sound) and result.kind is :merges | :hidden | :lost
   claim is_fate_of(result, sound, earlier, later, rows)
 
   if later.sounds.any(other => is_same_sound(sound, other)) {
-    return change(sound, :merges, into: sound)
+    return event_of(sound, :merges, into: sound)
   }
 
   makers = earlier.makers(sound, rows)
-  if makers.any(at => later.hidden[at] and not earlier.hidden[at]) { return change(sound, :hidden) }
-  heir = find_heir(sound, earlier, later, rows) else return change(sound, :lost)
-  change(sound, :merges, into: heir)
+  if makers.any(at => later.hidden[at] and not earlier.hidden[at]) {
+    return event_of(sound, :hidden)
+  }
+
+  heir = find_heir(sound, earlier, later, rows) else return event_of(sound, :lost)
+  event_of(sound, :merges, into: heir)
 }
 
 // The neighbor that carries on the most of a sound's clips, if one carries on any.
-fn find_heir(sound: Stretch, earlier: Step, later: Step, rows: [Row]) -> Stretch? {
+fn find_heir(sound: Stretch, earlier: Snapshot, later: Snapshot, rows: [Row]) -> Stretch? {
   claim match result {
     some(heir) => later.sounds.has(heir) and is_heir(heir, sound, earlier, later, rows)
     none => every other in later.sounds { not is_heir(other, sound, earlier, later, rows) }

@@ -5,10 +5,10 @@ import ./stages { find_stages, follow_blend }
 import ./standard_table { standard_rows }
 import ./word { Span }
 
-// Each stage, as the percentage where it begins, its spelling and its changes.
+// Each stage, as the percentage where it begins, its spelling and its events.
 fn story(clips: [Slide], threshold: Threshold = 30) -> List<Text> {
   find_stages(follow_blend(clips, standard_rows, threshold)).map(stage => {
-    told = changes_at(clips, stage.first, standard_rows, threshold).map(it => {
+    told = events_at(clips, stage.first, standard_rows, threshold).map(it => {
       ", {it.symbol else "pause"} {it.kind.name}{it.into.map(heir => " {heir}") else ""}"
     })
 
@@ -24,7 +24,7 @@ fn example(title: Str) -> List<Text> { story(example_slides(title)) }
 
 // Each gesture that's ever hidden, with the first step at which it is, and for how many.
 fn hidden_steps(clips: [Slide], threshold: Threshold = 30) -> List<Text> {
-  marks = List.filled_by(101, percent => Step(clips, percent, standard_rows, threshold).hidden)
+  marks = List.filled_by(101, percent => Snapshot(clips, percent, standard_rows, threshold).hidden)
   var found = List<Text>()
   for at, clip in clips {
     first = marks.find_where(hidden => hidden[at]) else continue
@@ -69,7 +69,7 @@ test "a sound whose unheard closure isn't covered merges into the neighbor that 
   var bon = example_slides("bon")
   bon[4].newer = Span { start: 250, end: 440 }
   expect story(bon).has("39 boõ, n merges õ")
-  expect not Step(bon, 39, standard_rows, 30).hidden.has(true)
+  expect not Snapshot(bon, 39, standard_rows, 30).hidden.has(true)
 }
 
 test "sounds merge" {
@@ -112,7 +112,7 @@ test "a very brief sound keeps its two neighbors apart, though they have one sym
 
 test "a very brief sound is followed, though it crosses the whole timeline" {
   clips = [slide_of(:lips_closed, (0, 10), to: (690, 700))]
-  for percent in 0..=100 { expect changes_at(clips, percent, standard_rows, 10) == [] }
+  for percent in 0..=100 { expect events_at(clips, percent, standard_rows, 10) == [] }
 }
 
 test "the briefest sounds aren't mistaken for each other on a long slide" (threshold: Threshold) {
@@ -182,10 +182,10 @@ test "a lone sound doesn't merge into itself when another piece of its clip take
   expect story(clips, threshold: 11) == ["0 ps", "85 ps, s lost, s appears"]
 }
 
-test "every stage after the first says what changed" (clips: [Slide; 4], threshold: Threshold) {
+test "every stage after the first lists some event" (clips: [Slide; 4], threshold: Threshold) {
   stages = find_stages(follow_blend(clips, standard_rows, threshold))
   for stage in stages[1..] {
-    expect not changes_at(clips, stage.first, standard_rows, threshold).is_empty()
+    expect not events_at(clips, stage.first, standard_rows, threshold).is_empty()
   }
 }
 
@@ -209,10 +209,10 @@ test "only a sound that's there twice has split, or can merge into itself" (
   steps = follow_blend(clips, standard_rows, threshold)
   for stage in find_stages(steps)[1..] {
     (earlier, later) = (spoken(steps[stage.first - 1]), spoken(steps[stage.first]))
-    for change in changes_at(clips, stage.first, standard_rows, threshold) {
-      symbol = change.symbol else " "
-      if change.kind == :splits { expect later.count(it => it.reading.text() == symbol) > 1 }
-      if change.into == symbol { expect earlier.count(it => it.reading.text() == symbol) > 1 }
+    for event in events_at(clips, stage.first, standard_rows, threshold) {
+      symbol = event.symbol else " "
+      if event.kind == :splits { expect later.count(it => it.reading.text() == symbol) > 1 }
+      if event.into == symbol { expect earlier.count(it => it.reading.text() == symbol) > 1 }
     }
   }
 }
