@@ -133,86 +133,90 @@ spec fn is_rounded(ms: Int, hundredths: Int) -> Bool { -50 <= hundredths - ms * 
 
 // The step of `chosen`'s stage that's nearest to it, of those that keep their spelling when they're
 // rounded. The later one wins a tie. If there's none, it's `chosen` itself.
-fn percent_to_pin(clips: [Slide], chosen: Percent, rows: [Row], threshold: Threshold) -> Percent {
-  spec within = stage_at(clips, chosen, rows, threshold)
+fn percent_to_pin(slides: [Slide], chosen: Percent, rows: [Row], threshold: Threshold) -> Percent {
+  spec within = stage_at(slides, chosen, rows, threshold)
   claim within.has(result)
   claim if chosen == 0 or chosen == 100 { result == chosen }
-  claim spelling(blend(clips, result), rows, threshold)
-    == spelling(blend(clips, chosen), rows, threshold)
-  claim keeps_spelling(clips, result, rows, threshold) or result == chosen
+  claim spelling(blend(slides, result), rows, threshold)
+    == spelling(blend(slides, chosen), rows, threshold)
+  claim keeps_spelling(slides, result, rows, threshold) or result == chosen
   claim every other: Percent {
-    if within.has(other) and keeps_spelling(clips, other, rows, threshold) {
-      keeps_spelling(clips, result, rows, threshold)
+    if within.has(other) and keeps_spelling(slides, other, rows, threshold) {
+      keeps_spelling(slides, result, rows, threshold)
         and (result - chosen).abs() <= (other - chosen).abs()
         and if (result - chosen).abs() == (other - chosen).abs() { result >= other }
     }
   }
 
   // The ends of a change are in whole milliseconds already.
-  prove if chosen == 0 or chosen == 100 { rounded_blend(clips, chosen) == blend(clips, chosen) }
+  prove if chosen == 0 or chosen == 100 { rounded_blend(slides, chosen) == blend(slides, chosen) }
 
-  stage = stage_at(clips, chosen, rows, threshold)
+  stage = stage_at(slides, chosen, rows, threshold)
   for distance in 0..=100 {
     (later, earlier) = (chosen + distance, chosen - distance)
-    if stage.has(later) and is_kept(clips, later, rows, threshold) { return later }
-    if stage.has(earlier) and is_kept(clips, earlier, rows, threshold) { return earlier }
+    if stage.has(later) and is_kept(slides, later, rows, threshold) { return later }
+    if stage.has(earlier) and is_kept(slides, earlier, rows, threshold) { return earlier }
   }
 
   chosen
 }
 
-fn stage_at(clips: [Slide], percent: Percent, rows: [Row], threshold: Threshold) -> Stage {
+fn stage_at(slides: [Slide], percent: Percent, rows: [Row], threshold: Threshold) -> Stage {
   claim never panics
-  claim find_stages(follow_blend(clips, rows, threshold)).has(result)
+  claim find_stages(follow_blend(slides, rows, threshold)).has(result)
   claim 0 <= result.first <= percent <= result.last <= 100
   claim every other: Percent {
     if result.has(other) {
-      spelling(blend(clips, other), rows, threshold) == result.spelling
+      spelling(blend(slides, other), rows, threshold) == result.spelling
     }
   }
 
-  find_stages(follow_blend(clips, rows, threshold)).first_where(stage => stage.has(percent))
+  find_stages(follow_blend(slides, rows, threshold)).first_where(stage => stage.has(percent))
     else panic("every step is in a stage")
 }
 
 // Whether rounding the blend at this percentage leaves its spelling as it is.
-fn is_kept(clips: [Slide], percent: Percent, rows: [Row], threshold: Threshold) -> Bool {
-  claim result == keeps_spelling(clips, percent, rows, threshold)
+fn is_kept(slides: [Slide], percent: Percent, rows: [Row], threshold: Threshold) -> Bool {
+  claim result == keeps_spelling(slides, percent, rows, threshold)
 
-  spell(transcribe(rounded_blend(clips, percent), rows, threshold))
-    == spell(transcribe(blend(clips, percent), rows, threshold))
+  spell(transcribe(rounded_blend(slides, percent), rows, threshold))
+    == spell(transcribe(blend(slides, percent), rows, threshold))
 }
 
 spec fn keeps_spelling(
-  clips: [Slide],
+  slides: [Slide],
   percent: Percent,
   rows: [Row],
   threshold: Threshold,
 ) -> Bool {
-  spelling(rounded_blend(clips, percent), rows, threshold)
-    == spelling(blend(clips, percent), rows, threshold)
+  spelling(rounded_blend(slides, percent), rows, threshold)
+    == spelling(blend(slides, percent), rows, threshold)
 }
 
 spec fn spelling(arrangement: [Placed], rows: [Row], threshold: Threshold) -> [u8] {
   spoken(transcribe(arrangement, rows, threshold)).flat_map(written)
 }
 
-fn rounded_blend(clips: [Slide], percent: Percent) -> List<Placed> {
-  claim result.size == clips.size
-  claim every at, clip in clips {
-    result[at].gesture == clip.gesture
-      and result[at].start == span_at(clip, percent).start * ticks_per_ms
-      and result[at].end == span_at(clip, percent).end * ticks_per_ms
+fn rounded_blend(slides: [Slide], percent: Percent) -> List<Placed> {
+  claim result.size == slides.size
+  claim every at, slide in slides {
+    result[at].gesture == slide.gesture
+      and result[at].start == span_at(slide, percent).start * ticks_per_ms
+      and result[at].end == span_at(slide, percent).end * ticks_per_ms
   }
 
-  clips.map(clip => {
-    span = span_at(clip, percent)
-    Placed { gesture: clip.gesture, start: span.start * ticks_per_ms, end: span.end * ticks_per_ms }
+  slides.map(slide => {
+    span = span_at(slide, percent)
+    Placed {
+      gesture: slide.gesture,
+      start: span.start * ticks_per_ms,
+      end: span.end * ticks_per_ms,
+    }
   })
 }
 
-fn span_at(clip: Slide, percent: Percent) -> Span {
-  placed = clip.placed(percent)
+fn span_at(slide: Slide, percent: Percent) -> Span {
+  placed = slide.placed(percent)
   Span { start: nearest_ms(placed.start), end: nearest_ms(placed.end) }
 }
 

@@ -19,28 +19,28 @@ fn full_rows() -> List<Row> {
 }
 
 // The map's regions, each as its first step and its times from then on.
-fn regions(clips: [Slide], rows: [Row], threshold: Threshold) -> List<(Int, List<(Tick, Tick)>)> {
-  find_lineages(follow_blend(clips, rows, threshold))
+fn regions(slides: [Slide], rows: [Row], threshold: Threshold) -> List<(Int, List<(Tick, Tick)>)> {
+  find_lineages(follow_blend(slides, rows, threshold))
     .map(lineage => (lineage.first, lineage.places.map(place => (place.start, place.end))))
 }
 
 // Lengthening and shortening are left out, since only a symbol takes a length mark.
-fn kinds(clips: [Slide], percent: Percent, rows: [Row], threshold: Threshold) -> List<Kind> {
-  events_at(clips, percent, rows, threshold)
+fn kinds(slides: [Slide], percent: Percent, rows: [Row], threshold: Threshold) -> List<Kind> {
+  events_at(slides, percent, rows, threshold)
     .map(event => event.kind)
     .filter(kind => kind is not :lengthens | :shortens)
 }
 
 test "blank cells give the same map and the same events as filled ones" (
-  clips: [Slide; 5],
+  slides: [Slide; 5],
   threshold: Threshold,
 ) {
-  (filled, traced) = (full_rows(), regions(clips, standard_rows, threshold))
-  expect traced == regions(clips, filled, threshold)
+  (filled, traced) = (full_rows(), regions(slides, standard_rows, threshold))
+  expect traced == regions(slides, filled, threshold)
 
   // These are the steps at which a sound comes or goes.
   for percent in traced.flat_map(((first, places)) => [first, min(first + places.size, 100)]) {
-    expect kinds(clips, Percent(percent), standard_rows, threshold)
-      == kinds(clips, Percent(percent), filled, threshold)
+    expect kinds(slides, Percent(percent), standard_rows, threshold)
+      == kinds(slides, Percent(percent), filled, threshold)
   }
 }

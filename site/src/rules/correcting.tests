@@ -86,11 +86,11 @@ test "silence and a brief stretch between two sounds are no sound" {
 type RowCount = Int where 0 <= it <= 29
 
 test "any sound shows what was typed, and those with other symbols keep theirs" (
-  slides: [(Gesture, Span, Span); 5],
+  drawn: [(Gesture, Span, Span); 5],
   step: Percent,
   kept_rows: RowCount,
 ) {
-  clips = slides.map(((gesture, older, newer)) => Clip { gesture, spans: [older, newer] })
+  clips = drawn.map(((gesture, older, newer)) => Clip { gesture, spans: [older, newer] })
   notebook = notebook_of(clips, rows: standard_rows[..kept_rows])
   before = steps_of(notebook)[step]
   for chosen in before.filter(sound => sound.reading is not :silence) {

@@ -33,16 +33,16 @@ pub type Snapshot {
   claim @hidden.size == @arrangement.size
 
 pub fn Snapshot.new(
-  clips: [Slide],
+  slides: [Slide],
   percent: Percent,
   rows: [Row],
   threshold: Threshold,
 ) -> Snapshot {
-  claim result.arrangement == blend(clips, percent)
+  claim result.arrangement == blend(slides, percent)
   claim result.sounds == spoken(transcribe(result.arrangement, rows, threshold))
   claim result.hidden == find_hidden(result.arrangement, rows, threshold)
 
-  arrangement = blend(clips, percent)
+  arrangement = blend(slides, percent)
   sounds: List<Stretch> = spoken(transcribe(arrangement, rows, threshold))
   Snapshot { hidden: find_hidden(arrangement, rows, threshold), arrangement, sounds }
 }
@@ -79,7 +79,7 @@ fn Snapshot.neighbors(self, sound: Stretch) -> List<Stretch> {
 
 // The events that arrive at this percentage, in their order in the word.
 pub fn events_at(
-  clips: [Slide],
+  slides: [Slide],
   percent: Percent,
   rows: [Row],
   threshold: Threshold,
@@ -90,16 +90,16 @@ pub fn events_at(
     result.is_empty()
   } else {
     result == compare(
-      Snapshot(clips, percent - 1, rows, threshold),
-      Snapshot(clips, percent, rows, threshold),
+      Snapshot(slides, percent - 1, rows, threshold),
+      Snapshot(slides, percent, rows, threshold),
       rows,
     )
   }
 
   if percent == 0 { return [] }
   compare(
-    Snapshot(clips, percent - 1, rows, threshold),
-    Snapshot(clips, percent, rows, threshold),
+    Snapshot(slides, percent - 1, rows, threshold),
+    Snapshot(slides, percent, rows, threshold),
     rows,
   )
 }

@@ -6,9 +6,9 @@ import ./standard_table { standard_rows }
 import ./word { Span }
 
 // Each stage, as the percentage where it begins, its spelling and its events.
-fn story(clips: [Slide], threshold: Threshold = 30) -> List<Text> {
-  find_stages(follow_blend(clips, standard_rows, threshold)).map(stage => {
-    told = events_at(clips, stage.first, standard_rows, threshold).map(it => {
+fn story(slides: [Slide], threshold: Threshold = 30) -> List<Text> {
+  find_stages(follow_blend(slides, standard_rows, threshold)).map(stage => {
+    told = events_at(slides, stage.first, standard_rows, threshold).map(it => {
       ", {it.symbol else "pause"} {it.kind.name}{it.into.map(heir => " {heir}") else ""}"
     })
 
@@ -23,12 +23,12 @@ fn example_slides(title: Str) -> List<Slide> {
 fn example(title: Str) -> List<Text> { story(example_slides(title)) }
 
 // Each gesture that's ever hidden, with the first step at which it is, and for how many.
-fn hidden_steps(clips: [Slide], threshold: Threshold = 30) -> List<Text> {
-  marks = List.filled_by(101, percent => Snapshot(clips, percent, standard_rows, threshold).hidden)
+fn hidden_steps(slides: [Slide], threshold: Threshold = 30) -> List<Text> {
+  marks = List.filled_by(101, percent => Snapshot(slides, percent, standard_rows, threshold).hidden)
   var found = List<Text>()
-  for at, clip in clips {
+  for at, slide in slides {
     first = marks.find_where(hidden => hidden[at]) else continue
-    found.push("{clip.gesture.name} from {first}, for {marks.count(hidden => hidden[at])}")
+    found.push("{slide.gesture.name} from {first}, for {marks.count(hidden => hidden[at])}")
   }
 
   found
@@ -111,13 +111,13 @@ test "a very brief sound keeps its two neighbors apart, though they have one sym
 }
 
 test "a very brief sound is followed, though it crosses the whole timeline" {
-  clips = [slide_of(:lips_closed, (0, 10), to: (690, 700))]
-  for percent in 0..=100 { expect events_at(clips, percent, standard_rows, 10) == [] }
+  slides = [slide_of(:lips_closed, (0, 10), to: (690, 700))]
+  for percent in 0..=100 { expect events_at(slides, percent, standard_rows, 10) == [] }
 }
 
 test "the briefest sounds aren't mistaken for each other on a long slide" (threshold: Threshold) {
   from = min(600, 700 - 3 * threshold)
-  clips = [
+  slides = [
     slide_of(:lips_closed, (from, from + threshold), to: (0, threshold - 1)),
     slide_of(
       :tip_grooved,
@@ -130,15 +130,15 @@ test "the briefest sounds aren't mistaken for each other on a long slide" (thres
       to: (2 * threshold, 3 * threshold),
     ),
   ]
-  expect story(clips, threshold: threshold) == ["0 psp", "1 sp, p lost"]
+  expect story(slides, threshold: threshold) == ["0 psp", "1 sp, p lost"]
 }
 
 test "a pause counts inside a word, but not at its edge" {
-  clips = [
+  slides = [
     slide_of(:tip_grooved, (100, 200), to: (0, 100)),
     slide_of(:lips_closed, (200, 400), to: (200, 300)),
   ]
-  expect story(clips) == ["0 spː", "1 sp, p shortens", "30 s p, pause appears"]
+  expect story(slides) == ["0 spː", "1 sp, p shortens", "30 s p, pause appears"]
 }
 
 test "two pauses merge once the sound between them is lost" {
@@ -151,11 +151,11 @@ test "two pauses merge once the sound between them is lost" {
 }
 
 test "a sound that's lost just as its like appears elsewhere begins a stage" {
-  clips = [
+  slides = [
     slide_of(:tip_grooved, (100, 160), to: (100, 100)),
     slide_of(:tip_grooved, (400, 400), to: (400, 459)),
   ]
-  expect story(clips) == ["0 s", "51 s, s lost, s appears"]
+  expect story(slides) == ["0 s", "51 s, s lost, s appears"]
 }
 
 test "a sound doesn't merge into one that's on the far side of another" {
@@ -174,18 +174,18 @@ test "a sound doesn't merge into one that's on the far side of another" {
 
 test "a lone sound doesn't merge into itself when another piece of its clip takes over" {
   // A brief p slides through the s. At 85%, the piece before it counts, and the piece after stops.
-  clips = [
+  slides = [
     slide_of(:lips_closed, (0, 1), to: (37, 40)),
     slide_of(:lips_closed, (0, 32), to: (0, 18)),
     slide_of(:tip_grooved, (0, 45)),
   ]
-  expect story(clips, threshold: 11) == ["0 ps", "85 ps, s lost, s appears"]
+  expect story(slides, threshold: 11) == ["0 ps", "85 ps, s lost, s appears"]
 }
 
-test "every stage after the first lists some event" (clips: [Slide; 4], threshold: Threshold) {
-  stages = find_stages(follow_blend(clips, standard_rows, threshold))
+test "every stage after the first lists some event" (slides: [Slide; 4], threshold: Threshold) {
+  stages = find_stages(follow_blend(slides, standard_rows, threshold))
   for stage in stages[1..] {
-    expect not events_at(clips, stage.first, standard_rows, threshold).is_empty()
+    expect not events_at(slides, stage.first, standard_rows, threshold).is_empty()
   }
 }
 
@@ -199,17 +199,17 @@ test "only a sound that's there twice has split, or can merge into itself" (
   has_background: Bool,
   threshold: Low,
 ) {
-  var clips = drawn.map(((kind, a, b, c, d)) => {
+  var slides = drawn.map(((kind, a, b, c, d)) => {
     gesture = [Gesture.lips_closed, :tip_grooved, :voiced][kind]
     slide_of(gesture, (min(a, b), max(a, b)), to: (min(c, d), max(c, d)))
   })
 
   // A sound that's held throughout gives the closures something to cut in two.
-  if has_background { clips.push(slide_of(:tip_grooved, (0, 90))) }
-  steps = follow_blend(clips, standard_rows, threshold)
+  if has_background { slides.push(slide_of(:tip_grooved, (0, 90))) }
+  steps = follow_blend(slides, standard_rows, threshold)
   for stage in find_stages(steps)[1..] {
     (earlier, later) = (spoken(steps[stage.first - 1]), spoken(steps[stage.first]))
-    for event in events_at(clips, stage.first, standard_rows, threshold) {
+    for event in events_at(slides, stage.first, standard_rows, threshold) {
       symbol = event.symbol else " "
       if event.kind == :splits { expect later.count(it => it.reading.text() == symbol) > 1 }
       if event.into == symbol { expect earlier.count(it => it.reading.text() == symbol) > 1 }

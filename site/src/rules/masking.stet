@@ -80,21 +80,21 @@ pub proof fn clip_in_the_clear_is_not_hidden(
 
 // A sound is only listed as hidden if one of the clips that made it is marked hidden at that step.
 pub proof fn hidden_sound_has_a_hidden_clip(
-  clips: [Slide],
+  slides: [Slide],
   rows: [Row],
   threshold: Threshold,
   percent: Percent,
   at: Size,
 ) {
-  spec told = events_at(clips, percent, rows, threshold)
+  spec told = events_at(slides, percent, rows, threshold)
 
   require percent > 0 and at < told.size and told[at].kind == :hidden
 
-  spec before = blend(clips, percent - 1)
+  spec before = blend(slides, percent - 1)
   claim any sound in spoken(transcribe(before, rows, threshold)) {
-    symbol_of(sound) == told[at].symbol and any clip in 0..clips.size {
+    symbol_of(sound) == told[at].symbol and any clip in 0..slides.size {
       is_heard_in(before[clip], sound, before, rows)
-        and find_hidden(blend(clips, percent), rows, threshold)[clip]
+        and find_hidden(blend(slides, percent), rows, threshold)[clip]
     }
   }
 

@@ -7,15 +7,15 @@ import ./transcript { Threshold, is_long, spell, spoken, transcribe, written }
 import ./word { Percent, Slide, blend }
 
 // The sounds at each whole percentage of the blend.
-pub fn follow_blend(clips: [Slide], rows: [Row], threshold: Threshold) -> List<List<Stretch>> {
+pub fn follow_blend(slides: [Slide], rows: [Row], threshold: Threshold) -> List<List<Stretch>> {
   claim never panics
   claim terminates
   claim result.size == 101
   claim every percent: Percent {
-    result[percent] == transcribe(blend(clips, percent), rows, threshold)
+    result[percent] == transcribe(blend(slides, percent), rows, threshold)
   }
 
-  List.filled_by(101, percent => transcribe(blend(clips, percent), rows, threshold))
+  List.filled_by(101, percent => transcribe(blend(slides, percent), rows, threshold))
 }
 
 // The word has the same sounds from the percentage `first` to `last`, inclusive.
@@ -80,33 +80,33 @@ pub fn find_stages(steps: [List<Stretch>]) -> List<Stage> {
 
 // A stage that the page lists has the spelling of each of its steps, and unless it's the first, it
 // lists some event.
-pub proof fn stage_tells_its_events(clips: [Slide], rows: [Row], threshold: Threshold, at: Size) {
-  spec stages = find_stages(follow_blend(clips, rows, threshold))
+pub proof fn stage_tells_its_events(slides: [Slide], rows: [Row], threshold: Threshold, at: Size) {
+  spec stages = find_stages(follow_blend(slides, rows, threshold))
 
   require at < stages.size
 
   claim every percent in stages[at].first..=stages[at].last {
     stages[at].spelling
-      == spoken(transcribe(blend(clips, percent), rows, threshold)).flat_map(written)
+      == spoken(transcribe(blend(slides, percent), rows, threshold)).flat_map(written)
   }
 
-  spec told = events_at(clips, stages[at].first, rows, threshold)
+  spec told = events_at(slides, stages[at].first, rows, threshold)
   claim told.is_empty() == (at == 0)
 }
 
 // The page only lists the events at a stage's first step, so there must be none at its others.
 pub proof fn no_event_goes_unlisted(
-  clips: [Slide],
+  slides: [Slide],
   rows: [Row],
   threshold: Threshold,
   at: Size,
   percent: Percent,
 ) {
-  spec stages = find_stages(follow_blend(clips, rows, threshold))
+  spec stages = find_stages(follow_blend(slides, rows, threshold))
 
   require at < stages.size and stages[at].first < percent <= stages[at].last
 
-  claim events_at(clips, percent, rows, threshold).is_empty()
+  claim events_at(slides, percent, rows, threshold).is_empty()
 }
 
 proof fn alike_are_written_alike(was: [Stretch], now: [Stretch]) {

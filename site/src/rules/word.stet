@@ -162,12 +162,12 @@ fn between(older: Ms, newer: Ms, percent: Percent) -> Tick {
 pub const longest_move = timeline_ms
 
 // A blend never takes an edge beyond either of its two places, or back the way that it came.
-pub proof fn blend_keeps_its_course(clip: Slide, earlier: Percent, later: Percent) {
+pub proof fn blend_keeps_its_course(slide: Slide, earlier: Percent, later: Percent) {
   require earlier <= later
 
-  spec (from, to) = (clip.placed(earlier), clip.placed(later))
-  claim is_on_course(clip.older.start, from.start, to.start, clip.newer.start)
-  claim is_on_course(clip.older.end, from.end, to.end, clip.newer.end)
+  spec (from, to) = (slide.placed(earlier), slide.placed(later))
+  claim is_on_course(slide.older.start, from.start, to.start, slide.newer.start)
+  claim is_on_course(slide.older.end, from.end, to.end, slide.newer.end)
 }
 
 spec fn is_on_course(older: Ms, from: Tick, to: Tick, newer: Ms) -> Bool {
@@ -175,19 +175,19 @@ spec fn is_on_course(older: Ms, from: Tick, to: Tick, newer: Ms) -> Bool {
   first <= from <= to <= last or first >= from >= to >= last
 }
 
-pub proof fn blend_never_jumps(clip: Slide, percent: Percent) {
+pub proof fn blend_never_jumps(slide: Slide, percent: Percent) {
   require percent > 0
 
-  spec (from, to) = (clip.placed(percent - 1), clip.placed(percent))
+  spec (from, to) = (slide.placed(percent - 1), slide.placed(percent))
   claim (to.start - from.start).abs() <= longest_move and (to.end - from.end).abs() <= longest_move
 }
 
 // Each clip keeps its position in the list, which is how the page knows which one is hidden.
-pub fn blend(clips: [Slide], percent: Percent) -> List<Placed> {
-  claim result.size == clips.size
-  claim every at in 0..clips.size { result[at] == clips[at].placed(percent) }
+pub fn blend(slides: [Slide], percent: Percent) -> List<Placed> {
+  claim result.size == slides.size
+  claim every at in 0..slides.size { result[at] == slides[at].placed(percent) }
 
-  clips.map(clip => clip.placed(percent))
+  slides.map(slide => slide.placed(percent))
 }
 
 pub data Word { title: Text, note: Text, arrangements: Names, clips: List<Clip> }

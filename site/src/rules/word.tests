@@ -12,8 +12,8 @@ test "an end can't pass the other end" {
 }
 
 test "a blend isn't rounded to milliseconds" {
-  clip = Slide { gesture: :voiced, older: middle, newer: Span { start: 155, end: 301 } }
-  expect clip.placed(33) == Placed { gesture: :voiced, start: 18_515, end: 30_033 }
+  slide = Slide { gesture: :voiced, older: middle, newer: Span { start: 155, end: 301 } }
+  expect slide.placed(33) == Placed { gesture: :voiced, start: 18_515, end: 30_033 }
 }
 
 fn voice(spans: [Span]) -> Clip { Clip { gesture: :voiced, spans } }

@@ -47,13 +47,13 @@ pub view Lane(track: Track) {
     style.--depth={@depth}
   >
     for at, level in @levels key at {
-      clip = scene.slides.get(at) else continue
+      slide = scene.slides.get(at) else continue
       for end in [Percent(0), 100] {
-        if not clip.is_steady() and end != scene.place.percent {
-          <Outline placed={clip.placed(end)} level={level}/>
+        if not slide.is_steady() and end != scene.place.percent {
+          <Outline placed={slide.placed(end)} level={level}/>
         }
       }
-      <ClipBar at={at} placed={clip.placed(scene.place.percent)} level={level}/>
+      <ClipBar at={at} placed={slide.placed(scene.place.percent)} level={level}/>
     }
   </div>
 }
