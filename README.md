@@ -72,7 +72,7 @@ Two limits apply to all of them:
   repeated or cut in two (sameness.stet).
 - **What the mouth does at a moment comes from just the clips at that moment.** On the lips, the tip
   and the back the tightest wins, and vowels blend. It's silent only where there's no clip
-  (gestures.stet, arrangement.stet).
+  (gestures.stet, score.stet).
 - **A combination that's missing from the table is unknown.** The highest row that fits the lips and
   tongue is always used, and the nose and voice choose the column. If that cell is blank, or no row
   fits, the sound is unknown (symbols.stet).

@@ -31,10 +31,10 @@ test "the buttons, the slider and the stages all go through the whole chain" {
   tab.click("Back 1%")
   expect whereabouts(tab) == "Early Romance → Catalan 59%" and sounds(tab) == "k a m r a"
   tab.type("Blend", "99")
-  expect tab.count(css(".era[aria-pressed=true]")) == 0
+  expect tab.count(css(".arrangement[aria-pressed=true]")) == 0
   tab.click("Forward 1%")
   expect whereabouts(tab) == "Latin → Early Romance 100%"
-  expect tab.texts(css(".era[aria-pressed=true]")) == ["Early Romance"]
+  expect tab.texts(css(".arrangement[aria-pressed=true]")) == ["Early Romance"]
   expect tab.texts(css(".stage[aria-current=true] .range")) == ["63–100%", "0–59%"]
   tab.click("Forward 1%")
   expect whereabouts(tab) == "Early Romance → Catalan 1%"
@@ -157,8 +157,8 @@ test "six arrangements with the widest names fit the page, on a phone too" {
   set_time_limit(120s)
   tab = open_tab("/")
   names = ["A", "B", "C", "D", "E", "F"].map(letter => "{"W".repeat(19)}{letter}")
-  for (era, name) in [("Older", names[0]), ("Newer", names[1])] {
-    tab.click(era)
+  for (was, name) in [("Older", names[0]), ("Newer", names[1])] {
+    tab.click(was)
     rename_to(tab, name)
   }
 

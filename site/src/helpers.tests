@@ -68,7 +68,7 @@ pub fn refusal(tab: BrowserTab) -> Text { tab.texts(css(".refusal")).join("") }
 
 pub fn is_correcting(tab: BrowserTab) -> Bool { tab.count(css("#correction input")) == 1 }
 
-pub fn arrangements(tab: BrowserTab) -> Text { tab.texts(css(".era")).join(", ") }
+pub fn arrangements(tab: BrowserTab) -> Text { tab.texts(css(".arrangement")).join(", ") }
 
 pub fn click_each(tab: BrowserTab, targets: [Str]) {
   for target in targets { tab.click(target) }

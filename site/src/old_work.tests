@@ -46,8 +46,11 @@ test "a notebook from before there were chains opens whole, and stays so once it
     expect word.arrangements == ["Older", "Newer"] and word.note == was.at("note").text()
     var clips = List<Clip>()
     for clip in was.at("clips").items() {
-      spans = ["older", "newer"].map(era => {
-        Span { start: Ms(clip.at(era).at("start").int()), end: Ms(clip.at(era).at("end").int()) }
+      spans = ["older", "newer"].map(field => {
+        Span {
+          start: Ms(clip.at(field).at("start").int()),
+          end: Ms(clip.at(field).at("end").int()),
+        }
       })
 
       clips.push(Clip { gesture: clip.at("gesture").decode<Gesture>(), spans })

@@ -1,6 +1,6 @@
 // Where the organs are in the side view. The head faces left, in a picture that's 400 units high.
-import ../rules/arrangement { Placed, pose_at, ticks_per_ms }
 import ../rules/gestures { Gesture, Pose }
+import ../rules/score { Placed, pose_at, ticks_per_ms }
 
 pub type Point = (F64, F64)
 
@@ -77,9 +77,9 @@ pub fn Shape.of(pose: Pose) -> Shape {
 // Organs don't jump, so the picture averages the poses for this long on each side of the playhead.
 const easing_ms = 14
 
-pub fn shape_at(arrangement: [Placed], time_ms: Int) -> Shape {
+pub fn shape_at(score: [Placed], time_ms: Int) -> Shape {
   shapes = List.filled_by(2 * easing_ms + 1, step => {
-    Shape.of(pose_at(arrangement, (time_ms - easing_ms + step) * ticks_per_ms))
+    Shape.of(pose_at(score, (time_ms - easing_ms + step) * ticks_per_ms))
   })
 
   Shape {

@@ -1,8 +1,8 @@
 // Adds, renames and deletes a word's arrangements.
 import unicode
-import ./arrangement { Placed, Tick, ticks_per_ms }
 import ./chain { Place, last_step }
 import ./names { Refusal, fewest_arrangements, most_arrangements, name_from, tidy }
+import ./score { Placed, Tick, ticks_per_ms }
 import ./stages { Stage, find_stages, follow_blend }
 import ./symbols { Row }
 import ./transcript { Threshold, spell, spoken, transcribe, written }
@@ -193,8 +193,8 @@ spec fn keeps_spelling(
     == spelling(blend(slides, percent), rows, threshold)
 }
 
-spec fn spelling(arrangement: [Placed], rows: [Row], threshold: Threshold) -> [u8] {
-  spoken(transcribe(arrangement, rows, threshold)).flat_map(written)
+spec fn spelling(score: [Placed], rows: [Row], threshold: Threshold) -> [u8] {
+  spoken(transcribe(score, rows, threshold)).flat_map(written)
 }
 
 fn rounded_blend(slides: [Slide], percent: Percent) -> List<Placed> {

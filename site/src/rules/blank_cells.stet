@@ -1,8 +1,8 @@
 // Proves that a blank cell is a sound like any other, which only lacks a symbol.
-import ./arrangement { Placed, Tick, pose_at, ticks_per_ms }
 import ./gestures { Pose }
 import ./hearing { find_hidden }
 import ./respelling { have_same_patterns, same_clips_are_hidden, sounds_line_up }
+import ./score { Placed, Tick, pose_at, ticks_per_ms }
 import ./stretches { reading_at }
 import ./symbols { Airflow, Row, find_row, look_up }
 import ./timing { held_reading_is_shown }
@@ -27,7 +27,7 @@ pub proof fn blank_cell_is_one_sound(rows: [Row], cell: Cell, pose: Pose, other:
 
 // A blank cell that's held for at least the threshold is shown as one unknown sound throughout.
 pub proof fn held_blank_cell_is_shown(
-  arrangement: [Placed],
+  score: [Placed],
   rows: [Row],
   threshold: Threshold,
   cell: Cell,
@@ -35,20 +35,20 @@ pub proof fn held_blank_cell_is_shown(
   end: Tick,
 ) {
   require is_blank(cell, rows) and end - start >= threshold * ticks_per_ms
-  require every time in start..end { is_in(pose_at(arrangement, time), cell, rows) }
-  claim any sound in transcribe(arrangement, rows, threshold) {
+  require every time in start..end { is_in(pose_at(score, time), cell, rows) }
+  claim any sound in transcribe(score, rows, threshold) {
     sound.reading is :unknown(_) and sound.start <= start and end <= sound.end
   }
 
   // The reading never changes in that time, since the cell doesn't.
   prove every time in start..end {
-    reading_at(arrangement, rows, time) == reading_at(arrangement, rows, start)
+    reading_at(score, rows, time) == reading_at(score, rows, start)
   } by {
     // Any two poses in one blank cell read alike.
-    blank_cell_is_one_sound(rows, cell, pose_at(arrangement, start), pose_at(arrangement, time))
+    blank_cell_is_one_sound(rows, cell, pose_at(score, start), pose_at(score, time))
   }
 
-  held_reading_is_shown(arrangement, rows, threshold, start, end)
+  held_reading_is_shown(score, rows, threshold, start, end)
 }
 
 // Whether `filled` is `rows` with a symbol in one blank cell, which no other cell has.
@@ -68,7 +68,7 @@ spec fn is_filling(filled: [Row], rows: [Row], cell: Cell) -> Bool {
 
 // Filling a blank cell with a new symbol changes how that sound is written, and nothing else.
 pub proof fn filling_only_respells(
-  arrangement: [Placed],
+  score: [Placed],
   rows: [Row],
   filled: [Row],
   cell: Cell,
@@ -76,20 +76,20 @@ pub proof fn filling_only_respells(
 ) {
   require is_filling(filled, rows, cell)
 
-  spec before = transcribe(arrangement, rows, threshold)
-  spec after = transcribe(arrangement, filled, threshold)
+  spec before = transcribe(score, rows, threshold)
+  spec after = transcribe(score, filled, threshold)
   claim after.size == before.size
   claim every at in 0..before.size {
     after[at].start == before[at].start
       and after[at].end == before[at].end
-      and if is_in(pose_at(arrangement, before[at].start), cell, rows) {
+      and if is_in(pose_at(score, before[at].start), cell, rows) {
         after[at].reading is :symbol(shown) and shown == filled[cell.row].symbol(cell.airflow)
       } else {
         after[at].reading == before[at].reading
       }
   }
 
-  claim find_hidden(arrangement, filled, threshold) == find_hidden(arrangement, rows, threshold)
+  claim find_hidden(score, filled, threshold) == find_hidden(score, rows, threshold)
 
   prove every one: Pose {
     every other: Pose {
@@ -106,8 +106,8 @@ pub proof fn filling_only_respells(
     same_row_is_found(rows, filled, pose)
   }
 
-  sounds_line_up(arrangement, rows, filled, threshold)
-  same_clips_are_hidden(arrangement, rows, filled, threshold)
+  sounds_line_up(score, rows, filled, threshold)
+  same_clips_are_hidden(score, rows, filled, threshold)
 }
 
 proof fn filling_keeps_poses_apart(rows: [Row], filled: [Row], cell: Cell, one: Pose, other: Pose) {

@@ -1,6 +1,5 @@
 // Corrects a sound's symbol. The transcription comes only from the gestures and the table, so a
 // correction rewrites the cells that the sound is read from.
-import ./arrangement { Placed, Tick, next_edge, pose_at }
 import ./chain { Place, follow_chain, join_steps, last_step }
 import ./gestures { Pose }
 import ./lineages { Lineage, find_lineages }
@@ -8,6 +7,7 @@ import ./notebook { Notebook }
 import ./renaming {
   is_naming, only_one_reading_changes, renamed_sound_stays_whole, shows, spares_others,
 }
+import ./score { Placed, Tick, next_edge, pose_at }
 import ./stretches { Stretch, reading_at }
 import ./symbols { Row, look_up, name_pose }
 import ./transcript { Threshold, transcribe }
@@ -35,7 +35,7 @@ pub fn correct(notebook: Notebook, step: Size, sound: Stretch, typed: Str) -> No
   require step <= last_step(notebook.words[notebook.open])
   require sound.reading is not :silence
   require transcribe(
-    arrangement_of(notebook.words[notebook.open], step),
+    score_at(notebook.words[notebook.open], step),
     notebook.rows,
     notebook.threshold_in_use(),
   ).has(sound)
@@ -48,13 +48,13 @@ pub fn correct(notebook: Notebook, step: Size, sound: Stretch, typed: Str) -> No
 
   // The whole of the sound shows what was typed, at this step and all through its region.
   claim if succeeds {
-    shows(transcribe(arrangement_of(opened, step), result.rows, threshold), sound, tidied)
+    shows(transcribe(score_at(opened, step), result.rows, threshold), sound, tidied)
   }
 
   claim if succeeds and region_of(opened, step, sound, notebook.rows, threshold) returns followed {
     every at, place in followed.places {
       shows(
-        transcribe(arrangement_of(opened, followed.first + at), result.rows, threshold),
+        transcribe(score_at(opened, followed.first + at), result.rows, threshold),
         place,
         tidied,
       )
@@ -71,10 +71,10 @@ pub fn correct(notebook: Notebook, step: Size, sound: Stretch, typed: Str) -> No
   rows = with_names(notebook.rows, poses, symbol)
   proof only_one_reading_changes(notebook.rows, rows, poses, symbol, sound.reading)
   prove every at, place in region.places {
-    shows(transcribe(arrangement_of(word, region.first + at), rows, threshold), place, symbol)
+    shows(transcribe(score_at(word, region.first + at), rows, threshold), place, symbol)
   } by {
     renamed_sound_stays_whole(
-      arrangement_of(word, region.first + at),
+      score_at(word, region.first + at),
       notebook.rows,
       rows,
       threshold,
@@ -89,14 +89,14 @@ pub fn correct(notebook: Notebook, step: Size, sound: Stretch, typed: Str) -> No
 // The sound's region in the map, which has its place at each step where it's made.
 fn region_of(word: Word, step: Size, sound: Stretch, rows: [Row], threshold: Threshold) -> Lineage {
   require step <= last_step(word) and sound.reading is not :silence
-  require transcribe(arrangement_of(word, step), rows, threshold).has(sound)
+  require transcribe(score_at(word, step), rows, threshold).has(sound)
   claim never panics
   claim find_lineages(join_steps(follow_chain(word, rows, threshold))).has(result)
   claim result.places.get(step - result.first) == sound
   claim 0 <= result.first and result.first + result.places.size <= last_step(word) + 1
   claim every at, place in result.places {
     place.reading == sound.reading
-      and transcribe(arrangement_of(word, result.first + at), rows, threshold).has(place)
+      and transcribe(score_at(word, result.first + at), rows, threshold).has(place)
   }
 
   steps = join_steps(follow_chain(word, rows, threshold))
@@ -131,18 +131,18 @@ fn poses_along(region: Lineage, word: Word, rows: [Row]) -> List<Pose> {
   }
 
   claim every at, sound in region.places {
-    has_poses_of(result, sound, arrangement_of(word, region.first + at), rows)
+    has_poses_of(result, sound, score_at(word, region.first + at), rows)
   }
 
   var poses = List<Pose>()
   for at, sound in region.places {
-    poses += poses_in(sound, arrangement_of(word, region.first + at), rows)
+    poses += poses_in(sound, score_at(word, region.first + at), rows)
   }
 
   poses
 }
 
-fn arrangement_of(word: Word, step: Size) -> List<Placed> {
+fn score_at(word: Word, step: Size) -> List<Placed> {
   require step <= last_step(word)
 
   place = Place.of(step)
@@ -150,25 +150,23 @@ fn arrangement_of(word: Word, step: Size) -> List<Placed> {
 }
 
 // A brief interruption is no part of the sound around it.
-fn poses_in(sound: Stretch, arrangement: [Placed], rows: [Row]) -> List<Pose> {
+fn poses_in(sound: Stretch, score: [Placed], rows: [Row]) -> List<Pose> {
   claim every pose in result { look_up(rows, pose) == sound.reading }
-  claim has_poses_of(result, sound, arrangement, rows)
+  claim has_poses_of(result, sound, score, rows)
 
   var poses = List<Pose>()
   var time: Tick = sound.start
   while time < sound.end {
-    pose = pose_at(arrangement, time)
+    pose = pose_at(score, time)
     if look_up(rows, pose) == sound.reading { poses.push(pose) }
-    time = next_edge(arrangement, time)
+    time = next_edge(score, time)
   }
 
   poses
 }
 
-spec fn has_poses_of(poses: [Pose], sound: Stretch, arrangement: [Placed], rows: [Row]) -> Bool {
+spec fn has_poses_of(poses: [Pose], sound: Stretch, score: [Placed], rows: [Row]) -> Bool {
   every time in sound.start..sound.end {
-    if reading_at(arrangement, rows, time) == sound.reading {
-      poses.has(pose_at(arrangement, time))
-    }
+    if reading_at(score, rows, time) == sound.reading { poses.has(pose_at(score, time)) }
   }
 }

@@ -1,14 +1,14 @@
 // Lists the events between one step of a blend and the next, such as "[d] appears".
-import ./arrangement { Placed }
 import ./faithful {
   adds_up, are_alike, has_happened, is_fate_of, is_heir, is_maker, is_next_to, is_origin_of,
   lists_arrivals, lists_departures,
 }
 import ./hearing { find_hidden, is_heard_in }
+import ./score { Placed }
 import ./stretches { Stretch }
 import ./symbols { Row }
 import ./transcript { Threshold, are_in_order, is_long, spoken, transcribe }
-import ./word { Slide, Percent, blend, longest_move }
+import ./word { Percent, Slide, blend, longest_move }
 
 pub table Kind | label: Str {
   appears      | "appears"
@@ -25,12 +25,12 @@ pub data SoundEvent { symbol: Text?, kind: Kind, into: Text? = none }
 
 // What's made and heard at one step.
 pub type Snapshot {
-  pub readonly arrangement: List<Placed>,
+  pub readonly score: List<Placed>,
   pub readonly sounds: List<Stretch>,
   pub readonly hidden: List<Bool>,
 }
   claim are_in_order(@sounds) and every sound in @sounds { sound.start < sound.end }
-  claim @hidden.size == @arrangement.size
+  claim @hidden.size == @score.size
 
 pub fn Snapshot.new(
   slides: [Slide],
@@ -38,27 +38,25 @@ pub fn Snapshot.new(
   rows: [Row],
   threshold: Threshold,
 ) -> Snapshot {
-  claim result.arrangement == blend(slides, percent)
-  claim result.sounds == spoken(transcribe(result.arrangement, rows, threshold))
-  claim result.hidden == find_hidden(result.arrangement, rows, threshold)
+  claim result.score == blend(slides, percent)
+  claim result.sounds == spoken(transcribe(result.score, rows, threshold))
+  claim result.hidden == find_hidden(result.score, rows, threshold)
 
-  arrangement = blend(slides, percent)
-  sounds: List<Stretch> = spoken(transcribe(arrangement, rows, threshold))
-  Snapshot { hidden: find_hidden(arrangement, rows, threshold), arrangement, sounds }
+  score = blend(slides, percent)
+  sounds: List<Stretch> = spoken(transcribe(score, rows, threshold))
+  Snapshot { hidden: find_hidden(score, rows, threshold), score, sounds }
 }
 
 // The positions of the clips that make a sound. The voice is left out, since most sounds share it.
 fn Snapshot.makers(self, sound: Stretch, rows: [Row]) -> List<Int> {
   claim every at in result { is_maker(at, sound, self, rows) }
-  claim every at in 0..@arrangement.size {
+  claim every at in 0..@score.size {
     if is_maker(at, sound, self, rows) { result.has(at) }
   }
 
   var found = List<Int>()
-  for at, placed in @arrangement {
-    if placed.gesture != :voiced and is_heard_in(placed, sound, @arrangement, rows) {
-      found.push(at)
-    }
+  for at, placed in @score {
+    if placed.gesture != :voiced and is_heard_in(placed, sound, @score, rows) { found.push(at) }
   }
 
   found
@@ -105,7 +103,7 @@ pub fn events_at(
 }
 
 fn compare(earlier: Snapshot, later: Snapshot, rows: [Row]) -> List<SoundEvent> {
-  proved require earlier.arrangement.size == later.arrangement.size
+  proved require earlier.score.size == later.score.size
 
   spec was = earlier.sounds
   spec now = later.sounds
@@ -161,14 +159,14 @@ pub fn is_same_sound(one: Stretch, other: Stretch) -> Bool {
 
 // Wherever one step carries a sound's edges, it's still taken for itself, and never for another.
 pub proof fn moved_sound_is_recognized(
-  arrangement: [Placed],
+  score: [Placed],
   rows: [Row],
   threshold: Threshold,
   at: Size,
   other: Size,
   moved: Stretch,
 ) {
-  spec sounds = transcribe(arrangement, rows, threshold)
+  spec sounds = transcribe(score, rows, threshold)
 
   require at < sounds.size and other < sounds.size and moved.reading == sounds[at].reading
   require (moved.start - sounds[at].start).abs() <= longest_move
@@ -218,7 +216,7 @@ fn arrivals(sounds: [Stretch], earlier: Snapshot) -> List<SoundEvent> {
 // A sound that's gone is hidden if one of its gestures is still made but no longer heard. It has
 // merged if a neighbor carries its gestures on. Otherwise it's simply lost.
 fn departure(sound: Stretch, earlier: Snapshot, later: Snapshot, rows: [Row]) -> SoundEvent {
-  proved require earlier.arrangement.size == later.arrangement.size
+  proved require earlier.score.size == later.score.size
   claim result.symbol == symbol_of(sound) and result.kind is :merges | :hidden | :lost
   claim is_fate_of(result, sound, earlier, later, rows)
 

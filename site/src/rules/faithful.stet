@@ -106,9 +106,9 @@ pub spec fn is_fate_of(
 }
 
 pub spec fn is_maker(clip: Int, sound: Stretch, snapshot: Snapshot, rows: [Row]) -> Bool {
-  0 <= clip < snapshot.arrangement.size
-    and snapshot.arrangement[clip].gesture != :voiced
-    and is_heard_in(snapshot.arrangement[clip], sound, snapshot.arrangement, rows)
+  0 <= clip < snapshot.score.size
+    and snapshot.score[clip].gesture != :voiced
+    and is_heard_in(snapshot.score[clip], sound, snapshot.score, rows)
 }
 
 spec fn is_newly_hidden(sound: Stretch, earlier: Snapshot, later: Snapshot, rows: [Row]) -> Bool {
@@ -128,7 +128,7 @@ pub spec fn is_heir(
 ) -> Bool {
   other.reading != sound.reading
     and is_next_to(other, sound, later.sounds)
-    and any clip in 0..later.arrangement.size {
+    and any clip in 0..later.score.size {
       is_maker(clip, sound, earlier, rows) and is_maker(clip, other, later, rows)
     }
 }

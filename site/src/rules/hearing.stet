@@ -1,6 +1,6 @@
 // Works out which gestures can be heard, and which are masked by others.
-import ./arrangement { Placed, Tick, is_made, next_edge, pose_at, ticks_per_ms }
 import ./gestures { Gesture, Pose }
+import ./score { Placed, Tick, is_made, next_edge, pose_at, ticks_per_ms }
 import ./stretches { Stretch, reading_at }
 import ./symbols { Part, Reading, Row, find_row, look_up }
 import ./transcript { Threshold, transcribe }
@@ -36,18 +36,16 @@ pub fn is_heard_as(gesture: Gesture, reading: Reading, pose: Pose, rows: [Row]) 
   look_up(rows, pose) == reading and counts_in(gesture, pose, rows)
 }
 
-pub fn is_heard_in(placed: Placed, stretch: Stretch, arrangement: [Placed], rows: [Row]) -> Bool {
+pub fn is_heard_in(placed: Placed, stretch: Stretch, score: [Placed], rows: [Row]) -> Bool {
   claim result == any time in max(placed.start, stretch.start)..min(placed.end, stretch.end) {
-    is_heard_as(placed.gesture, stretch.reading, pose_at(arrangement, time), rows)
+    is_heard_as(placed.gesture, stretch.reading, pose_at(score, time), rows)
   }
 
   var time: Tick = max(placed.start, stretch.start)
   while time < min(placed.end, stretch.end) {
-    if is_heard_as(placed.gesture, stretch.reading, pose_at(arrangement, time), rows) {
-      return true
-    }
+    if is_heard_as(placed.gesture, stretch.reading, pose_at(score, time), rows) { return true }
 
-    time = next_edge(arrangement, time)
+    time = next_edge(score, time)
   }
 
   false
@@ -55,9 +53,9 @@ pub fn is_heard_in(placed: Placed, stretch: Stretch, arrangement: [Placed], rows
 
 // Whether a tighter clip on the gesture's track is held, or the row in use has "any" for that
 // track.
-pub spec fn is_covered_at(gesture: Gesture, time: Int, arrangement: [Placed], rows: [Row]) -> Bool {
-  used = find_row(rows, pose_at(arrangement, time))
-  is_under_another = any over in arrangement {
+pub spec fn is_covered_at(gesture: Gesture, time: Int, score: [Placed], rows: [Row]) -> Bool {
+  used = find_row(rows, pose_at(score, time))
+  is_under_another = any over in score {
     over.covers(time) and over.gesture.track == gesture.track and Int(over.gesture) < Int(gesture)
   }
 
@@ -71,23 +69,22 @@ pub spec fn is_covered_at(gesture: Gesture, time: Int, arrangement: [Placed], ro
 }
 
 // A gesture that's being held is covered just when it doesn't count, which is quicker to ask.
-pub fn is_ever_covered(placed: Placed, arrangement: [Placed], rows: [Row]) -> Bool {
-  proved require arrangement.has(placed)
-  claim result == any time in placed.start..placed.end {
-    is_covered_at(placed.gesture, time, arrangement, rows)
-  }
+pub fn is_ever_covered(placed: Placed, score: [Placed], rows: [Row]) -> Bool {
+  proved require score.has(placed)
+  claim result
+    == any time in placed.start..placed.end { is_covered_at(placed.gesture, time, score, rows) }
 
   prove every time in placed.start..placed.end {
-    is_covered_at(placed.gesture, time, arrangement, rows)
-      == not counts_in(placed.gesture, pose_at(arrangement, time), rows)
+    is_covered_at(placed.gesture, time, score, rows)
+      == not counts_in(placed.gesture, pose_at(score, time), rows)
   } by {
-    held_gesture_counts_unless_covered(placed.gesture, time, arrangement, rows)
+    held_gesture_counts_unless_covered(placed.gesture, time, score, rows)
   }
 
   var time: Tick = placed.start
   while time < placed.end {
-    if not counts_in(placed.gesture, pose_at(arrangement, time), rows) { return true }
-    time = next_edge(arrangement, time)
+    if not counts_in(placed.gesture, pose_at(score, time), rows) { return true }
+    time = next_edge(score, time)
   }
 
   false
@@ -96,37 +93,37 @@ pub fn is_ever_covered(placed: Placed, arrangement: [Placed], rows: [Row]) -> Bo
 pub proof fn held_gesture_counts_unless_covered(
   gesture: Gesture,
   time: Int,
-  arrangement: [Placed],
+  score: [Placed],
   rows: [Row],
 ) {
-  require is_made(arrangement, gesture, time)
-  claim counts_in(gesture, pose_at(arrangement, time), rows)
-    == not is_covered_at(gesture, time, arrangement, rows)
+  require is_made(score, gesture, time)
+  claim counts_in(gesture, pose_at(score, time), rows)
+    == not is_covered_at(gesture, time, score, rows)
 }
 
 // Says of each gesture whether it's hidden: held long enough to be a sound, heard in none, and
 // covered for some of its time.
-pub fn find_hidden(arrangement: [Placed], rows: [Row], threshold_ms: Threshold) -> List<Bool> {
-  claim result.size == arrangement.size
-  claim every at, placed in arrangement {
+pub fn find_hidden(score: [Placed], rows: [Row], threshold_ms: Threshold) -> List<Bool> {
+  claim result.size == score.size
+  claim every at, placed in score {
     result[at]
       == (placed.end - placed.start >= threshold_ms * ticks_per_ms
         and any time in placed.start..placed.end {
-          is_covered_at(placed.gesture, time, arrangement, rows)
+          is_covered_at(placed.gesture, time, score, rows)
         }
-        and every sound in transcribe(arrangement, rows, threshold_ms) {
+        and every sound in transcribe(score, rows, threshold_ms) {
           every time in max(placed.start, sound.start)..min(placed.end, sound.end) {
-            reading_at(arrangement, rows, time) != sound.reading
-              or not counts_in(placed.gesture, pose_at(arrangement, time), rows)
+            reading_at(score, rows, time) != sound.reading
+              or not counts_in(placed.gesture, pose_at(score, time), rows)
           }
         })
   }
 
   least = threshold_ms * ticks_per_ms
-  sounds = transcribe(arrangement, rows, threshold_ms)
-  arrangement.map(placed => {
+  sounds = transcribe(score, rows, threshold_ms)
+  score.map(placed => {
     placed.end - placed.start >= least
-      and not sounds.any(sound => is_heard_in(placed, sound, arrangement, rows))
-      and is_ever_covered(placed, arrangement, rows)
+      and not sounds.any(sound => is_heard_in(placed, sound, score, rows))
+      and is_ever_covered(placed, score, rows)
   })
 }

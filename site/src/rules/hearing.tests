@@ -39,7 +39,7 @@ test "a vowel is covered by a row that ignores it, but not by another vowel or a
 }
 
 test "a gesture that's heard between two interruptions of a sound isn't hidden" {
-  arrangement = [
+  score = [
     held(:low_central, 105, 145),  // From 120 to 130 ms, nothing but this keeps the a going.
     held(:low_central, 0, 120),
     held(:low_central, 130, 400),
@@ -47,7 +47,7 @@ test "a gesture that's heard between two interruptions of a sound isn't hidden" 
     held(:lips_closed, 100, 120),
     held(:lips_closed, 130, 150),
   ]
-  expect not find_hidden(arrangement, standard_rows, 30)[0]
+  expect not find_hidden(score, standard_rows, 30)[0]
 }
 
 test "a gesture that's only in the clear during an interruption is hidden" {

@@ -1,7 +1,7 @@
 // What the rules' tests build their words from. All times are in milliseconds.
-import ./arrangement { Placed }
 import ./gestures { Gesture }
 import ./names { first_names }
+import ./score { Placed }
 import ./word { Clip, Ms, Slide, Span, Word }
 
 pub fn held(gesture: Gesture, start_ms: Int, end_ms: Int) -> Placed {

@@ -1,9 +1,9 @@
 // Drafts clips from typed symbols, by reading the table backward. The symbols themselves aren't
 // kept, so the transcription still comes only from the gestures.
 import unicode
-import ./arrangement { timeline_ms }
 import ./gestures { Gesture, Pose }
 import ./names { first_names }
+import ./score { timeline_ms }
 import ./symbols { Airflow, Part, Row, look_up }
 import ./word { Clip, Span }
 

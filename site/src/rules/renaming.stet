@@ -1,6 +1,6 @@
 // Proves what becomes of the sounds when some of the table's cells are given a new symbol.
-import ./arrangement { Placed, Tick, pose_at, ticks_per_ms }
 import ./gestures { Pose }
+import ./score { Placed, Tick, pose_at, ticks_per_ms }
 import ./stretches { Stretch, reading_at }
 import ./symbols { Reading, Row, look_up, read_alike, share_a_cell }
 import ./timing { held_reading_is_shown }
@@ -94,27 +94,27 @@ proof fn cell_decides(rows: [Row], one: Pose, other: Pose) {
 
 // A sound whose every pose has the new symbol is still one sound, whatever briefly interrupts it.
 pub proof fn renamed_sound_stays_whole(
-  arrangement: [Placed],
+  score: [Placed],
   rows: [Row],
   named: [Row],
   threshold: Threshold,
   was: Stretch,
   symbol: Str,
 ) {
-  require transcribe(arrangement, rows, threshold).has(was)
+  require transcribe(score, rows, threshold).has(was)
   require spares_others(rows, named, was.reading)
   require every time in was.start..was.end {
-    if reading_at(arrangement, rows, time) == was.reading {
-      is_symbol(reading_at(arrangement, named, time), symbol)
+    if reading_at(score, rows, time) == was.reading {
+      is_symbol(reading_at(score, named, time), symbol)
     }
   }
 
-  claim shows(transcribe(arrangement, named, threshold), was, symbol)
+  claim shows(transcribe(score, named, threshold), was, symbol)
 
   least = threshold * ticks_per_ms
-  sounds = transcribe(arrangement, named, threshold)
-  held_reading_is_shown(arrangement, named, threshold, was.start, was.start + least)
-  held_reading_is_shown(arrangement, named, threshold, was.end - least, was.end)
+  sounds = transcribe(score, named, threshold)
+  held_reading_is_shown(score, named, threshold, was.start, was.start + least)
+  held_reading_is_shown(score, named, threshold, was.end - least, was.end)
   first = sounds.find_where(
     it => is_symbol(it.reading, symbol) and it.start <= was.start and was.start + least <= it.end
   ) else never
@@ -127,20 +127,20 @@ pub proof fn renamed_sound_stays_whole(
     between = sounds[first + 1]
     prove first + 1 < last and was.start <= between.start and between.end <= was.end
     prove every time in between.start..between.start + least {
-      reading_at(arrangement, rows, time) != was.reading
+      reading_at(score, rows, time) != was.reading
     }
 
     prove every time in between.start..between.start + least {
-      reading_at(arrangement, rows, time) == reading_at(arrangement, rows, between.start)
+      reading_at(score, rows, time) == reading_at(score, rows, between.start)
     }
 
-    held_reading_is_shown(arrangement, rows, threshold, between.start, between.start + least)
+    held_reading_is_shown(score, rows, threshold, between.start, between.start + least)
   }
 }
 
 // A sound that had a different symbol still has it, in any word and at any step.
 pub proof fn other_sound_keeps_its_symbol(
-  arrangement: [Placed],
+  score: [Placed],
   rows: [Row],
   named: [Row],
   threshold: Threshold,
@@ -148,16 +148,10 @@ pub proof fn other_sound_keeps_its_symbol(
   was: Stretch,
 ) {
   require spares_others(rows, named, changed)
-  require transcribe(arrangement, rows, threshold).has(was) and was.reading != changed
-  claim any sound in transcribe(arrangement, named, threshold) {
+  require transcribe(score, rows, threshold).has(was) and was.reading != changed
+  claim any sound in transcribe(score, named, threshold) {
     read_alike(sound.reading, was.reading) and sound.start <= was.start < sound.end
   }
 
-  held_reading_is_shown(
-    arrangement,
-    named,
-    threshold,
-    was.start,
-    was.start + threshold * ticks_per_ms,
-  )
+  held_reading_is_shown(score, named, threshold, was.start, was.start + threshold * ticks_per_ms)
 }

@@ -1,11 +1,11 @@
 // Proves that the transcription comes only from the gestures.
-import ./arrangement { Placed, Tick, is_made, last_tick, same_gestures_same_pose }
 import ./gestures { Gesture, Pose }
+import ./score { Placed, Tick, is_made, last_tick, same_gestures_same_pose }
 import ./stretches { Stretch, find_stretches, is_cut_of, reading_at }
 import ./symbols { Row, look_up }
 import ./transcript { Threshold, transcribe }
 
-// Two arrangements that make the same gestures at the same times give the same sounds. It doesn't
+// Two scores that make the same gestures at the same times give the same sounds. It doesn't
 // matter what order their clips are in, or whether a clip is repeated or cut in two.
 pub proof fn same_gestures_same_sounds(
   one: [Placed],
@@ -42,47 +42,43 @@ pub spec fn divide_alike(rows: [Row], other_rows: [Row]) -> Bool {
 pub spec fn are_twins(
   one: Stretch,
   other: Stretch,
-  arrangement: [Placed],
+  score: [Placed],
   rows: [Row],
   other_rows: [Row],
 ) -> Bool {
   one.start == other.start
     and one.end == other.end
-    and one.reading == reading_at(arrangement, rows, one.start)
-    and other.reading == reading_at(arrangement, other_rows, one.start)
+    and one.reading == reading_at(score, rows, one.start)
+    and other.reading == reading_at(score, other_rows, one.start)
 }
 
 // There's only one way to cut a timeline, so two cuts agree on their first `count` stretches.
 pub proof fn cuts_agree(
   first: [Stretch],
   second: [Stretch],
-  arrangement: [Placed],
+  score: [Placed],
   rows: [Row],
   other_rows: [Row],
   count: Size,
 ) {
-  require is_cut_of(first, arrangement, rows, last_tick)
-    and is_cut_of(second, arrangement, other_rows, last_tick)
+  require is_cut_of(first, score, rows, last_tick)
+    and is_cut_of(second, score, other_rows, last_tick)
   require divide_alike(rows, other_rows)
   require count <= first.size and count <= second.size
-  claim every at in 0..count {
-    are_twins(first[at], second[at], arrangement, rows, other_rows)
-  }
+  claim every at in 0..count { are_twins(first[at], second[at], score, rows, other_rows) }
 
   if count > 0 {
-    cuts_agree(first, second, arrangement, rows, other_rows, count - 1)
+    cuts_agree(first, second, score, rows, other_rows, count - 1)
     (a, b) = (first[count - 1], second[count - 1])
     prove a.start == b.start
-    prove a.reading == reading_at(arrangement, rows, a.start)
-    prove b.reading == reading_at(arrangement, other_rows, a.start)
+    prove a.reading == reading_at(score, rows, a.start)
+    prove b.reading == reading_at(score, other_rows, a.start)
 
     // If either ended sooner, the reading would change in the middle of the other.
-    prove if a.end < last_tick {
-      reading_at(arrangement, rows, first[count].start) != a.reading
-    }
+    prove if a.end < last_tick { reading_at(score, rows, first[count].start) != a.reading }
 
     prove if b.end < last_tick {
-      reading_at(arrangement, other_rows, second[count].start) != b.reading
+      reading_at(score, other_rows, second[count].start) != b.reading
     }
 
     prove a.end == b.end

@@ -1,5 +1,5 @@
-// Reads off the sounds that an arrangement makes.
-import ./arrangement { Placed, last_tick, ticks_per_ms }
+// Reads off the sounds that a score makes.
+import ./score { Placed, last_tick, ticks_per_ms }
 import ./stretches { Stretch, append, find_stretches, is_cut_of, reading_at }
 import ./symbols { Reading, Row }
 
@@ -10,7 +10,7 @@ pub type Threshold = Int where least_threshold_ms <= it <= 100
 pub const long_ms = 200
 
 // A sound is a stretch that lasts long enough to count. The list includes the silences.
-pub fn transcribe(arrangement: [Placed], rows: [Row], threshold_ms: Threshold) -> List<Stretch> {
+pub fn transcribe(score: [Placed], rows: [Row], threshold_ms: Threshold) -> List<Stretch> {
   spec least = threshold_ms * ticks_per_ms
 
   // The sounds are in order of time, and no two overlap.
@@ -19,28 +19,26 @@ pub fn transcribe(arrangement: [Placed], rows: [Row], threshold_ms: Threshold) -
   // The gestures hold each sound, without a break, for at least the threshold from its start.
   claim every sound in result {
     sound.end - sound.start >= least and every time in sound.start..sound.start + least {
-      reading_at(arrangement, rows, time) == sound.reading
+      reading_at(score, rows, time) == sound.reading
     }
   }
 
   // They hold it for as long up to its end, so it takes in no brief stretch at either edge.
   claim every sound in result {
-    every time in sound.end - least..sound.end {
-      reading_at(arrangement, rows, time) == sound.reading
-    }
+    every time in sound.end - least..sound.end { reading_at(score, rows, time) == sound.reading }
   }
 
   // A brief stretch can't make a separate sound by cutting another in two, either.
   claim every at in 1..result.size { result[at - 1].reading != result[at].reading }
 
   // No stretch that's long enough is left out.
-  claim every stretch in find_stretches(arrangement, rows) {
+  claim every stretch in find_stretches(score, rows) {
     if stretch.length() >= least {
       any sound in result { includes(sound, stretch) }
     }
   }
 
-  keep_lasting(find_stretches(arrangement, rows), threshold_ms * ticks_per_ms)
+  keep_lasting(find_stretches(score, rows), threshold_ms * ticks_per_ms)
 }
 
 pub spec fn are_in_order(sounds: [Stretch]) -> Bool {

@@ -2,8 +2,8 @@ import ./gestures { Gesture }
 import ./helpers { held }
 import ./standard_table { standard_rows }
 
-fn heard(arrangement: [Placed], threshold: Threshold = 30) -> Text {
-  spell(transcribe(arrangement, standard_rows, threshold))
+fn heard(score: [Placed], threshold: Threshold = 30) -> Text {
+  spell(transcribe(score, standard_rows, threshold))
 }
 
 const vowel: List<Placed> = [held(:low_central, 100, 290), held(:voiced, 100, 290)]
@@ -55,8 +55,8 @@ test "the sounds match those found by listening to every millisecond" (
   clips: List<(Gesture, Early, Early)>,
   threshold: Threshold,
 ) {
-  arrangement = clips.map(((gesture, start, length)) => held(gesture, start, start + length))
-  readings = List.filled_by(700, ms => reading_at(arrangement, standard_rows, ms * 100))
+  score = clips.map(((gesture, start, length)) => held(gesture, start, start + length))
+  readings = List.filled_by(700, ms => reading_at(score, standard_rows, ms * 100))
   var expected = List<Stretch>(), run = 0
   for ms, reading in readings {
     run = if ms > 0 and readings[ms - 1] == reading { run + 1 } else { 1 }
@@ -68,5 +68,5 @@ test "the sounds match those found by listening to every millisecond" (
     expected[expected.size - 1].end = (ms + 1) * 100
   }
 
-  expect transcribe(arrangement, standard_rows, threshold) == expected
+  expect transcribe(score, standard_rows, threshold) == expected
 }

@@ -1,8 +1,8 @@
 // A word is a set of clips, each of which has a place on the timeline in every arrangement.
 import json { Json }
-import ./arrangement { Placed, Tick, ticks_per_ms, timeline_ms }
 import ./gestures { Gesture }
 import ./names { Names, first_names }
+import ./score { Placed, Tick, ticks_per_ms, timeline_ms }
 
 pub type Ms = Int where 0 <= it <= timeline_ms, "Use a whole number from 0 to 700."
 

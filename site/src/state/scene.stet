@@ -1,9 +1,9 @@
 // Where the researcher is looking, in time and in the chain of changes, and what can be heard
 // there.
 import widgets/toasts
-import ../rules/arrangement { Tick, pose_at, ticks_per_ms }
 import ../rules/chain { Place, arrangement_at, follow_chain, join_steps, last_step }
 import ../rules/hearing { find_hidden }
+import ../rules/score { Tick, pose_at, ticks_per_ms }
 import ../rules/stretches { find_stretches }
 import ../rules/word { Ms, blend }
 import ./editor

@@ -3,8 +3,8 @@
 
 /* The buttons are numbered like the slider's marks, where there's no room for long names. */
 .arrangements { display: flex; flex-wrap: wrap; gap: 0.3rem; min-width: 0; counter-reset: arrangement; }
-.era { max-width: 100%; white-space: normal; overflow-wrap: anywhere; counter-increment: arrangement; }
-.era::before { content: counter(arrangement); font-size: 0.75rem; opacity: 0.8; }
-.era[aria-pressed="true"] { background: var(--primary-text); color: var(--card); }
+.arrangement { max-width: 100%; white-space: normal; overflow-wrap: anywhere; counter-increment: arrangement; }
+.arrangement::before { content: counter(arrangement); font-size: 0.75rem; opacity: 0.8; }
+.arrangement[aria-pressed="true"] { background: var(--primary-text); color: var(--card); }
 
 .refusal { min-height: 1.3em; margin: 0; font-size: 0.85rem; }

@@ -29,7 +29,7 @@ pub view Arrangements() {
     <div class="arrangements" role="group" aria-label="Arrangements">
       for at, name in store.current.arrangements key at {
         <button
-          class="era"
+          class="arrangement"
           aria-label={name}
           aria-pressed={scene.arrangement == at}
           on.click={scene.blend_to(step_of(at))}

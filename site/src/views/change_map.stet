@@ -1,7 +1,7 @@
 // The whole chain in one picture. Time runs across, and the blend runs down.
-import ../rules/arrangement { pose_at }
 import ../rules/chain { Place, step_of }
 import ../rules/lineages { Lineage, find_lineages }
+import ../rules/score { pose_at }
 import ../rules/symbols { Airflow }
 import ../rules/word { blend }
 import ../state/scene

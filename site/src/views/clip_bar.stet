@@ -1,7 +1,7 @@
 // A clip on the timeline, which is slid or stretched by a pointer or by the arrow keys.
 import page
 import extra/sortable/dragging
-import ../rules/arrangement { Placed, timeline_ms }
+import ../rules/score { Placed, timeline_ms }
 import ../rules/word { Grip, step_ms }
 import ../state/editor
 import ../state/edits

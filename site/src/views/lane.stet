@@ -1,6 +1,6 @@
 // One track's clips.
-import ../rules/arrangement { Placed }
 import ../rules/gestures { Track }
+import ../rules/score { Placed }
 import ../rules/word { Clip, Percent }
 import ../state/scene
 import ../state/store

@@ -1,7 +1,7 @@
 // The measures and colors that several views share.
-import ../rules/arrangement { last_tick, ticks_per_ms, timeline_ms }
 import ../rules/gestures { Pose, Track }
 import ../rules/hearing { counts_in }
+import ../rules/score { last_tick, ticks_per_ms, timeline_ms }
 import ../rules/symbols { Part, Row }
 import ../rules/word { Ms }
 

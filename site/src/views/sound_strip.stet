@@ -1,6 +1,6 @@
 // The sounds that the gestures make, laid out under them.
-import ../rules/arrangement { pose_at, ticks_per_ms }
 import ../rules/correcting { sound_at }
+import ../rules/score { pose_at, ticks_per_ms }
 import ../rules/stretches { Stretch }
 import ../rules/symbols { Airflow }
 import ../rules/transcript { spell_sound }

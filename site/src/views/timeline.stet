@@ -1,8 +1,8 @@
 // The gestural score: a ruler, a lane for each track, and the sounds that they make.
 import icons { Icon }
 import widgets/menus
-import ../rules/arrangement { ticks_per_ms, timeline_ms }
 import ../rules/gestures { Gesture, Track }
+import ../rules/score { ticks_per_ms, timeline_ms }
 import ../rules/word { Clip }
 import ../state/editor
 import ../state/edits

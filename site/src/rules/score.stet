@@ -1,4 +1,5 @@
-// An arrangement is a list of gestures that are placed in time. It's all that a transcription sees.
+// A score is a list of gestures that are placed in time, by an arrangement or by a blend of two.
+// It's all that a transcription sees.
 import ./gestures { Gesture, Pose, order_is_ignored }
 
 pub const timeline_ms = 700
@@ -15,40 +16,39 @@ pub data Placed { gesture: Gesture, start: Tick, end: Tick }
 
 pub fn Placed.covers(self, time: Int) -> Bool { @start <= time < @end }
 
-pub fn is_made(arrangement: [Placed], gesture: Gesture, time: Int) -> Bool {
-  claim result == any placed in arrangement {
+pub fn is_made(score: [Placed], gesture: Gesture, time: Int) -> Bool {
+  claim result == any placed in score {
     placed.gesture == gesture and placed.start <= time < placed.end
   }
 
-  arrangement.any(placed => placed.gesture == gesture and placed.covers(time))
+  score.any(placed => placed.gesture == gesture and placed.covers(time))
 }
 
-pub fn pose_at(arrangement: [Placed], time: Int) -> Pose {
+pub fn pose_at(score: [Placed], time: Int) -> Pose {
   // The mouth is at rest just when no gesture is being held.
-  claim (result == Pose {})
-    == every placed in arrangement { time < placed.start or placed.end <= time }
+  claim (result == Pose {}) == every placed in score { time < placed.start or placed.end <= time }
 
-  Pose.of(Gesture.all.filter(gesture => is_made(arrangement, gesture, time)))
+  Pose.of(Gesture.all.filter(gesture => is_made(score, gesture, time)))
 }
 
 // The pose comes from all the gestures that are being held at that time, and from no others.
-pub proof fn pose_is_of_held_gestures(arrangement: [Placed], time: Int, held: [Gesture]) {
-  require every gesture: Gesture { held.has(gesture) == is_made(arrangement, gesture, time) }
-  claim pose_at(arrangement, time) == Pose.of(held)
+pub proof fn pose_is_of_held_gestures(score: [Placed], time: Int, held: [Gesture]) {
+  require every gesture: Gesture { held.has(gesture) == is_made(score, gesture, time) }
+  claim pose_at(score, time) == Pose.of(held)
 
-  made = Gesture.all.filter(gesture => is_made(arrangement, gesture, time))
+  made = Gesture.all.filter(gesture => is_made(score, gesture, time))
   order_is_ignored(made, held)
 }
 
 // The first time after `time` at which a gesture starts or ends, or else the end of the timeline.
-pub fn next_edge(arrangement: [Placed], time: Tick) -> Tick {
+pub fn next_edge(score: [Placed], time: Tick) -> Tick {
   require time < last_tick
   claim result > time
-  claim every later in time..result { pose_at(arrangement, later) == pose_at(arrangement, time) }
+  claim every later in time..result { pose_at(score, later) == pose_at(score, time) }
 
   var next: Tick = last_tick
-  for at, placed in arrangement {
-    invariant every seen in arrangement[..at] {
+  for at, placed in score {
+    invariant every seen in score[..at] {
       not (time < seen.start < next) and not (time < seen.end < next)
     }
 
@@ -56,8 +56,8 @@ pub fn next_edge(arrangement: [Placed], time: Tick) -> Tick {
     if time < placed.end < next { next = placed.end }
   }
 
-  prove every later in time..next { pose_at(arrangement, later) == pose_at(arrangement, time) } by {
-    same_gestures_same_pose(arrangement, later, arrangement, time)
+  prove every later in time..next { pose_at(score, later) == pose_at(score, time) } by {
+    same_gestures_same_pose(score, later, score, time)
   }
 
   next
