@@ -99,7 +99,7 @@ Two limits apply to all of them:
   and all through its region of the map. Only the table changes, so no clip moves. What you type is
   refused just when the rule above refuses it (correcting.stet).
 - **A sound that had a different symbol keeps it,** in every word, and a different unknown sound
-  stays unknown (renaming.stet). That other cells with the same symbol are left alone is only tested.
+  stays unknown (corrected_sounds.stet). That other cells with the same symbol are left alone is only tested.
 
   A correction can still change how many sounds a word has, since it can make two brief stretches
   into one that counts, or the reverse. So in another word an [aː] can be divided, or an [h] that

@@ -1,7 +1,7 @@
 // Adds, renames and deletes a word's arrangements.
 import unicode
 import ./chain { Place, last_step }
-import ./names { Refusal, fewest_arrangements, most_arrangements, name_from, tidy }
+import ./names { ArrangementRefusal, fewest_arrangements, most_arrangements, name_from, tidy_name }
 import ./score { Placed, Tick, ticks_per_ms }
 import ./stages { Stage, find_stages, follow_blend }
 import ./symbols { Row }
@@ -24,11 +24,11 @@ pub fn add_arrangement(
   claim succeeds
     == (word.arrangements.size < 6
       and is_good_length(typed)
-      and not word.arrangements.has(tidy(typed)))
+      and not word.arrangements.has(tidy_name(typed)))
 
   spec added = step / 100 + 1
   claim if succeeds {
-    is_left_by(word, result, added) and result.arrangements[added] == tidy(typed)
+    is_left_by(word, result, added) and result.arrangements[added] == tidy_name(typed)
   }
 
   spec change = Place.of(step).change
@@ -53,9 +53,9 @@ pub fn add_arrangement(
       == spelling(blend(slides, chosen), rows, threshold)
   }
 
-  if word.arrangements.size == most_arrangements { fail Refusal.too_many }
+  if word.arrangements.size == most_arrangements { fail ArrangementRefusal.too_many }
   name = name_from(typed)
-  if word.arrangements.has(name) { fail Refusal.taken }
+  if word.arrangements.has(name) { fail ArrangementRefusal.taken }
   at = added_position(step)
   place = Place.of(step)
   percent = percent_to_pin(word.slides(place.change), place.percent, rows, threshold)
@@ -74,20 +74,20 @@ pub fn rename_arrangement(word: Word, at: Size, typed: Str) -> Word {
   require at < word.arrangements.size
   claim succeeds
     == (is_good_length(typed)
-      and every other, name in word.arrangements { other == at or name != tidy(typed) })
+      and every other, name in word.arrangements { other == at or name != tidy_name(typed) })
   claim if succeeds {
     result.title == word.title
       and result.note == word.note
       and result.clips == word.clips
       and result.arrangements.size == word.arrangements.size
       and every other, name in word.arrangements {
-        result.arrangements[other] == if other == at { tidy(typed) } else { name }
+        result.arrangements[other] == if other == at { tidy_name(typed) } else { name }
       }
   }
 
   name = name_from(typed)
   others = without(word.arrangements, at)
-  if others.has(name) { fail Refusal.taken }
+  if others.has(name) { fail ArrangementRefusal.taken }
   Word { ..word, arrangements: inserted(others, at, name) }
 }
 
@@ -97,12 +97,12 @@ pub fn delete_arrangement(word: Word, at: Size) -> Word {
   claim succeeds == (word.arrangements.size > 2)
   claim if succeeds { is_left_by(result, word, at) }
 
-  if word.arrangements.size == fewest_arrangements { fail Refusal.too_few }
+  if word.arrangements.size == fewest_arrangements { fail ArrangementRefusal.too_few }
   clips = word.clips.map(clip => Clip { ..clip, spans: without(clip.spans, at) })
   Word { ..word, arrangements: without(word.arrangements, at), clips }
 }
 
-spec fn is_good_length(typed: Str) -> Bool { 1 <= unicode.grapheme_count(tidy(typed)) <= 20 }
+spec fn is_good_length(typed: Str) -> Bool { 1 <= unicode.grapheme_count(tidy_name(typed)) <= 20 }
 
 // Whether `rest` is all of `whole`, in order and unaltered, but for one arrangement.
 spec fn is_left_by(rest: Word, whole: Word, gone: Int) -> Bool {

@@ -75,19 +75,19 @@ test "a name is trimmed, and is measured and compared as it's read" {
   expect rename_arrangement(thunder, 0, " Older ") == thunder
   expect rename_arrangement(thunder, 0, "newer").arrangements == ["newer", "Newer"]
   expect rename_arrangement(thunder, 0, "ə̃".repeat(20)) succeeds
-  expect rename_arrangement(thunder, 0, "ə̃".repeat(21)) fails Refusal.too_long
-  expect rename_arrangement(thunder, 0, "\u{3000} ") fails Refusal.blank
+  expect rename_arrangement(thunder, 0, "ə̃".repeat(21)) fails ArrangementRefusal.too_long
+  expect rename_arrangement(thunder, 0, "\u{3000} ") fails ArrangementRefusal.blank
   expect add_arrangement(
     rename_arrangement(thunder, 0, "\u{e9}"),
     0,
     "e\u{301}",
     standard_rows,
     30,
-  ) fails Refusal.taken
+  ) fails ArrangementRefusal.taken
 }
 
 test "any arrangement can be deleted, until there are two" {
   expect [0, 1, 2].map(at => nose_times(delete_arrangement(cambra, at)))
     == ["220-340 220-290", "220-320 220-290", "220-320 220-340"]
-  expect delete_arrangement(thunder, 0) fails Refusal.too_few
+  expect delete_arrangement(thunder, 0) fails ArrangementRefusal.too_few
 }

@@ -1,15 +1,15 @@
 // Corrects a sound's symbol. The transcription comes only from the gestures and the table, so a
 // correction rewrites the cells that the sound is read from.
 import ./chain { Place, follow_chain, join_steps, last_step }
+import ./corrected_sounds {
+  corrected_sound_stays_whole, is_correction, only_one_reading_changes, shows, spares_others,
+}
 import ./gestures { Pose }
 import ./lineages { Lineage, find_lineages }
 import ./notebook { Notebook }
-import ./renaming {
-  is_naming, only_one_reading_changes, renamed_sound_stays_whole, shows, spares_others,
-}
 import ./score { Placed, Tick, next_edge, pose_at }
 import ./stretches { Stretch, reading_at }
-import ./symbols { Row, look_up, name_pose }
+import ./symbols { Row, look_up, set_symbol }
 import ./transcript { Threshold, transcribe }
 import ./typing { is_acceptable, symbol_from, tidy_symbol }
 import ./word { Word, blend }
@@ -68,12 +68,12 @@ pub fn correct(notebook: Notebook, step: Size, sound: Stretch, typed: Str) -> No
   word = notebook.words[notebook.open]
   region = region_of(word, step, sound, notebook.rows, notebook.threshold_in_use())
   poses = poses_along(region, word, notebook.rows)
-  rows = with_names(notebook.rows, poses, symbol)
+  rows = with_symbol(notebook.rows, poses, symbol)
   proof only_one_reading_changes(notebook.rows, rows, poses, symbol, sound.reading)
   prove every at, place in region.places {
     shows(transcribe(score_at(word, region.first + at), rows, threshold), place, symbol)
   } by {
-    renamed_sound_stays_whole(
+    corrected_sound_stays_whole(
       score_at(word, region.first + at),
       notebook.rows,
       rows,
@@ -107,19 +107,19 @@ fn region_of(word: Word, step: Size, sound: Stretch, rows: [Row], threshold: Thr
   region
 }
 
-fn with_names(rows: [Row], poses: [Pose], symbol: Str) -> List<Row> {
+fn with_symbol(rows: [Row], poses: [Pose], symbol: Str) -> List<Row> {
   require not poses.has(Pose {}) and not symbol.is_blank()
   proved require symbol.trim() == symbol
-  claim is_naming(rows, result, poses, symbol)
+  claim is_correction(rows, result, poses, symbol)
 
-  var named: List<Row> = rows
+  var rewritten: List<Row> = rows
   for at, pose in poses {
-    invariant is_naming(rows, named, poses[..at], symbol)
+    invariant is_correction(rows, rewritten, poses[..at], symbol)
 
-    name_pose(edit named, pose, symbol)
+    set_symbol(edit rewritten, pose, symbol)
   }
 
-  named
+  rewritten
 }
 
 // Several cells can have one symbol, so a sound may go from one to another, in time or in the

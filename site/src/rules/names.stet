@@ -22,20 +22,20 @@ fn are_distinct(names: [Name]) -> Bool {
 pub const first_names: Names = ["Older", "Newer"]
 
 // Why a word's arrangements can't be changed as was asked.
-pub table Refusal | reason: Str {
-  blank           | "An arrangement needs a name."
-  too_long        | "A name can have at most 20 characters."
-  taken           | "This word already has an arrangement with that name."
-  too_many        | "A word can have at most six arrangements."
-  too_few         | "A word needs at least two arrangements."
-  word_changed    | "Another tab has changed this word. Cancel, and try again."
+pub table ArrangementRefusal | reason: Str {
+  blank                      | "An arrangement needs a name."
+  too_long                   | "A name can have at most 20 characters."
+  taken                      | "This word already has an arrangement with that name."
+  too_many                   | "A word can have at most six arrangements."
+  too_few                    | "A word needs at least two arrangements."
+  word_changed               | "Another tab has changed this word. Cancel, and try again."
 }
 
 // An accented letter can be typed in two ways, which mustn't make two names.
-pub fn tidy(typed: Str) -> Text { unicode.nfc(unicode.trim(typed)) }
+pub fn tidy_name(typed: Str) -> Text { unicode.nfc(unicode.trim(typed)) }
 
 pub fn name_from(typed: Str) -> Name {
-  tidied = tidy(typed)
-  if unicode.grapheme_count(tidied) < 1 { fail Refusal.blank }
-  Name.of(tidied) else fail Refusal.too_long
+  tidied = tidy_name(typed)
+  if unicode.grapheme_count(tidied) < 1 { fail ArrangementRefusal.blank }
+  Name.of(tidied) else fail ArrangementRefusal.too_long
 }

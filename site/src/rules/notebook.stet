@@ -1,7 +1,7 @@
 // Everything that a researcher has made. It's what is saved and undone.
 import json { Json }
 import ./examples { examples }
-import ./names { Refusal }
+import ./names { ArrangementRefusal }
 import ./standard_table { standard_rows }
 import ./symbols { Row }
 import ./transcript { Threshold, least_threshold_ms }
@@ -112,7 +112,7 @@ pub fn Notebook.replacing(self, seen: Word, position: Size, next: Word) -> Noteb
       }
   }
 
-  if @words.get(position) != seen { fail Refusal.word_changed }
+  if @words.get(position) != seen { fail ArrangementRefusal.word_changed }
   var words = copy @words
   words[position] = next
   Notebook { ..self, words, open: position }

@@ -168,12 +168,12 @@ pub spec fn read_alike(one: Reading, other: Reading) -> Bool {
 }
 
 // Fills in the cell that a pose is looked up in, and adds a row for it if none fits.
-pub fn name_pose(edit rows: List<Row>, pose: Pose, symbol: Str) {
+pub fn set_symbol(edit rows: List<Row>, pose: Pose, symbol: Str) {
   claim if pose != Pose {} and not symbol.trim().is_blank() {
     look_up(rows, pose) is :symbol(shown) and shown == symbol.trim()
   }
 
-  // Naming an unknown sound changes how no other sound is read.
+  // Giving an unknown sound a symbol changes how no other sound is read.
   claim every other: Pose {
     if look_up(old rows, pose) is :unknown(_) and look_up(old rows, other) is :symbol(_) {
       look_up(rows, other) == look_up(old rows, other)

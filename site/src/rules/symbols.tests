@@ -51,9 +51,12 @@ test "no standard row is wholly masked by those above it" {
   }
 }
 
-test "a pose that has been named is read by that name" (made: List<Gesture>, is_standard: Bool) {
+test "a pose that has been given a symbol is read as that symbol" (
+  made: List<Gesture>,
+  is_standard: Bool,
+) {
   var rows: List<Row> = if is_standard { standard_rows } else { [] }
-  name_pose(edit rows, Pose.of(made), "ʘ")
+  set_symbol(edit rows, Pose.of(made), "ʘ")
   expect made.is_empty() or look_up(rows, Pose.of(made)) == :symbol("ʘ")
 }
 

@@ -3,7 +3,7 @@ import icons { Icon }
 import widgets/dialog { AlertDialog }
 import ../rules/arranging { added_position }
 import ../rules/chain { step_of }
-import ../rules/names { Refusal, most_arrangements }
+import ../rules/names { ArrangementRefusal, most_arrangements }
 import ../state/editor
 import ../state/edits
 import ../state/scene
@@ -22,7 +22,7 @@ pub view Arrangements() {
 
   fn start_adding() {
     if store.current.arrangements.size < most_arrangements { return ask(:add(scene.step)) }
-    scene.explain(Refusal.too_many.reason)
+    scene.explain(ArrangementRefusal.too_many.reason)
   }
 
   <div class="bar">
@@ -70,7 +70,7 @@ view NameDialog(naming: Naming, on.close) {
   var word = store.current
   var position = store.notebook.open
   var typed: Text = if naming is :rename(at) { store.current.arrangements[at] } else { "" }
-  var refused: Refusal? = none
+  var refused: ArrangementRefusal? = none
 
   live title = if naming is :add(_) { "Add an arrangement" } else { "Rename the arrangement" }
 

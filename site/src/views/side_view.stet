@@ -4,7 +4,7 @@ import ../mouth/outlines
 import ../mouth/shape { shape_at }
 import ../rules/correcting { sound_at }
 import ../rules/gestures { Pose, Track }
-import ../rules/symbols { look_up, name_pose }
+import ../rules/symbols { look_up, set_symbol }
 import ../rules/typing { SymbolRefusal, symbol_from }
 import ../state/correction
 import ../state/edits
@@ -112,7 +112,7 @@ view NamingForm() {
 
   fn add() {
     (pose, symbol) = (scene.pose, symbol_from(@typed))
-    edits.alter_rows(rows => name_pose(edit rows, pose, symbol))
+    edits.alter_rows(rows => set_symbol(edit rows, pose, symbol))
   }
 
   <form class="naming" on.submit={add() catch refusal { @refused = refusal }}>

@@ -17,32 +17,32 @@ pub spec fn shows(sounds: [Stretch], was: Stretch, symbol: Str) -> Bool {
   }
 }
 
-// Whether `named` is `rows` with this symbol in the cells of these poses, and in no others.
-pub spec fn is_naming(rows: [Row], named: [Row], poses: [Pose], symbol: Str) -> Bool {
+// Whether `rewritten` is `rows` with this symbol in the cells of these poses, and in no others.
+pub spec fn is_correction(rows: [Row], rewritten: [Row], poses: [Pose], symbol: Str) -> Bool {
   every one: Pose {
     every other: Pose {
-      share_a_cell(named, one, other) == share_a_cell(rows, one, other)
+      share_a_cell(rewritten, one, other) == share_a_cell(rows, one, other)
     }
   }
     and every other: Pose {
       if any pose in poses { share_a_cell(rows, pose, other) } {
-        is_symbol(look_up(named, other), symbol)
+        is_symbol(look_up(rewritten, other), symbol)
       } else {
-        read_alike(look_up(named, other), look_up(rows, other))
+        read_alike(look_up(rewritten, other), look_up(rows, other))
       }
     }
 }
 
 // Whether the poses that had any other reading still read as they did, and are told apart as
 // before.
-pub spec fn spares_others(rows: [Row], named: [Row], changed: Reading) -> Bool {
+pub spec fn spares_others(rows: [Row], rewritten: [Row], changed: Reading) -> Bool {
   every one: Pose {
-    look_up(rows, one) == changed or read_alike(look_up(named, one), look_up(rows, one))
+    look_up(rows, one) == changed or read_alike(look_up(rewritten, one), look_up(rows, one))
   }
     and every one: Pose {
       every other: Pose {
         if look_up(rows, one) != changed and look_up(rows, other) != changed {
-          (look_up(named, one) == look_up(named, other))
+          (look_up(rewritten, one) == look_up(rewritten, other))
             == (look_up(rows, one) == look_up(rows, other))
         }
       }
@@ -51,15 +51,15 @@ pub spec fn spares_others(rows: [Row], named: [Row], changed: Reading) -> Bool {
 
 pub proof fn only_one_reading_changes(
   rows: [Row],
-  named: [Row],
+  rewritten: [Row],
   poses: [Pose],
   symbol: Str,
   changed: Reading,
 ) {
-  require is_naming(rows, named, poses, symbol)
+  require is_correction(rows, rewritten, poses, symbol)
   require every pose in poses { look_up(rows, pose) == changed }
-  claim spares_others(rows, named, changed)
-  claim every pose in poses { is_symbol(look_up(named, pose), symbol) }
+  claim spares_others(rows, rewritten, changed)
+  claim every pose in poses { is_symbol(look_up(rewritten, pose), symbol) }
 
   prove every one: Pose {
     every other: Pose { is_read_by_cell(rows, one, other) }
@@ -68,14 +68,14 @@ pub proof fn only_one_reading_changes(
   }
 
   prove every one: Pose {
-    every other: Pose { is_read_by_cell(named, one, other) }
+    every other: Pose { is_read_by_cell(rewritten, one, other) }
   } by {
     // The cells decide under the new table too.
-    cell_decides(named, one, other)
+    cell_decides(rewritten, one, other)
   }
 
   prove every one: Pose {
-    look_up(rows, one) == changed or read_alike(look_up(named, one), look_up(rows, one))
+    look_up(rows, one) == changed or read_alike(look_up(rewritten, one), look_up(rows, one))
   }
 }
 
@@ -93,28 +93,28 @@ proof fn cell_decides(rows: [Row], one: Pose, other: Pose) {
 }
 
 // A sound whose every pose has the new symbol is still one sound, whatever briefly interrupts it.
-pub proof fn renamed_sound_stays_whole(
+pub proof fn corrected_sound_stays_whole(
   score: [Placed],
   rows: [Row],
-  named: [Row],
+  rewritten: [Row],
   threshold: Threshold,
   was: Stretch,
   symbol: Str,
 ) {
   require transcribe(score, rows, threshold).has(was)
-  require spares_others(rows, named, was.reading)
+  require spares_others(rows, rewritten, was.reading)
   require every time in was.start..was.end {
     if reading_at(score, rows, time) == was.reading {
-      is_symbol(reading_at(score, named, time), symbol)
+      is_symbol(reading_at(score, rewritten, time), symbol)
     }
   }
 
-  claim shows(transcribe(score, named, threshold), was, symbol)
+  claim shows(transcribe(score, rewritten, threshold), was, symbol)
 
   least = threshold * ticks_per_ms
-  sounds = transcribe(score, named, threshold)
-  held_reading_is_shown(score, named, threshold, was.start, was.start + least)
-  held_reading_is_shown(score, named, threshold, was.end - least, was.end)
+  sounds = transcribe(score, rewritten, threshold)
+  held_reading_is_shown(score, rewritten, threshold, was.start, was.start + least)
+  held_reading_is_shown(score, rewritten, threshold, was.end - least, was.end)
   first = sounds.find_where(
     it => is_symbol(it.reading, symbol) and it.start <= was.start and was.start + least <= it.end
   ) else never
@@ -142,16 +142,22 @@ pub proof fn renamed_sound_stays_whole(
 pub proof fn other_sound_keeps_its_symbol(
   score: [Placed],
   rows: [Row],
-  named: [Row],
+  rewritten: [Row],
   threshold: Threshold,
   changed: Reading,
   was: Stretch,
 ) {
-  require spares_others(rows, named, changed)
+  require spares_others(rows, rewritten, changed)
   require transcribe(score, rows, threshold).has(was) and was.reading != changed
-  claim any sound in transcribe(score, named, threshold) {
+  claim any sound in transcribe(score, rewritten, threshold) {
     read_alike(sound.reading, was.reading) and sound.start <= was.start < sound.end
   }
 
-  held_reading_is_shown(score, named, threshold, was.start, was.start + threshold * ticks_per_ms)
+  held_reading_is_shown(
+    score,
+    rewritten,
+    threshold,
+    was.start,
+    was.start + threshold * ticks_per_ms,
+  )
 }
