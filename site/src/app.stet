@@ -2,12 +2,13 @@ import widgets/tabs
 import widgets/toasts
 import ./rules/transcript { least_threshold_ms }
 import ./state/edits
+import ./state/keys
 import ./state/store
 import ./views/blend { BlendBar, StageList, Whereabouts }
 import ./views/change_map { ChangeMap }
 import ./views/failed_save { FailedSaveNotice }
 import ./views/inspector { Inspector }
-import ./views/masthead { Masthead, run_shortcut }
+import ./views/masthead { Masthead }
 import ./views/range_input { RangeInput }
 import ./views/side_view { Readout, SideView }
 import ./views/symbol_table { SymbolTable }
@@ -16,7 +17,7 @@ import ./views/unread_notice { UnreadNotice }
 import ./views/words { Headline, WordButtons, WordTabs }
 
 view Page() {
-  <div class="page" on.keydown={run_shortcut(event)}>
+  <div class="page" on.keydown={keys.run_shortcut(event)}>
     <Masthead/>
     <main>
       <UnreadNotice/>

@@ -7,9 +7,9 @@ import ../rules/standard_table { standard_rows }
 import ../rules/symbols { Airflow, Part, Pattern, Row, find_row, row_for }
 import ../rules/typing { cell_from, tidy_symbol }
 import ../state/edits
+import ../state/keys
 import ../state/scene
 import ../state/store
-import ./masthead { run_shortcut_in_cell }
 
 // The order of the rows is part of their meaning, so they're known by position and can't be sorted.
 data Line { position: Int }
@@ -135,7 +135,7 @@ view SymbolField(at: Size, row: Row, airflow: Airflow) {
       value={@shown}
       on.input={write(value)}
       on.blur={@typing = none}
-      on.keydown={run_shortcut_in_cell(event)}
+      on.keydown={keys.run_shortcut_in_cell(event)}
     />
   }
 }
