@@ -10,7 +10,8 @@ import ./views/failed_save { FailedSaveNotice }
 import ./views/inspector { Inspector }
 import ./views/masthead { Masthead }
 import ./views/range_input { RangeInput }
-import ./views/side_view { Readout, SideView }
+import ./views/readout { Readout }
+import ./views/side_view { SideView }
 import ./views/symbol_table { SymbolTable }
 import ./views/timeline { Timeline }
 import ./views/unread_notice { UnreadNotice }

@@ -1,16 +1,8 @@
-// The side view of the mouth at the playhead, and what it's saying.
-import icons { Icon }
+// The side view of the mouth at the playhead.
 import ../mouth/outlines
 import ../mouth/shape { shape_at }
-import ../rules/correcting { sound_at }
-import ../rules/gestures { Pose, Track }
-import ../rules/symbols { look_up, set_symbol }
-import ../rules/typing { SymbolRefusal, symbol_from }
-import ../state/correction
-import ../state/edits
+import ../rules/gestures { Pose }
 import ../state/scene
-import ../state/store
-import ./scale { whole_ms }
 
 pub view SideView() {
   live organs = shape_at(scene.blended, scene.time_ms)
@@ -64,70 +56,4 @@ view VocalFolds() {
       <path class="buzz" d="M 256 358 q -6 9 0 18 M 248 354 q -9 13 0 26 M 240 350 q -12 17 0 34"/>
     }
   </g>
-}
-
-pub view Readout() {
-  live reading = look_up(store.rows, scene.pose)
-  live made = Track.all.filter_map(track => scene.pose.on(track)).map(gesture => gesture.title())
-  live brief = scene.brief_stretches.filter(it => it.start <= scene.tick < it.end)
-
-  <div class="readout">
-    <b class="ipa" class.faint={not @brief.is_empty()}>{@reading.text()}</b>
-    <div>
-      <p class="pose">
-        if @made.is_empty() { "Silence" } else { {@made.join(" · ")} }
-      </p>
-      if @brief.first() is some(stretch) {
-        <p class="hint">"At {whole_ms(stretch.length())} ms, this is too brief to count."</p>
-      }
-      if @reading is :unknown(_) {
-        <p class="hint">"Unknown: it isn’t in the table."</p>
-        <NamingForm key={@made.join(" ")}/>
-      }
-    </div>
-  </div>
-  <CorrectButton/>
-}
-
-view CorrectButton() {
-  <div class="correct">
-    if sound_at(scene.sounds, scene.tick) is some(sound) {
-      <button
-        id="correct"
-        class="small"
-        on.click={
-          correction.begin(sound, "correct")
-          Window.scroll_into_view("sounds")
-        }
-      >
-        <Icon name={icons.pencil}/>"Correct the symbol"
-      </button>
-    }
-  </div>
-}
-
-view NamingForm() {
-  var typed = ""
-  var refused: SymbolRefusal? = none
-
-  fn add() {
-    (pose, symbol) = (scene.pose, symbol_from(@typed))
-    edits.alter_rows(rows => set_symbol(edit rows, pose, symbol))
-  }
-
-  <form class="naming" on.submit={add() catch refusal { @refused = refusal }}>
-    <input
-      class="ipa"
-      aria-label="Symbol for this sound"
-      aria-invalid={@refused is not none}
-      aria-describedby="naming-refusal"
-      autocapitalize="off"
-      value={edit @typed}
-      on.input={@refused = none}
-    />
-    <button class="small" disabled={@typed.is_blank()}>"Add to the table"</button>
-  </form>
-  <p id="naming-refusal" class="refusal danger" role="alert">
-    if @refused is some(refusal) { {refusal.reason} }
-  </p>
 }

@@ -27,12 +27,3 @@ test "the picture shows a hidden gesture too" {
   expect path(tab, ".tongue").contains("121.0 176.0")
     and path(tab, ".lower-lip").contains("76.0 205.0")
 }
-
-test "the readout tells a brief stretch and a silence from a sound" {
-  tab = open_tab("/")
-  tab.type("Playhead", "270")
-  expect tab.texts(css(".readout .hint")) == ["At 25 ms, this is too brief to count."]
-  tab.type("Playhead", "700")
-  expect tab.texts(css(".readout p")) == ["Silence"]
-  expect tab.count(css(".breath")) == 0 and tab.count(css(".buzz")) == 0
-}
