@@ -4,7 +4,7 @@ import ./rules/transcript { least_threshold_ms }
 import ./state/edits
 import ./state/keys
 import ./state/store
-import ./views/blend { BlendBar, StageList, Whereabouts }
+import ./views/blend_bar { BlendBar, Whereabouts }
 import ./views/change_map { ChangeMap }
 import ./views/failed_save { FailedSaveNotice }
 import ./views/inspector { Inspector }
@@ -12,6 +12,7 @@ import ./views/masthead { Masthead }
 import ./views/range_input { RangeInput }
 import ./views/readout { Readout }
 import ./views/side_view { SideView }
+import ./views/stage_list { StageList }
 import ./views/symbol_table { SymbolTable }
 import ./views/timeline { Timeline }
 import ./views/unread_notice { UnreadNotice }

@@ -232,3 +232,9 @@ pub fn Word.ends_of(self, change: Size) -> (Text, Text) {
 
   (@arrangements[change], @arrangements[change + 1])
 }
+
+// A change's title, as in "Older → Newer".
+pub fn Word.title_of(self, change: Size) -> Text {
+  (older, newer) = @ends_of(change)
+  "{older} → {newer}"
+}

@@ -1,9 +1,10 @@
 // Where the researcher is looking, in time and in the chain of changes, and what can be heard
 // there.
 import widgets/toasts
-import ../rules/chain { Place, arrangement_at, follow_chain, join_steps, last_step }
+import ../rules/chain { Place, arrangement_at, follow_chain, join_steps, last_step, step_of }
 import ../rules/hearing { find_hidden }
 import ../rules/score { Tick, pose_at, ticks_per_ms }
+import ../rules/stages { Stage }
 import ../rules/stretches { find_stretches }
 import ../rules/word { Ms, blend }
 import ./editor
@@ -33,6 +34,9 @@ pub live brief_stretches = find_stretches(@blended, store.rows)
 
 pub live tick: Tick = @time_ms * ticks_per_ms
 pub live pose = pose_at(@blended, @tick)
+
+// At an arrangement between two changes, that's true of a stage in each.
+pub fn is_in_stage(stage: Stage, change: Size) -> Bool { stage.has(@step - step_of(change)) }
 
 pub fn blend_to(step: Size) {
   play_change.stop()
