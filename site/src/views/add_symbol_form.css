@@ -1,3 +1,3 @@
 form { display: flex; flex-direction: row; align-items: center; gap: 0.4rem; margin-top: 0.3rem; }
 input { width: 3.5rem; text-align: center; }
-.refusal { margin: 0; line-height: 1.35; }
+form + :global(.refusal) { margin: 0; line-height: 1.35; }

@@ -7,4 +7,4 @@
 .arrangement::before { content: counter(arrangement); font-size: 0.75rem; opacity: 0.8; }
 .arrangement[aria-pressed="true"] { background: var(--primary-text); color: var(--card); }
 
-.refusal { min-height: 1.3em; margin: 0; font-size: 0.85rem; }
+form :global(.refusal) { min-height: 1.3em; margin: 0; font-size: 0.85rem; }

@@ -8,6 +8,7 @@ import ../state/editor
 import ../state/edits
 import ../state/scene
 import ../state/store
+import ./entry { Entry, EntryInput, RefusalAlert }
 
 type Naming = add(step: Size) | rename(at: Size)
 
@@ -69,19 +70,20 @@ view NameDialog(naming: Naming, on.close) {
   // These stay as they were when the dialog opened, whichever word another tab goes on to.
   var word = store.current
   var position = store.notebook.open
-  var typed: Text = if naming is :rename(at) { store.current.arrangements[at] } else { "" }
-  var refused: ArrangementRefusal? = none
+  var entry = Entry {
+    typed: if naming is :rename(at) { store.current.arrangements[at] } else { "" },
+  }
 
   live title = if naming is :add(_) { "Add an arrangement" } else { "Rename the arrangement" }
 
   fn save() {
     match naming {
       :add(step) => {
-        edits.add_arrangement(@word, @position, step, @typed)
+        edits.add_arrangement(@word, @position, step, @entry.typed)
         scene.blend_to(step_of(added_position(step)))
       }
       :rename(at) => {
-        edits.rename_arrangement(@word, @position, at, @typed)
+        edits.rename_arrangement(@word, @position, at, @entry.typed)
         scene.blend_to(step_of(at))
       }
     }
@@ -90,7 +92,7 @@ view NameDialog(naming: Naming, on.close) {
   }
 
   <AlertDialog aria-label={@title} on.close={on.close()}>
-    <form on.submit={save() catch refusal { @refused = refusal }}>
+    <form on.submit={save() catch refusal { @entry.refusal = refusal.reason }}>
       <h2>{@title}</h2>
       if naming is :add(_) {
         <p class="hint">
@@ -98,11 +100,9 @@ view NameDialog(naming: Naming, on.close) {
         </p>
       }
       <label>
-        "Name" <input autofocus autocomplete="off" value={edit @typed} on.input={@refused = none}/>
+        "Name" <EntryInput autofocus autocomplete="off" entry={edit @entry}/>
       </label>
-      <p class="refusal danger" role="alert">
-        if @refused is some(refusal) { {refusal.reason} }
-      </p>
+      <RefusalAlert entry={@entry}/>
       <footer>
         <button type="button" on.click={on.close()}>"Cancel"</button>
         <button class="primary">

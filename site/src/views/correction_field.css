@@ -12,5 +12,5 @@ input { min-width: 0; height: 40px; font-size: 1.5rem; text-align: center; }
 form > button { align-self: center; }
 
 /* These wrap, and don't widen the box. */
-.refusal, .hint { grid-column: 1 / -1; contain: inline-size; margin: 0; font-size: 0.85rem; line-height: 1.3; text-align: center; }
-.refusal:not(:empty), .hint { margin-top: 0.4rem; }
+form :global(.refusal), .hint { grid-column: 1 / -1; contain: inline-size; margin: 0; font-size: 0.85rem; line-height: 1.3; text-align: center; }
+form :global(.refusal:not(:empty)), .hint { margin-top: 0.4rem; }

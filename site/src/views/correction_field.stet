@@ -3,16 +3,15 @@ import browser
 import icons { Icon }
 import widgets/floating
 import ../rules/stretches { Stretch }
-import ../rules/typing { SymbolRefusal }
 import ../state/correction
 import ../state/touch
+import ./entry { Entry, EntryInput, RefusalAlert }
 
 // The gap is the strip's height, so the box starts at the top of the sound and lies over it.
 const over_the_sound = floating.Placement { align: :center, gap: -62 }
 
 pub view CorrectionField(sound: Stretch) {
-  var typed: Text = if sound.reading is :symbol(symbol) { symbol } else { "" }
-  var refused: SymbolRefusal? = none
+  var entry = Entry { typed: if sound.reading is :symbol(symbol) { symbol } else { "" } }
 
   // Losing the focus doesn't close it, since a symbol often has to be fetched from another window.
   task close_on_press_outside {
@@ -28,7 +27,9 @@ pub view CorrectionField(sound: Stretch) {
     placement={over_the_sound}
     on.placed={Window.focus("correction-symbol")}
   >
-    <form on.submit={correction.accept(@typed) catch refusal { @refused = refusal }}>
+    <form
+      on.submit={correction.accept(@entry.typed) catch refusal { @entry.refusal = refusal.reason }}
+    >
       <button
         type="button"
         class="ghost icon small"
@@ -37,23 +38,24 @@ pub view CorrectionField(sound: Stretch) {
       >
         <Icon name={icons.x}/>
       </button>
-      <input
+      <EntryInput
         id="correction-symbol"
         class="ipa"
         aria-label="Symbol"
-        aria-invalid={@refused is not none}
+        aria-invalid={@entry.refusal is not none}
         aria-describedby="correction-refusal correction-reach"
         autocomplete="off"
         autocapitalize="off"
         spellcheck="false"
-        value={edit @typed}
-        on.mount={element.select()}
-        on.input={@refused = none}
+        entry={edit @entry}
+        on.mount={
+          // The field is still empty as it appears.
+          await next_draw()
+          element.select()
+        }
       />
       <button class="primary icon small" aria-label="Accept"><Icon name={icons.check}/></button>
-      <p id="correction-refusal" class="refusal danger" role="alert">
-        if @refused is some(refusal) { {refusal.reason} }
-      </p>
+      <RefusalAlert id="correction-refusal" entry={@entry}/>
       <p id="correction-reach" class="hint">"A correction changes the table for every word."</p>
     </form>
   </floating.Panel>
