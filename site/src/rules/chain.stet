@@ -1,6 +1,7 @@
 // Reads a word's changes one after another. Steps are counted through the whole chain, 100 to a
 // change, so an arrangement between two changes is the last step of one and the first of the next.
 import ./names { most_arrangements }
+import ./score { Placed }
 import ./stages { Stage, find_stages, follow_blend }
 import ./stretches { Stretch }
 import ./symbols { Row }
@@ -25,6 +26,14 @@ pub fn arrangement_at(step: Size) -> Size? {
 }
 
 pub fn last_step(word: Word) -> Size { step_of(word.arrangements.size - 1) }
+
+// Where the word's clips are at this step.
+pub fn score_at(word: Word, step: Size) -> List<Placed> {
+  require step <= last_step(word)
+
+  place = Place.of(step)
+  blend(word.slides(place.change), place.percent)
+}
 
 // One change of the chain: how the clips move, the sounds at each percentage, and the stages.
 pub data Link { slides: List<Slide>, steps: List<List<Stretch>>, stages: List<Stage> }

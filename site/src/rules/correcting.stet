@@ -1,6 +1,6 @@
 // Corrects a sound's symbol. The transcription comes only from the gestures and the table, so a
 // correction rewrites the cells that the sound is read from.
-import ./chain { Place, follow_chain, join_steps, last_step }
+import ./chain { follow_chain, join_steps, last_step, score_at }
 import ./corrected_sounds {
   corrected_sound_stays_whole, is_correction, only_one_reading_changes, shows, spares_others,
 }
@@ -12,7 +12,7 @@ import ./stretches { Stretch, reading_at }
 import ./symbols { Row, look_up, set_symbol }
 import ./transcript { Threshold, transcribe }
 import ./typing { is_acceptable, symbol_from, tidy_symbol }
-import ./word { Word, blend }
+import ./word { Word }
 
 // The sound that the strip shows at this time. Silence isn't one.
 pub fn sound_at(sounds: [Stretch], time: Tick) -> Stretch? {
@@ -140,13 +140,6 @@ fn poses_along(region: Lineage, word: Word, rows: [Row]) -> List<Pose> {
   }
 
   poses
-}
-
-fn score_at(word: Word, step: Size) -> List<Placed> {
-  require step <= last_step(word)
-
-  place = Place.of(step)
-  blend(word.slides(place.change), place.percent)
 }
 
 // A brief interruption is no part of the sound around it.

@@ -27,7 +27,7 @@ task forget_what_has_gone {
 
 pub fn begin(chosen: Stretch, return_to: Str) {
   // The sound has to hold still, and be one that the saved word makes.
-  scene.blend_to(scene.step)
+  scene.pause()
   editor.cancel_drag()
   @target = Target { word: store.current, step: scene.step, sound: chosen, return_to }
 }

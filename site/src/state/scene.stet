@@ -1,7 +1,9 @@
 // Where the researcher is looking, in time and in the chain of changes, and what can be heard
 // there.
 import widgets/toasts
-import ../rules/chain { Place, arrangement_at, follow_chain, join_steps, last_step, step_of }
+import ../rules/chain {
+  Place, arrangement_at, follow_chain, join_steps, last_step, score_at, step_of,
+}
 import ../rules/hearing { find_hidden }
 import ../rules/score { Tick, pose_at, ticks_per_ms }
 import ../rules/stages { Stage }
@@ -25,7 +27,7 @@ pub live steps = join_steps(@links)
 
 // The clips, as they move in the change that's in view.
 pub live slides = editor.word.slides(@place.change)
-pub live blended = blend(@slides, @place.percent)
+pub live blended = score_at(editor.word, @step)
 pub live sounds = @steps[@step]
 pub live hidden = find_hidden(@blended, store.rows, store.threshold)
 
@@ -42,6 +44,8 @@ pub fn blend_to(step: Size) {
   play_change.stop()
   @wanted_step = step
 }
+
+pub fn pause() { blend_to(@step) }
 
 pub action play_change() {
   restart if running

@@ -17,7 +17,7 @@ pub view Arrangements() {
 
   // The change stops playing, so that the page behind the dialog shows what's being named.
   fn ask(next: Naming) {
-    scene.blend_to(scene.step)
+    scene.pause()
     @naming = next
   }
 

@@ -13,7 +13,7 @@ pub view BlendBar() {
     <Slider/>
     <button
       class="primary play"
-      on.click={if @is_playing { scene.blend_to(scene.step) } else { scene.play_change() }}
+      on.click={if @is_playing { scene.pause() } else { scene.play_change() }}
     >
       if @is_playing {
         <Icon name={icons.pause}/>"Pause"

@@ -1,9 +1,10 @@
 // The whole chain in one picture. Time runs across, and the blend runs down.
-import ../rules/chain { Place, step_of }
+import ../rules/chain { Place, score_at, step_of }
 import ../rules/lineages { Lineage, find_lineages }
 import ../rules/score { pose_at }
 import ../rules/symbols { Airflow }
 import ../rules/word { blend }
+import ../state/editor
 import ../state/scene
 import ../state/store
 import ./scale { across, main_track, time_under }
@@ -45,9 +46,7 @@ fn go_to(event: PointerEvent) {
 fn down(step: Int) -> F64 { (F64(step) + 0.5) * 100.0 / F64(scene.steps.size) }
 
 view Region(lineage: Lineage) {
-  live first = Place.of(lineage.first)
-  live pose =
-    pose_at(blend(scene.links[@first.change].slides, @first.percent), lineage.places[0].start)
+  live pose = pose_at(score_at(editor.word, lineage.first), lineage.places[0].start)
 
   <polygon
     class="track-{main_track(@pose, store.rows).name} airflow-{Airflow.of(@pose).name}"
