@@ -1,6 +1,6 @@
 import widgets/tabs
 import widgets/toasts
-import ./rules/transcript { least_threshold_ms }
+import ./rules/transcript { least_threshold_ms, most_threshold_ms }
 import ./state/edits
 import ./state/keys
 import ./state/store
@@ -68,7 +68,7 @@ view ThresholdField() {
     <RangeInput
       id="threshold"
       min={least_threshold_ms}
-      max="100"
+      max={most_threshold_ms}
       position={store.threshold}
       on.slide={edits.set_threshold(value)}
     />

@@ -6,10 +6,10 @@ import ./score { Placed, Tick, ticks_per_ms }
 import ./stages { Stage, find_stages, follow_blend }
 import ./symbols { Row }
 import ./transcript { Threshold, spell, spoken, transcribe, written }
-import ./word { Clip, Ms, Percent, Slide, Span, Word, blend }
+import ./word { Clip, Ms, Percent, Slide, Span, Word, blend, steps_per_change }
 
 // The position of an arrangement that's added at this step: just after the last one that's reached.
-pub fn added_position(step: Size) -> Size { step / 100 + 1 }
+pub fn added_position(step: Size) -> Size { step / steps_per_change + 1 }
 
 // The new arrangement has the clips where they are at `step`, or at the nearest step of its stage
 // whose spelling outlasts the rounding.
@@ -152,7 +152,7 @@ fn percent_to_pin(slides: [Slide], chosen: Percent, rows: [Row], threshold: Thre
   prove if chosen == 0 or chosen == 100 { rounded_blend(slides, chosen) == blend(slides, chosen) }
 
   stage = stage_at(slides, chosen, rows, threshold)
-  for distance in 0..=100 {
+  for distance in 0..=steps_per_change {
     (later, earlier) = (chosen + distance, chosen - distance)
     if stage.has(later) and is_kept(slides, later, rows, threshold) { return later }
     if stage.has(earlier) and is_kept(slides, earlier, rows, threshold) { return earlier }

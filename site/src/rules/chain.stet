@@ -6,7 +6,7 @@ import ./stages { Stage, find_stages, follow_blend }
 import ./stretches { Stretch }
 import ./symbols { Row }
 import ./transcript { Threshold, transcribe }
-import ./word { Percent, Slide, Word, blend }
+import ./word { Percent, Slide, Word, blend, steps_per_change }
 
 // A step of the chain, as the change that it's in and how far that has gone.
 pub data Place { change: Size, percent: Percent }
@@ -15,14 +15,14 @@ pub data Place { change: Size, percent: Percent }
 pub fn Place.of(step: Size) -> Place {
   claim result.change * 100 + result.percent == step and (result.percent == 0) == (step == 0)
 
-  change = max(step - 1, 0) / 100
-  Place { change, percent: step - change * 100 }
+  change = max(step - 1, 0) / steps_per_change
+  Place { change, percent: step - step_of(change) }
 }
 
-pub fn step_of(arrangement: Size) -> Size { arrangement * 100 }
+pub fn step_of(arrangement: Size) -> Size { arrangement * steps_per_change }
 
 pub fn arrangement_at(step: Size) -> Size? {
-  if step % 100 == 0 { step / 100 } else { none }
+  if step % steps_per_change == 0 { step / steps_per_change } else { none }
 }
 
 pub fn last_step(word: Word) -> Size { step_of(word.arrangements.size - 1) }

@@ -1,11 +1,11 @@
 // What the rules' tests build their words from. All times are in milliseconds.
 import ./gestures { Gesture }
 import ./names { first_names }
-import ./score { Placed }
+import ./score { Placed, ticks_per_ms }
 import ./word { Clip, Ms, Slide, Span, Word }
 
 pub fn held(gesture: Gesture, start_ms: Int, end_ms: Int) -> Placed {
-  Placed { gesture, start: start_ms * 100, end: end_ms * 100 }
+  Placed { gesture, start: start_ms * ticks_per_ms, end: end_ms * ticks_per_ms }
 }
 
 // A clip with two arrangements. Unless it's given newer times, it stays where it is.

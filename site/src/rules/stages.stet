@@ -4,7 +4,7 @@ import ./faithful { are_alike }
 import ./stretches { Stretch }
 import ./symbols { Row }
 import ./transcript { Threshold, is_long, spell, spoken, transcribe, written }
-import ./word { Percent, Slide, blend }
+import ./word { Percent, Slide, blend, steps_per_change }
 
 // The sounds at each whole percentage of the blend.
 pub fn follow_blend(slides: [Slide], rows: [Row], threshold: Threshold) -> List<List<Stretch>> {
@@ -15,7 +15,10 @@ pub fn follow_blend(slides: [Slide], rows: [Row], threshold: Threshold) -> List<
     result[percent] == transcribe(blend(slides, percent), rows, threshold)
   }
 
-  List.filled_by(101, percent => transcribe(blend(slides, percent), rows, threshold))
+  List.filled_by(
+    steps_per_change + 1,
+    percent => transcribe(blend(slides, percent), rows, threshold),
+  )
 }
 
 // The word has the same sounds from the percentage `first` to `last`, inclusive.

@@ -4,7 +4,8 @@ import ./stretches { Stretch, append, find_stretches, is_cut_of, reading_at }
 import ./symbols { Reading, Row }
 
 pub const least_threshold_ms = 10
-pub type Threshold = Int where least_threshold_ms <= it <= 100
+pub const most_threshold_ms = 100
+pub type Threshold = Int where least_threshold_ms <= it <= most_threshold_ms
 
 // A sound that lasts this long is written with a length mark.
 pub const long_ms = 200

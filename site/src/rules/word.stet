@@ -6,6 +6,9 @@ import ./score { Placed, Tick, ticks_per_ms, timeline_ms }
 
 pub type Ms = Int where 0 <= it <= timeline_ms, "Use a whole number from 0 to 700."
 
+// A change goes from one arrangement to the next, in steps of 1%.
+pub const steps_per_change = 100
+
 // How far a blend has gone from one arrangement toward the next.
 pub type Percent = Int where 0 <= it <= 100
 
@@ -47,6 +50,8 @@ pub fn Span.moved(self, grip: Grip, distance: Int) -> Span {
 // `spans` has the clip's times in each of its word's arrangements, in order.
 pub data Clip { gesture: Gesture, spans: List<Span> }
 
+const new_clip_ms = 100
+
 // A new clip is centered on `time`, in one of a word's `count` arrangements. The later ones inherit
 // it, and it grows out of nothing from the earlier ones.
 pub fn Clip.new(gesture: Gesture, time: Ms, arrangement: Size, count: Size) -> Clip {
@@ -63,8 +68,9 @@ pub fn Clip.new(gesture: Gesture, time: Ms, arrangement: Size, count: Size) -> C
     }
   }
 
-  span = Span { start: 0, end: 100 }.moved(:whole, time - time % step_ms - 50)
-  middle = Span { start: span.start + 50, end: span.start + 50 }
+  half = new_clip_ms / 2
+  span = Span { start: 0, end: new_clip_ms }.moved(:whole, time - time % step_ms - half)
+  middle = Span { start: span.start + half, end: span.start + half }
   Clip { gesture, spans: List.filled_by(count, at => if at < arrangement { middle } else { span }) }
 }
 
@@ -155,7 +161,7 @@ pub fn Slide.placed(self, percent: Percent) -> Placed {
 fn between(older: Ms, newer: Ms, percent: Percent) -> Tick {
   claim min(older, newer) * ticks_per_ms <= result <= max(older, newer) * ticks_per_ms
 
-  older * (100 - percent) + newer * percent
+  older * (steps_per_change - percent) + newer * percent
 }
 
 // In one step an edge moves by at most a hundredth of the timeline, which is this many ticks.

@@ -13,7 +13,7 @@ import ./editor
 import ./store
 
 // The page opens on the d that the first example gains.
-var wanted_step: Size = 100
+var wanted_step: Size = step_of(1)
 pub var time_ms: Ms = 388
 
 // A word that's opened, or that loses an arrangement, may end before the step that was in view.

@@ -1,7 +1,7 @@
 // One track's clips.
 import ../rules/gestures { Track }
 import ../rules/score { Placed }
-import ../rules/word { Clip, Percent }
+import ../rules/word { Clip, Percent, steps_per_change }
 import ../state/scene
 import ../state/store
 import ./clip_bar { ClipBar }
@@ -48,7 +48,7 @@ pub view Lane(track: Track) {
   >
     for at, level in @levels key at {
       slide = scene.slides.get(at) else continue
-      for end in [Percent(0), 100] {
+      for end in [Percent(0), steps_per_change] {
         if not slide.is_steady() and end != scene.place.percent {
           <Outline placed={slide.placed(end)} level={level}/>
         }

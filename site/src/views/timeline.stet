@@ -45,9 +45,11 @@ fn add_at_playhead(gesture: Gesture) {
   }
 }
 
+const ruler_mark_ms = 100
+
 view Ruler() {
   <div class="ruler">
-    for ms in 100..timeline_ms by 100 {
+    for ms in ruler_mark_ms..timeline_ms by ruler_mark_ms {
       <span aria-hidden="true" style.left="{across(ms * ticks_per_ms)}%">"{ms}"</span>
     }
     <RangeInput

@@ -1,6 +1,7 @@
 // The dialogs that start a word and describe it. They hold typed text, so a click outside does
 // nothing.
 import widgets/dialog { AlertDialog }
+import ../rules/chain { step_of }
 import ../rules/layout { lay_out, most_sounds }
 import ../rules/names { first_names }
 import ../rules/word { Word }
@@ -21,7 +22,7 @@ pub view NewWordDialog(on.close) {
   fn create() {
     :ready(clips) = @draft else return
     edits.add_word(Word { title: title_from(@typed), note: "", arrangements: first_names, clips })
-    scene.blend_to(if clips.is_empty() { 0 } else { 100 })
+    scene.blend_to(step_of(if clips.is_empty() { 0 } else { 1 }))
     on.close()
   }
 
