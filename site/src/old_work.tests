@@ -2,7 +2,7 @@
 import json
 import test_tabs { css }
 import ./helpers {
-  before_chains, click_each, headline, open_with_saved, saved_notebook, saved_text, stages,
+  before_chains, click_each, headline, open_with_saved, saved_notebook, saved_text, sounds, stages,
 }
 import ./rules/gestures { Gesture }
 import ./rules/notebook { Notebook }
@@ -61,4 +61,12 @@ test "a notebook from before there were chains opens whole, and stays so once it
 
   click_each(tab, ["More", "Add a fresh example", "cambra"])
   expect headline(tab) == "[kamera] → [kamra] → [kamBra]"
+}
+
+test "a symbol that was saved with spaces round it is trimmed, and one of only joiners is blank" {
+  for (saved, heard) in [(" D\t", "D"), ("\u{a0}D ", "D"), (" \u{200d} \u{200c}", "?")] {
+    var notebook = Notebook()
+    notebook.rows[1].symbols[1] = saved
+    expect sounds(open_with_saved(json.encode(notebook))) == "θ u n {heard} r e"
+  }
 }

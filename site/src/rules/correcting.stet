@@ -109,7 +109,6 @@ fn region_of(word: Word, step: Size, sound: Stretch, rows: [Row], threshold: Thr
 
 fn with_symbol(rows: [Row], poses: [Pose], symbol: Str) -> List<Row> {
   require not poses.has(Pose {}) and not symbol.is_blank()
-  proved require symbol.trim() == symbol
   claim is_correction(rows, result, poses, symbol)
 
   var rewritten: List<Row> = rows

@@ -48,17 +48,18 @@ pub fn Row.pattern(self, part: Part) -> Pattern { @patterns[Int(part)] }
 
 pub fn Row.symbol(self, airflow: Airflow) -> Str {
   // Saved tables have their columns in this order, so Airflow's cases can't be rearranged.
-  spec typed = match airflow {
-    :voiceless => @symbols[0].trim()
-    :voiced => @symbols[1].trim()
-    :nasal => @symbols[2].trim()
-    :voiceless_nasal => @symbols[3].trim()
+  spec kept = match airflow {
+    :voiceless => @symbols[0]
+    :voiced => @symbols[1]
+    :nasal => @symbols[2]
+    :voiceless_nasal => @symbols[3]
   }
 
-  claim if typed.is_blank() { result.is_empty() } else { result == typed }
+  claim if kept.is_blank() { result.is_empty() } else { result == kept }
 
-  // `trim` leaves a no-break space, which would otherwise be a symbol that nobody could see.
-  cell = @symbols[Int(airflow)].trim()
+  // `tidy_symbol` has trimmed the cell, but it leaves joiners, which can be part of a symbol. Old
+  // work may have a cell with only those, which would be a symbol that nobody could see.
+  cell = @symbols[Int(airflow)]
   if cell.is_blank() { "" } else { cell }
 }
 
@@ -169,10 +170,6 @@ pub spec fn read_alike(one: Reading, other: Reading) -> Bool {
 
 // Fills in the cell that a pose is looked up in, and adds a row for it if none fits.
 pub fn set_symbol(edit rows: List<Row>, pose: Pose, symbol: Str) {
-  claim if pose != Pose {} and not symbol.trim().is_blank() {
-    look_up(rows, pose) is :symbol(shown) and shown == symbol.trim()
-  }
-
   // Giving an unknown sound a symbol changes how no other sound is read.
   claim every other: Pose {
     if look_up(old rows, pose) is :unknown(_) and look_up(old rows, other) is :symbol(_) {
@@ -182,9 +179,9 @@ pub fn set_symbol(edit rows: List<Row>, pose: Pose, symbol: Str) {
 
   // Just that one cell is rewritten, and no pose goes from one cell to another.
   claim every other: Pose {
-    if pose != Pose {} and not symbol.trim().is_blank() {
+    if pose != Pose {} and not symbol.is_blank() {
       if share_a_cell(old rows, pose, other) {
-        look_up(rows, other) is :symbol(shown) and shown == symbol.trim()
+        look_up(rows, other) is :symbol(shown) and shown == symbol
       } else {
         read_alike(look_up(rows, other), look_up(old rows, other))
       }

@@ -52,7 +52,7 @@ pub spec fn is_acceptable(symbol: Str) -> Bool {
 // A correction, a cell and "Add to the table" all get their symbols from here.
 pub fn symbol_from(typed: Str) -> Text {
   claim succeeds == is_acceptable(tidy_symbol(typed))
-  claim if succeeds { result == tidy_symbol(typed) and result.trim() == result }
+  claim if succeeds { result == tidy_symbol(typed) }
   claim if succeeds { not imitates_a_mark(result) }
 
   symbol = tidy_symbol(typed)

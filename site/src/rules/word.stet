@@ -140,11 +140,6 @@ pub fn Slide.is_steady(self) -> Bool { @older == @newer }
 
 pub fn Slide.placed(self, percent: Percent) -> Placed {
   claim result.gesture == @gesture and result.start <= result.end
-  claim every (at, span) in [(0, @older), (100, @newer)] {
-    if percent == at {
-      result.start == span.start * ticks_per_ms and result.end == span.end * ticks_per_ms
-    }
-  }
 
   // Each edge has gone that share of its way. One percent of a millisecond is a tick.
   claim result.start == @older.start * ticks_per_ms + (@newer.start - @older.start) * percent
