@@ -1,5 +1,5 @@
 import test_tabs { css, open_tab }
-import ./helpers { enter, lay_out_word, lengths, sounds, stages }
+import ./helpers { enter, headline, history, lay_out_word, lengths, nose, sounds, stages }
 
 with test_tabs
 
@@ -9,6 +9,18 @@ test "the page opens on thunder, with its clips and the length of each sound" {
   expect lengths(tab) == "110 95 75 45 90 130"
   expect tab.count(css(".clip")) == 8 and tab.count(css(".brief")) == 1
   expect tab.texts(css(".track-tip .clip")) == ["on teeth", "closed", "trilled"]
+}
+
+test "README.md's example runs as it's shown" {
+  tab = open_tab("/")
+  lay_out_word(tab, "amla")
+  expect headline(tab) == "[amla] → [amla]"
+  expect tab.texts(css(".arrangement[aria-pressed=true]")) == ["Newer"]
+  tab.click(css(nose))
+  expect tab.value("Newer end") == "350"
+  enter(tab, "Newer end", "310")
+  expect headline(tab) == "[amla] → [ambla]"
+  expect history(tab).join(" ") == "Older → Newer [amla] 0–74% [ambla] 75–100% [b] appears"
 }
 
 test "the threshold decides which stretches are sounds, and is remembered" {
